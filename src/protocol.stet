@@ -1,0 +1,52 @@
+// Parses a line into a request. README.md lists the commands.
+import json { Json }
+import ./names { Name }
+import ./rejection { Rejection }
+import ./state { Entry, Kind }
+
+pub type Request = login(token: Text) | owner(OwnerRequest)
+
+pub type OwnerRequest = put(name: Name, entry: Entry) | get(kind: Kind, name: Name)
+
+pub fn parse(line: [u8]) -> Request {
+  text = line.utf8() else fail Rejection(:command, "that isn't UTF-8")
+  (verb, arguments) = next_word(text)
+  match verb {
+    "LOGIN" => :login(arguments)
+    "PUT" => {
+      (kind, rest) = next_word(arguments)
+      (name, body) = next_word(rest)
+      :owner(:put(parse_name(name), parse_entry(parse_kind(kind), body)))
+    }
+    "GET" => {
+      (kind, name) = next_word(arguments)
+      :owner(:get(parse_kind(kind), parse_name(name)))
+    }
+    else => fail Rejection(:command, "there's no such command")
+  }
+}
+
+fn next_word(text: Str) -> (Str, Str) {
+  (word, rest) = text.trim().cut(' ')
+  (word, (rest else "").trim_start())
+}
+
+fn parse_name(word: Str) -> Name {
+  Name.of(word) else fail Rejection(:bad, "a name is 1 to 64 of a-z, 0-9 and -")
+}
+
+fn parse_kind(word: Str) -> Kind {
+  Kind.from_name(word)
+    else fail Rejection(:bad, "the kinds are: {Kind.all.map(kind => kind.name).join(", ")}")
+}
+
+fn parse_entry(kind: Kind, body: Str) -> Entry {
+  match kind {
+    :ingredient => :ingredient(parse_json(body))
+  }
+}
+
+// This is strict, because skipping a misspelled field could drop an ingredient or an exclusion.
+fn parse_json<T: Json + Owned>(body: Str) -> T {
+  json.decode_strict<T>(body) catch e { fail Rejection(:bad, "{e}") }
+}

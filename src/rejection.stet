@@ -1,0 +1,22 @@
+// Why a request was rejected. The client gets "ERR", the reason's name and the quoted message.
+import json
+
+pub type Reason =
+  | command    // There's no such command.
+  | bad        // An argument is missing, malformed or out of range.
+  | token      // The token is wrong.
+  | login      // The command is for an owner who has logged in.
+  | missing    // There's no such thing.
+  | try_later  // The server can't do it now, and nothing was changed.
+  | unsure     // The change may or may not have been saved.
+
+pub data Rejection { reason: Reason, message: Text }
+
+pub fn Rejection.new(reason: Reason, take message: Text) -> Rejection {
+  Rejection { reason, message }
+}
+
+pub fn Rejection.line(self) -> Text { "ERR {@reason.name} {json.quote(@message)}" }
+
+// The client may be guessing tokens, or speaking another protocol whose lines mustn't be run.
+pub fn Rejection.ends_connection(self) -> Bool { @reason is :command | :token }
