@@ -7,6 +7,7 @@ pub type Reason =
   | token      // The token is wrong.
   | login      // The command is for an owner who has logged in.
   | missing    // There's no such thing.
+  | invalid    // The draft can't be published as it is.
   | try_later  // The server can't do it now, and nothing was changed.
   | unsure     // The change may or may not have been saved.
 

@@ -1,0 +1,50 @@
+// A small menu that several modules' tests share.
+import json { Json }
+import ./menu { Dish, Menu }
+import ./names { Name }
+import ./options { Group }
+import ./pantry { Ingredient }
+
+pub data Sample {
+  ingredients: Map<Name, Ingredient>,
+  groups: Map<Name, Group>,
+  dishes: Map<Name, Dish>,
+}
+
+pub Sample is Json
+
+pub fn Sample.menu(self) -> Menu { Menu(@ingredients, @groups, @dishes) }
+
+pub fn bistro() -> Sample { json.decode_strict<Sample>(bistro_json) }
+
+const bistro_json = `
+  {
+    "ingredients": {
+      "beef": "basic", "egg": "basic", "lettuce": "basic", "milk": "basic", "oil": "basic",
+      "potato": "basic", "sesame": "basic", "tomato": "basic", "wheat": "basic",
+      "aioli": {"recipe": ["mayonnaise"]},
+      "brioche": {"recipe": ["wheat", "milk"]},
+      "mayonnaise": {"recipe": ["egg", "oil"]},
+      "spice-mix": "unknown"
+    },
+    "groups": {
+      "bun": {"min": 1, "max": 1, "options": [
+        {"name": "brioche", "contains": ["brioche"]},
+        {"name": "wrap", "contains": ["lettuce"], "price": 100, "swap": true}
+      ]},
+      "sauce": {"min": 1, "max": 1, "options": [
+        {"name": "aioli", "contains": ["aioli"], "price": 20},
+        {"name": "secret", "contains": ["spice-mix"]},
+        {"name": "salsa", "contains": ["tomato"], "price": 50, "swap": true}
+      ]}
+    },
+    "dishes": {
+      "burger": {"title": "House burger", "price": 900, "mealtimes": ["lunch", "dinner"],
+        "contains": ["beef"], "groups": ["bun", "sauce"], "max_swaps": 1},
+      "curry": {"price": 800, "mealtimes": ["dinner"], "contains": ["potato", "spice-mix"]},
+      "fries": {"price": 400, "mealtimes": ["lunch", "dinner"], "contains": ["potato", "oil"],
+        "groups": ["sauce"]},
+      "omelet": {"price": 600, "mealtimes": ["breakfast", "lunch"], "contains": ["egg"]}
+    }
+  }
+  `
