@@ -49,7 +49,7 @@ pub fn Pantry.is_known(self, name: Name) -> Bool {
 }
 
 // Whether nothing is unknown or excluded, from this ingredient down through `depth` recipes.
-pub spec fn Pantry.is_safe_to_depth(self, name: Name, excluded: Set<Name>, depth: Int) -> Bool {
+pub spec fn Pantry.is_safe_to_depth(self, name: Name, excluded: [Name], depth: Int) -> Bool {
   decreases depth
 
   ingredient = @ingredients.get(name) else return false
@@ -59,14 +59,15 @@ pub spec fn Pantry.is_safe_to_depth(self, name: Name, excluded: Set<Name>, depth
 
 pub spec data Depth { levels: Int }  // Unlike an Int in code, this has no limit.
 
-pub spec fn Pantry.is_safe(self, name: Name, excluded: Set<Name>) -> Bool {
+pub spec fn Pantry.is_safe(self, name: Name, excluded: [Name]) -> Bool {
   every depth: Depth { @is_safe_to_depth(name, excluded, depth.levels) }
 }
 
 // Returns the ingredients that a diner with these exclusions may be served.
-pub fn Pantry.suitable(self, excluded: Set<Name>) -> Set<Name> {
+pub fn Pantry.suitable(self, excluded: [Name]) -> Set<Name> {
   claim every name: Name { result.has(name) == @is_safe(name, excluded) }
 
+  exclusions = Set.of(excluded)
   var suitable = Set<Name>()
   for at in 0..@ingredients.size {
     invariant every name: Name {
@@ -77,7 +78,7 @@ pub fn Pantry.suitable(self, excluded: Set<Name>) -> Set<Name> {
     name = @ingredients.key_at(at)
     ingredient = @ingredients.value_at(at)
     proof safe_by_parts(self, name, excluded)
-    if ingredient is :unknown or excluded.has(name) { continue }
+    if ingredient is :unknown or exclusions.has(name) { continue }
     if ingredient.parts().all(part => suitable.has(part)) { suitable.add(name) }
   }
 
@@ -86,7 +87,7 @@ pub fn Pantry.suitable(self, excluded: Set<Name>) -> Set<Name> {
 
 // ## Lemmas
 
-proof fn safe_is_listed(pantry: Pantry, name: Name, excluded: Set<Name>) {
+proof fn safe_is_listed(pantry: Pantry, name: Name, excluded: [Name]) {
   about pantry.is_safe(name, excluded)
   claim if pantry.is_safe(name, excluded) { pantry.is_known(name) and not excluded.has(name) }
 
@@ -95,7 +96,7 @@ proof fn safe_is_listed(pantry: Pantry, name: Name, excluded: Set<Name>) {
   }
 }
 
-proof fn safe_by_parts(pantry: Pantry, name: Name, excluded: Set<Name>) {
+proof fn safe_by_parts(pantry: Pantry, name: Name, excluded: [Name]) {
   require pantry.ingredients.has(name)
   claim pantry.is_safe(name, excluded)
     == (pantry.is_known(name)

@@ -1,7 +1,7 @@
 fn pantry_of(text: Str) -> Pantry { Pantry(json.decode_strict<Map<Name, Ingredient>>(text)) }
 
 fn Pantry.suitable_names(self, excluded: [Name]) -> List<Name> {
-  @suitable(Set.of(excluded)).keys().sorted()
+  @suitable(excluded).keys().sorted()
 }
 
 const satay = `

@@ -1,0 +1,180 @@
+// Finds the cheapest order of a dish that suits a diner. The rules that it's proved to obey are
+// at the end.
+import json { Json }
+import ./menu { Dish, Mealtime, Menu, Price, Title }
+import ./names { Name }
+import ./options { Choice, Group, Pick }
+import ./rejection { Rejection }
+import ./swaps
+
+pub type Budget = Int where it >= 0
+
+// `exclude` has no default, so that a website can't lose a diner's exclusions by leaving it out.
+pub data Wishes { exclude: List<Name>, budget: Budget, mealtime: Mealtime }
+
+pub Wishes is Json
+
+pub data GroupPicks { group: Name, picks: List<Pick> }
+
+pub data Order {
+  dish: Name,
+  title: Title?,
+  price: Int,
+  base_price: Price,
+  choices: List<GroupPicks>,
+}
+
+pub Order is Json
+
+// One diner's view of one menu, with the work that all its dishes share already done.
+pub type Search {
+  pub readonly menu: Frozen<Menu>,
+  pub readonly wishes: Wishes,
+  suitable: Set<Name>,
+  choices: Map<Name, List<Choice>>,  // by group
+}
+  claim every name in @suitable { @menu.pantry.is_safe(name, @wishes.exclude) }
+  claim are_permitted(@choices, @menu.groups, @suitable)
+
+// Fails if an exclusion isn't in the pantry. It may be a misspelling, which would exclude nothing.
+pub fn Search.new(take menu: Frozen<Menu>, take wishes: Wishes) -> Search {
+  claim succeeds == every name in wishes.exclude { menu.pantry.ingredients.has(name) }
+  claim if succeeds { identical(result.menu, menu) and result.wishes == wishes }
+
+  unlisted = wishes.exclude.filter(name => not menu.pantry.ingredients.has(name))
+  if not unlisted.is_empty() {
+    fail Rejection(:unlisted, "the menu doesn't list these ingredients: {unlisted.join(", ")}")
+  }
+
+  suitable = menu.pantry.suitable(wishes.exclude)
+  Search { choices: choices_by_group(menu.groups, suitable), suitable, menu, wishes }
+}
+
+fn choices_by_group(groups: Map<Name, Group>, suitable: Set<Name>) -> Map<Name, List<Choice>> {
+  claim are_permitted(result, groups, suitable)
+
+  var choices = Map<Name, List<Choice>>()
+  for name, group in groups { choices[name] = group.cheapest_choices(suitable) }
+  choices
+}
+
+// Returns none if the menu has no such dish, or no order of it suits the diner.
+pub fn Search.cheapest_order(self, name: Name) -> Order? {
+  claim if result is some(order) { order.dish == name and is_right(order, @menu, @wishes) }
+
+  dish = try @menu.dishes.get(name)
+  if not dish.mealtimes.has(@wishes.mealtime) { return none }
+  if not dish.contains.all(ingredient => @suitable.has(ingredient)) { return none }
+
+  mix = try swaps.cheapest_mix(dish.groups.map(group => @choices[group][..]), dish.max_swaps)
+  price = dish.price + mix.sum(choice => choice.price)
+  if price > @wishes.budget { return none }
+
+  choices =
+    List.filled_by(mix.size, at => GroupPicks { group: dish.groups[at], picks: mix[at].picks })
+  order = Order { dish: name, title: dish.title, price, base_price: dish.price, choices }
+
+  spec excluded = @wishes.exclude
+  prove every at, choice in order.choices {
+    @menu.groups.has(choice.group) and @choices[choice.group].has(mix[at])
+  }
+
+  prove every choice in order.choices {
+    @menu.groups.get(choice.group) is some(group) and group.permits(choice.picks, @suitable)
+  }
+
+  prove every choice in order.choices {
+    are_safe(choice.picks, @menu.groups[choice.group], @menu, excluded)
+  } by {
+    permitted_picks_are_safe(choice.picks, @menu.groups[choice.group], @menu, excluded, @suitable)
+  }
+
+  prove is_safe(order, dish, @menu, excluded)
+  prove obeys_limits(order, dish, @menu)
+  prove adds_up(order, dish)
+  order
+}
+
+// ## What's proved of every order
+
+pub spec fn is_right(order: Order, menu: Menu, wishes: Wishes) -> Bool {
+  dish = menu.dishes.get(order.dish) else return false
+  is_safe(order, dish, menu, wishes.exclude)
+    and obeys_limits(order, dish, menu)
+    and adds_up(order, dish)
+    and order.price <= wishes.budget
+    and dish.mealtimes.has(wishes.mealtime)
+}
+
+// Nothing that the kitchen would put on the plate is excluded or unknown, at any depth.
+spec fn is_safe(order: Order, dish: Dish, menu: Menu, excluded: [Name]) -> Bool {
+  (every name in dish.contains { menu.pantry.is_safe(name, excluded) })
+    and every choice in order.choices {
+      menu.groups.get(choice.group) is some(group) and are_safe(choice.picks, group, menu, excluded)
+    }
+}
+
+// The kitchen goes by the options' names alone.
+spec fn are_safe(picks: [Pick], group: Group, menu: Menu, excluded: [Name]) -> Bool {
+  every option in group.options {
+    if picks.any(pick => pick.option == option.name) {
+      every name in option.contains { menu.pantry.is_safe(name, excluded) }
+    }
+  }
+}
+
+// The order answers each of the dish's groups, with the right number of that group's own options,
+// and has no more swaps than the dish allows.
+spec fn obeys_limits(order: Order, dish: Dish, menu: Menu) -> Bool {
+  order.choices.size == dish.groups.size
+    and (every at, choice in order.choices {
+      choice.group == dish.groups[at]
+        and menu.groups.get(choice.group) is some(group)
+        and group.min <= choice.picks.size <= group.max
+        and every pick in choice.picks {
+          is_listed(pick, group) and choice.picks.count_of(pick) == 1
+        }
+    })
+    and order.choices.sum(choice => choice.picks.count(pick => pick.swap)) <= dish.max_swaps
+}
+
+spec fn is_listed(pick: Pick, group: Group) -> Bool {
+  any option in group.options {
+    option.name == pick.option and option.price == pick.price and option.swap == pick.swap
+  }
+}
+
+spec fn adds_up(order: Order, dish: Dish) -> Bool {
+  order.base_price == dish.price
+    and order.price
+      == dish.price + order.choices.sum(choice => choice.picks.sum(pick => pick.price))
+}
+
+spec fn are_permitted(
+  choices: Map<Name, List<Choice>>,
+  groups: Map<Name, Group>,
+  suitable: Set<Name>,
+) -> Bool {
+  every name, group in groups {
+    choices.get(name) is some(list)
+      and every choice in list { group.permits(choice.picks, suitable) }
+  }
+}
+
+proof fn permitted_picks_are_safe(
+  picks: [Pick],
+  group: Group,
+  menu: Menu,
+  excluded: [Name],
+  suitable: Set<Name>,
+) {
+  require group.permits(picks, suitable)
+  require every name in suitable { menu.pantry.is_safe(name, excluded) }
+  claim are_safe(picks, group, menu, excluded)
+
+  prove every a in group.options {
+    every b in group.options {
+      if a.name == b.name { a == b }
+    }
+  }
+}
