@@ -53,14 +53,37 @@ test "a draft is private to its restaurant" {
   with_server(() => {
     log_in("luigi", "luigi")
     log_in("mei", "mei")
-    expect send("luigi", `PUT ingredient pesto {"recipe":["basil"]}`) == "OK"
+    expect send("luigi", `PUT ingredient pesto {"recipe":["basil"]}`) == "OK 1"
     expect send("mei", "GET ingredient pesto") == `ERR missing "the draft has no ingredient pesto"`
-    expect send("mei", `PUT ingredient pesto "unknown"`) == "OK"
-    for request in ["GET ingredient pesto", `PUT ingredient pesto "basic"`] {
+    expect send("mei", `PUT ingredient pesto "unknown"`) == "OK 1"
+    for request in [
+      "GET ingredient pesto",
+      `PUT ingredient pesto "basic"`,
+      "DELETE ingredient pesto",
+      "DRAFT",
+    ] {
       expect send("diner", request) == `ERR login "log in first"`
     }
 
     expect send("luigi", "GET ingredient pesto") == `OK {"recipe":["basil"]}`
+  })
+}
+
+test "each edit of an ingredient, a group or a dish makes a new revision" {
+  group = `{"min":0,"max":1,"options":[{"name":"egg","contains":["egg"],"price":50,"swap":false}]}`
+  dish = `{"price":700,"mealtimes":["lunch"],"contains":["rice"],"groups":["egg"],"max_swaps":2}`
+  with_server(() => {
+    log_in("owner", "mei")
+    expect send("owner", `PUT ingredient rice "basic"`) == "OK 1"
+    expect send("owner", `PUT ingredient egg "basic"`) == "OK 2"
+    expect send("owner", "PUT group egg {group}") == "OK 3"
+    expect send("owner", "PUT dish rice {dish}") == "OK 4"
+    expect send("owner", "DELETE ingredient rice") == "OK 5"
+    expect send("owner", "DELETE ingredient rice").starts_with("ERR missing ")
+    expect send("owner", "GET group egg") == "OK {group}"
+    expect send("owner", "GET dish rice") == "OK {dish}"
+    expect send("owner", "DRAFT")
+      == `OK {"revision":5,"ingredients":["egg"],"groups":["egg"],"dishes":["rice"]}`
   })
 }
 
@@ -71,6 +94,9 @@ test "a malformed edit is rejected, and the connection goes on" {
       `PUT ingredient Pesto "basic"`,
       `PUT sauce pesto "basic"`,
       `PUT ingredient pesto`,
+      `PUT dish pasta {"price":1,"mealtimes":[],"contains":[],"contain":["egg"]}`,
+      "DELETE ingredient pesto basil",
+      "DRAFT mei",
       `PUT ingredient pesto {"recipe":[]}`,
       `PUT ingredient pesto {"recipe":["Pine Nut"]}`,
       `PUT ingredient pesto {"recipe":["basil"],"recipe":["oil"]}`,
@@ -85,7 +111,7 @@ test "a malformed edit is rejected, and the connection goes on" {
 test "a confirmed edit survives a power failure" {
   with_server(() => {
     log_in("before", "luigi")
-    expect send("before", `PUT ingredient basil "basic"`) == "OK"
+    expect send("before", `PUT ingredient basil "basic"`) == "OK 1"
     power_loss()
     start([])
     log_in("after", "luigi")

@@ -1,12 +1,16 @@
 // Parses a line into a request. README.md lists the commands.
 import json { Json }
+import ./entries { Entry, Kind }
 import ./names { Name }
 import ./rejection { Rejection }
-import ./state { Entry, Kind }
 
 pub type Request = login(token: Text) | owner(OwnerRequest)
 
-pub type OwnerRequest = put(name: Name, entry: Entry) | get(kind: Kind, name: Name)
+pub type OwnerRequest =
+  | put(name: Name, entry: Entry)
+  | get(kind: Kind, name: Name)
+  | delete(kind: Kind, name: Name)
+  | outline
 
 pub fn parse(line: [u8]) -> Request {
   text = line.utf8() else fail Rejection(:command, "that isn't UTF-8")
@@ -21,6 +25,14 @@ pub fn parse(line: [u8]) -> Request {
     "GET" => {
       (kind, name) = next_word(arguments)
       :owner(:get(parse_kind(kind), parse_name(name)))
+    }
+    "DELETE" => {
+      (kind, name) = next_word(arguments)
+      :owner(:delete(parse_kind(kind), parse_name(name)))
+    }
+    "DRAFT" => {
+      if not arguments.is_empty() { fail Rejection(:bad, "DRAFT takes no arguments") }
+      :owner(:outline)
     }
     else => fail Rejection(:command, "there's no such command")
   }
@@ -40,9 +52,12 @@ fn parse_kind(word: Str) -> Kind {
     else fail Rejection(:bad, "the kinds are: {Kind.all.map(kind => kind.name).join(", ")}")
 }
 
+// allow(mass-assignment): an owner is meant to set every field of an entry.
 fn parse_entry(kind: Kind, body: Str) -> Entry {
   match kind {
     :ingredient => :ingredient(parse_json(body))
+    :group => :group(parse_json(body))
+    :dish => :dish(parse_json(body))
   }
 }
 

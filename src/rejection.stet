@@ -7,6 +7,7 @@ pub type Reason =
   | token      // The token is wrong.
   | login      // The command is for an owner who has logged in.
   | missing    // There's no such thing.
+  | quota      // The draft would be too large.
   | invalid    // The draft can't be published as it is.
   | unlisted   // The diner excluded an ingredient that the menu doesn't list.
   | try_later  // The server can't do it now, and nothing was changed.

@@ -1,4 +1,5 @@
 // Handles one connection. A write gets its reply only once it's on disk.
+import json
 import net
 import tasks
 import server/config
@@ -63,10 +64,9 @@ fn Session.respond(edit self, line: [u8], socket: net.Conn, tokens: config.Token
 fn respond_to_owner(owner: Owner, request: OwnerRequest) -> Text {
   match request {
     :get(kind, name) => "OK {database.state().get(owner, kind, name).to_json()}"
-    :put(name, entry) => change(state => {
-      state.put(owner, name, entry)
-      "OK"
-    })
+    :outline => "OK {json.encode(database.state().outline(owner))}"
+    :put(name, entry) => change(state => "OK {state.put(owner, name, entry)}")
+    :delete(kind, name) => change(state => "OK {state.delete(owner, kind, name)}")
   }
 }
 

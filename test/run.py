@@ -49,7 +49,7 @@ def check_bad_setting():
 
 def check_restart():
     with server():
-        assert owner().send('PUT ingredient basil "basic"') == "OK"
+        assert owner().send('PUT ingredient basil "basic"') == "OK 1"
     with server():
         assert owner().send("GET ingredient basil") == 'OK "basic"'
 
