@@ -1,6 +1,7 @@
 // The things that a draft is made of.
 import json
-import ./menu { Dish }
+import ./menu { Dish, Menu }
+import ./names { Name }
 import ./options { Group }
 import ./pantry { Ingredient }
 
@@ -27,4 +28,28 @@ pub fn Entry.to_json(self) -> Text {
     :group(group) => json.encode(group)
     :dish(dish) => json.encode(dish)
   }
+}
+
+pub fn to_menu(take entries: List<(Name, Entry)>) -> Menu {
+  var ingredients = Map<Name, Ingredient>(), groups = Map<Name, Group>(), dishes = Map<Name, Dish>()
+  for (name, entry) in take entries {
+    match take entry {
+      :ingredient(ingredient) => ingredients[name] = ingredient
+      :group(group) => groups[name] = group
+      :dish(dish) => dishes[name] = dish
+    }
+  }
+
+  Menu(ingredients, groups, dishes)
+}
+
+pub fn of_menu(source: Menu) -> List<(Name, Entry)> {
+  var entries = List<(Name, Entry)>()
+  for name, ingredient in source.pantry.ingredients {
+    entries.push((name, :ingredient(ingredient)))
+  }
+
+  for name, group in source.groups { entries.push((name, :group(group))) }
+  for name, dish in source.dishes { entries.push((name, :dish(dish))) }
+  entries
 }

@@ -1,4 +1,5 @@
 // These tests run the real main on a simulated network, disk and clock.
+import tasks
 import server/scenarios {
   checkpoint, power_loss, send_sigterm, start, write_bytes, write_bytes_until,
 }
@@ -61,6 +62,8 @@ test "a draft is private to its restaurant" {
       `PUT ingredient pesto "basic"`,
       "DELETE ingredient pesto",
       "DRAFT",
+      "PUBLISH 1",
+      "DISCARD 1",
     ] {
       expect send("diner", request) == `ERR login "log in first"`
     }
@@ -97,6 +100,8 @@ test "a malformed edit is rejected, and the connection goes on" {
       `PUT dish pasta {"price":1,"mealtimes":[],"contains":[],"contain":["egg"]}`,
       "DELETE ingredient pesto basil",
       "DRAFT mei",
+      "PUBLISH",
+      "DISCARD -1",
       `PUT ingredient pesto {"recipe":[]}`,
       `PUT ingredient pesto {"recipe":["Pine Nut"]}`,
       `PUT ingredient pesto {"recipe":["basil"],"recipe":["oil"]}`,
@@ -116,5 +121,79 @@ test "a confirmed edit survives a power failure" {
     start([])
     log_in("after", "luigi")
     expect send("after", "GET ingredient basil") == `OK "basic"`
+  })
+}
+
+// ## Publishing
+
+test "diners see a draft only once it's published, and all of it then" {
+  with_server(() => {
+    log_in("owner", "luigi")
+    expect send("owner", `PUT ingredient pesto {"recipe":["basil","oil"]}`) == "OK 1"
+    expect send("owner", `PUT ingredient basil "basic"`) == "OK 2"
+    expect send("diner", "INGREDIENTS luigi") == `ERR missing "luigi has no published menu"`
+    for _ in 0..2 {
+      expect send("owner", "PUBLISH 2") == `OK {"revision":2,"unknown":["oil"]}`
+    }
+
+    expect send("owner", `PUT ingredient oil "basic"`) == "OK 3"
+    expect send("diner", "INGREDIENTS luigi") == `OK {"revision":2,"ingredients":["basil","pesto"]}`
+    expect send("diner", "INGREDIENTS mei").starts_with("ERR missing ")
+  })
+}
+
+test "a draft that doesn't fit together leaves the menu as it was, and can be discarded" {
+  with_server(() => {
+    log_in("owner", "luigi")
+    expect send("owner", `PUT ingredient stock "basic"`) == "OK 1"
+    expect send("owner", "PUBLISH 1").starts_with("OK ")
+    expect send("owner", `PUT ingredient salt "basic"`) == "OK 2"
+    expect send("owner", `PUT ingredient stock {"recipe":["salt","stock"]}`) == "OK 3"
+    expect send("owner", "PUBLISH 3") == `ERR invalid "these recipes contain themselves: stock"`
+    expect send("diner", "INGREDIENTS luigi") == `OK {"revision":1,"ingredients":["stock"]}`
+
+    expect send("owner", "DISCARD 2") == `ERR conflict "the draft is at revision 3"`
+    expect send("owner", "DISCARD 3") == "OK 4"
+    expect send("owner", "GET ingredient stock") == `OK "basic"`
+    expect send("owner", "GET ingredient salt").starts_with("ERR missing ")
+  })
+}
+
+test "an owner never publishes an edit that someone else makes at the same time" {
+  with_server(() => {
+    for connection in ["ann", "bo"] { log_in(connection, "luigi") }
+    expect send("ann", `PUT ingredient salt "basic"`) == "OK 1"
+    (publishing, editing) = simulate(
+      only: [],
+      () => tasks.all(
+        () => send("ann", "PUBLISH 1"),
+        () => send("bo", `PUT ingredient oil "basic"`),
+      ),
+    )
+
+    expect editing == "OK 2"
+    expect (publishing, send("diner", "INGREDIENTS luigi")) is (
+      `OK {"revision":1,"unknown":[]}`,
+      `OK {"revision":1,"ingredients":["salt"]}`,
+    ) | (`ERR conflict "the draft is at revision 2"`, `ERR missing "luigi has no published menu"`)
+  })
+}
+
+// This runs many times, with a crash, a power loss or a bad disk at each step in turn.
+test "whatever fails, a publication happens whole or not at all, and the reply is truthful" {
+  with_server(() => {
+    log_in("owner", "luigi")
+    expect send("owner", `PUT ingredient butter "basic"`) == "OK 1"
+    expect send("owner", "PUBLISH 1").starts_with("OK ")
+    expect send("owner", "DELETE ingredient butter") == "OK 2"
+    expect send("owner", `PUT ingredient oil "basic"`) == "OK 3"
+    reply = simulate(() => send("owner", "PUBLISH 3"))
+
+    listing = send("diner", "INGREDIENTS luigi")
+    was_saved = listing == `OK {"revision":3,"ingredients":["oil"]}`
+    was_dropped = listing == `OK {"revision":1,"ingredients":["butter"]}`
+    expect was_saved or was_dropped
+    if reply.starts_with("OK ") { expect was_saved }
+    if reply.starts_with("ERR try_later ") { expect was_dropped }
   })
 }

@@ -1,5 +1,6 @@
 // Dishes, and a whole menu whose parts have been checked against each other.
 import json { Json }
+import server/store
 import ./names { Name }
 import ./options { Group }
 import ./pantry { Ingredient, Pantry }
@@ -36,6 +37,8 @@ pub type Menu {
   where every _, dish in dishes {
     every group in dish.groups { groups.has(group) }
   }
+
+pub Menu is store.Row
 
 // Fails if the parts don't fit together. A missing ingredient is allowed, and counts as unknown.
 pub fn Menu.new(

@@ -4,13 +4,15 @@ import ./entries { Entry, Kind }
 import ./names { Name }
 import ./rejection { Rejection }
 
-pub type Request = login(token: Text) | owner(OwnerRequest)
+pub type Request = login(token: Text) | owner(OwnerRequest) | ingredients(restaurant: Name)
 
 pub type OwnerRequest =
   | put(name: Name, entry: Entry)
   | get(kind: Kind, name: Name)
   | delete(kind: Kind, name: Name)
   | outline
+  | publish(revision: Int)
+  | discard(revision: Int)
 
 pub fn parse(line: [u8]) -> Request {
   text = line.utf8() else fail Rejection(:command, "that isn't UTF-8")
@@ -34,6 +36,9 @@ pub fn parse(line: [u8]) -> Request {
       if not arguments.is_empty() { fail Rejection(:bad, "DRAFT takes no arguments") }
       :owner(:outline)
     }
+    "PUBLISH" => :owner(:publish(parse_revision(arguments)))
+    "DISCARD" => :owner(:discard(parse_revision(arguments)))
+    "INGREDIENTS" => :ingredients(parse_name(arguments))
     else => fail Rejection(:command, "there's no such command")
   }
 }
@@ -45,6 +50,10 @@ fn next_word(text: Str) -> (Str, Str) {
 
 fn parse_name(word: Str) -> Name {
   Name.of(word) else fail Rejection(:bad, "a name is 1 to 64 of a-z, 0-9 and -")
+}
+
+fn parse_revision(word: Str) -> Int {
+  word.parse_digits(10) else fail Rejection(:bad, "give the draft's revision")
 }
 
 fn parse_kind(word: Str) -> Kind {

@@ -8,6 +8,7 @@ pub type Reason =
   | login      // The command is for an owner who has logged in.
   | missing    // There's no such thing.
   | quota      // The draft would be too large.
+  | conflict   // The draft has been edited since the revision that the owner named.
   | invalid    // The draft can't be published as it is.
   | unlisted   // The diner excluded an ingredient that the menu doesn't list.
   | try_later  // The server can't do it now, and nothing was changed.

@@ -1,11 +1,12 @@
 // Handles one connection. A write gets its reply only once it's on disk.
-import json
+import json { Json }
 import net
 import tasks
 import server/config
 import server/listener
 import server/rules
 import ./login { Owner }
+import ./names { Name }
 import ./protocol { OwnerRequest }
 import ./rejection { Rejection }
 import ./state { database, State }
@@ -20,6 +21,9 @@ pub const options: listener.Options = listener.Options {
   memory_per_connection: 4 * max_line_size,
   limits: tasks.Limits { cpu: :per_slice(10s), memory: 256 << 20 },
 }
+
+data PublishReply is Json { revision: Size, unknown: List<Name> }
+data IngredientsReply is Json { revision: Size, ingredients: List<Name> }
 
 // What the server remembers about a connection.
 type Session { owner: Owner? = none }
@@ -58,6 +62,11 @@ fn Session.respond(edit self, line: [u8], socket: net.Conn, tokens: config.Token
       "OK {owner.restaurant}"
     }
     :owner(request) => respond_to_owner(@owner else fail Rejection(:login, "log in first"), request)
+    :ingredients(restaurant) => {
+      published = database.state().published(restaurant)
+      ingredients = published.menu.pantry.ingredients.keys().sorted()
+      "OK {json.encode(IngredientsReply { revision: published.revision, ingredients })}"
+    }
   }
 }
 
@@ -67,6 +76,11 @@ fn respond_to_owner(owner: Owner, request: OwnerRequest) -> Text {
     :outline => "OK {json.encode(database.state().outline(owner))}"
     :put(name, entry) => change(state => "OK {state.put(owner, name, entry)}")
     :delete(kind, name) => change(state => "OK {state.delete(owner, kind, name)}")
+    :discard(revision) => change(state => "OK {state.discard(owner, revision)}")
+    :publish(revision) => change(state => {
+      unknown = state.publish(owner, revision).menu.unknown_ingredients()
+      "OK {json.encode(PublishReply { revision, unknown })}"
+    })
   }
 }
 
