@@ -1,8 +1,12 @@
 // These tests run the real main on a simulated network, disk and clock.
+import json
 import tasks
 import server/scenarios {
   checkpoint, power_loss, send_sigterm, start, write_bytes, write_bytes_until,
 }
+import ./cursor { Page }
+import ./entries
+import ./samples
 
 with scenarios
 
@@ -20,6 +24,30 @@ fn send(connection: Str, request: Str) -> Text {
 
 fn log_in(connection: Str, restaurant: Str) {
   expect send(connection, "LOGIN {restaurant}-0123456789abcdef") == "OK {restaurant}"
+}
+
+// Logs in on the connection "owner", and publishes the sample menu as luigi's revision 19.
+fn publish_bistro() {
+  log_in("owner", "luigi")
+  for (name, entry) in entries.of_menu(samples.bistro().menu()) {
+    expect send("owner", "PUT {entry.kind().name} {name} {entry.to_json()}").starts_with("OK ")
+  }
+
+  expect send("owner", "PUBLISH 19") == `OK {"revision":19,"unknown":["spice-mix"]}`
+}
+
+fn search_without(connection: Str, ingredient: Str) -> Text {
+  send(
+    connection,
+    `SEARCH luigi {"budget":2000,"mealtime":"lunch","exclude":["` + ingredient + `"]}`,
+  )
+}
+
+// Returns the dishes on the next page, or the reply if it isn't a page.
+fn next_dishes(connection: Str, size: Int) -> Text {
+  reply = send(connection, "NEXT {size}")
+  page = json.decode_strict<Page>(reply.strip_prefix("OK ") else return reply)
+  page.orders.map(order => order.dish).join(" ")
 }
 
 // ## Connections
@@ -195,5 +223,56 @@ test "whatever fails, a publication happens whole or not at all, and the reply i
     expect was_saved or was_dropped
     if reply.starts_with("OK ") { expect was_saved }
     if reply.starts_with("ERR try_later ") { expect was_dropped }
+  })
+}
+
+// ## Searching
+
+test "a page shows each order's choices and prices, even after a power failure" {
+  with_server(() => {
+    publish_bistro()
+    power_loss()
+    start([])
+    expect search_without("diner", "egg") == "OK 19"
+    expect send("diner", "NEXT 1")
+      == `OK {"revision":19,"orders":[{"dish":"burger","title":"House burger","price":950,`
+        + `"base_price":900,"choices":[`
+        + `{"group":"bun","picks":[{"option":"brioche","price":0,"swap":false}]},`
+        + `{"group":"sauce","picks":[{"option":"salsa","price":50,"swap":true}]}]}],"more":true}`
+    expect next_dishes("diner", 100) == "fries"
+    expect send("diner", "NEXT") == `OK {"revision":19,"orders":[],"more":false}`
+  })
+}
+
+test "each connection has its own search, and none sees the draft" {
+  with_server(() => {
+    publish_bistro()
+    expect send("owner", "DELETE dish omelet") == "OK 20"
+    expect search_without("ann", "beef") == "OK 19"
+    expect search_without("bo", "potato") == "OK 19"
+    expect next_dishes("ann", 1) == "fries"
+    expect next_dishes("bo", 5) == "burger omelet"
+    expect send("ann", "NEXT {each("0", "101", "-1", "x")}").starts_with("ERR bad ")
+    expect next_dishes("ann", 5) == "omelet"
+    expect next_dishes("cy", 5) == `ERR no_search "send SEARCH first"`
+  })
+}
+
+test "a search that's rejected doesn't leave the previous one to answer for it" {
+  (arguments, reason) = each(
+    (`luigi {"exclude":["eggs"],"budget":2000,"mealtime":"lunch"}`, "unlisted"),
+    (`luigi {"exclude":["Egg"],"budget":2000,"mealtime":"lunch"}`, "bad"),
+    (`luigi {"exclude":[],"excludes":["egg"],"budget":2000,"mealtime":"lunch"}`, "bad"),
+    (`luigi {"exclude":["egg"],"exclude":[],"budget":2000,"mealtime":"lunch"}`, "bad"),
+    (`luigi {"exclude":null,"budget":2000,"mealtime":"lunch"}`, "bad"),
+    (`luigi {"budget":2000,"mealtime":"lunch"}`, "bad"),
+    (`luigi {"exclude":["egg"],"budget":-1,"mealtime":"lunch"}`, "bad"),
+    (`mei {"exclude":["egg"],"budget":2000,"mealtime":"lunch"}`, "missing"),
+  )
+  with_server(() => {
+    publish_bistro()
+    expect search_without("diner", "milk") == "OK 19"
+    expect send("diner", "SEARCH {arguments}").starts_with("ERR {reason} ")
+    expect next_dishes("diner", 5) == `ERR no_search "send SEARCH first"`
   })
 }

@@ -1,10 +1,19 @@
 // Parses a line into a request. README.md lists the commands.
 import json { Json }
+import ./cursor { PageSize }
 import ./entries { Entry, Kind }
 import ./names { Name }
 import ./rejection { Rejection }
+import ./search { Wishes }
 
-pub type Request = login(token: Text) | owner(OwnerRequest) | ingredients(restaurant: Name)
+const default_page_size = 20
+
+pub type Request =
+  | login(token: Text)
+  | owner(OwnerRequest)
+  | ingredients(restaurant: Name)
+  | search(restaurant: Name, wishes: Wishes)
+  | next(size: PageSize)
 
 pub type OwnerRequest =
   | put(name: Name, entry: Entry)
@@ -39,9 +48,17 @@ pub fn parse(line: [u8]) -> Request {
     "PUBLISH" => :owner(:publish(parse_revision(arguments)))
     "DISCARD" => :owner(:discard(parse_revision(arguments)))
     "INGREDIENTS" => :ingredients(parse_name(arguments))
+    "SEARCH" => {
+      (restaurant, wishes) = next_word(arguments)
+      :search(parse_name(restaurant), parse_json(wishes))
+    }
+    "NEXT" => :next(if arguments.is_empty() { default_page_size } else { parse_size(arguments) })
     else => fail Rejection(:command, "there's no such command")
   }
 }
+
+// Whether the line asks for a search, even one that `parse` rejects.
+pub fn is_search(line: [u8]) -> Bool { line.utf8() is some(text) and next_word(text).0 == "SEARCH" }
 
 fn next_word(text: Str) -> (Str, Str) {
   (word, rest) = text.trim().cut(' ')
@@ -54,6 +71,11 @@ fn parse_name(word: Str) -> Name {
 
 fn parse_revision(word: Str) -> Int {
   word.parse_digits(10) else fail Rejection(:bad, "give the draft's revision")
+}
+
+fn parse_size(word: Str) -> PageSize {
+  if word.parse_digits(10) is some(number) and PageSize.of(number) is some(size) { return size }
+  fail Rejection(:bad, "a page has 1 to {cursor.max_page_size} dishes")
 }
 
 fn parse_kind(word: Str) -> Kind {

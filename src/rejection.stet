@@ -11,6 +11,7 @@ pub type Reason =
   | conflict   // The draft has been edited since the revision that the owner named.
   | invalid    // The draft can't be published as it is.
   | unlisted   // The diner excluded an ingredient that the menu doesn't list.
+  | no_search  // The connection has no search to go on with.
   | try_later  // The server can't do it now, and nothing was changed.
   | unsure     // The change may or may not have been saved.
 

@@ -37,15 +37,18 @@ pub type Search {
   claim are_permitted(@choices, @menu.groups, @suitable)
 
 // Fails if an exclusion isn't in the pantry. It may be a misspelling, which would exclude nothing.
-pub fn Search.new(take menu: Frozen<Menu>, take wishes: Wishes) -> Search {
-  claim succeeds == every name in wishes.exclude { menu.pantry.ingredients.has(name) }
-  claim if succeeds { identical(result.menu, menu) and result.wishes == wishes }
-
+pub fn check_exclusions(menu: Menu, wishes: Wishes) {
   unlisted = wishes.exclude.filter(name => not menu.pantry.ingredients.has(name))
   if not unlisted.is_empty() {
     fail Rejection(:unlisted, "the menu doesn't list these ingredients: {unlisted.join(", ")}")
   }
+}
 
+pub fn Search.new(take menu: Frozen<Menu>, take wishes: Wishes) -> Search {
+  claim succeeds == every name in wishes.exclude { menu.pantry.ingredients.has(name) }
+  claim if succeeds { identical(result.menu, menu) and result.wishes == wishes }
+
+  check_exclusions(menu, wishes)
   suitable = menu.pantry.suitable(wishes.exclude)
   Search { choices: choices_by_group(menu.groups, suitable), suitable, menu, wishes }
 }

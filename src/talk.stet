@@ -1,10 +1,12 @@
 // Handles one connection. A write gets its reply only once it's on disk.
+import cores
 import json { Json }
 import net
 import tasks
 import server/config
 import server/listener
 import server/rules
+import ./cursor { Cursor, Page, PageSize }
 import ./login { Owner }
 import ./names { Name }
 import ./protocol { OwnerRequest }
@@ -18,7 +20,7 @@ pub const options: listener.Options = listener.Options {
   request_read_timeout: 30s,
   shutdown_timeout: 4s,
   files_per_connection: 0,
-  memory_per_connection: 4 * max_line_size,
+  memory_per_connection: 16 * max_line_size,  // A line of short names grows when it's parsed.
   limits: tasks.Limits { cpu: :per_slice(10s), memory: 256 << 20 },
 }
 
@@ -26,7 +28,8 @@ data PublishReply is Json { revision: Size, unknown: List<Name> }
 data IngredientsReply is Json { revision: Size, ingredients: List<Name> }
 
 // What the server remembers about a connection.
-type Session { owner: Owner? = none }
+type Session { owner: Owner? = none, search: OpenSearch? = none }
+type OpenSearch { restaurant: Name, cursor: Cursor }
 
 pub fn handle_connection(edit connection: listener.Connection, tokens: config.Tokens) {
   var session = Session {}
@@ -54,6 +57,9 @@ pub fn send_goodbye(socket: net.Conn, reason: listener.EndReason) {
 }
 
 fn Session.respond(edit self, line: [u8], socket: net.Conn, tokens: config.Tokens) -> Text {
+  // If a new search is rejected, the old one mustn't answer for it, with the old exclusions.
+  if protocol.is_search(line) { @search = none }
+
   match protocol.parse(line) {
     :login(token) => {
       @owner = none  // A failed login mustn't leave the client editing the previous restaurant.
@@ -67,7 +73,26 @@ fn Session.respond(edit self, line: [u8], socket: net.Conn, tokens: config.Token
       ingredients = published.menu.pantry.ingredients.keys().sorted()
       "OK {json.encode(IngredientsReply { revision: published.revision, ingredients })}"
     }
+    :search(restaurant, wishes) => {
+      published = database.state().published(restaurant)
+      @search = OpenSearch { restaurant, cursor: Cursor(published, wishes) }
+      "OK {published.revision}"
+    }
+    :next(size) => {
+      edit open = @search else fail Rejection(:no_search, "send SEARCH first")
+      "OK {json.encode(open.next_page(size))}"
+    }
   }
+}
+
+fn OpenSearch.next_page(edit self, size: PageSize) -> Page {
+  latest = database.state().published(@restaurant)
+
+  // A large menu takes a while, and other connections shouldn't wait for it.
+  (page, next) = cores.compute(() => @cursor.next_page(latest, size))
+    else fail Rejection(:try_later, "the server is busy")
+  @cursor = next
+  page
 }
 
 fn respond_to_owner(owner: Owner, request: OwnerRequest) -> Text {
