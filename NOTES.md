@@ -18,7 +18,7 @@ SPEC.md leaves these open. Each has the answer that the program gives today.
 3. The kitchen can make what I'm offered: it obeys the dish's option limits.
 4. The price is the sum of the order's parts, and is within my budget.
 5. I'm offered every dish that can work for my mealtime, with the cheapest choices that do.
-6. Once a correction is published, I get nothing more from the old menu, and if it changes my
-   answer I'm told to start again.
+6. If I ask for a page after a correction is published, it's never from the old menu, and if the
+   correction changes my answer I'm told to start again.
 7. Nobody else sees or edits my draft. It's published whole or not at all, and what the server has
    confirmed is never lost.

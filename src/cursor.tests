@@ -29,3 +29,45 @@ test "a page isn't followed by more if the remaining dishes are unsuitable" {
   var cursor = Cursor(published, Wishes { ..no_milk, mealtime: :dinner })
   expect cursor.turn(published, 2) == "burger fries"
 }
+
+// Reads the first page, publishes a change, and returns the rest.
+fn rest_after(change: fn(edit Sample)) -> Text {
+  var sample = bistro()
+  var cursor = Cursor(published_as(1, sample), no_milk)
+  expect cursor.turn(published_as(1, sample), 1) == "burger…"
+  change(edit sample)
+  cursor.turn(published_as(2, sample), 100) catch rejection { rejection.reason.name }
+}
+
+test "a correction restarts a search whose answer it changes" {
+  // The burger was sent already, and the omelet wasn't.
+  expect rest_after(it => { it.ingredients["beef"] = :recipe(["milk"]) }) == "restart"
+  expect rest_after(it => it.dishes["omelet"].contains.push("milk")) == "restart"
+
+  // These are under two recipes, and only change which sauce is chosen.
+  expect rest_after(it => { it.ingredients["mayonnaise"] = :recipe(["egg", "milk"]) }) == "restart"
+  expect rest_after(it => { it.ingredients["mayonnaise"] = :unknown }) == "restart"
+
+  // This makes a cheaper bun suitable.
+  expect rest_after(it => { it.ingredients["brioche"] = :recipe(["wheat"]) }) == "restart"
+}
+
+test "so does a change of price, or a dish that comes or goes" {
+  expect rest_after(it => { it.dishes["burger"].price += 1 }) == "restart"
+  expect rest_after(it => { it.dishes["another"] = it.dishes["omelet"] }) == "restart"
+  expect rest_after(it => { it.dishes.swap_remove("burger") }) == "restart"
+}
+
+test "renaming an excluded ingredient restarts a search, even if the answer is the same" {
+  expect rest_after(it => {
+    it.ingredients.swap_remove("milk")
+    it.ingredients["dairy"] = :basic
+  }) == "restart"
+}
+
+test "a search that isn't affected goes on from where it was" {
+  expect rest_after(_ => {}) == "fries omelet"
+  expect rest_after(it => { it.ingredients["beef"] = :recipe(["sesame"]) }) == "fries omelet"
+  expect rest_after(it => { it.ingredients["wheat"] = :unknown }) == "fries omelet"
+  expect rest_after(it => { it.dishes["another"] = it.dishes["curry"] }) == "fries omelet"
+}

@@ -276,3 +276,52 @@ test "a search that's rejected doesn't leave the previous one to answer for it" 
     expect next_dishes("diner", 5) == `ERR no_search "send SEARCH first"`
   })
 }
+
+// ## Corrections
+
+const restart = `ERR restart "the menu has changed, so drop these results and search again"`
+
+test "a published correction restarts the searches that it affects, even a finished one" {
+  with_server(() => {
+    publish_bistro()
+    for diner in ["ann", "bo"] { expect search_without(diner, "sesame") == "OK 19" }
+    expect search_without("cy", "milk") == "OK 19"
+    expect next_dishes("bo", 5) == "burger fries omelet"
+    expect next_dishes("cy", 1) == "burger"
+
+    expect send("owner", `PUT ingredient oil {"recipe":["sesame"]}`) == "OK 20"
+    expect next_dishes("ann", 1) == "burger"
+    expect send("owner", "PUBLISH 20").starts_with("OK ")
+    for diner in ["ann", "bo"] {
+      expect next_dishes(diner, 1) == restart
+      expect next_dishes(diner, 1).starts_with("ERR no_search ")
+    }
+
+    expect next_dishes("cy", 5) == "fries omelet"
+    expect search_without("ann", "sesame") == "OK 20"
+    expect next_dishes("ann", 5) == "burger omelet"
+  })
+}
+
+test "diners who turn a page during a correction get the old answer or a restart, and then restart" {
+  with_server(() => {
+    publish_bistro()
+    diners = ["ann", "bo", "cy"]
+    for diner in diners { expect search_without(diner, "sesame") == "OK 19" }
+    expect send("owner", `PUT ingredient oil {"recipe":["sesame"]}`) == "OK 20"
+    (publishing, pages) = simulate(
+      only: [],
+      () => tasks.all(
+        () => send("owner", "PUBLISH 20"),
+        () => tasks.map(diners, diner => next_dishes(diner, 2)),
+      ),
+    )
+
+    expect publishing.starts_with("OK ")
+    for at, page in pages {
+      if page != restart {
+        expect page == "burger fries" and next_dishes(diners[at], 2) == restart
+      }
+    }
+  })
+}

@@ -12,6 +12,7 @@ pub type Reason =
   | invalid    // The draft can't be published as it is.
   | unlisted   // The diner excluded an ingredient that the menu doesn't list.
   | no_search  // The connection has no search to go on with.
+  | restart    // A publication has changed the search's answer, and so has ended the search.
   | try_later  // The server can't do it now, and nothing was changed.
   | unsure     // The change may or may not have been saved.
 

@@ -80,7 +80,12 @@ fn Session.respond(edit self, line: [u8], socket: net.Conn, tokens: config.Token
     }
     :next(size) => {
       edit open = @search else fail Rejection(:no_search, "send SEARCH first")
-      "OK {json.encode(open.next_page(size))}"
+      page = open.next_page(size) catch rejection {
+        if rejection.reason is :restart { @search = none }
+        fail rejection
+      }
+
+      "OK {json.encode(page)}"
     }
   }
 }
