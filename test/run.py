@@ -3,10 +3,13 @@
 
 It runs in an empty folder, with the program's path in PROGRAM and a free port in PORT.
 """
+import concurrent.futures
 import contextlib
+import json
 import os
 import socket
 import subprocess
+import time
 
 PORT = int(os.environ["PORT"])
 COMMAND = [os.environ["PROGRAM"], "--listen", f"127.0.0.1:{PORT}"]
@@ -35,6 +38,29 @@ class Client:
         self.stream.flush()
         return self.stream.readline().rstrip("\n")
 
+    def ask(self, request):
+        status, _, body = self.send(request).partition(" ")
+        assert status == "OK", body
+        return json.loads(body)
+
+    def put(self, kind, name, entry):
+        return self.ask(f"PUT {kind} {name} {json.dumps(entry)}")
+
+    def search(self, *exclude):
+        wishes = {"exclude": exclude, "budget": 10**9, "mealtime": "lunch"}
+        return self.ask(f"SEARCH luigi {json.dumps(wishes)}")
+
+    def all_orders(self):
+        page = self.ask("NEXT 100")
+        return page["orders"] + (self.all_orders() if page["more"] else [])
+
+
+@contextlib.contextmanager
+def timed(label):
+    start = time.monotonic()
+    yield
+    print(f"{label}: {time.monotonic() - start:.3f} s")
+
 
 def owner():
     client = Client()
@@ -54,5 +80,74 @@ def check_restart():
         assert owner().send("GET ingredient basil") == 'OK "basic"'
 
 
+def largest_draft():
+    """Fills every quota. The recipes nest 10,000 deep, and every option is a discount, so that
+    each order is as large as it can be and its swaps can be shared out in the most ways."""
+    yield "ingredient", "i0", "basic"
+    yield "ingredient", "spare", "basic"
+    for n in range(1, 9_999):
+        yield "ingredient", f"i{n}", {"recipe": [f"i{part}" for part in range(max(n - 24, 0), n)]}
+    for n in range(1_000):
+        options = [
+            {"name": f"o{k}", "contains": ["i9998"], "price": -1 - (n * k) % 97, "swap": k >= 16}
+            for k in range(32)
+        ]
+        yield "group", f"g{n}", {"min": 0, "max": 32, "options": options}
+    for n in range(1_000):
+        groups = [f"g{(n + k) % 1_000}" for k in range(16)]
+        dish = {"price": 100_000, "mealtimes": ["lunch"], "contains": ["i9998"], "groups": groups}
+        yield "dish", f"d{n}", dish
+
+
+def put_all(entries):
+    client = owner()
+    for entry in entries:
+        client.put(*entry)
+
+
+def first_dish(_):
+    diner = Client()
+    diner.search("spare")
+    return diner.ask("NEXT 1")["orders"][0]["dish"]
+
+
+def check_largest_menu():
+    with server(), concurrent.futures.ThreadPoolExecutor(50) as pool:
+        chef = owner()
+        chef.ask("DISCARD 1")
+        entries = list(largest_draft())
+        with timed("12,000 edits by 50 connections"):
+            list(pool.map(put_all, [entries[n::50] for n in range(50)]))
+        assert chef.send('PUT ingredient extra "basic"').startswith("ERR quota ")
+        assert chef.ask("DRAFT")["revision"] == 12_002
+        with timed("PUBLISH"):
+            assert chef.ask("PUBLISH 12002")["unknown"] == []
+        with timed("DISCARD"):
+            chef.ask("DISCARD 12002")
+        with timed("50 diners at once"):
+            assert list(pool.map(first_dish, range(50))) == ["d0"] * 50
+
+    with server():
+        chef, diner, allergic = owner(), Client(), Client()
+        assert len(diner.ask("INGREDIENTS luigi")["ingredients"]) == 10_000
+        allergic.search("i0")
+        assert allergic.all_orders() == []
+        diner.search("spare")
+        with timed("all 10 pages"):
+            orders = diner.all_orders()
+        assert len(orders) == 1_000
+        for order in orders:
+            picks = [pick for choice in order["choices"] for pick in choice["picks"]]
+            assert order["price"] == order["base_price"] + sum(pick["price"] for pick in picks)
+            assert sum(pick["swap"] for pick in picks) == 16
+
+        chef.ask(f"PUBLISH {chef.put('ingredient', 'spare', 'unknown')}")
+        with timed("NEXT after a correction that changes nothing"):
+            assert diner.all_orders() == []
+        chef.ask(f"PUBLISH {chef.put('ingredient', 'i0', {'recipe': ['spare']})}")
+        assert diner.send("NEXT").startswith("ERR restart ")
+
+
 check_bad_setting()
 check_restart()
+check_largest_menu()
