@@ -2,7 +2,7 @@
 import json
 import tasks
 import server/scenarios {
-  checkpoint, power_loss, send_sigterm, start, write_bytes, write_bytes_until,
+  checkpoint, power_loss, send_sigterm, start, wait, write_bytes, write_bytes_until,
 }
 import ./cursor { Page }
 import ./entries
@@ -274,6 +274,19 @@ test "a search that's rejected doesn't leave the previous one to answer for it" 
     expect search_without("diner", "milk") == "OK 19"
     expect send("diner", "SEARCH {arguments}").starts_with("ERR {reason} ")
     expect next_dishes("diner", 5) == `ERR no_search "send SEARCH first"`
+  })
+}
+
+test "a search ends after ten minutes without a page, even if its connection is in use" {
+  with_server(() => {
+    publish_bistro()
+    for diner in ["ann", "bo"] { expect search_without(diner, "milk") == "OK 19" }
+    wait(6m)
+    expect next_dishes("ann", 1) == "burger"
+    expect send("bo", "INGREDIENTS luigi").starts_with("OK ")
+    wait(6m)
+    expect next_dishes("ann", 1) == "fries"
+    expect next_dishes("bo", 1).starts_with("ERR no_search ")
   })
 }
 

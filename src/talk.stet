@@ -14,9 +14,10 @@ import ./rejection { Rejection }
 import ./state { database, State }
 
 const max_line_size = 64 << 10
+const idle_timeout = 10m
 
 pub const options: listener.Options = listener.Options {
-  idle_timeout: 10m,
+  idle_timeout,
   request_read_timeout: 30s,
   shutdown_timeout: 4s,
   files_per_connection: 0,
@@ -29,7 +30,7 @@ data IngredientsReply is Json { revision: Size, ingredients: List<Name> }
 
 // What the server remembers about a connection.
 type Session { owner: Owner? = none, search: OpenSearch? = none }
-type OpenSearch { restaurant: Name, cursor: Cursor }
+type OpenSearch { restaurant: Name, cursor: Cursor, used_at: MonotonicTime }
 
 pub fn handle_connection(edit connection: listener.Connection, tokens: config.Tokens) {
   var session = Session {}
@@ -57,6 +58,10 @@ pub fn send_goodbye(socket: net.Conn, reason: listener.EndReason) {
 }
 
 fn Session.respond(edit self, line: [u8], socket: net.Conn, tokens: config.Tokens) -> Text {
+  // A cursor holds on to its menu, so one that's left unused would keep an old menu in memory.
+  now = Clock.monotonic()
+  if @search is some(open) and now - open.used_at > idle_timeout { @search = none }
+
   // If a new search is rejected, the old one mustn't answer for it, with the old exclusions.
   if protocol.is_search(line) { @search = none }
 
@@ -75,7 +80,7 @@ fn Session.respond(edit self, line: [u8], socket: net.Conn, tokens: config.Token
     }
     :search(restaurant, wishes) => {
       published = database.state().published(restaurant)
-      @search = OpenSearch { restaurant, cursor: Cursor(published, wishes) }
+      @search = OpenSearch { restaurant, cursor: Cursor(published, wishes), used_at: now }
       "OK {published.revision}"
     }
     :next(size) => {
@@ -97,6 +102,7 @@ fn OpenSearch.next_page(edit self, size: PageSize) -> Page {
   (page, next) = cores.compute(() => @cursor.next_page(latest, size))
     else fail Rejection(:try_later, "the server is busy")
   @cursor = next
+  @used_at = Clock.monotonic()
   page
 }
 
