@@ -64,6 +64,7 @@ pub fn Group.cheapest_choices(self, suitable: Set<Name>) -> List<Choice> {
   swaps = picks.filter(pick => pick.swap).sorted_by(pick => pick.price)
   discount_count = regular.count(pick => pick.price < 0)
 
+  // No pick is in both lists, so no choice has one twice.
   prove every pick: Pick {
     regular.count_of(pick) + swaps.count_of(pick) <= picks.count_of(pick)
   }

@@ -90,10 +90,6 @@ pub fn Pantry.suitable(self, excluded: [Name]) -> Set<Name> {
 proof fn safe_is_listed(pantry: Pantry, name: Name, excluded: [Name]) {
   about pantry.is_safe(name, excluded)
   claim if pantry.is_safe(name, excluded) { pantry.is_known(name) and not excluded.has(name) }
-
-  prove if pantry.is_safe(name, excluded) {
-    pantry.is_safe_to_depth(name, excluded, Depth { levels: 0 }.levels)
-  }
 }
 
 proof fn safe_by_parts(pantry: Pantry, name: Name, excluded: [Name]) {

@@ -174,10 +174,4 @@ proof fn permitted_picks_are_safe(
   require group.permits(picks, suitable)
   require every name in suitable { menu.pantry.is_safe(name, excluded) }
   claim are_safe(picks, group, menu, excluded)
-
-  prove every a in group.options {
-    every b in group.options {
-      if a.name == b.name { a == b }
-    }
-  }
 }

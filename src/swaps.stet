@@ -27,8 +27,6 @@ pub fn cheapest_mix(groups: [[Choice]], limit: SwapLimit) -> List<read Choice>? 
 
       plan = entry else continue
       for choice in group {
-        invariant longer.size == limit + 1 and are_plans(longer, groups[..done + 1])
-
         (swaps, price) = (used + choice.swaps, plan.price + choice.price)
         if swaps > limit or (longer[swaps] is some(best) and best.price <= price) { continue }
         longer[swaps] = Plan { choices: plan.choices + [choice], price }
