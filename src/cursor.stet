@@ -21,6 +21,10 @@ pub type Cursor {
 }
 
 pub fn Cursor.new(published: Published, take wishes: Wishes) -> Cursor {
+  claim if succeeds {
+    result.wishes == wishes and identical(result.seen, published)
+  }
+
   search.check_exclusions(published.menu, wishes)
   Cursor { wishes, seen: published }
 }

@@ -52,9 +52,13 @@ pub fn Pantry.is_known(self, name: Name) -> Bool {
 pub spec fn Pantry.is_safe_to_depth(self, name: Name, excluded: [Name], depth: Int) -> Bool {
   decreases depth
 
-  ingredient = @ingredients.get(name) else return false
-  if ingredient is :unknown or excluded.has(name) { return false }
-  depth <= 0 or every part in ingredient.parts() { @is_safe_to_depth(part, excluded, depth - 1) }
+  if excluded.has(name) { return false }
+  match @ingredients.get(name) {
+    none | some(:unknown) => false
+    some(:basic) => true
+    some(:recipe(parts)) => depth <= 0
+      or every part in parts { @is_safe_to_depth(part, excluded, depth - 1) }
+  }
 }
 
 pub spec data Depth { levels: Int }  // Unlike an Int in code, this has no limit.
