@@ -10,7 +10,9 @@ SPEC.md leaves these open. Each has the answer that the program gives today.
 - **Which searches does a correction affect?** Those whose answer it changes, in any page, whether
   or not that was sent yet. A new price or dish that changes the answer restarts a search too, so
   that nobody is quoted an old price.
-- **Is a draft private to a person or to a restaurant?** To a restaurant, which has one.
+- **Is a draft private to a person or to a restaurant?** To a restaurant, which has one. So an
+  urgent correction goes out with whatever else is in the draft, unless that's discarded first.
+- **Should a diner be told of a correction without asking?** Today they learn at their next NEXT.
 
 ## Rules that must always hold
 1. I'm never offered an order with something that I excluded, however deep in a recipe it is.
@@ -22,3 +24,20 @@ SPEC.md leaves these open. Each has the answer that the program gives today.
    correction changes my answer I'm told to start again.
 7. Nobody else sees or edits my draft. It's published whole or not at all, and what the server has
    confirmed is never lost.
+
+## Other rules
+- Among orders at the lowest price, the one with the fewest swaps is offered. Within a group, an
+  option that's listed earlier beats a like one at the same price, and an optional extra is only
+  added if it's a discount.
+- PUBLISH refuses a recipe that contains itself, and a dish that names a missing group, needs more
+  swaps than it allows, or has discounts that could take its price below zero. Repeating it is safe.
+- A search also restarts if an ingredient that it excludes is no longer listed.
+- A rejected SEARCH ends the previous one. So do ten minutes without a page, and closing the
+  connection.
+- JSON with a field that's unknown or repeated is rejected.
+- The names of published ingredients are public. Their recipes aren't sent to diners.
+- The server closes a connection after a wrong token, a line that isn't a command, a line over
+  64 KiB, or ten idle minutes.
+- A draft may have 10,000 ingredients, 1,000 groups, 1,000 dishes and 4 MiB of JSON. A group may
+  have 32 options, a dish 16 groups, a title 200 bytes, and a price 1,000,000,000 cents.
+- A change of OWNER_TOKENS takes a restart. Removing a token leaves its restaurant's menu published.
