@@ -31,8 +31,23 @@ pub fn Entry.to_json(self) -> Text {
 }
 
 pub fn to_menu(take entries: List<(Name, Entry)>) -> Menu {
+  claim if succeeds {
+    every kind: Kind {
+      every name: Name {
+        entry_on(result, kind, name) == last_entry(old entries, kind, name)
+      }
+    }
+  }
+
   var ingredients = Map<Name, Ingredient>(), groups = Map<Name, Group>(), dishes = Map<Name, Dish>()
-  for (name, entry) in take entries {
+  for at, (name, entry) in take entries {
+    invariant every kind: Kind {
+      every other: Name {
+        entry_in(ingredients, groups, dishes, kind, other)
+          == last_entry((old entries)[..at], kind, other)
+      }
+    }
+
     match take entry {
       :ingredient(ingredient) => ingredients[name] = ingredient
       :group(group) => groups[name] = group
@@ -44,12 +59,46 @@ pub fn to_menu(take entries: List<(Name, Entry)>) -> Menu {
 }
 
 pub fn of_menu(source: Menu) -> List<(Name, Entry)> {
-  var entries = List<(Name, Entry)>()
-  for name, ingredient in source.pantry.ingredients {
-    entries.push((name, :ingredient(ingredient)))
+  claim every kind: Kind {
+    every name: Name {
+      last_entry(result, kind, name) == entry_on(source, kind, name)
+    }
   }
 
-  for name, group in source.groups { entries.push((name, :group(group))) }
-  for name, dish in source.dishes { entries.push((name, :dish(dish))) }
-  entries
+  source.pantry.ingredients.map((name, ingredient) => (name, Entry.ingredient(ingredient)))
+    + source.groups.map((name, group) => (name, Entry.group(group)))
+    + source.dishes.map((name, dish) => (name, Entry.dish(dish)))
+}
+
+// ## Terms for claims
+
+// What the menu has under this kind and name.
+pub spec fn entry_on(menu: Menu, kind: Kind, name: Name) -> Entry? {
+  entry_in(menu.pantry.ingredients, menu.groups, menu.dishes, kind, name)
+}
+
+spec fn entry_in(
+  ingredients: Map<Name, Ingredient>,
+  groups: Map<Name, Group>,
+  dishes: Map<Name, Dish>,
+  kind: Kind,
+  name: Name,
+) -> Entry? {
+  match kind {
+    :ingredient => :ingredient(try ingredients.get(name))
+    :group => :group(try groups.get(name))
+    :dish => :dish(try dishes.get(name))
+  }
+}
+
+// What a list has under this kind and name. A later entry replaces an earlier one.
+pub spec fn last_entry(entries: [(Name, Entry)], kind: Kind, name: Name) -> Entry? {
+  claim if result is some(entry) { entry.kind() == kind and entries.has((name, entry)) }
+  claim if result is none {
+    every item in entries { item.0 != name or item.1.kind() != kind }
+  }
+
+  last = try entries.last()
+  if last.0 == name and last.1.kind() == kind { return last.1 }
+  last_entry(entries[..entries.size - 1], kind, name)
 }

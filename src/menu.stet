@@ -46,6 +46,12 @@ pub fn Menu.new(
   take groups: Map<Name, Group>,
   take dishes: Map<Name, Dish>,
 ) -> Menu {
+  claim if succeeds {
+    (every name: Name { result.pantry.ingredients.get(name) == ingredients.get(name) })
+      and identical(result.groups, groups)
+      and identical(result.dishes, dishes)
+  }
+
   pantry = Pantry(ingredients) catch circle {
     fail Rejection(:invalid, "these recipes contain themselves: {circle.names.join(", ")}")
   }

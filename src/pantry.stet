@@ -31,6 +31,10 @@ pub Pantry is store.Row
 pub data CircularRecipe { names: List<Name> }
 
 pub fn Pantry.new(ingredients: Map<Name, Ingredient>) -> Pantry {
+  claim if succeeds {
+    every name: Name { result.ingredients.get(name) == ingredients.get(name) }
+  }
+
   var edges = List<(Name, Name)>()
   for name, ingredient in ingredients {
     for part in ingredient.parts() {
@@ -38,10 +42,14 @@ pub fn Pantry.new(ingredients: Map<Name, Ingredient>) -> Pantry {
     }
   }
 
-  match graph.dependency_order(ingredients.keys(), edges) {
-    :sorted(names) => Pantry { ingredients: Map.of(names, name => (name, ingredients[name])) }
+  order = match graph.dependency_order(ingredients.keys(), edges) {
+    :sorted(names) => Set.of(names)
     :cycle(names) => fail CircularRecipe { names }
   }
+
+  // The library only ranks the names, so nothing that it leaves out could be lost.
+  names = ingredients.keys().sorted_by(name => order.position(name) else order.size)
+  Pantry { ingredients: Map.of(names, name => (name, ingredients[name])) }
 }
 
 pub fn Pantry.is_known(self, name: Name) -> Bool {
