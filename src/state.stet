@@ -43,6 +43,13 @@ pub State is saved_state.Stored {
     })
 
     tx.guard_rule("a menu is only replaced by a later revision", is_newer)
+
+    if not tx.skips_proof {
+      proved require if before.is_valid() { after.is_valid() }
+      proved require if before.is_valid() { is_newer }
+      proved require if before.is_valid() { publishes_only_drafts(before, after) }
+      proved require revises_edited_drafts(before, after)
+    }
   }
 }
 
@@ -78,10 +85,52 @@ fn State.names(self, owner: Owner, kind: Kind) -> List<Name> {
   @entries.all().under((owner.restaurant, kind.name)).keys().map(key => key.2)
 }
 
+// The keys of the draft's entries, in order.
+fn State.keys(self, owner: Owner) -> List<EntryKey> {
+  claim every key: EntryKey {
+    result.has(key) == (key.0 == owner.restaurant and @entries.row(key) is not none)
+  }
+
+  @entries.keys_in(:under(owner.restaurant))
+}
+
+fn State.draft_entries(self, owner: Owner) -> List<(Name, Entry)> {
+  claim if @has_true_keys() {
+    every kind: Kind {
+      every name: Name {
+        entries.last_entry(result, kind, name) == @drafted(owner.restaurant, kind, name)
+      }
+    }
+  }
+
+  keys = @keys(owner)
+  listed = keys.map(key => (key.2, (@entries.get(key) else panic("it was just listed")).entry))
+  prove if @has_true_keys() {
+    every item in listed {
+      @drafted(owner.restaurant, item.1.kind(), item.0) == some(item.1)
+    }
+  }
+
+  prove every kind: Kind {
+    every name: Name {
+      if @drafted(owner.restaurant, kind, name) is some(entry) {
+        keys.has((owner.restaurant, kind.name, name)) and listed.has((name, entry))
+      }
+    }
+  }
+
+  listed
+}
+
 // ## Editing a draft
 // Each of these returns the draft's new revision.
 
 pub fn State.put(edit self, owner: Owner, name: Name, entry: Entry) -> Size {
+  claim if succeeds {
+    @drafted(owner.restaurant, entry.kind(), name) == some(entry)
+      and @entries.differs_only_at(old @entries, (owner.restaurant, entry.kind().name, name))
+  }
+
   kind = entry.kind()
   key: EntryKey = (owner.restaurant, kind.name, name)
   if not @entries.has(key) and @entries.count_under((owner.restaurant, kind.name)) >= kind.quota {
@@ -99,6 +148,11 @@ pub fn State.put(edit self, owner: Owner, name: Name, entry: Entry) -> Size {
 }
 
 pub fn State.delete(edit self, owner: Owner, kind: Kind, name: Name) -> Size {
+  claim if succeeds {
+    @drafted(owner.restaurant, kind, name) is none
+      and @entries.differs_only_at(old @entries, (owner.restaurant, kind.name, name))
+  }
+
   bytes = @draft(owner).bytes - @sized_entry(owner, kind, name).bytes
   @entries.remove((owner.restaurant, kind.name, name))
   @revise(owner, bytes)
@@ -106,19 +160,83 @@ pub fn State.delete(edit self, owner: Owner, kind: Kind, name: Name) -> Size {
 
 // Puts the draft back to the published menu, or empties it if there's none.
 pub fn State.discard(edit self, owner: Owner, revision: Int) -> Size {
-  @check_revision(owner, revision)
-  for key in @entries.all().under(owner.restaurant).keys() { @entries.remove(key) }
-
-  var bytes: Size = 0
-  if @menus.get(owner.restaurant) is some(published) {
-    for (name, entry) in entries.of_menu(published.menu) {
-      sized = SizedEntry(entry)
-      bytes += sized.bytes
-      @entries.insert((owner.restaurant, sized.entry.kind().name, name), sized)
+  claim succeeds == (revision == (old self).revision(owner.restaurant))
+  claim if succeeds {
+    if @menus.row(owner.restaurant) is some(published) {
+      @is_draft(published.menu, owner.restaurant)
+    } else {
+      every key: EntryKey {
+        if key.0 == owner.restaurant { @entries.row(key) is none }
+      }
     }
   }
 
+  @check_revision(owner, revision)
+  @clear_entries(owner)
+  published = @menus.get(owner.restaurant) else return @revise(owner, 0)
+  bytes = @add_entries(owner, entries.of_menu(published.menu))
   @revise(owner, bytes)
+}
+
+fn State.clear_entries(edit self, owner: Owner) {
+  claim every key: EntryKey {
+    identical(
+      @entries.row(key),
+      if key.0 == owner.restaurant { none } else { (old @entries).row(key) },
+    )
+  }
+
+  keys = @keys(owner)
+  for done, key in keys {
+    invariant every other: EntryKey {
+      identical(
+        @entries.row(other),
+        if keys[..done].has(other) { none } else { (old @entries).row(other) },
+      )
+    }
+
+    @entries.remove(key)
+  }
+}
+
+// Returns their size in bytes.
+fn State.add_entries(edit self, owner: Owner, added: [(Name, Entry)]) -> Size {
+  claim every kind: Kind {
+    every name: Name {
+      @drafted(owner.restaurant, kind, name)
+        == (entries.last_entry(added, kind, name)
+          else (old self).drafted(owner.restaurant, kind, name))
+    }
+  }
+
+  claim every key: EntryKey {
+    if key.0 != owner.restaurant { identical(@entries.row(key), (old @entries).row(key)) }
+  }
+
+  claim if (old self).has_true_keys() { @has_true_keys() }
+
+  var bytes: Size = 0
+  for done, (name, entry) in added {
+    invariant every kind: Kind {
+      every other: Name {
+        @drafted(owner.restaurant, kind, other)
+          == (entries.last_entry(added[..done], kind, other)
+            else (old self).drafted(owner.restaurant, kind, other))
+      }
+    }
+
+    invariant every key: EntryKey {
+      if key.0 != owner.restaurant { identical(@entries.row(key), (old @entries).row(key)) }
+    }
+
+    invariant if (old self).has_true_keys() { @has_true_keys() }
+
+    sized = SizedEntry(entry)
+    bytes += sized.bytes
+    @entries.insert((owner.restaurant, entry.kind().name, name), sized)
+  }
+
+  bytes
 }
 
 // Two people may share a draft, so each has to name the revision that they've looked at.
@@ -139,13 +257,19 @@ fn State.revise(edit self, owner: Owner, bytes: Size) -> Size {
 
 // Makes the whole draft the restaurant's menu. It's safe to repeat.
 pub fn State.publish(edit self, owner: Owner, revision: Int) -> Published {
+  claim if succeeds and (old self).is_valid() { @is_draft(result.menu, owner.restaurant) }
+  claim if succeeds { revision == @revision(owner.restaurant) }
+  claim identical(@entries, old @entries) and identical(@drafts, old @drafts)
+  claim if succeeds {
+    result.revision == revision and identical(@menus.row(owner.restaurant), some(result))
+  }
+
   @check_revision(owner, revision)
   if @menus.get(owner.restaurant) is some(published) and published.revision == revision {
     return published
   }
 
-  drafted = @entries.all().under(owner.restaurant).map(row => (row.key().2, row.value().entry))
-  published = Published { revision, menu: Frozen.of(entries.to_menu(drafted)) }
+  published = Published { revision, menu: Frozen.of(entries.to_menu(@draft_entries(owner))) }
   @menus.put(owner.restaurant, published)
   published
 }
@@ -153,4 +277,59 @@ pub fn State.publish(edit self, owner: Owner, revision: Int) -> Published {
 // This is all that a diner can reach.
 pub fn State.published(self, restaurant: Name) -> Published {
   @menus.get(restaurant) else fail Rejection(:missing, "{restaurant} has no published menu")
+}
+
+// ## Terms for claims
+
+// What the restaurant's draft has under this kind and name.
+pub spec fn State.drafted(self, restaurant: Name, kind: Kind, name: Name) -> Entry? {
+  @entries.row((restaurant, kind.name, name))?.entry
+}
+
+spec fn State.revision(self, restaurant: Name) -> Int { @drafts.row(restaurant)?.revision else 0 }
+
+// Whether the menu has exactly the ingredients, groups and dishes of the restaurant's draft.
+spec fn State.is_draft(self, menu: Menu, restaurant: Name) -> Bool {
+  every kind: Kind {
+    every name: Name {
+      entries.entry_on(menu, kind, name) == @drafted(restaurant, kind, name)
+    }
+  }
+}
+
+// Whether each entry is saved under its own kind.
+spec fn State.has_true_keys(self) -> Bool {
+  every key: EntryKey {
+    if @entries.row(key) is some(row) { key.1 == row.entry.kind().name }
+  }
+}
+
+// A repeated PUBLISH goes by the revision alone, so a menu at its draft's revision has to match it.
+spec fn State.is_valid(self) -> Bool {
+  @has_true_keys() and every restaurant: Name {
+    if @menus.row(restaurant) is some(published) {
+      published.revision < @revision(restaurant)
+        or (published.revision == @revision(restaurant) and @is_draft(published.menu, restaurant))
+    }
+  }
+}
+
+pub proof fn new_state_is_valid() { claim State {}.is_valid() }
+
+// A menu stays as it is, unless its restaurant's whole draft replaces it.
+spec fn publishes_only_drafts(before: State, after: State) -> Bool {
+  every restaurant: Name {
+    identical(after.menus.row(restaurant), before.menus.row(restaurant))
+      or (after.menus.row(restaurant) is some(published)
+        and after.is_draft(published.menu, restaurant))
+  }
+}
+
+// A revision stands for one set of entries, so an owner who names it publishes what they saw.
+spec fn revises_edited_drafts(before: State, after: State) -> Bool {
+  (every restaurant: Name { before.revision(restaurant) <= after.revision(restaurant) })
+    and every key: EntryKey {
+      identical(after.entries.row(key), before.entries.row(key))
+        or before.revision(key.0) < after.revision(key.0)
+    }
 }
