@@ -1,4 +1,6 @@
 // Option groups, such as a burger's buns, and the cheapest ways to choose from one.
+part proofs/options
+
 import json { Json }
 import ./names { Name }
 
@@ -55,9 +57,27 @@ pub spec fn Group.permits(self, picks: [Pick], suitable: Set<Name>) -> Bool {
     and every pick in picks { @offers(pick, suitable) and picks.count_of(pick) == 1 }
 }
 
+pub spec fn price_of(picks: [Pick]) -> Int { picks.sum(pick => pick.price) }
+pub spec fn swaps_in(picks: [Pick]) -> Int { picks.count(pick => pick.swap) }
+
+// Whether one of the choices has as many swaps as these picks, and costs no more.
+pub spec fn can_match(choices: [Choice], picks: [Pick]) -> Bool {
+  any choice in choices {
+    choice.swaps == swaps_in(picks) and choice.price <= price_of(picks)
+  }
+}
+
+// Whether no way of choosing from the group beats all of these choices.
+pub spec fn Group.is_covered_by(self, choices: [Choice], suitable: Set<Name>) -> Bool {
+  every rival: List<Pick> {
+    if @permits(rival, suitable) { can_match(choices, rival) }
+  }
+}
+
 // Returns the cheapest suitable choice for each number of swaps that has one, fewest swaps first.
 pub fn Group.cheapest_choices(self, suitable: Set<Name>) -> List<Choice> {
   claim every choice in result { @permits(choice.picks, suitable) }
+  claim @is_covered_by(result, suitable)
 
   picks = @suitable_picks(suitable)
   regular = picks.filter(pick => not pick.swap).sorted_by(pick => pick.price)
@@ -69,19 +89,54 @@ pub fn Group.cheapest_choices(self, suitable: Set<Name>) -> List<Choice> {
     regular.count_of(pick) + swaps.count_of(pick) <= picks.count_of(pick)
   }
 
+  prove is_by_price(regular) and is_by_price(swaps)
+  prove discount_count == discounts_in(regular)
+  prove every pick in regular { not pick.swap }
+  prove every pick in swaps { pick.swap }
+  prove every pick in picks {
+    if pick.swap { swaps.has(pick) } else { regular.has(pick) }
+  }
+
+  prove every rival: List<Pick> {
+    if @permits(rival, suitable) { is_drawn_from(rival, regular, swaps) }
+  }
+
   var choices = List<Choice>()
   for swap_count in 0..=min(swaps.size, @max) {
     invariant every choice in choices { @permits(choice.picks, suitable) }
+    invariant every rival: List<Pick> {
+      if @permits(rival, suitable) and swaps_in(rival) < swap_count { can_match(choices, rival) }
+    }
 
     // Take every discount that there's room for, and then only as many options as are required.
     regular_count = discount_count.clamp(@min - swap_count, @max - swap_count)
+    prove every rival: List<Pick> {
+      if @permits(rival, suitable) and swaps_in(rival) == swap_count {
+        regular_count <= regular.size
+          and price_of(regular[..regular_count]) + price_of(swaps[..swap_count]) <= price_of(rival)
+      }
+    } by {
+      rival_is_dearer(rival, regular, swaps)
+      discounts_are_cheapest(regular, @min - swap_count, @max - swap_count, rival.size - swap_count)
+    }
+
     if regular_count > regular.size { continue }
     chosen = regular[..regular_count] + swaps[..swap_count]
     prove @min <= chosen.size <= @max
     prove every pick: Pick { chosen.count_of(pick) <= picks.count_of(pick) }
     prove every pick in chosen { picks.has(pick) and chosen.count_of(pick) == 1 }
     prove @permits(chosen, suitable)
+    prove swaps_in(regular[..regular_count]) == 0
+    prove swaps_in(swaps[..swap_count]) == swap_count
+    prove swaps_in(chosen) == swap_count
+    prove price_of(chosen) == price_of(regular[..regular_count]) + price_of(swaps[..swap_count])
     choices.push(Choice(chosen))
+  }
+
+  prove every rival: List<Pick> {
+    if @permits(rival, suitable) { swaps_in(rival) <= min(swaps.size, @max) }
+  } by {
+    rival_is_dearer(rival, regular, swaps)
   }
 
   choices
@@ -89,6 +144,9 @@ pub fn Group.cheapest_choices(self, suitable: Set<Name>) -> List<Choice> {
 
 fn Group.suitable_picks(self, suitable: Set<Name>) -> List<Pick> {
   claim every pick in result { @offers(pick, suitable) and result.count_of(pick) == 1 }
+  claim every pick: Pick {
+    if @offers(pick, suitable) { result.has(pick) }
+  }
 
   @options
     .filter(option => option.contains.all(name => suitable.has(name)))

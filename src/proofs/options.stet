@@ -1,0 +1,88 @@
+// Why the first few picks in order of price are the cheapest way to choose from a group.
+part of options
+
+spec fn is_by_price(picks: [Pick]) -> Bool {
+  every later in 0..picks.size {
+    every earlier in 0..later { picks[earlier].price <= picks[later].price }
+  }
+}
+
+spec fn discounts_in(picks: [Pick]) -> Int { picks.count(pick => pick.price < 0) }
+
+spec fn is_drawn_from(rival: [Pick], regular: [Pick], swaps: [Pick]) -> Bool {
+  every pick in rival {
+    rival.count_of(pick) == 1 and if pick.swap { swaps.has(pick) } else { regular.has(pick) }
+  }
+}
+
+// No picks from a sorted list cost less than the same number from its start.
+proof fn first_are_cheapest(sorted: [Pick], rival: [Pick]) {
+  require is_by_price(sorted)
+  require every pick in rival { sorted.has(pick) and rival.count_of(pick) == 1 }
+  claim rival.size <= sorted.size and price_of(sorted[..rival.size]) <= price_of(rival)
+  decreases sorted.size
+
+  if sorted.last() is some(dearest) {
+    cheaper = sorted[..sorted.size - 1]
+    if rival.find(dearest) is some(at) {
+      rest = rival.without(at)
+      prove every pick: Pick {
+        rest.count_of(pick) == rival.count_of(pick) - Int(pick == dearest)
+      }
+
+      prove every pick in rest { rival.has(pick) and pick != dearest }
+      first_are_cheapest(cheaper, rest)
+      prove price_of(rival) == price_of(rest) + dearest.price
+      prove price_of(sorted[..rival.size])
+        == price_of(cheaper[..rest.size]) + sorted[rest.size].price
+    } else {
+      first_are_cheapest(cheaper, rival)
+      prove cheaper[..rival.size] == sorted[..rival.size]
+    }
+  } else {
+    prove if rival.size > 0 { sorted.has(rival[0]) }
+  }
+}
+
+// That holds of a rival's regular picks, and of its swaps.
+proof fn rival_is_dearer(rival: [Pick], regular: [Pick], swaps: [Pick]) {
+  require is_by_price(regular), is_by_price(swaps), is_drawn_from(rival, regular, swaps)
+  claim swaps_in(rival) <= swaps.size
+    and rival.size - swaps_in(rival) <= regular.size
+    and price_of(regular[..rival.size - swaps_in(rival)]) + price_of(swaps[..swaps_in(rival)])
+      <= price_of(rival)
+
+  kept = rival.filter(pick => not pick.swap)
+  swapped = rival.filter(pick => pick.swap)
+  first_are_cheapest(regular, kept)
+  first_are_cheapest(swaps, swapped)
+  prove swapped.size == swaps_in(rival) and kept.size == rival.size - swaps_in(rival)
+  prove price_of(rival) == price_of(kept) + price_of(swapped)
+}
+
+proof fn discounts_come_first(sorted: [Pick]) {
+  require is_by_price(sorted)
+  claim every at, pick in sorted { (pick.price < 0) == (at < discounts_in(sorted)) }
+  decreases sorted.size
+
+  if sorted.size > 0 { discounts_come_first(sorted[..sorted.size - 1]) }
+}
+
+// Of the counts from `low` to `high`, the one that's nearest the number of discounts costs least.
+proof fn discounts_are_cheapest(sorted: [Pick], low: Int, high: Int, count: Int) {
+  require is_by_price(sorted), low <= count <= high, 0 <= count <= sorted.size
+
+  spec best = max(low, min(discounts_in(sorted), high))
+  claim 0 <= best <= sorted.size and price_of(sorted[..best]) <= price_of(sorted[..count])
+
+  discounts_come_first(sorted)
+  if count <= best {
+    prove every pick in sorted[count..best] { pick.price < 0 }
+    prove price_of(sorted[count..best]) <= 0
+    prove price_of(sorted[..best]) == price_of(sorted[..count]) + price_of(sorted[count..best])
+  } else {
+    prove every pick in sorted[best..count] { pick.price >= 0 }
+    prove price_of(sorted[best..count]) >= 0
+    prove price_of(sorted[..count]) == price_of(sorted[..best]) + price_of(sorted[best..count])
+  }
+}
