@@ -1,5 +1,7 @@
 // Finds the cheapest order of a dish that suits a diner. The rules that it's proved to obey are
 // at the end.
+part proofs/search
+
 import json { Json }
 import ./menu { Dish, Mealtime, Menu, Price, Title }
 import ./names { Name }
@@ -33,8 +35,11 @@ pub type Search {
   suitable: Set<Name>,
   choices: Map<Name, List<Choice>>,  // by group
 }
-  claim every name in @suitable { @menu.pantry.is_safe(name, @wishes.exclude) }
+  claim every name: Name {
+    @suitable.has(name) == @menu.pantry.is_safe(name, @wishes.exclude)
+  }
   claim are_permitted(@choices, @menu.groups, @suitable)
+  claim are_cheapest(@choices, @menu.groups, @suitable)
 
 // Fails if an exclusion isn't in the pantry. It may be a misspelling, which would exclude nothing.
 pub fn check_exclusions(menu: Menu, wishes: Wishes) {
@@ -54,7 +59,7 @@ pub fn Search.new(take menu: Frozen<Menu>, take wishes: Wishes) -> Search {
 }
 
 fn choices_by_group(groups: Map<Name, Group>, suitable: Set<Name>) -> Map<Name, List<Choice>> {
-  claim are_permitted(result, groups, suitable)
+  claim are_permitted(result, groups, suitable) and are_cheapest(result, groups, suitable)
 
   var choices = Map<Name, List<Choice>>()
   for name, group in groups { choices[name] = group.cheapest_choices(suitable) }
@@ -64,12 +69,34 @@ fn choices_by_group(groups: Map<Name, Group>, suitable: Set<Name>) -> Map<Name, 
 // Returns none if the menu has no such dish, or no order of it suits the diner.
 pub fn Search.cheapest_order(self, name: Name) -> Order? {
   claim if result is some(order) { order.dish == name and is_right(order, @menu, @wishes) }
+  claim is_unbeaten(result, name, @menu, @wishes)
 
   dish = try @menu.dishes.get(name)
   if not dish.mealtimes.has(@wishes.mealtime) { return none }
   if not dish.contains.all(ingredient => @suitable.has(ingredient)) { return none }
 
-  mix = try swaps.cheapest_mix(dish.groups.map(group => @choices[group][..]), dish.max_swaps)
+  groups = dish.groups.map(group => @choices[group][..])
+  prove every rival: Order {
+    if rival.dish == name and is_right(rival, @menu, @wishes) {
+      swaps.is_matched(picks_of(rival), groups)
+        and swaps.rival_swaps(picks_of(rival)) == swap_count(rival)
+        and dish.price + swaps.rival_price(picks_of(rival)) == rival.price
+    }
+  } by {
+    prove every choice in rival.choices {
+      options.can_match(@choices[choice.group], choice.picks)
+    } by {
+      safe_picks_are_permitted(
+        choice.picks,
+        @menu.groups[choice.group],
+        @menu,
+        @wishes.exclude,
+        @suitable,
+      )
+    }
+  }
+
+  mix = try swaps.cheapest_mix(groups, dish.max_swaps)
   price = dish.price + mix.sum(choice => choice.price)
   if price > @wishes.budget { return none }
 
@@ -95,6 +122,7 @@ pub fn Search.cheapest_order(self, name: Name) -> Order? {
   prove is_safe(order, dish, @menu, excluded)
   prove obeys_limits(order, dish, @menu)
   prove adds_up(order, dish)
+  prove swap_count(order) == swaps.swap_total(mix)
   order
 }
 
@@ -107,6 +135,17 @@ pub spec fn is_right(order: Order, menu: Menu, wishes: Wishes) -> Bool {
     and adds_up(order, dish)
     and order.price <= wishes.budget
     and dish.mealtimes.has(wishes.mealtime)
+}
+
+// If any order of the dish is right, one is offered. No right order costs less, or costs the same
+// with fewer swaps.
+pub spec fn is_unbeaten(offered: Order?, dish: Name, menu: Menu, wishes: Wishes) -> Bool {
+  every rival: Order {
+    if rival.dish == dish and is_right(rival, menu, wishes) {
+      offered is some(order)
+        and swaps.is_no_worse(order.price, swap_count(order), rival.price, swap_count(rival))
+    }
+  }
 }
 
 // Nothing that the kitchen would put on the plate is excluded or unknown, at any depth.
@@ -138,7 +177,11 @@ spec fn obeys_limits(order: Order, dish: Dish, menu: Menu) -> Bool {
           is_listed(pick, group) and choice.picks.count_of(pick) == 1
         }
     })
-    and order.choices.sum(choice => choice.picks.count(pick => pick.swap)) <= dish.max_swaps
+    and swap_count(order) <= dish.max_swaps
+}
+
+spec fn swap_count(order: Order) -> Int {
+  order.choices.sum(choice => choice.picks.count(pick => pick.swap))
 }
 
 spec fn is_listed(pick: Pick, group: Group) -> Bool {
@@ -151,27 +194,4 @@ spec fn adds_up(order: Order, dish: Dish) -> Bool {
   order.base_price == dish.price
     and order.price
       == dish.price + order.choices.sum(choice => choice.picks.sum(pick => pick.price))
-}
-
-spec fn are_permitted(
-  choices: Map<Name, List<Choice>>,
-  groups: Map<Name, Group>,
-  suitable: Set<Name>,
-) -> Bool {
-  every name, group in groups {
-    choices.get(name) is some(list)
-      and every choice in list { group.permits(choice.picks, suitable) }
-  }
-}
-
-proof fn permitted_picks_are_safe(
-  picks: [Pick],
-  group: Group,
-  menu: Menu,
-  excluded: [Name],
-  suitable: Set<Name>,
-) {
-  require group.permits(picks, suitable)
-  require every name in suitable { menu.pantry.is_safe(name, excluded) }
-  claim are_safe(picks, group, menu, excluded)
 }

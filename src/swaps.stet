@@ -1,6 +1,8 @@
 // Shares out a dish's allowance of swaps among its option groups. Taking each group's cheapest
 // choice wouldn't do, since a swap that saves a little in one may be needed in another.
-import ./options { Choice }
+part proofs/swaps
+
+import ./options { can_match, Choice, Pick, price_of, swaps_in }
 
 // No order has more swaps than this, whatever its dish.
 pub const max_swaps = 16
@@ -14,25 +16,43 @@ type Plan { choices: List<read Choice>, price: Int }
 // swaps. Returns none if no combination is within the limit.
 pub fn cheapest_mix(groups: [[Choice]], limit: SwapLimit) -> List<read Choice>? {
   claim if result is some(choices) { is_mix(choices, groups) and swap_total(choices) <= limit }
+  claim every rival: Rival {
+    if is_matched(rival, groups) and rival_swaps(rival) <= limit {
+      result is some(choices)
+        and is_no_worse(
+          price_total(choices),
+          swap_total(choices),
+          rival_price(rival),
+          rival_swaps(rival),
+        )
+    }
+  }
 
   // plans[n] is the cheapest plan that has exactly n swaps.
   var plans = List<Plan?>.filled(limit + 1, none)
   plans[0] = Plan { choices: [], price: 0 }
   for done, group in groups {
     invariant plans.size == limit + 1 and are_plans(plans, groups[..done])
+    invariant are_cheapest(plans, groups[..done])
 
     var longer = List<Plan?>.filled(limit + 1, none)
     for used, entry in plans {
       invariant longer.size == limit + 1 and are_plans(longer, groups[..done + 1])
+      invariant every earlier in 0..used { extends(longer, earlier, plans[earlier], group) }
 
       plan = entry else continue
-      for choice in group {
+      for tried, choice in group {
+        invariant longer.size == limit + 1 and are_plans(longer, groups[..done + 1])
+        invariant every earlier in 0..used { extends(longer, earlier, plans[earlier], group) }
+        invariant extends(longer, used, entry, group[..tried])
+
         (swaps, price) = (used + choice.swaps, plan.price + choice.price)
         if swaps > limit or (longer[swaps] is some(best) and best.price <= price) { continue }
         longer[swaps] = Plan { choices: plan.choices + [choice], price }
       }
     }
 
+    proof longer_are_cheapest(plans, longer, groups[..done + 1])
     plans = longer
   }
 
@@ -45,10 +65,19 @@ pub spec fn is_mix(choices: [read Choice], groups: [[Choice]]) -> Bool {
 
 pub spec fn swap_total(choices: [read Choice]) -> Int { choices.sum(choice => choice.swaps) }
 
-spec fn are_plans(plans: [Plan?], groups: [[Choice]]) -> Bool {
-  every swaps, entry in plans {
-    if entry is some(plan) {
-      is_mix(plan.choices, groups) and swap_total(plan.choices) == swaps
-    }
-  }
+pub spec fn price_total(choices: [read Choice]) -> Int { choices.sum(choice => choice.price) }
+
+// Any other way to order, as the picks that it takes from each group.
+pub type Rival = List<List<Pick>>
+
+pub spec fn rival_price(rival: [List<Pick>]) -> Int { rival.sum(picks => price_of(picks)) }
+pub spec fn rival_swaps(rival: [List<Pick>]) -> Int { rival.sum(picks => swaps_in(picks)) }
+
+pub spec fn is_matched(rival: [List<Pick>], groups: [[Choice]]) -> Bool {
+  rival.size == groups.size and every at, picks in rival { can_match(groups[at], picks) }
+}
+
+// Price comes first, and then the number of swaps.
+pub spec fn is_no_worse(price: Int, swaps: Int, other_price: Int, other_swaps: Int) -> Bool {
+  price < other_price or (price == other_price and swaps <= other_swaps)
 }

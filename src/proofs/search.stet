@@ -1,0 +1,50 @@
+// How the rules about an order follow from those about a group's choices.
+part of search
+
+spec fn are_permitted(
+  choices: Map<Name, List<Choice>>,
+  groups: Map<Name, Group>,
+  suitable: Set<Name>,
+) -> Bool {
+  every name, group in groups {
+    choices.get(name) is some(list)
+      and every choice in list { group.permits(choice.picks, suitable) }
+  }
+}
+
+proof fn permitted_picks_are_safe(
+  picks: [Pick],
+  group: Group,
+  menu: Menu,
+  excluded: [Name],
+  suitable: Set<Name>,
+) {
+  require group.permits(picks, suitable)
+  require every name in suitable { menu.pantry.is_safe(name, excluded) }
+  claim are_safe(picks, group, menu, excluded)
+}
+
+spec fn are_cheapest(
+  choices: Map<Name, List<Choice>>,
+  groups: Map<Name, Group>,
+  suitable: Set<Name>,
+) -> Bool {
+  every name, group in groups {
+    choices.get(name) is some(list) and group.is_covered_by(list, suitable)
+  }
+}
+
+spec fn picks_of(order: Order) -> List<List<Pick>> { order.choices.map(choice => choice.picks) }
+
+proof fn safe_picks_are_permitted(
+  picks: [Pick],
+  group: Group,
+  menu: Menu,
+  excluded: [Name],
+  suitable: Set<Name>,
+) {
+  require are_safe(picks, group, menu, excluded), group.min <= picks.size <= group.max
+  require every pick in picks { is_listed(pick, group) and picks.count_of(pick) == 1 }
+  require every name: Name { suitable.has(name) == menu.pantry.is_safe(name, excluded) }
+  claim group.permits(picks, suitable)
+}
