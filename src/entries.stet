@@ -39,6 +39,8 @@ pub fn to_menu(take entries: List<(Name, Entry)>) -> Menu {
     }
   }
 
+  claim if succeeds { result.never_pays() }
+
   var ingredients = Map<Name, Ingredient>(), groups = Map<Name, Group>(), dishes = Map<Name, Dish>()
   for at, (name, entry) in take entries {
     invariant every kind: Kind {

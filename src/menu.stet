@@ -2,10 +2,10 @@
 import json { Json }
 import server/store
 import ./names { Name }
-import ./options { Group }
+import ./options { Group, Pick }
 import ./pantry { Ingredient, Pantry }
 import ./rejection { Rejection }
-import ./swaps { SwapLimit }
+import ./swaps { Rival, SwapLimit }
 
 const max_groups_per_dish = 16
 
@@ -52,6 +52,8 @@ pub fn Menu.new(
       and identical(result.dishes, dishes)
   }
 
+  claim if succeeds { result.never_pays() }
+
   pantry = Pantry(ingredients) catch circle {
     fail Rejection(:invalid, "these recipes contain themselves: {circle.names.join(", ")}")
   }
@@ -62,22 +64,45 @@ pub fn Menu.new(
 
 // Checks each dish for a diner who could have any option, since no other diner's order is cheaper.
 fn check_dishes(dishes: Map<Name, Dish>, groups: Map<Name, Group>) {
+  claim if succeeds {
+    every _, dish in dishes { never_costs_less_than_zero(dish, groups) }
+  }
+
   everything = Set.of(option_contents(groups))
   choices = Map.of_pairs(groups.map((name, group) => (name, group.cheapest_choices(everything))))
+  prove every name, group in groups {
+    choices.get(name) is some(list) and group.is_covered_by(list, everything)
+  }
+
   for name, dish in dishes {
     if dish.groups.first_where(group => not groups.has(group)) is some(group) {
       fail Rejection(:invalid, "dish {name} needs the group {group}")
     }
 
-    mix = swaps.cheapest_mix(dish.groups.map(group => choices[group][..]), dish.max_swaps)
+    offered = dish.groups.map(group => choices[group][..])
+    mix = swaps.cheapest_mix(offered, dish.max_swaps)
       else fail Rejection(:invalid, "dish {name} needs more swaps than it allows")
     if dish.price + mix.sum(choice => choice.price) < 0 {
       fail Rejection(:invalid, "dish {name} has discounts that are more than its price")
     }
+
+    prove every rival: Rival {
+      if is_way_to_order(rival, dish, groups) { swaps.is_matched(rival, offered) }
+    } by {
+      prove every at, picks in rival { groups[dish.groups[at]].permits(picks, everything) }
+    }
+
+    prove never_costs_less_than_zero(dish, groups)
   }
 }
 
 fn option_contents(groups: Map<Name, Group>) -> List<Name> {
+  claim every _, group in groups {
+    every option in group.options {
+      every name in option.contains { result.has(name) }
+    }
+  }
+
   var names = List<Name>()
   for _, group in groups {
     for option in group.options { names.extend(option.contains) }
@@ -93,4 +118,26 @@ pub fn Menu.unknown_ingredients(self) -> List<Name> {
   for _, dish in @dishes { mentioned.extend(dish.contains) }
   mentioned.extend(option_contents(@groups))
   mentioned.keys().filter(name => not @pantry.is_known(name)).sorted()
+}
+
+// ## Terms for claims
+
+// Whether the restaurant never has to pay a diner, whatever they order.
+pub spec fn Menu.never_pays(self) -> Bool {
+  every _, dish in @dishes { never_costs_less_than_zero(dish, @groups) }
+}
+
+spec fn never_costs_less_than_zero(dish: Dish, groups: Map<Name, Group>) -> Bool {
+  every rival: Rival {
+    if is_way_to_order(rival, dish, groups) { dish.price + swaps.rival_price(rival) >= 0 }
+  }
+}
+
+// Whether these picks are within the dish's limits, whatever is in them.
+pub spec fn is_way_to_order(picks: [List<Pick>], dish: Dish, groups: Map<Name, Group>) -> Bool {
+  picks.size == dish.groups.size
+    and swaps.rival_swaps(picks) <= dish.max_swaps
+    and every at, name in dish.groups {
+      groups.get(name) is some(group) and group.allows(picks[at])
+    }
 }

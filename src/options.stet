@@ -57,6 +57,15 @@ pub spec fn Group.permits(self, picks: [Pick], suitable: Set<Name>) -> Bool {
     and every pick in picks { @offers(pick, suitable) and picks.count_of(pick) == 1 }
 }
 
+// The same, whatever is in them.
+pub spec fn Group.allows(self, picks: [Pick]) -> Bool {
+  @min <= picks.size <= @max and every pick in picks {
+    picks.count_of(pick) == 1 and any option in @options {
+      option.name == pick.option and option.price == pick.price and option.swap == pick.swap
+    }
+  }
+}
+
 pub spec fn price_of(picks: [Pick]) -> Int { picks.sum(pick => pick.price) }
 pub spec fn swaps_in(picks: [Pick]) -> Int { picks.count(pick => pick.swap) }
 

@@ -172,10 +172,7 @@ spec fn obeys_limits(order: Order, dish: Dish, menu: Menu) -> Bool {
     and (every at, choice in order.choices {
       choice.group == dish.groups[at]
         and menu.groups.get(choice.group) is some(group)
-        and group.min <= choice.picks.size <= group.max
-        and every pick in choice.picks {
-          is_listed(pick, group) and choice.picks.count_of(pick) == 1
-        }
+        and group.allows(choice.picks)
     })
     and swap_count(order) <= dish.max_swaps
 }
@@ -184,14 +181,16 @@ spec fn swap_count(order: Order) -> Int {
   order.choices.sum(choice => choice.picks.count(pick => pick.swap))
 }
 
-spec fn is_listed(pick: Pick, group: Group) -> Bool {
-  any option in group.options {
-    option.name == pick.option and option.price == pick.price and option.swap == pick.swap
-  }
-}
-
 spec fn adds_up(order: Order, dish: Dish) -> Bool {
   order.base_price == dish.price
     and order.price
       == dish.price + order.choices.sum(choice => choice.picks.sum(pick => pick.price))
+}
+
+// However the discounts add up, a diner is never offered money to take a dish.
+pub proof fn price_is_never_negative(order: Order, source: Menu, wishes: Wishes) {
+  require source.never_pays(), is_right(order, source, wishes)
+  claim order.price >= 0
+
+  prove menu.is_way_to_order(picks_of(order), source.dishes[order.dish], source.groups)
 }

@@ -48,6 +48,7 @@ pub State is saved_state.Stored {
       proved require if before.is_valid() { after.is_valid() }
       proved require if before.is_valid() { is_newer }
       proved require if before.is_valid() { publishes_only_drafts(before, after) }
+      proved require if before.never_pays() { after.never_pays() }
       proved require revises_edited_drafts(before, after)
     }
   }
@@ -314,7 +315,13 @@ spec fn State.is_valid(self) -> Bool {
   }
 }
 
-pub proof fn new_state_is_valid() { claim State {}.is_valid() }
+spec fn State.never_pays(self) -> Bool {
+  every restaurant: Name {
+    if @menus.row(restaurant) is some(published) { published.menu.never_pays() }
+  }
+}
+
+pub proof fn new_state_is_valid() { claim State {}.is_valid() and State {}.never_pays() }
 
 // A menu stays as it is, unless its restaurant's whole draft replaces it.
 spec fn publishes_only_drafts(before: State, after: State) -> Bool {

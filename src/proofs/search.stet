@@ -43,8 +43,7 @@ proof fn safe_picks_are_permitted(
   excluded: [Name],
   suitable: Set<Name>,
 ) {
-  require are_safe(picks, group, menu, excluded), group.min <= picks.size <= group.max
-  require every pick in picks { is_listed(pick, group) and picks.count_of(pick) == 1 }
+  require are_safe(picks, group, menu, excluded), group.allows(picks)
   require every name: Name { suitable.has(name) == menu.pantry.is_safe(name, excluded) }
   claim group.permits(picks, suitable)
 }
