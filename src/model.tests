@@ -1,12 +1,12 @@
-// Compares the search with a model that tries every combination of options, on random menus. The
-// model is written from SPEC.md, and calls none of the search's code.
+// Compares the search, and the checks on a menu, with a model that tries every combination of
+// options, on random menus. The model is written from SPEC.md, and calls none of the search's code.
 import random { Rng }
 import ./menu { Dish, Mealtime }
 import ./names { Name }
 import ./options { Group, Option }
 import ./pantry { Ingredient }
 import ./samples { Sample }
-import ./search { Search, Wishes }
+import ./search { Order, Search, Wishes }
 
 fn is_edible(sample: Sample, wishes: Wishes, name: Name) -> Bool {
   if wishes.exclude.has(name) { return false }
@@ -31,7 +31,7 @@ fn combinations(sample: Sample, groups: [Name]) -> List<List<Option>> {
 }
 
 // The lowest price that works, and the fewest swaps at that price.
-fn best_by_model(sample: Sample, wishes: Wishes, dish: Dish) -> (Int, Int)? {
+pub fn best_by_model(sample: Sample, wishes: Wishes, dish: Dish) -> (Int, Int)? {
   var working = List<(Int, Int)>()
   for chosen in combinations(sample, dish.groups) {
     price = dish.price + chosen.sum(option => option.price)
@@ -46,6 +46,52 @@ fn best_by_model(sample: Sample, wishes: Wishes, dish: Dish) -> (Int, Int)? {
 
   working.min()
 }
+
+pub fn price_and_swaps(order: Order) -> (Int, Int) {
+  (order.price, order.choices.sum(choice => choice.picks.count(pick => pick.swap)))
+}
+
+// Whether `name` is among the parts of `recipe`, within `depth` levels.
+fn is_inside(sample: Sample, name: Name, recipe: Name, depth: Int) -> Bool {
+  if depth == 0 { return false }
+  some(:recipe(parts)) = sample.ingredients.get(recipe) else return false
+  parts.any(part => part == name or is_inside(sample, name, part, depth - 1))
+}
+
+pub type Problem = circular | missing_group | too_few_swaps | negative_price
+
+// All that's wrong with a draft. It can be published only if there's nothing.
+pub fn problems_by_model(sample: Sample) -> List<Problem> {
+  var problems = List<Problem>()
+  if sample.ingredients.any((name, _) => is_inside(sample, name, name, sample.ingredients.size)) {
+    problems.push(:circular)
+  }
+
+  for _, dish in sample.dishes {
+    if dish.groups.any(group => not sample.groups.has(group)) {
+      problems.push(:missing_group)
+      continue
+    }
+
+    prices = combinations(sample, dish.groups)
+      .filter(chosen => chosen.count(option => option.swap) <= dish.max_swaps)
+      .map(chosen => dish.price + chosen.sum(option => option.price))
+    if prices.is_empty() { problems.push(:too_few_swaps) }
+    if prices.any(price => price < 0) { problems.push(:negative_price) }
+  }
+
+  problems
+}
+
+pub fn problem_named_in(message: Str) -> Problem? {
+  if message.contains("contain themselves") { return :circular }
+  if message.contains("needs the group") { return :missing_group }
+  if message.contains("needs more swaps") { return :too_few_swaps }
+  if message.contains("discounts that are more than its price") { return :negative_price }
+  none
+}
+
+// ## Small menus
 
 const ingredient_count = 12
 
@@ -108,12 +154,140 @@ test "a dish is offered whenever some order of it works, at the lowest price tha
       continue
     }
 
-    found = Search(Frozen.of(checked), wishes)
-      .cheapest_order("dish")
-      .map(order => (order.price, order.choices.sum(it => it.picks.count(pick => pick.swap))))
+    found = Search(Frozen.of(checked), wishes).cheapest_order("dish").map(price_and_swaps)
     expect found == best_by_model(sample, wishes, dish)
     if found is none { withheld += 1 } else { offered += 1 }
   }
 
   expect offered > 1_000 and withheld > 1_000
+}
+
+// Its dishes share groups in any order, and are so cheap that discounts can outweigh them. Now and
+// then a dish names a missing group, or a recipe contains itself.
+fn random_draft(edit rng: Rng) -> Sample {
+  var sample = random_sample(edit rng)
+  sample.dishes.clear()
+  if rng.below(4) == 0 {
+    sample.ingredients["i6"] = :recipe(random_names(edit rng, 2))
+  }
+
+  for number in 0..4 { sample.groups["g{number}"] = random_group(edit rng) }
+  for number in 0..1 + rng.below(3) {
+    var groups = sample.groups.keys()
+    if rng.below(10) == 0 { groups.push("missing") }
+    rng.shuffle(edit groups)
+    groups.truncate(rng.below(4))
+    sample.dishes["d{number}"] = Dish {
+      price: rng.below(12),
+      mealtimes: Mealtime.all.filter(_ => rng.below(10) > 0),
+      contains: random_names(edit rng, rng.below(2)),
+      groups,
+      max_swaps: rng.below(6),
+    }
+  }
+
+  sample
+}
+
+test "a draft is refused only for a problem that it has, or else each of its dishes is searched" {
+  set_time_limit(120s)
+  var rng = random.new(2), refusals = List<Problem>(), prices = List<Int>()
+  for _ in 0..2_000 {
+    sample = random_draft(edit rng)
+    problems = problems_by_model(sample)
+    checked = sample.menu() catch rejection {
+      problem = problem_named_in(rejection.message) else panic("{rejection.message}")
+      expect problems.has(problem)
+      refusals.push(problem)
+      continue
+    }
+
+    expect problems == []
+    exclude = sample.ingredients.keys().filter(_ => rng.below(10) == 0)
+    wishes = Wishes { exclude, budget: rng.below(14), mealtime: Mealtime.all[rng.below(3)] }
+    search = Search(Frozen.of(checked), wishes)
+    for name, dish in sample.dishes {
+      found = search.cheapest_order(name)
+      expect found.map(price_and_swaps) == best_by_model(sample, wishes, dish)
+      if found is some(order) { prices.push(order.price) }
+    }
+  }
+
+  expect Problem.all.all(problem => refusals.count(other => other == problem) >= 50)
+  expect prices.size >= 500 and prices.count(price => price == 0) >= 30
+}
+
+// ## Large dishes
+
+// There are too many combinations to try, so this takes or leaves one option at a time. It keeps
+// the lowest price for each count of swaps in the dish, and of picks from the current group.
+fn best_by_table(sample: Sample, wishes: Wishes, dish: Dish) -> (Int, Int)? {
+  var lowest = Map<(Int, Int), Int>.of_pairs([((0, 0), dish.price)])
+  for name in dish.groups {
+    group = sample.groups[name]
+    for option in group.options {
+      if not option.contains.all(part => is_edible(sample, wishes, part)) { continue }
+      for (swaps, picks), price in copy lowest {
+        key = (swaps + Int(option.swap), picks + 1)
+        if key.0 <= dish.max_swaps and key.1 <= group.max {
+          keep_lowest(edit lowest, key, price + option.price)
+        }
+      }
+    }
+
+    for (swaps, picks), price in replace(edit lowest, Map()) {
+      if picks >= group.min { keep_lowest(edit lowest, (swaps, 0), price) }
+    }
+  }
+
+  lowest.map((key, price) => (price, key.0)).min()
+}
+
+fn keep_lowest(edit lowest: Map<(Int, Int), Int>, key: (Int, Int), price: Int) {
+  lowest[key] = min(price, lowest.get(key) else price)
+}
+
+// Each group has enough regular options for its minimum, until some are excluded.
+fn random_large_group(edit rng: Rng, scale: Int) -> Group {
+  listed = List.filled_by(random_size(edit rng, 32), number => Option {
+    name: "o{number}",
+    contains: random_names(edit rng, rng.below(2)),
+    price: (rng.below(41) - 20) * scale,
+    swap: rng.below(3) == 0,
+  })
+
+  least = rng.below(listed.count(option => not option.swap) / 2 + 1)
+  Group { min: least, max: least + rng.below(33 - least), options: listed }
+}
+
+// Half of the time, it's the limit itself.
+fn random_size(edit rng: Rng, limit: Size) -> Size { min(rng.below(2 * limit), limit) }
+
+test "the cheapest order is found among up to 16 groups of 32 options, with up to 16 swaps" {
+  set_time_limit(120s)
+  var rng = random.new(3), offered = 0, at_swap_limit = 0
+  for _ in 0..100 {
+    var sample = random_sample(edit rng)
+    scale = if rng.below(2) == 0 { 1 } else { 90_000 }
+    groups = List<Name>.filled_by(random_size(edit rng, 16), number => "g{number}")
+    for name in groups { sample.groups[name] = random_large_group(edit rng, scale) }
+    dish = Dish {
+      price: 1_000_000_000,
+      mealtimes: [:lunch],
+      contains: [],
+      groups,
+      max_swaps: random_size(edit rng, 16),
+    }
+
+    sample.dishes["dish"] = dish
+    wishes = Wishes { exclude: ["i{rng.below(12)}"], budget: Int.max_value(), mealtime: :lunch }
+    found = Search(Frozen.of(sample.menu()), wishes).cheapest_order("dish").map(price_and_swaps)
+    expect found == best_by_table(sample, wishes, dish)
+    if found is some((_, swaps)) {
+      offered += 1
+      if swaps == 16 { at_swap_limit += 1 }
+    }
+  }
+
+  expect offered >= 50 and at_swap_limit >= 20
 }
