@@ -1,6 +1,7 @@
 // A diner's place in a search's answer, which is in order of the dishes' names. A cursor keeps no
 // orders, so it takes little memory, and each page is worked out from the latest menu.
 import json { Json }
+import ./menu { Menu }
 import ./names { Name }
 import ./rejection { Rejection }
 import ./search { Order, Search, Wishes }
@@ -19,10 +20,11 @@ pub type Cursor {
   pub readonly seen: Published,  // Every page so far is true of this menu.
   last_dish: Text = "",          // The last that was sent. Every name sorts after "".
 }
+  claim every name in @wishes.exclude { @seen.menu.pantry.ingredients.has(name) }
 
 pub fn Cursor.new(published: Published, take wishes: Wishes) -> Cursor {
   claim if succeeds {
-    result.wishes == wishes and identical(result.seen, published)
+    result.wishes == wishes and identical(result.seen, published) and result.last_dish == ""
   }
 
   search.check_exclusions(published.menu, wishes)
@@ -33,7 +35,8 @@ pub fn Cursor.new(published: Published, take wishes: Wishes) -> Cursor {
 // menu gives this diner a different answer, whether in the pages so far or in those to come.
 pub fn Cursor.next_page(self, latest: Published, size: PageSize) -> (Page, Cursor) {
   claim if succeeds {
-    every order in result.0.orders { search.is_right(order, latest.menu, @wishes) }
+    result.0.revision == latest.revision
+      and is_page(result.0, size, @last_dish, result.1.last_dish, latest.menu, @wishes)
   }
 
   claim if succeeds {
@@ -48,6 +51,19 @@ pub fn Cursor.next_page(self, latest: Published, size: PageSize) -> (Page, Curso
     }
   }
 
+  // And it's only stopped by a new answer, or by an exclusion that's no longer listed.
+  claim if fails { fails Rejection { reason: :restart, .. } }
+  claim if fails and every name in @wishes.exclude { latest.menu.pantry.ingredients.has(name) } {
+    latest.revision != @seen.revision and any name: Name {
+      Search(@seen.menu, @wishes).cheapest_order(name)
+        != Search(latest.menu, @wishes).cheapest_order(name)
+    }
+  }
+
+  claim if succeeds {
+    every name in @wishes.exclude { latest.menu.pantry.ingredients.has(name) }
+  }
+
   current = Search(latest.menu, @wishes) catch unlisted {
     fail Rejection(:restart, unlisted.message)
   }
@@ -57,17 +73,7 @@ pub fn Cursor.next_page(self, latest: Published, size: PageSize) -> (Page, Curso
     fail Rejection(:restart, "the menu has changed, so drop these results and search again")
   }
 
-  var page = Page { revision: latest.revision, orders: [], more: false }
-  for name in latest.menu.dishes.keys().filter(name => name > @last_dish).sorted() {
-    order = current.cheapest_order(name) else continue
-    if page.orders.size == size {
-      page.more = true
-      break
-    }
-
-    page.orders.push(order)
-  }
-
+  page = page_after(@last_dish, current, latest.revision, size)
   next = Cursor {
     wishes: @wishes,
     seen: latest,
@@ -77,13 +83,76 @@ pub fn Cursor.next_page(self, latest: Published, size: PageSize) -> (Page, Curso
   (page, next)
 }
 
-fn have_same_answer(earlier: Search, later: Search) -> Bool {
-  claim if result {
-    every name: Name { earlier.cheapest_order(name) == later.cheapest_order(name) }
+fn page_after(last_dish: Text, current: Search, revision: Size, size: PageSize) -> Page {
+  claim result.revision == revision
+  claim is_page(
+    result,
+    size,
+    last_dish,
+    result.orders.last()?.dish else last_dish,
+    current.menu,
+    current.wishes,
+  )
+
+  names = current.menu.dishes.keys().filter(name => name > last_dish).sorted()
+  prove every later in 0..names.size {
+    every earlier in 0..later { names[earlier] < names[later] }
   }
+
+  prove every name in names { name > last_dish }
+  prove every name, _ in current.menu.dishes { name <= last_dish or names.has(name) }
+  var orders = List<Order>()
+  for done, name in names {
+    invariant orders.size <= size and are_offers(orders, last_dish, current.menu, current.wishes)
+    invariant every order in orders {
+      every at in done..names.size { order.dish < names[at] }
+    }
+
+    invariant every rival: Order {
+      if search.is_right(rival, current.menu, current.wishes) and names[..done].has(rival.dish) {
+        any order in orders { order.dish == rival.dish }
+      }
+    }
+
+    order = current.cheapest_order(name) else continue
+    if orders.size == size { return Page { revision, orders, more: true } }
+    orders.push(order)
+  }
+
+  Page { revision, orders, more: false }
+}
+
+fn have_same_answer(earlier: Search, later: Search) -> Bool {
+  claim result == every name: Name { earlier.cheapest_order(name) == later.cheapest_order(name) }
 
   earlier.menu.dishes.all((name, _) => earlier.cheapest_order(name) == later.cheapest_order(name))
     and later.menu.dishes.all(
       (name, _) => earlier.menu.dishes.has(name) or later.cheapest_order(name) is none
     )
+}
+
+// ## What's proved of every page
+
+// Whether the page has all that can be offered after the dish `from`, up to the dish `to`. The next
+// page goes on from there, so the pages leave no dish out and have none twice.
+spec fn is_page(page: Page, size: Int, from: Text, to: Text, menu: Menu, wishes: Wishes) -> Bool {
+  are_offers(page.orders, from, menu, wishes)
+    and to == (page.orders.last()?.dish else from)
+    and (every rival: Order {
+      if search.is_right(rival, menu, wishes) and from < rival.dish <= to {
+        any order in page.orders { order.dish == rival.dish }
+      }
+    })
+    and page.more == (any rival: Order { search.is_right(rival, menu, wishes) and rival.dish > to })
+    and if page.more { page.orders.size == size } else { page.orders.size <= size }
+}
+
+// Whether each is the cheapest right order of its dish, and their names rise from after `from`.
+spec fn are_offers(orders: [Order], from: Text, menu: Menu, wishes: Wishes) -> Bool {
+  every at, order in orders {
+    search.is_right(order, menu, wishes)
+      and search.is_unbeaten(order, order.dish, menu, wishes)
+      and from < order.dish
+      and every earlier in 0..at { orders[earlier].dish < order.dish }
+  }
 }
