@@ -6,11 +6,13 @@ import server/scenarios {
 }
 import ./cursor { Page }
 import ./entries
+import ./runs { Step }
 import ./samples
 
 with scenarios
 
 const owner_tokens = "OWNER_TOKENS=luigi:luigi-0123456789abcdef,mei:mei-0123456789abcdef"
+  + ",luigi-2:luigi-2-0123456789abcdef"
 
 fn with_server(scene: fn()) {
   scenarios.run(main, settings: ["--listen", "127.0.0.1:8090", owner_tokens], scene)
@@ -337,4 +339,49 @@ test "diners who turn a page during a correction get the old answer or a restart
       }
     }
   })
+}
+
+// ## Drawn runs
+
+// Plays the steps to a new server, and returns the reply to each exchange.
+fn play(steps: [Step]) -> List<Text> {
+  var replies = List<Text>(), boot = 0  // A power loss ends every connection.
+  with_server(() => {
+    log_in_owners(boot)
+    for step in steps {
+      match step {
+        :exchange(exchange) => replies.push(send("{exchange.connection}.{boot}", exchange.request))
+        :power_loss => {
+          power_loss()
+          start([])
+          boot += 1
+          log_in_owners(boot)
+        }
+      }
+    }
+  })
+
+  replies
+}
+
+fn log_in_owners(boot: Int) {
+  for restaurant in runs.restaurants { log_in("{restaurant}.{boot}", restaurant) }
+}
+
+fn expect_model_replies(steps: [Step]) {
+  replies = play(steps)
+  for at, expected in runs.exchanges(steps) {
+    reply = if replies[at].starts_with("ERR ") { replies[at].cut_text(` "`).0 } else { replies[at] }
+    expect (at, expected.request, reply) == (at, expected.request, expected.reply)
+  }
+}
+
+test "pages add up to the whole answer, and a search restarts exactly when that changes" {
+  set_time_limit(120s)
+  expect_model_replies(runs.draw(each(runs.seeds), runs.run_length))
+}
+
+test "the same holds of any shorter run" (seed: u64) {
+  set_time_limit(120s)
+  expect_model_replies(runs.draw(seed, 60))
 }

@@ -93,14 +93,14 @@ pub fn problem_named_in(message: Str) -> Problem? {
 
 // ## Small menus
 
-const ingredient_count = 12
+pub const ingredient_count = 12
 
 // These may include the name that's one past the last ingredient, and so isn't listed.
-fn random_names(edit rng: Rng, count: Size, first: Int = 0) -> List<Name> {
+pub fn random_names(edit rng: Rng, count: Size, first: Int = 0) -> List<Name> {
   List<Name>.filled_by(count, _ => "i{first + rng.below(ingredient_count + 1 - first)}")
 }
 
-fn random_ingredient(edit rng: Rng, number: Int) -> Ingredient {
+pub fn random_ingredient(edit rng: Rng, number: Int) -> Ingredient {
   match rng.below(20) {
     0 => :unknown
     1..=7 => :recipe(random_names(edit rng, 1 + rng.below(2), first: number + 1))
@@ -109,7 +109,7 @@ fn random_ingredient(edit rng: Rng, number: Int) -> Ingredient {
 }
 
 // There are few prices, so that ties are common.
-fn random_group(edit rng: Rng) -> Group {
+pub fn random_group(edit rng: Rng) -> Group {
   listed = List.filled_by(rng.below(6), number => Option {
     name: "o{number}",
     contains: random_names(edit rng, rng.below(2)),

@@ -1,0 +1,278 @@
+// Draws runs of edits, publications, searches and pages, with the reply that each should get.
+// main.tests plays them to the server. The model here keeps a search's whole answer from the start,
+// and hands it out in pieces. It takes each dish's order from Search, which model.tests checks.
+import json
+import random { Rng }
+import ./cursor { Page }
+import ./entries { Entry, Kind }
+import ./menu { Dish, Mealtime }
+import ./model
+import ./names { Name }
+import ./samples { Sample }
+import ./search { Order, Search, Wishes }
+
+// One name starts with the other, as their keys in the store then do.
+pub const restaurants: List<Name> = ["luigi", "luigi-2"]
+const diners: List<Text> = ["ann", "bo", "cy"]
+
+// An owner's connection has the name of their restaurant. A refusal is given without its message.
+pub data Exchange { connection: Text, request: Text, reply: Text }
+pub type Step = exchange(Exchange) | power_loss
+
+data Publication { revision: Size, sample: Sample }
+data Restaurant { draft: Sample = empty, revision: Size = 0, published: Publication? = none }
+data OpenSearch { restaurant: Name, wishes: Wishes, answer: List<Order>, sent: Size = 0 }
+
+type World {
+  rng: Rng,
+  restaurants: Map<Name, Restaurant> = Map.of(restaurants, name => (name, Restaurant {})),
+  searches: Map<Text, OpenSearch> = Map(),
+  steps: List<Step> = [],
+}
+
+const empty = Sample { ingredients: Map(), groups: Map(), dishes: Map() }
+
+pub fn draw(seed: u64, length: Size) -> List<Step> {
+  var world = World { rng: random.new(seed) }
+  for restaurant in restaurants {
+    for kind in Kind.all {
+      for name in names_of(kind) { world.put(restaurant, kind, name) }
+    }
+  }
+
+  for _ in 0..length { world.take_step() }
+  world.steps
+}
+
+pub fn exchanges(steps: [Step]) -> List<Exchange> {
+  steps.filter_map(step => if step is :exchange(exchange) { exchange } else { none })
+}
+
+fn World.take_step(edit self) {
+  restaurant = restaurants[Int(@rng.below(4) == 0)]
+  diner = diners[@rng.below(diners.size)]
+  kind = Kind.all[@rng.below(3)]
+  name = names_of(kind)[@rng.below(names_of(kind).size)]
+  revision = @restaurants[restaurant].revision - Int(@rng.below(10) == 0)
+  match @rng.below(100) {
+    0..=17 => @put(restaurant, kind, name)
+    18..=20 => @delete(restaurant, kind, name)
+    21..=22 => @get(restaurant, kind, name)
+    23 => @outline(restaurant)
+    24..=37 => @publish(restaurant, revision)
+    38..=40 => @discard(restaurant, revision)
+    41..=42 => @list_ingredients(diner, restaurant)
+    43..=46 => @search(diner, restaurant)
+    47 => {
+      @steps.push(:power_loss)
+      @searches.clear()
+    }
+    else => {
+      if not @searches.has(diner) and @rng.below(10) > 0 { @search(diner, restaurant) }
+      @next(diner, 1 + @rng.below(3))
+    }
+  }
+}
+
+fn World.record(edit self, connection: Str, request: Str, reply: Str) {
+  @steps.push(:exchange(Exchange { connection, request, reply }))
+}
+
+// ## Entries
+
+// The dishes aren't in order, and some of their names start with others.
+fn names_of(kind: Kind) -> List<Name> {
+  match kind {
+    :ingredient => List<Name>.filled_by(model.ingredient_count, number => "i{number}")
+    :group => ["g0", "g1", "i0"]
+    :dish => ["b", "a-1", "a", "10", "9", "a0", "-", "i0"]
+  }
+}
+
+fn random_entry(edit rng: Rng, kind: Kind, name: Name) -> Entry {
+  match kind {
+    :ingredient => :ingredient(model.random_ingredient(edit rng, names_of(kind).find(name) else 0))
+    :group => :group(model.random_group(edit rng))
+    :dish => :dish(Dish {
+      price: 8 + rng.below(10),
+      mealtimes: Mealtime.all.filter(_ => rng.below(10) > 0),
+      contains: model.random_names(edit rng, rng.below(2)),
+      groups: names_of(:group).filter(_ => rng.below(4) == 0),
+      max_swaps: 2 + rng.below(4),
+    })
+  }
+}
+
+fn json_of(sample: Sample, kind: Kind, name: Name) -> Text? {
+  match kind {
+    :ingredient => json.encode(try sample.ingredients.get(name))
+    :group => json.encode(try sample.groups.get(name))
+    :dish => json.encode(try sample.dishes.get(name))
+  }
+}
+
+fn sorted_json(names: [Name]) -> Text { json.encode(names.sorted()) }
+
+// ## Owners
+
+fn World.revise(edit self, restaurant: Name, request: Str) {
+  @restaurants[restaurant].revision += 1
+  @record(restaurant, request, "OK {@restaurants[restaurant].revision}")
+}
+
+fn World.put(edit self, restaurant: Name, kind: Kind, name: Name) {
+  entry = random_entry(edit @rng, kind, name)
+  edit draft = @restaurants[restaurant].draft
+  match entry {
+    :ingredient(ingredient) => draft.ingredients[name] = ingredient
+    :group(group) => draft.groups[name] = group
+    :dish(dish) => draft.dishes[name] = dish
+  }
+
+  @revise(restaurant, "PUT {kind.name} {name} {entry.to_json()}")
+}
+
+fn World.delete(edit self, restaurant: Name, kind: Kind, name: Name) {
+  request = "DELETE {kind.name} {name}"
+  edit draft = @restaurants[restaurant].draft
+  was_there = match kind {
+    :ingredient => draft.ingredients.swap_remove(name) is not none
+    :group => draft.groups.swap_remove(name) is not none
+    :dish => draft.dishes.swap_remove(name) is not none
+  }
+
+  if was_there { @revise(restaurant, request) } else { @record(restaurant, request, "ERR missing") }
+}
+
+fn World.get(edit self, restaurant: Name, kind: Kind, name: Name) {
+  found = json_of(@restaurants[restaurant].draft, kind, name)
+  @record(restaurant, "GET {kind.name} {name}", found.map(text => "OK {text}") else "ERR missing")
+}
+
+fn World.outline(edit self, restaurant: Name) {
+  Restaurant { draft, revision, .. } = @restaurants[restaurant]
+  reply = `OK {"revision":`
+    + "{revision}"
+    + `,"ingredients":`
+    + sorted_json(draft.ingredients.keys())
+    + `,"groups":`
+    + sorted_json(draft.groups.keys())
+    + `,"dishes":`
+    + sorted_json(draft.dishes.keys())
+    + "}"
+  @record(restaurant, "DRAFT", reply)
+}
+
+fn World.publish(edit self, name: Name, revision: Int) {
+  edit restaurant = @restaurants[name]
+  reply: Text = if revision != restaurant.revision {
+    "ERR conflict"
+  } else if not model.problems_by_model(restaurant.draft).is_empty() {
+    "ERR invalid"
+  } else {
+    restaurant.published = Publication { revision, sample: restaurant.draft }
+    `OK {"revision":`
+      + "{revision}"
+      + `,"unknown":`
+      + sorted_json(unknown_in(restaurant.draft))
+      + "}"
+  }
+
+  @record(name, "PUBLISH {revision}", reply)
+}
+
+fn unknown_in(sample: Sample) -> List<Name> {
+  mentioned = sample.ingredients.keys()
+    + sample.ingredients.values().flat_map(ingredient => copy ingredient.parts())
+    + sample.groups.values().flat_map(group => group.options.flat_map(option => option.contains))
+    + sample.dishes.values().flat_map(dish => dish.contains)
+  Set.of(mentioned).keys().filter(name => sample.ingredients.get(name) is none | some(:unknown))
+}
+
+fn World.discard(edit self, name: Name, revision: Int) {
+  request = "DISCARD {revision}"
+  edit restaurant = @restaurants[name]
+  if revision != restaurant.revision { return @record(name, request, "ERR conflict") }
+  restaurant.draft = restaurant.published?.sample else empty
+  @revise(name, request)
+}
+
+// ## Diners
+
+fn World.list_ingredients(edit self, diner: Str, restaurant: Name) {
+  request = "INGREDIENTS {restaurant}"
+  Publication { revision, sample } =
+    @restaurants[restaurant].published else return @record(diner, request, "ERR missing")
+  listed = sorted_json(sample.ingredients.keys())
+  @record(diner, request, `OK {"revision":` + "{revision}" + `,"ingredients":` + listed + "}")
+}
+
+// Returns none if the menu doesn't list an exclusion.
+fn whole_answer(sample: Sample, wishes: Wishes) -> List<Order>? {
+  if not wishes.exclude.all(name => sample.ingredients.has(name)) { return none }
+  current = Search(Frozen.of(sample.menu()), wishes)
+  sample.dishes.keys().sorted().filter_map(name => current.cheapest_order(name))
+}
+
+fn World.search(edit self, diner: Str, restaurant: Name) {
+  wishes = Wishes {
+    exclude: model.random_names(edit @rng, @rng.below(3)),
+    budget: 10 + @rng.below(12),
+    mealtime: Mealtime.all[@rng.below(3)],
+  }
+
+  request = "SEARCH {restaurant} {json.encode(wishes)}"
+  @searches.swap_remove(diner)
+  latest = @restaurants[restaurant].published else return @record(diner, request, "ERR missing")
+  answer = whole_answer(latest.sample, wishes) else return @record(diner, request, "ERR unlisted")
+  @searches[diner] = OpenSearch { restaurant, wishes, answer }
+  @record(diner, request, "OK {latest.revision}")
+}
+
+fn World.next(edit self, diner: Str, size: Size) {
+  request = "NEXT {size}"
+  open = @searches.get(diner) else return @record(diner, request, "ERR no_search")
+  latest = @restaurants[open.restaurant].published else panic("a menu is never taken down")
+  if whole_answer(latest.sample, open.wishes) != some(open.answer) {
+    @searches.swap_remove(diner)
+    return @record(diner, request, "ERR restart")
+  }
+
+  rest = open.answer[open.sent..]
+  page = Page {
+    revision: latest.revision,
+    orders: copy rest.first_items(size),
+    more: rest.size > size,
+  }
+
+  @searches[diner].sent += page.orders.size
+  @record(diner, request, "OK {json.encode(page)}")
+}
+
+// ## What the runs reach
+
+// The seeds and the length of the runs that main.tests always plays.
+pub const seeds = List<u64>.filled_by(16, number => u64(number))
+pub const run_length = 400
+
+test "the runs have every kind of reply, and searches that go on into a new menu" {
+  var seen = Map<Text, Int>()
+  for seed in seeds {
+    var revisions = Map<Text, Int>()  // of the last page of each diner's search
+    for Exchange { connection, request, reply } in exchanges(draw(seed, run_length)) {
+      if reply.starts_with("ERR ") { seen.increment(reply) }
+      if request.starts_with("SEARCH ") { revisions.swap_remove(connection) }
+      if not request.starts_with("NEXT ") { continue }
+      page = json.decode_strict<Page>(reply.strip_prefix("OK ") else continue)
+      if page.orders.is_empty() { continue }
+      seen.increment(if page.more { "more" } else { "last page" })
+      if (revisions.get(connection) else page.revision) != page.revision {
+        seen.increment("new menu")
+      }
+
+      revisions[connection] = page.revision
+    }
+  }
+
+  expect seen.size == 9 and seen.all((_, count) => count >= 10)
+}
