@@ -10,16 +10,18 @@ const default_page_size = 20
 
 pub type Request =
   | login(token: Text)
-  | owner(OwnerRequest)
+  | query(Query)
+  | change(Change)
   | ingredients(restaurant: Name)
   | search(restaurant: Name, wishes: Wishes)
   | next(size: PageSize)
 
-pub type OwnerRequest =
+// An owner reads their draft with a Query, and edits or publishes it with a Change.
+pub type Query = get(kind: Kind, name: Name) | outline
+
+pub type Change =
   | put(name: Name, entry: Entry)
-  | get(kind: Kind, name: Name)
   | delete(kind: Kind, name: Name)
-  | outline
   | publish(revision: Int)
   | discard(revision: Int)
 
@@ -31,22 +33,22 @@ pub fn parse(line: [u8]) -> Request {
     "PUT" => {
       (kind, rest) = next_word(arguments)
       (name, body) = next_word(rest)
-      :owner(:put(parse_name(name), parse_entry(parse_kind(kind), body)))
+      :change(:put(parse_name(name), parse_entry(parse_kind(kind), body)))
     }
     "GET" => {
       (kind, name) = next_word(arguments)
-      :owner(:get(parse_kind(kind), parse_name(name)))
+      :query(:get(parse_kind(kind), parse_name(name)))
     }
     "DELETE" => {
       (kind, name) = next_word(arguments)
-      :owner(:delete(parse_kind(kind), parse_name(name)))
+      :change(:delete(parse_kind(kind), parse_name(name)))
     }
     "DRAFT" => {
       if not arguments.is_empty() { fail Rejection(:bad, "DRAFT takes no arguments") }
-      :owner(:outline)
+      :query(:outline)
     }
-    "PUBLISH" => :owner(:publish(parse_revision(arguments)))
-    "DISCARD" => :owner(:discard(parse_revision(arguments)))
+    "PUBLISH" => :change(:publish(parse_revision(arguments)))
+    "DISCARD" => :change(:discard(parse_revision(arguments)))
     "INGREDIENTS" => :ingredients(parse_name(arguments))
     "SEARCH" => {
       (restaurant, wishes) = next_word(arguments)

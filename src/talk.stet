@@ -6,12 +6,14 @@ import tasks
 import server/config
 import server/listener
 import server/rules
+import server/saved_state
 import ./cursor { Cursor, Page, PageSize }
 import ./login { Owner }
 import ./names { Name }
-import ./protocol { OwnerRequest }
+import ./protocol { Change, Query }
 import ./rejection { Rejection }
-import ./state { database, State }
+import ./replies
+import ./state { database, Published }
 
 const max_line_size = 64 << 10
 const idle_timeout = 10m
@@ -25,7 +27,6 @@ pub const options: listener.Options = listener.Options {
   limits: tasks.Limits { cpu: :per_slice(10s), memory: 256 << 20 },
 }
 
-data PublishReply is Json { revision: Size, unknown: List<Name> }
 data IngredientsReply is Json { revision: Size, ingredients: List<Name> }
 
 // What the server remembers about a connection.
@@ -58,6 +59,8 @@ pub fn send_goodbye(socket: net.Conn, reason: listener.EndReason) {
 }
 
 fn Session.respond(edit self, line: [u8], socket: net.Conn, tokens: config.Tokens) -> Text {
+  claim never uses saved_state.Store except [latest_menu, run_query, run_change]
+
   // A cursor holds on to its menu, so one that's left unused would keep an old menu in memory.
   now = Clock.monotonic()
   if @search is some(open) and now - open.used_at > idle_timeout { @search = none }
@@ -72,14 +75,15 @@ fn Session.respond(edit self, line: [u8], socket: net.Conn, tokens: config.Token
       @owner = owner
       "OK {owner.restaurant}"
     }
-    :owner(request) => respond_to_owner(@owner else fail Rejection(:login, "log in first"), request)
+    :query(query) => run_query(@logged_in(), query)
+    :change(change) => run_change(@logged_in(), change)
     :ingredients(restaurant) => {
-      published = database.state().published(restaurant)
+      published = latest_menu(restaurant)
       ingredients = published.menu.pantry.ingredients.keys().sorted()
       "OK {json.encode(IngredientsReply { revision: published.revision, ingredients })}"
     }
     :search(restaurant, wishes) => {
-      published = database.state().published(restaurant)
+      published = latest_menu(restaurant)
       @search = OpenSearch { restaurant, cursor: Cursor(published, wishes), used_at: now }
       "OK {published.revision}"
     }
@@ -95,8 +99,10 @@ fn Session.respond(edit self, line: [u8], socket: net.Conn, tokens: config.Token
   }
 }
 
+fn Session.logged_in(self) -> Owner { @owner else fail Rejection(:login, "log in first") }
+
 fn OpenSearch.next_page(edit self, size: PageSize) -> Page {
-  latest = database.state().published(@restaurant)
+  latest = latest_menu(@restaurant)
 
   // A large menu takes a while, and other connections shouldn't wait for it.
   (page, next) = cores.compute(() => @cursor.next_page(latest, size))
@@ -106,26 +112,20 @@ fn OpenSearch.next_page(edit self, size: PageSize) -> Page {
   page
 }
 
-fn respond_to_owner(owner: Owner, request: OwnerRequest) -> Text {
-  match request {
-    :get(kind, name) => "OK {database.state().get(owner, kind, name).to_json()}"
-    :outline => "OK {json.encode(database.state().outline(owner))}"
-    :put(name, entry) => change(state => "OK {state.put(owner, name, entry)}")
-    :delete(kind, name) => change(state => "OK {state.delete(owner, kind, name)}")
-    :discard(revision) => change(state => "OK {state.discard(owner, revision)}")
-    :publish(revision) => change(state => {
-      unknown = state.publish(owner, revision).menu.unknown_ingredients()
-      "OK {json.encode(PublishReply { revision, unknown })}"
-    })
-  }
+// ## The only ways to the stored data
+
+fn latest_menu(restaurant: Name) -> Published { database.state().published(restaurant) }
+
+fn run_query(owner: Owner, query: Query) -> Text {
+  replies.to_query(database.state(), owner, query)
 }
 
 type Outcome = saved(reply: Text) | rejected(Rejection)
 
-// Runs `apply` as one transaction, and returns its reply once its edits are on disk.
-fn change(apply: pure fn(edit State) -> Text fails Rejection uses nothing) -> Text {
+// Makes the change in one transaction, and returns its reply once its edits are on disk.
+fn run_change(owner: Owner, change: Change) -> Text {
   outcome = database.change(rules.no_caller(), (state, tx) => {
-    Outcome.saved(apply(edit state) catch rejection {
+    Outcome.saved(replies.to_change(edit state, owner, change) catch rejection {
       tx.rollback()
       return Outcome.rejected(rejection)
     })
