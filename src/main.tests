@@ -385,3 +385,37 @@ test "the same holds of any shorter run" (seed: u64) {
   set_time_limit(120s)
   expect_model_replies(runs.draw(seed, 60))
 }
+
+// ## Privacy
+
+fn is_from(step: Step, connection: Str) -> Bool {
+  step is :exchange(exchange) and exchange.connection == connection
+}
+
+// Returns each exchange in full, apart from those of this restaurant's owner.
+fn replies_to_others(steps: [Step], restaurant: Str) -> List<(Text, Text)> {
+  replies = play(steps)
+  var seen = List<(Text, Text)>()
+  for at, exchange in runs.exchanges(steps) {
+    if exchange.connection != restaurant { seen.push((exchange.request, replies[at])) }
+  }
+
+  seen
+}
+
+// From some point in a run, one owner either works on their draft without publishing it, or does
+// nothing. At 0, they have no menu, and nobody should learn that they have a draft.
+test "no reply to a diner or to another owner depends on a draft" {
+  set_time_limit(120s)
+  steps = runs.draw(each(runs.seeds[..4]), runs.run_length)
+  (restaurant, from) = (each(runs.restaurants), each(0, 150))
+  (earlier, later) = (steps[..from], steps[from..])
+  idle = later.filter(step => not is_from(step, restaurant))
+  drafting = later.filter(step => {
+    not (is_from(step, restaurant) and step is :exchange(it) and it.request.starts_with("PUBLISH "))
+  })
+
+  expect drafting.size > idle.size + 10
+  expect replies_to_others(earlier + drafting, restaurant)
+    == replies_to_others(earlier + idle, restaurant)
+}

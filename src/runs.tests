@@ -36,7 +36,10 @@ pub fn draw(seed: u64, length: Size) -> List<Step> {
   var world = World { rng: random.new(seed) }
   for restaurant in restaurants {
     for kind in Kind.all {
-      for name in names_of(kind) { world.put(restaurant, kind, name) }
+      for name in names_of(kind) {
+        // Some names are left out, for a later draft to have before its menu does.
+        if kind is :group or world.rng.below(8) > 0 { world.put(restaurant, kind, name) }
+      }
     }
   }
 

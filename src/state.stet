@@ -1,4 +1,6 @@
 // The stored data, which is each restaurant's private draft and its published menu.
+part proofs/state
+
 import json { Json }
 import server/saved_state
 import server/store
@@ -16,9 +18,9 @@ data Draft { revision: Size = 0, bytes: Size = 0 }
 
 data SizedEntry { entry: Entry, bytes: Size }
 
-fn SizedEntry.new(take entry: Entry) -> SizedEntry {
-  SizedEntry { bytes: entry.to_json().size, entry }
-}
+fn SizedEntry.new(take entry: Entry) -> SizedEntry { SizedEntry { bytes: json_size(entry), entry } }
+
+fn json_size(entry: Entry) -> Int { entry.to_json().size }
 
 // The restaurant, the kind's name and the entry's name.
 type EntryKey = (Name, Text, Name)
@@ -83,7 +85,7 @@ pub fn State.outline(self, owner: Owner) -> Outline {
 }
 
 fn State.names(self, owner: Owner, kind: Kind) -> List<Name> {
-  @entries.all().under((owner.restaurant, kind.name)).keys().map(key => key.2)
+  @entries.keys_in(:under((owner.restaurant, kind.name))).map(key => key.2)
 }
 
 // The keys of the draft's entries, in order.
@@ -91,6 +93,8 @@ fn State.keys(self, owner: Owner) -> List<EntryKey> {
   claim every key: EntryKey {
     result.has(key) == (key.0 == owner.restaurant and @entries.row(key) is not none)
   }
+
+  claim every at in 1..result.size { result[at - 1] < result[at] }
 
   @entries.keys_in(:under(owner.restaurant))
 }
@@ -202,35 +206,13 @@ fn State.clear_entries(edit self, owner: Owner) {
 
 // Returns their size in bytes.
 fn State.add_entries(edit self, owner: Owner, added: [(Name, Entry)]) -> Size {
-  claim every kind: Kind {
-    every name: Name {
-      @drafted(owner.restaurant, kind, name)
-        == (entries.last_entry(added, kind, name)
-          else (old self).drafted(owner.restaurant, kind, name))
-    }
-  }
-
-  claim every key: EntryKey {
-    if key.0 != owner.restaurant { identical(@entries.row(key), (old @entries).row(key)) }
-  }
-
-  claim if (old self).has_true_keys() { @has_true_keys() }
+  claim @has_added(old self, owner.restaurant, added)
+  claim result == added.sum(item => json_size(item.1))
 
   var bytes: Size = 0
   for done, (name, entry) in added {
-    invariant every kind: Kind {
-      every other: Name {
-        @drafted(owner.restaurant, kind, other)
-          == (entries.last_entry(added[..done], kind, other)
-            else (old self).drafted(owner.restaurant, kind, other))
-      }
-    }
-
-    invariant every key: EntryKey {
-      if key.0 != owner.restaurant { identical(@entries.row(key), (old @entries).row(key)) }
-    }
-
-    invariant if (old self).has_true_keys() { @has_true_keys() }
+    invariant @has_added(old self, owner.restaurant, added[..done])
+    invariant bytes == added[..done].sum(item => json_size(item.1))
 
     sized = SizedEntry(entry)
     bytes += sized.bytes
@@ -288,6 +270,16 @@ pub spec fn State.drafted(self, restaurant: Name, kind: Kind, name: Name) -> Ent
 }
 
 spec fn State.revision(self, restaurant: Name) -> Int { @drafts.row(restaurant)?.revision else 0 }
+
+pub spec fn State.has_same_draft(self, other: State, restaurant: Name) -> Bool {
+  identical(@drafts.row(restaurant), other.drafts.row(restaurant)) and every key: EntryKey {
+    if key.0 == restaurant { identical(@entries.row(key), other.entries.row(key)) }
+  }
+}
+
+pub spec fn State.has_same_menu(self, other: State, restaurant: Name) -> Bool {
+  identical(@menus.row(restaurant), other.menus.row(restaurant))
+}
 
 // Whether the menu has exactly the ingredients, groups and dishes of the restaurant's draft.
 spec fn State.is_draft(self, menu: Menu, restaurant: Name) -> Bool {

@@ -1,0 +1,137 @@
+// Proves that no reply to a diner, or to another restaurant's owner, depends on a draft. Nothing
+// calls this code.
+//
+// Take two servers that differ only in what someone may not see. These functions show that no
+// change makes them differ in anything else, and that they give that person the same reply to any
+// request. So that holds after any number of requests.
+import ./login { Owner }
+import ./names { Name }
+import ./protocol { Change, Query }
+import ./rejection { Rejection }
+import ./replies
+import ./state { State }
+
+// A refusal could give a draft away too, so those are compared as well.
+type Outcome<T> = replied(T) | refused(Rejection)
+
+fn outcome<T>(reply: fn() -> T fails Rejection) -> Outcome<T> {
+  :replied(reply() catch rejection { return :refused(rejection) })
+}
+
+fn outcome_of_change(edit state: State, owner: Owner, change: Change) -> Outcome<Text> {
+  :replied(replies.to_change(edit state, owner, change) catch rejection {
+    return :refused(rejection)
+  })
+}
+
+// An owner never changes another restaurant's draft or menu, and only PUBLISH changes their own
+// menu.
+pub fn change_stays_private(
+  edit state: State,
+  owner: Owner,
+  change: Change,
+  restaurant: Name,
+) -> ProofOnly<Bool> fails nothing {
+  claim result
+
+  spec before = state
+  reply = outcome_of_change(edit state, owner, change)
+  proof_only(
+    if restaurant != owner.restaurant {
+      state.has_same_draft(before, restaurant) and state.has_same_menu(before, restaurant)
+    } else {
+      (change is :publish(_) and reply is :replied(_)) or state.has_same_menu(before, restaurant)
+    }
+  )
+}
+
+// What a change does, and its reply, depend only on that owner's own draft and menu. One proof of
+// this for every change takes too long, so the next three functions share them out.
+inline fn has_same_effect(
+  edit one: State,
+  edit other: State,
+  owner: Owner,
+  change: Change,
+) -> ProofOnly<Bool> {
+  spec were_alike = look_alike(one, other, owner)
+
+  // A proof only learns how many entries a draft has, for the quotas, from a call that lists them.
+  _ = (one.outline(owner), other.outline(owner))
+  proof state.same_draft_same_lists(one, other, owner)
+  first = outcome_of_change(edit one, owner, change)
+  second = outcome_of_change(edit other, owner, change)
+  proof_only(if were_alike { identical(first, second) and look_alike(one, other, owner) })
+}
+
+pub fn put_ignores_other_drafts(
+  edit one: State,
+  edit other: State,
+  owner: Owner,
+  change: Change,
+) -> ProofOnly<Bool> fails nothing {
+  claim result
+
+  if change is :put(_, _) {
+    has_same_effect(edit one, edit other, owner, change)
+  } else {
+    proof_only(true)
+  }
+}
+
+pub fn discard_ignores_other_drafts(
+  edit one: State,
+  edit other: State,
+  owner: Owner,
+  change: Change,
+) -> ProofOnly<Bool> fails nothing {
+  claim result
+
+  if change is :discard(_) {
+    has_same_effect(edit one, edit other, owner, change)
+  } else {
+    proof_only(true)
+  }
+}
+
+pub fn other_change_ignores_other_drafts(
+  edit one: State,
+  edit other: State,
+  owner: Owner,
+  change: Change,
+) -> ProofOnly<Bool> fails nothing {
+  claim result
+
+  if change is not :put(_, _) | :discard(_) {
+    has_same_effect(edit one, edit other, owner, change)
+  } else {
+    proof_only(true)
+  }
+}
+
+pub fn query_ignores_other_drafts(
+  one: State,
+  other: State,
+  owner: Owner,
+  query: Query,
+) -> ProofOnly<Bool> fails nothing {
+  claim result
+
+  proof state.same_draft_same_lists(one, other, owner)
+  first = outcome(() => replies.to_query(one, owner, query))
+  second = outcome(() => replies.to_query(other, owner, query))
+  proof_only(if look_alike(one, other, owner) { identical(first, second) })
+}
+
+// Every reply to a diner is made from what `published` returns, as the claim in talk.stet ensures.
+pub fn diner_sees_no_draft(one: State, other: State, restaurant: Name) -> ProofOnly<Bool>
+    fails nothing {
+  claim result
+
+  first = outcome(() => one.published(restaurant))
+  second = outcome(() => other.published(restaurant))
+  proof_only(if one.has_same_menu(other, restaurant) { identical(first, second) })
+}
+
+spec fn look_alike(one: State, other: State, owner: Owner) -> Bool {
+  one.has_same_draft(other, owner.restaurant) and one.has_same_menu(other, owner.restaurant)
+}
