@@ -102,6 +102,19 @@ fn Session.respond(edit self, line: [u8], socket: net.Conn, tokens: config.Token
 fn Session.logged_in(self) -> Owner { @owner else fail Rejection(:login, "log in first") }
 
 fn OpenSearch.next_page(edit self, size: PageSize) -> Page {
+  // Each page is made from a menu that was read after it was asked for.
+  claim before Cursor.next_page(_, given, _) {
+    any latest_menu(restaurant) returned found {
+      restaurant == old @restaurant and identical(found, given)
+    }
+  }
+
+  claim if succeeds {
+    any Cursor.next_page(_, _, _) returned turned {
+      result == turned.0 and identical(@cursor, turned.1)
+    }
+  }
+
   latest = latest_menu(@restaurant)
 
   // A large menu takes a while, and other connections shouldn't wait for it.
