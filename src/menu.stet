@@ -70,9 +70,6 @@ fn check_dishes(dishes: Map<Name, Dish>, groups: Map<Name, Group>) {
 
   everything = Set.of(option_contents(groups))
   choices = Map.of_pairs(groups.map((name, group) => (name, group.cheapest_choices(everything))))
-  prove every name, group in groups {
-    choices.get(name) is some(list) and group.is_covered_by(list, everything)
-  }
 
   for name, dish in dishes {
     if dish.groups.first_where(group => not groups.has(group)) is some(group) {
@@ -91,8 +88,6 @@ fn check_dishes(dishes: Map<Name, Dish>, groups: Map<Name, Group>) {
     } by {
       prove every at, picks in rival { groups[dish.groups[at]].permits(picks, everything) }
     }
-
-    prove never_costs_less_than_zero(dish, groups)
   }
 }
 

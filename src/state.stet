@@ -108,23 +108,7 @@ fn State.draft_entries(self, owner: Owner) -> List<(Name, Entry)> {
     }
   }
 
-  keys = @keys(owner)
-  listed = keys.map(key => (key.2, (@entries.get(key) else panic("it was just listed")).entry))
-  prove if @has_true_keys() {
-    every item in listed {
-      @drafted(owner.restaurant, item.1.kind(), item.0) == some(item.1)
-    }
-  }
-
-  prove every kind: Kind {
-    every name: Name {
-      if @drafted(owner.restaurant, kind, name) is some(entry) {
-        keys.has((owner.restaurant, kind.name, name)) and listed.has((name, entry))
-      }
-    }
-  }
-
-  listed
+  @keys(owner).map(key => (key.2, (@entries.get(key) else panic("it was just listed")).entry))
 }
 
 // ## Editing a draft

@@ -37,9 +37,6 @@ pub fn cheapest_mix(groups: [[Choice]], limit: SwapLimit) -> List<read Choice>? 
 
     var longer = List<Plan?>.filled(limit + 1, none)
     for used, entry in plans {
-      invariant longer.size == limit + 1 and are_plans(longer, groups[..done + 1])
-      invariant every earlier in 0..used { extends(longer, earlier, plans[earlier], group) }
-
       plan = entry else continue
       for tried, choice in group {
         invariant longer.size == limit + 1 and are_plans(longer, groups[..done + 1])

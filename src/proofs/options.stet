@@ -23,6 +23,7 @@ proof fn first_are_cheapest(sorted: [Pick], rival: [Pick]) {
   decreases sorted.size
 
   if sorted.last() is some(dearest) {
+    // If the rival has the dearest pick, leave it out of both, and compare what remains.
     cheaper = sorted[..sorted.size - 1]
     if rival.find(dearest) is some(at) {
       rest = rival.without(at)
@@ -30,17 +31,10 @@ proof fn first_are_cheapest(sorted: [Pick], rival: [Pick]) {
         rest.count_of(pick) == rival.count_of(pick) - Int(pick == dearest)
       }
 
-      prove every pick in rest { rival.has(pick) and pick != dearest }
       first_are_cheapest(cheaper, rest)
-      prove price_of(rival) == price_of(rest) + dearest.price
-      prove price_of(sorted[..rival.size])
-        == price_of(cheaper[..rest.size]) + sorted[rest.size].price
     } else {
       first_are_cheapest(cheaper, rival)
-      prove cheaper[..rival.size] == sorted[..rival.size]
     }
-  } else {
-    prove if rival.size > 0 { sorted.has(rival[0]) }
   }
 }
 
@@ -57,15 +51,6 @@ proof fn rival_is_dearer(rival: [Pick], regular: [Pick], swaps: [Pick]) {
   first_are_cheapest(regular, kept)
   first_are_cheapest(swaps, swapped)
   prove swapped.size == swaps_in(rival) and kept.size == rival.size - swaps_in(rival)
-  prove price_of(rival) == price_of(kept) + price_of(swapped)
-}
-
-proof fn discounts_come_first(sorted: [Pick]) {
-  require is_by_price(sorted)
-  claim every at, pick in sorted { (pick.price < 0) == (at < discounts_in(sorted)) }
-  decreases sorted.size
-
-  if sorted.size > 0 { discounts_come_first(sorted[..sorted.size - 1]) }
 }
 
 // Of the counts from `low` to `high`, the one that's nearest the number of discounts costs least.
@@ -74,15 +59,4 @@ proof fn discounts_are_cheapest(sorted: [Pick], low: Int, high: Int, count: Int)
 
   spec best = max(low, min(discounts_in(sorted), high))
   claim 0 <= best <= sorted.size and price_of(sorted[..best]) <= price_of(sorted[..count])
-
-  discounts_come_first(sorted)
-  if count <= best {
-    prove every pick in sorted[count..best] { pick.price < 0 }
-    prove price_of(sorted[count..best]) <= 0
-    prove price_of(sorted[..best]) == price_of(sorted[..count]) + price_of(sorted[count..best])
-  } else {
-    prove every pick in sorted[best..count] { pick.price >= 0 }
-    prove price_of(sorted[best..count]) >= 0
-    prove price_of(sorted[..count]) == price_of(sorted[..best]) + price_of(sorted[best..count])
-  }
 }

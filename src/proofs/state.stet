@@ -13,6 +13,8 @@ pub proof fn same_draft_same_lists(one: State, other: State, owner: Owner) {
 
   if one.has_same_draft(other, owner.restaurant) {
     same_keys(one.keys(owner), other.keys(owner))
+
+    // The same goes for each kind.
     same_keys_of_kind(one, other, owner.restaurant, :ingredient)
     same_keys_of_kind(one, other, owner.restaurant, :group)
     same_keys_of_kind(one, other, owner.restaurant, :dish)

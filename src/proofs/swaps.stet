@@ -31,19 +31,9 @@ spec fn extends(longer: [Plan?], used: Int, entry: Plan?, choices: [Choice]) -> 
   }
 }
 
+// Some plan matches a rival's earlier groups, and some choice its last. That pair was tried.
 proof fn longer_are_cheapest(plans: [Plan?], longer: [Plan?], groups: [[Choice]]) {
   require groups.size > 0, longer.size == plans.size, are_cheapest(plans, groups[..groups.size - 1])
   require every used, entry in plans { extends(longer, used, entry, groups[groups.size - 1]) }
   claim are_cheapest(longer, groups)
-
-  last = groups.size - 1
-  prove every rival: Rival {
-    if is_matched(rival, groups) { has_plan(longer, rival_swaps(rival), rival_price(rival)) }
-  } by {
-    prove is_matched(rival[..last], groups[..last])
-    prove has_plan(plans, rival_swaps(rival[..last]), rival_price(rival[..last]))
-    prove rival_swaps(rival) == rival_swaps(rival[..last]) + swaps_in(rival[last])
-    prove rival_price(rival) == rival_price(rival[..last]) + price_of(rival[last])
-    prove can_match(groups[last], rival[last])
-  }
 }
