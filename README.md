@@ -75,28 +75,73 @@ cents, or whatever the currency's smallest unit is.
 
 ## What's proved
 
-For any menu and any diner, every order on a page obeys these:
+These hold for any drafts, menus and diners.
+
+**From the draft to the menu**
+
+- PUT and DELETE change the entry that they name and no other. DISCARD leaves exactly the published
+  menu's entries, or none if there's no menu. Any edit raises the draft's revision.
+- PUBLISH succeeds only at the draft's current revision. The menu then has exactly the draft's
+  ingredients, recipes, groups and dishes, even if the PUBLISH is a repeat. No change to the saved
+  data can replace a menu with anything else, or without a later revision.
+- No way of ordering a published dish has a negative price.
+
+**Orders**
 
 - Nothing in the dish or its chosen options is excluded or unknown, at any depth of recipes.
-- It takes the permitted number of each group's own options, none of them twice, and has no more
-  swaps than the dish allows.
+- An order takes the permitted number of each group's own options, none of them twice, and has no
+  more swaps than the dish allows.
 - Its price is the dish's price plus those of its options as the menu lists them. That's within the
   budget, and the dish is served at that mealtime.
+- If any order of a dish meets all of that, the dish is offered. No such order is cheaper than the
+  one that's offered, or has the same price and fewer swaps.
 
-An ingredient that's safe at every depth is never counted as unsuitable. And a cursor goes on into
-a new revision only if that gives the diner exactly the same order, or lack of one, for every dish.
+**Pages**
+
+- A page has the next dishes that can be offered, in order of name, with none skipped or repeated.
+  It says `more` exactly when another remains, and then it's full.
+- It's made from the menu as that was read for this NEXT.
+- A search restarts exactly when a new revision changes its order, or lack of one, for some dish, or
+  no longer lists one of its exclusions.
+
+**Privacy**
+
+- A diner's requests reach the saved data only to read a published menu. What they get, even if it's
+  a refusal, doesn't depend on any draft.
+- The reply to an owner, and what their request changes, don't depend on another restaurant's draft
+  or menu. That includes refusals and quotas.
+- An owner can't change another restaurant's draft or menu, and only PUBLISH changes their own menu.
+
+### Where the proofs stop
+
+- They begin at a parsed request. Those about pages end before the JSON is written.
+- They cover calls that return, and not a panic or a lack of memory. The proof about restarts
+  supposes that searching both menus returns, and those about drafts suppose that listing and
+  measuring a draft's entries do.
+- They take the store's word for its tables and transactions. Those about saved data go from an
+  empty store through each change, so they don't check a data folder that something else wrote.
+- The privacy proofs trust src/talk.stet to pass on the owner who logged in, and to send the reply
+  that it was given. They say nothing of timing, or of `try_later` and `unsure`, which depend on a
+  disk and processors that all restaurants share.
+
+## What's checked at run time
+
+- Every save replaces a menu only with a later revision.
+- A menu that's made or loaded has each recipe after its parts, and every group that a dish names.
 
 ## What's only tested
 
-- That no workable dish is missed, and that the choices are the cheapest. The search is compared
-  with a model that tries every combination, on 5,000 random menus.
-- That pages have each dish once, and that an unaffected search isn't restarted.
-- That requests are read and replies written correctly, and each page is given the latest menu.
-- That drafts are private, that the menu is what the draft said, and that a menu whose discounts
-  could make a price negative is refused.
+- That requests are read and replies written correctly, that a token logs in to its own restaurant,
+  and that each connection keeps its own search. Drawn runs of edits, publications, pages and power
+  failures are played to the server, and each reply is compared with a model's. Some are played
+  again without one owner's edits, and everyone else has to get the same replies.
+- That a valid edit or draft is accepted, that a draft is refused for a problem that it really has,
+  and that PUBLISH lists the unknown ingredients.
+- Which of two equally good options is chosen, the quotas, and the time limits.
 - That a publication is whole and stays saved, through crashes, power failures and bad disks.
 
-Every save is checked at run time to replace a menu only with a later revision.
+The search is also compared with a model that tries every combination, on 7,000 random drafts, and
+with a second one on dishes of up to 16 groups of 32 options.
 
 test/run.py fills every count quota through the built server. On that menu, publishing takes about
 0.3 s and a page of 100 orders about 0.1 s.
