@@ -2,7 +2,7 @@
 import json
 import tasks
 import server/scenarios {
-  checkpoint, power_loss, send_sigterm, start, wait, write_bytes, write_bytes_until,
+  checkpoint, power_loss, send_sigterm, set_disk_fault, start, wait, write_bytes, write_bytes_until,
 }
 import ./cursor { Page }
 import ./entries
@@ -75,6 +75,16 @@ test "a shutdown doesn't wait for an idle client" {
     send_sigterm()
     expect since.exit_codes() == [0]
     expect checkpoint().at - since.at < 1000
+  })
+}
+
+test "a reply doesn't wait for the requests that were sent after it" {
+  with_server(() => {
+    log_in("owner", "luigi")
+    set_disk_fault(:slow(2s))
+    requests = "GET ingredient salt\nPUT ingredient salt \"basic\"\n"
+    expect write_bytes("owner", requests, 1s).bytes().starts_with("ERR missing ")
+    expect write_bytes("owner", "", 60s).bytes() == "OK 1\n"
   })
 }
 
