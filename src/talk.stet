@@ -36,6 +36,7 @@ type OpenSearch { restaurant: Name, cursor: Cursor, used_at: MonotonicTime }
 pub fn handle_connection(edit connection: listener.Connection, tokens: config.Tokens) {
   var session = Session {}
   loop {
+    connection.flush()      // The last reply mustn't wait for a request that has already arrived.
     connection.mark_idle()  // A shutdown doesn't wait for a connection that is between requests.
     line = connection.read_line(max_line_size)
     reply = session.respond(line, connection.socket, tokens) catch rejection {
