@@ -7,19 +7,21 @@ import concurrent.futures
 import contextlib
 import json
 import os
+import select
 import socket
 import subprocess
 import time
 
 PORT = int(os.environ["PORT"])
 COMMAND = [os.environ["PROGRAM"], "--listen", f"127.0.0.1:{PORT}"]
-TOKEN = os.urandom(16).hex()
+TOKENS = {restaurant: os.urandom(16).hex() for restaurant in ["luigi", "mei"]}
 
 
 @contextlib.contextmanager
-def server():
-    env = {**os.environ, "OWNER_TOKENS": f"luigi:{TOKEN}"}
-    process = subprocess.Popen(COMMAND, env=env, stdout=subprocess.PIPE)
+def server(data="data", **settings):
+    tokens = ",".join(f"{restaurant}:{token}" for restaurant, token in TOKENS.items())
+    env = {**os.environ, "OWNER_TOKENS": tokens, **settings}
+    process = subprocess.Popen(COMMAND + ["--data", data], env=env, stdout=subprocess.PIPE)
     try:
         assert process.stdout.readline().startswith(b"listening on")
         yield process
@@ -31,12 +33,21 @@ def server():
 
 class Client:
     def __init__(self):
-        self.stream = socket.create_connection(("127.0.0.1", PORT), timeout=60).makefile("rw")
+        self.socket = socket.create_connection(("127.0.0.1", PORT), timeout=60)
+        self.replies = self.socket.makefile()
+
+    def write(self, request):
+        self.socket.sendall(f"{request}\n".encode())
+
+    def has_reply(self):
+        return bool(select.select([self.socket], [], [], 0)[0])
+
+    def read(self):
+        return self.replies.readline().rstrip("\n")
 
     def send(self, request):
-        self.stream.write(request + "\n")
-        self.stream.flush()
-        return self.stream.readline().rstrip("\n")
+        self.write(request)
+        return self.read()
 
     def ask(self, request):
         status, _, body = self.send(request).partition(" ")
@@ -46,9 +57,9 @@ class Client:
     def put(self, kind, name, entry):
         return self.ask(f"PUT {kind} {name} {json.dumps(entry)}")
 
-    def search(self, *exclude):
+    def search(self, *exclude, restaurant="luigi"):
         wishes = {"exclude": exclude, "budget": 10**9, "mealtime": "lunch"}
-        return self.ask(f"SEARCH luigi {json.dumps(wishes)}")
+        return self.ask(f"SEARCH {restaurant} {json.dumps(wishes)}")
 
     def all_orders(self):
         page = self.ask("NEXT 100")
@@ -62,14 +73,20 @@ def timed(label):
     print(f"{label}: {time.monotonic() - start:.3f} s")
 
 
-def owner():
+def owner(restaurant="luigi"):
     client = Client()
-    assert client.send(f"LOGIN {TOKEN}") == "OK luigi"
+    assert client.send(f"LOGIN {TOKENS[restaurant]}") == f"OK {restaurant}"
+    return client
+
+
+def searcher(restaurant="luigi"):
+    client = Client()
+    client.search(restaurant=restaurant)
     return client
 
 
 def check_bad_setting():
-    env = {**os.environ, "OWNER_TOKENS": f"Luigi's:{TOKEN}"}
+    env = {**os.environ, "OWNER_TOKENS": "Luigi's:" + TOKENS["luigi"]}
     assert subprocess.run(COMMAND, env=env, capture_output=True, timeout=10).returncode == 2
 
 
@@ -148,6 +165,39 @@ def check_largest_menu():
         assert diner.send("NEXT").startswith("ERR restart ")
 
 
+def correct(chef):
+    """Edits an ingredient, and publishes the draft."""
+    return chef.ask(f"PUBLISH {chef.put('ingredient', 'salt', 'basic')}")["revision"]
+
+
+def check_overtaking(crowd, request, overtake):
+    """The whole crowd sends a slow request. `overtake` comes later, but beats most of them."""
+    for client in crowd:
+        client.write(request)
+    select.select([client.socket for client in crowd], [], [], 60)
+    overtake()
+    served = sum(client.has_reply() for client in crowd)
+    assert served < len(crowd) / 2, f"it waited for {served} of {len(crowd)} {request}"
+    return [client.read() for client in crowd]
+
+
+def check_crowds():
+    """Goes on with the largest menu, whose pages and publications are slow."""
+    with server():
+        chef, mei = owner(), owner("mei")
+        correct(mei)
+        diner = searcher("mei")
+        pages = check_overtaking([searcher() for _ in range(200)], "NEXT 1", diner.all_orders)
+        assert all(page.startswith("OK ") for page in pages)
+
+        # A draft that's refused is checked again at each PUBLISH.
+        dish = {"price": 1, "mealtimes": [], "contains": [], "groups": ["missing"]}
+        request = f"PUBLISH {chef.put('dish', 'd999', dish)}"
+        refusals = check_overtaking([owner() for _ in range(30)], request, lambda: correct(mei))
+        assert all(refusal.startswith("ERR invalid ") for refusal in refusals)
+
+
 check_bad_setting()
 check_restart()
 check_largest_menu()
+check_crowds()
