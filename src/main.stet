@@ -10,8 +10,14 @@ import server/listener
 import server/saved_state
 import ./login
 import ./privacy
+import ./search
 import ./state { database }
 import ./talk
+import ./turns
+
+// No menu is searched, and nothing is saved, out of turn.
+claim before search.Search.new(_, _) inside turns.in_turn { true }
+claim before saved_state.Database.change(_, _, _) inside turns.in_turn { true }
 
 data Options is cli.Cli {
   listen: net.Address,  // where clients connect
