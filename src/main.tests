@@ -219,6 +219,20 @@ test "an owner never publishes an edit that someone else makes at the same time"
   })
 }
 
+test "a publication that can't get its turn is refused, and isn't made later" {
+  with_server(() => {
+    for connection in ["ann", "bo"] { log_in(connection, "luigi") }
+    expect send("ann", `PUT ingredient salt "basic"`) == "OK 1"
+    set_disk_fault(:slow(40s))
+    _ = write_bytes("ann", "DISCARD 1\n", 1s)
+    expect write_bytes("bo", "PUBLISH 2\n", 31s).bytes() == `ERR try_later "luigi is busy"` + "\n"
+    set_disk_fault(:ok)
+    wait(2m)
+    expect send("bo", "INGREDIENTS luigi").starts_with("ERR missing ")
+    expect send("bo", "PUBLISH 2").starts_with("OK ")
+  })
+}
+
 // This runs many times, with a crash, a power loss or a bad disk at each step in turn.
 test "whatever fails, a publication happens whole or not at all, and the reply is truthful" {
   with_server(() => {

@@ -14,6 +14,7 @@ import ./protocol { Change, Query }
 import ./rejection { Rejection }
 import ./replies
 import ./state { database, Published }
+import ./turns { Work }
 
 const max_line_size = 64 << 10
 const idle_timeout = 10m
@@ -90,7 +91,11 @@ fn Session.respond(edit self, line: [u8], socket: net.Conn, tokens: config.Token
     }
     :next(size) => {
       edit open = @search else fail Rejection(:no_search, "send SEARCH first")
-      page = open.next_page(size) catch rejection {
+      page = turns.in_turn(
+        copy open.restaurant,
+        :page,
+        () => open.next_page(size),
+      ) catch rejection {
         if rejection.reason is :restart { @search = none }
         fail rejection
       }
@@ -134,10 +139,19 @@ fn run_query(owner: Owner, query: Query) -> Text {
   replies.to_query(database.state(), owner, query)
 }
 
+fn run_change(owner: Owner, change: Change) -> Text {
+  work: Work = match change {
+    :put(_, _) | :delete(_, _) => :entry
+    :publish(_) | :discard(_) => :whole_draft
+  }
+
+  turns.in_turn(owner.restaurant, work, () => save_change(owner, change))
+}
+
 type Outcome = saved(reply: Text) | rejected(Rejection)
 
 // Makes the change in one transaction, and returns its reply once its edits are on disk.
-fn run_change(owner: Owner, change: Change) -> Text {
+fn save_change(owner: Owner, change: Change) -> Text {
   outcome = database.change(rules.no_caller(), (state, tx) => {
     Outcome.saved(replies.to_change(edit state, owner, change) catch rejection {
       tx.rollback()
