@@ -197,7 +197,27 @@ def check_crowds():
         assert all(refusal.startswith("ERR invalid ") for refusal in refusals)
 
 
+def check_slow_readers():
+    """Every order has 512 options with long names, and the diners all ask before any reads."""
+    options = [{"name": f"{k:064}", "contains": []} for k in range(32)]
+    groups = [f"{n:064}" for n in range(16)]
+    dish = {"price": 1, "mealtimes": ["lunch"], "contains": [], "groups": groups}
+    with server("slow-readers", STET_MEMORY="256M"):
+        put_all(("group", name, {"min": 32, "max": 32, "options": options}) for name in groups)
+        put_all(("dish", f"d{n}", dish) for n in range(100))
+        chef = owner()
+        correct(chef)
+        crowd = [searcher() for _ in range(100)]
+        for diner in crowd:
+            diner.socket.setsockopt(socket.SOL_SOCKET, socket.SO_RCVBUF, 1 << 16)
+            diner.write("NEXT 100")
+        assert len(searcher().all_orders()) == 100
+        correct(chef)
+        assert all(json.loads(diner.read().removeprefix("OK "))["orders"] for diner in crowd)
+
+
 check_bad_setting()
 check_restart()
 check_largest_menu()
 check_crowds()
+check_slow_readers()
