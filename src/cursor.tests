@@ -1,4 +1,7 @@
+import ./menu { Dish }
+import ./options { Group, Option }
 import ./samples { bistro, Sample }
+import ./talk
 
 fn published_as(revision: Size, sample: Sample) -> Published {
   Published { revision, menu: Frozen.of(sample.menu()) }
@@ -28,6 +31,38 @@ test "a page isn't followed by more if the remaining dishes are unsuitable" {
   published = published_as(1, bistro())
   var cursor = Cursor(published, Wishes { ..no_milk, mealtime: :dinner })
   expect cursor.turn(published, 2) == "burger fries"
+}
+
+fn long_name(number: Int) -> Name { number.zero_pad(64) }
+
+test "whatever its orders, a page fits in the memory that a connection is thought to take" {
+  (group_count, option_count) = (each(1, 5, 16), each(0, 1, 2, 7, 32))
+  listed = List.filled_by(option_count, number => Option {
+    name: long_name(number),
+    contains: [],
+    price: options.max_cents,
+  })
+
+  group = Group { min: option_count, max: option_count, options: listed }
+  dish = Dish {
+    title: "\u{1}".repeat(200),  // JSON needs six bytes for each of these.
+    price: options.max_cents,
+    mealtimes: [:lunch],
+    contains: [],
+    groups: List.filled_by(group_count, long_name),
+  }
+
+  sample = Sample {
+    ingredients: Map(),
+    groups: Map.of(dish.groups, name => (name, group)),
+    dishes: Map.of(List.filled_by(max_page_size, long_name), name => (name, dish)),
+  }
+
+  published = published_as(1, sample)
+  wishes = Wishes { exclude: [], budget: Int.max_value(), mealtime: :lunch }
+  (page, _) = Cursor(published, wishes).next_page(published, max_page_size)
+  expect json.encode(page).size < talk.options.memory_per_connection
+  if group_count * option_count <= 20 { expect page.orders.size == max_page_size }
 }
 
 // Reads the first page, publishes a change, and returns the rest.
