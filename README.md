@@ -54,7 +54,7 @@ cents, or whatever the currency's smallest unit is.
 |-|-|
 | `INGREDIENTS restaurant` | The names that can be excluded. |
 | `SEARCH restaurant wishes` | Starts the connection's search, in place of any other. `wishes` has `exclude`, `budget` and `mealtime`. |
-| `NEXT [count]` | The next 1 to 100 orders (20 by default), by dish name. On `ERR restart`, drop the earlier pages and send SEARCH again. It works after the last page too, so a website can ask whether its results still hold. |
+| `NEXT [count]` | The next 1 to 100 orders (20 by default), by dish name. A page ends early once its orders have 2,000 picks, so go by `more`. On `ERR restart`, drop the earlier pages and send SEARCH again. It works after the last page too, so a website can ask whether its results still hold. |
 | `LOGIN token` | Lets the connection edit that token's restaurant. |
 
 | Owners | `kind` is `ingredient`, `group` or `dish` |
@@ -99,7 +99,8 @@ These hold for any drafts, menus and diners.
 **Pages**
 
 - A page has the next dishes that can be offered, in order of name, with none skipped or repeated.
-  It says `more` exactly when another remains, and then it's full.
+  It says `more` exactly when another remains, and then it has the count that was asked for, or at
+  least 2,000 picks.
 - It's made from the menu as that was read for this NEXT.
 - A search restarts exactly when a new revision changes its order, or lack of one, for some dish, or
   no longer lists one of its exclusions.

@@ -9,6 +9,9 @@ import ./state { Published }
 
 pub const max_page_size = 100
 
+// A page stays in memory until the diner has read it, so one with large orders ends early.
+const picks_per_page = 2_000
+
 pub type PageSize = Int where 1 <= it <= max_page_size
 
 pub data Page { revision: Size, orders: List<Order>, more: Bool }
@@ -101,9 +104,10 @@ fn page_after(last_dish: Text, current: Search, revision: Size, size: PageSize) 
 
   prove every name in names { name > last_dish }
   prove every name, _ in current.menu.dishes { name <= last_dish or names.has(name) }
-  var orders = List<Order>()
+  var orders = List<Order>(), pick_count = 0
   for done, name in names {
     invariant orders.size <= size and are_offers(orders, last_dish, current.menu, current.wishes)
+    invariant pick_count == picks_in(orders)
     invariant every order in orders {
       every at in done..names.size { order.dish < names[at] }
     }
@@ -115,7 +119,11 @@ fn page_after(last_dish: Text, current: Search, revision: Size, size: PageSize) 
     }
 
     order = current.cheapest_order(name) else continue
-    if orders.size == size { return Page { revision, orders, more: true } }
+    if orders.size == size or pick_count >= picks_per_page {
+      return Page { revision, orders, more: true }
+    }
+
+    pick_count += order.choices.sum(choice => choice.picks.size)
     orders.push(order)
   }
 
@@ -144,7 +152,14 @@ spec fn is_page(page: Page, size: Int, from: Text, to: Text, menu: Menu, wishes:
       }
     })
     and page.more == (any rival: Order { search.is_right(rival, menu, wishes) and rival.dish > to })
-    and if page.more { page.orders.size == size } else { page.orders.size <= size }
+    and page.orders.size <= size
+    and if page.more {
+      page.orders.size == size or picks_in(page.orders) >= picks_per_page
+    }
+}
+
+spec fn picks_in(orders: [Order]) -> Int {
+  orders.sum(order => order.choices.sum(choice => choice.picks.size))
 }
 
 // Whether each is the cheapest right order of its dish, and their names rise from after `from`.

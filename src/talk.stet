@@ -46,7 +46,7 @@ pub fn handle_connection(edit connection: listener.Connection, tokens: config.To
       continue
     }
 
-    connection.send("{reply}\n")
+    connection.send(reply + "\n")
   }
 }
 
