@@ -216,8 +216,20 @@ def check_slow_readers():
         assert all(json.loads(diner.read().removeprefix("OK "))["orders"] for diner in crowd)
 
 
+def check_old_menus():
+    """A diner is left at each publication of a menu that takes about 8 MB of memory."""
+    with server("old-menus", STET_MEMORY="256M"):
+        put_all(("ingredient", f"i{n}", {"recipe": ["salt"] * 8_000}) for n in range(24))
+        chef, diners = owner(), []
+        for _ in range(50):
+            correct(chef)
+            diners.append(searcher())
+        correct(owner("mei"))
+
+
 check_bad_setting()
 check_restart()
 check_largest_menu()
 check_crowds()
 check_slow_readers()
+check_old_menus()
