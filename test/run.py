@@ -217,13 +217,21 @@ def check_slow_readers():
 
 
 def check_old_menus():
-    """A diner is left at each publication of a menu that takes about 8 MB of memory."""
+    """After each publication of a menu that takes about 8 MB of memory, connections are left at
+    every stage of using it. All those menus together wouldn't fit."""
+    stages = [[], ["INGREDIENTS luigi"], ["NEXT 1"], ["NEXT 1", "NEXT 1"]]
+    dish = {"price": 1, "mealtimes": ["lunch"], "contains": ["i0"]}
     with server("old-menus", STET_MEMORY="256M"):
         put_all(("ingredient", f"i{n}", {"recipe": ["salt"] * 8_000}) for n in range(24))
-        chef, diners = owner(), []
-        for _ in range(50):
-            correct(chef)
-            diners.append(searcher())
+        put_all(("dish", name, dish) for name in ["one", "two"])
+        clients = []
+        for _ in range(24):
+            clients.append(owner())
+            correct(clients[-1])
+            for requests in stages:
+                clients.append(searcher())
+                for request in requests:
+                    clients[-1].ask(request)
         correct(owner("mei"))
 
 
