@@ -31,7 +31,8 @@ SPEC.md leaves these open. Each has the answer that the program gives today.
   added if it's a discount.
 - PUBLISH refuses a recipe that contains itself, and a dish that names a missing group, needs more
   swaps than it allows, or has discounts that could take its price below zero. Repeating it is safe.
-- A search also restarts if an ingredient that it excludes is no longer listed.
+- A search also restarts if an ingredient that it excludes is no longer listed, or if since its last
+  page searches have been open on four later menus of that restaurant at once.
 - A rejected SEARCH ends the previous one. So do ten minutes without a page, and closing the
   connection.
 - Each restaurant's pages, edits and publications wait in lines of their own. A request that has

@@ -102,8 +102,10 @@ These hold for any drafts, menus and diners.
   It says `more` exactly when another remains, and then it has the count that was asked for, or at
   least 2,000 picks.
 - It's made from the menu as that was read for this NEXT.
-- A search restarts exactly when a new revision changes its order, or lack of one, for some dish, or
-  no longer lists one of its exclusions.
+- Given the menu that it last saw, a search restarts exactly when a new revision changes its order,
+  or lack of one, for some dish, or no longer lists one of its exclusions.
+- No more than four of a restaurant's menus are kept for that. Finding the right one, and restarting
+  a search whose menu wasn't kept, are only tested.
 
 **Privacy**
 
@@ -128,6 +130,7 @@ These hold for any drafts, menus and diners.
 ## What's checked at run time
 
 - Every save replaces a menu only with a later revision.
+- The old menu that a search is compared with has its revision, and lists its exclusions.
 - A menu that's made or loaded has each recipe after its parts, and every group that a dish names.
 
 ## What's only tested

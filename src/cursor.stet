@@ -1,5 +1,5 @@
 // A diner's place in a search's answer, which is in order of the dishes' names. A cursor keeps no
-// orders, so it takes little memory, and each page is worked out from the latest menu.
+// orders and no menu, so it takes little memory, and each page is worked out from the latest menu.
 import json { Json }
 import ./menu { Menu }
 import ./names { Name }
@@ -20,36 +20,43 @@ pub Page is Json
 
 pub type Cursor {
   pub readonly wishes: Wishes,
-  pub readonly seen: Published,  // Every page so far is true of this menu.
-  last_dish: Text = "",          // The last that was sent. Every name sorts after "".
+  pub readonly revision: Size,  // Every page so far is true of the menu with this revision.
+  last_dish: Text = "",         // The last that was sent. Every name sorts after "".
 }
-  claim every name in @wishes.exclude { @seen.menu.pantry.ingredients.has(name) }
 
 pub fn Cursor.new(published: Published, take wishes: Wishes) -> Cursor {
   claim if succeeds {
-    result.wishes == wishes and identical(result.seen, published) and result.last_dish == ""
+    result.wishes == wishes and result.revision == published.revision and result.last_dish == ""
   }
 
   search.check_exclusions(published.menu, wishes)
-  Cursor { wishes, seen: published }
+  Cursor { wishes, revision: published.revision }
 }
 
 // Returns the next page, and the cursor for the one after it. Fails with :restart if the latest
-// menu gives this diner a different answer, whether in the pages so far or in those to come.
-pub fn Cursor.next_page(self, latest: Published, size: PageSize) -> (Page, Cursor) {
+// menu gives this diner a different answer, whether in the pages so far or in those to come. `seen`
+// is the menu that this cursor was made from.
+pub fn Cursor.next_page(
+  self,
+  seen: Published,
+  latest: Published,
+  size: PageSize,
+) -> (Page, Cursor) {
+  require seen.revision == @revision
+  require every name in @wishes.exclude { seen.menu.pantry.ingredients.has(name) }
   claim if succeeds {
     result.0.revision == latest.revision
       and is_page(result.0, size, @last_dish, result.1.last_dish, latest.menu, @wishes)
   }
 
   claim if succeeds {
-    result.1.wishes == @wishes and identical(result.1.seen, latest)
+    result.1.wishes == @wishes and result.1.revision == latest.revision
   }
 
   // A search goes on into a new menu only if that offers exactly the same orders.
-  claim if succeeds and latest.revision != @seen.revision {
+  claim if succeeds and latest.revision != seen.revision {
     every name: Name {
-      Search(@seen.menu, @wishes).cheapest_order(name)
+      Search(seen.menu, @wishes).cheapest_order(name)
         == Search(latest.menu, @wishes).cheapest_order(name)
     }
   }
@@ -57,8 +64,8 @@ pub fn Cursor.next_page(self, latest: Published, size: PageSize) -> (Page, Curso
   // And it's only stopped by a new answer, or by an exclusion that's no longer listed.
   claim if fails { fails Rejection { reason: :restart, .. } }
   claim if fails and every name in @wishes.exclude { latest.menu.pantry.ingredients.has(name) } {
-    latest.revision != @seen.revision and any name: Name {
-      Search(@seen.menu, @wishes).cheapest_order(name)
+    latest.revision != seen.revision and any name: Name {
+      Search(seen.menu, @wishes).cheapest_order(name)
         != Search(latest.menu, @wishes).cheapest_order(name)
     }
   }
@@ -71,15 +78,15 @@ pub fn Cursor.next_page(self, latest: Published, size: PageSize) -> (Page, Curso
     fail Rejection(:restart, unlisted.message)
   }
 
-  if latest.revision != @seen.revision
-      and not have_same_answer(Search(@seen.menu, @wishes), current) {
+  if latest.revision != seen.revision
+      and not have_same_answer(Search(seen.menu, @wishes), current) {
     fail Rejection(:restart, "the menu has changed, so drop these results and search again")
   }
 
   page = page_after(@last_dish, current, latest.revision, size)
   next = Cursor {
     wishes: @wishes,
-    seen: latest,
+    revision: latest.revision,
     last_dish: page.orders.last()?.dish else @last_dish,
   }
 

@@ -10,8 +10,8 @@ fn published_as(revision: Size, sample: Sample) -> Published {
 const no_milk = Wishes { exclude: ["milk"], budget: 2000, mealtime: :lunch }
 
 // Moves on by a page, and returns its dishes, followed by "…" if there are more.
-fn Cursor.turn(edit self, latest: Published, size: PageSize) -> Text {
-  (page, next) = @next_page(latest, size)
+fn Cursor.turn(edit self, seen: Published, latest: Published, size: PageSize) -> Text {
+  (page, next) = @next_page(seen, latest, size)
   self = next
   page.orders.map(order => order.dish).join(" ") + if page.more { "…" } else { "" }
 }
@@ -24,13 +24,13 @@ test "pages hold each suitable dish once, and say whether there are more" {
   )
   published = published_as(1, bistro())
   var cursor = Cursor(published, no_milk)
-  expect List.filled_by(4, _ => cursor.turn(published, size)).join("|") == pages
+  expect List.filled_by(4, _ => cursor.turn(published, published, size)).join("|") == pages
 }
 
 test "a page isn't followed by more if the remaining dishes are unsuitable" {
   published = published_as(1, bistro())
   var cursor = Cursor(published, Wishes { ..no_milk, mealtime: :dinner })
-  expect cursor.turn(published, 2) == "burger fries"
+  expect cursor.turn(published, published, 2) == "burger fries"
 }
 
 fn long_name(number: Int) -> Name { number.zero_pad(64) }
@@ -60,7 +60,7 @@ test "whatever its orders, a page fits in the memory that a connection is though
 
   published = published_as(1, sample)
   wishes = Wishes { exclude: [], budget: Int.max_value(), mealtime: :lunch }
-  (page, _) = Cursor(published, wishes).next_page(published, max_page_size)
+  (page, _) = Cursor(published, wishes).next_page(published, published, max_page_size)
   expect json.encode(page).size < talk.options.memory_per_connection
   if group_count * option_count <= 20 { expect page.orders.size == max_page_size }
 }
@@ -68,10 +68,11 @@ test "whatever its orders, a page fits in the memory that a connection is though
 // Reads the first page, publishes a change, and returns the rest.
 fn rest_after(change: fn(edit Sample)) -> Text {
   var sample = bistro()
-  var cursor = Cursor(published_as(1, sample), no_milk)
-  expect cursor.turn(published_as(1, sample), 1) == "burger…"
+  first = published_as(1, sample)
+  var cursor = Cursor(first, no_milk)
+  expect cursor.turn(first, first, 1) == "burger…"
   change(edit sample)
-  cursor.turn(published_as(2, sample), 100) catch rejection { rejection.reason.name }
+  cursor.turn(first, published_as(2, sample), 100) catch rejection { rejection.reason.name }
 }
 
 test "a correction restarts a search whose answer it changes" {

@@ -8,6 +8,7 @@ import tasks
 import server/config
 import server/listener
 import server/saved_state
+import ./held { HeldMenus }
 import ./login
 import ./privacy
 import ./search
@@ -41,7 +42,7 @@ fn main() {
   options = cli.read<Options>("menus")
   tokens = login.read_tokens()
   data: Path = options.data?.path() else "data"
-  with saved_state.Store = database.open_in(data) {
+  with saved_state.Store = database.open_in(data), HeldMenus = held.Shelf.new() {
     database.upkeep().run(() => serve(options.listen, tokens))
   }
 }

@@ -342,6 +342,39 @@ test "a published correction restarts the searches that it affects, even a finis
   })
 }
 
+// Publishes an edit that changes no answer.
+fn publish_again() {
+  revision = send("owner", `PUT ingredient beef "basic"`).trim_prefix("OK ")
+  expect send("owner", "PUBLISH {revision}").starts_with("OK ")
+}
+
+test "an unaffected search restarts only once searches are open on four later menus" {
+  (later_searches, reply) = each(
+    (3, "burger"),
+    (4, `ERR restart "these results are from a menu that's too old, so search again"`),
+  )
+  with_server(() => {
+    publish_bistro()
+    for diner in ["ann", "bo"] { expect search_without(diner, "milk") == "OK 19" }
+
+    // These menus don't count, since each search moves on from them or ends.
+    for _ in 0..6 {
+      publish_again()
+      expect send("bo", "NEXT").starts_with("OK ")
+      expect search_without("cy", "milk").starts_with("OK ")
+    }
+
+    for diner in ["bo", "cy"] { scenarios.close(diner) }
+    for number in 0..later_searches {
+      publish_again()
+      expect search_without("diner-{number}", "milk").starts_with("OK ")
+    }
+
+    expect next_dishes("ann", 1) == reply
+    for number in 0..later_searches { expect next_dishes("diner-{number}", 1) == "burger" }
+  })
+}
+
 test "diners who turn a page during a correction get the old answer or a restart, and then restart" {
   with_server(() => {
     publish_bistro()

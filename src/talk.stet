@@ -8,6 +8,7 @@ import server/listener
 import server/rules
 import server/saved_state
 import ./cursor { Cursor, Page, PageSize }
+import ./held { HeldMenus, Hold }
 import ./login { Owner }
 import ./names { Name }
 import ./protocol { Change, Query }
@@ -32,7 +33,7 @@ data IngredientsReply is Json { revision: Size, ingredients: List<Name> }
 
 // What the server remembers about a connection.
 type Session { owner: Owner? = none, search: OpenSearch? = none }
-type OpenSearch { restaurant: Name, cursor: Cursor, used_at: MonotonicTime }
+type OpenSearch { restaurant: Name, cursor: Cursor, hold: Hold, used_at: MonotonicTime }
 
 pub fn handle_connection(edit connection: listener.Connection, tokens: config.Tokens) {
   var session = Session {}
@@ -63,7 +64,7 @@ pub fn send_goodbye(socket: net.Conn, reason: listener.EndReason) {
 fn Session.respond(edit self, line: [u8], socket: net.Conn, tokens: config.Tokens) -> Text {
   claim never uses saved_state.Store except [latest_menu, run_query, run_change]
 
-  // A cursor holds on to its menu, so one that's left unused would keep an old menu in memory.
+  // A search holds on to its menu, so one that's left unused would keep an old menu in memory.
   now = Clock.monotonic()
   if @search is some(open) and now - open.used_at > idle_timeout { @search = none }
 
@@ -86,7 +87,14 @@ fn Session.respond(edit self, line: [u8], socket: net.Conn, tokens: config.Token
     }
     :search(restaurant, wishes) => {
       published = latest_menu(restaurant)
-      @search = OpenSearch { restaurant, cursor: Cursor(published, wishes), used_at: now }
+      start = Cursor(published, wishes)
+      @search = OpenSearch {
+        restaurant,
+        cursor: start,
+        hold: Hold(restaurant, published),
+        used_at: now,
+      }
+
       "OK {published.revision}"
     }
     :next(size) => {
@@ -109,24 +117,28 @@ fn Session.logged_in(self) -> Owner { @owner else fail Rejection(:login, "log in
 
 fn OpenSearch.next_page(edit self, size: PageSize) -> Page {
   // Each page is made from a menu that was read after it was asked for.
-  claim before Cursor.next_page(_, given, _) {
+  claim before Cursor.next_page(_, _, given, _) {
     any latest_menu(restaurant) returned found {
       restaurant == old @restaurant and identical(found, given)
     }
   }
 
   claim if succeeds {
-    any Cursor.next_page(_, _, _) returned turned {
+    any Cursor.next_page(_, _, _, _) returned turned {
       result == turned.0 and identical(@cursor, turned.1)
     }
   }
 
+  seen = HeldMenus.find(@restaurant, @cursor.revision)
+    else fail Rejection(:restart, "these results are from a menu that's too old, so search again")
   latest = latest_menu(@restaurant)
+  hold = Hold(@restaurant, latest)
 
   // A large menu takes a while, and other connections shouldn't wait for it.
-  (page, next) = cores.compute(() => @cursor.next_page(latest, size))
+  (page, next) = cores.compute(() => @cursor.next_page(seen, latest, size))
     else fail Rejection(:try_later, "the server is busy")
   @cursor = next
+  @hold = hold
   @used_at = Clock.monotonic()
   page
 }
