@@ -235,9 +235,24 @@ def check_old_menus():
         correct(owner("mei"))
 
 
+def check_idle_crowd():
+    """Diners take every connection that fits, and then walk away."""
+    with server("idle-crowd", STET_MEMORY="128M"):
+        correct(owner())
+        crowd = [Client()]
+        while (reply := crowd[-1].send("INGREDIENTS luigi")).startswith("OK "):
+            assert len(crowd) <= 128
+            crowd.append(Client())
+        assert reply == 'ERR try_later "the server is full"'
+        time.sleep(6)
+        correct(owner())
+        assert searcher().all_orders() == []
+
+
 check_bad_setting()
 check_restart()
 check_largest_menu()
 check_crowds()
 check_slow_readers()
 check_old_menus()
+check_idle_crowd()
