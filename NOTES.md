@@ -40,7 +40,8 @@ SPEC.md leaves these open. Each has the answer that the program gives today.
 - JSON with a field that's unknown or repeated is rejected.
 - The names of published ingredients are public. Their recipes aren't sent to diners.
 - The server closes a connection after a wrong token, a line that isn't a command, a line over
-  64 KiB, or ten idle minutes.
+  64 KiB, or ten idle minutes. When it's full, a newcomer may take the place of any connection that
+  has been idle for five seconds.
 - A draft may have 10,000 ingredients, 1,000 groups, 1,000 dishes and 4 MiB of JSON. A group may
   have 32 options, a dish 16 groups, a title 200 bytes, and a price 1,000,000,000 cents.
 - A change of OWNER_TOKENS takes a restart. Removing a token leaves its restaurant's menu published.
