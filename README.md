@@ -92,7 +92,7 @@ These hold for any drafts, menus and diners.
 - An order takes the permitted number of each group's own options, none of them twice, and has no
   more swaps than the dish allows.
 - Its price is the dish's price plus those of its options as the menu lists them. That's within the
-  budget, and the dish is served at that mealtime.
+  budget, and the dish is served at that mealtime. The order has the dish's title.
 - If any order of a dish meets all of that, the dish is offered. No such order is cheaper than the
   one that's offered, or has the same price and fewer swaps.
 
@@ -101,7 +101,8 @@ These hold for any drafts, menus and diners.
 - A page has the next dishes that can be offered, in order of name, with none skipped or repeated.
   It says `more` exactly when another remains, and then it has the count that was asked for, or at
   least 2,000 picks.
-- It's made from the menu as that was read for this NEXT.
+- It's made for the exclusions, budget and mealtime that the connection's last SEARCH gave, from that
+  restaurant's published menu as it was read for this NEXT.
 - Given the menu that it last saw, a search restarts exactly when a new revision changes its order,
   or lack of one, for some dish, or no longer lists one of its exclusions.
 - No more than four of a restaurant's menus are kept for that. Finding the right one, and restarting

@@ -133,6 +133,7 @@ pub spec fn is_right(order: Order, menu: Menu, wishes: Wishes) -> Bool {
   is_safe(order, dish, menu, wishes.exclude)
     and obeys_limits(order, dish, menu)
     and adds_up(order, dish)
+    and order.title == dish.title
     and order.price <= wishes.budget
     and dish.mealtimes.has(wishes.mealtime)
 }

@@ -243,6 +243,8 @@ pub fn State.publish(edit self, owner: Owner, revision: Int) -> Published {
 
 // This is all that a diner can reach.
 pub fn State.published(self, restaurant: Name) -> Published {
+  claim identical(@menus.row(restaurant), if succeeds { some(result) } else { none })
+
   @menus.get(restaurant) else fail Rejection(:missing, "{restaurant} has no published menu")
 }
 

@@ -65,6 +65,15 @@ pub fn send_goodbye(socket: net.Conn, reason: listener.EndReason) {
 fn Session.respond(edit self, line: [u8], socket: net.Conn, tokens: config.Tokens) -> Text {
   claim never uses saved_state.Store except [latest_menu, run_query, run_change]
 
+  // A search has just what its SEARCH asked for, whatever requests have come since.
+  claim if @search is some(open) {
+    (protocol.parse(line) returned :search(open.restaurant, open.cursor.wishes))
+      or (not protocol.is_search(line)
+        and (old @search) is some(earlier)
+        and open.restaurant == earlier.restaurant
+        and open.cursor.wishes == earlier.cursor.wishes)
+  }
+
   // A search holds on to its menu, so one that's left unused would keep an old menu in memory.
   now = Clock.monotonic()
   if @search is some(open) and now - open.used_at > idle_timeout { @search = none }
@@ -124,6 +133,9 @@ fn OpenSearch.next_page(edit self, size: PageSize) -> Page {
     }
   }
 
+  claim before Cursor.next_page(from, _, _, count) { from == old @cursor and count == size }
+  claim @restaurant == old @restaurant and @cursor.wishes == old @cursor.wishes
+
   claim if succeeds {
     any Cursor.next_page(_, _, _, _) returned turned {
       result == turned.0 and identical(@cursor, turned.1)
@@ -146,7 +158,15 @@ fn OpenSearch.next_page(edit self, size: PageSize) -> Page {
 
 // ## The only ways to the stored data
 
-fn latest_menu(restaurant: Name) -> Published { database.state().published(restaurant) }
+fn latest_menu(restaurant: Name) -> Published {
+  claim if succeeds {
+    any state.State.published(_, name) returned found {
+      name == restaurant and identical(found, result)
+    }
+  }
+
+  database.state().published(restaurant)
+}
 
 fn run_query(owner: Owner, query: Query) -> Text {
   replies.to_query(database.state(), owner, query)
