@@ -79,8 +79,10 @@ These hold for any drafts, menus and diners.
 
 **From the draft to the menu**
 
+- An owner's request makes only the change that was sent, to the restaurant that the connection is
+  logged in to. If the draft's rules refuse it, nothing changes.
 - PUT and DELETE change the entry that they name and no other. DISCARD leaves exactly the published
-  menu's entries, or none if there's no menu. Any edit raises the draft's revision.
+  menu's entries, or none if there's no menu. Any change to an entry raises the draft's revision.
 - PUBLISH succeeds only at the draft's current revision. The menu then has exactly the draft's
   ingredients, recipes, groups and dishes, even if the PUBLISH is a repeat. No change to the saved
   data can replace a menu with anything else, or without a later revision.
@@ -124,7 +126,7 @@ These hold for any drafts, menus and diners.
   measuring a draft's entries do.
 - They take the store's word for its tables and transactions. Those about saved data go from an
   empty store through each change, so they don't check a data folder that something else wrote.
-- The privacy proofs trust src/talk.stet to pass on the owner who logged in, and to send the reply
+- The privacy proofs trust src/talk.stet to remember who logged in, and to send the reply
   that it was given. They say nothing of timing, or of `try_later` and `unsure`, which depend on a
   disk and processors that all restaurants share.
 

@@ -15,6 +15,20 @@ pub fn to_query(state: State, owner: Owner, query: Query) -> Text {
 }
 
 pub fn to_change(edit state: State, owner: Owner, change: Change) -> Text {
+  // An owner gets OK only if what they asked for was done.
+  claim if succeeds and change is :put(name, entry) { State.put(_, _, name, entry) returned _ }
+  claim if succeeds and change is :delete(kind, name) { State.delete(_, _, kind, name) returned _ }
+  claim if succeeds and change is :discard(revision) { State.discard(_, _, revision) returned _ }
+  claim if succeeds and change is :publish(revision) { State.publish(_, _, revision) returned _ }
+
+  // Nothing else is done, and nothing at all if it's refused.
+  claim State.put.calls.size
+      + State.delete.calls.size
+      + State.discard.calls.size
+      + State.publish.calls.size
+    <= 1
+  claim if fails { identical(state, old state) }
+
   match change {
     :put(name, entry) => "OK {state.put(owner, name, entry)}"
     :delete(kind, name) => "OK {state.delete(owner, kind, name)}"

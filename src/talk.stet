@@ -65,6 +65,14 @@ pub fn send_goodbye(socket: net.Conn, reason: listener.EndReason) {
 fn Session.respond(edit self, line: [u8], socket: net.Conn, tokens: config.Tokens) -> Text {
   claim never uses saved_state.Store except [latest_menu, run_query, run_change]
 
+  // The only change that's made is the one that was sent, for the owner who had logged in.
+  claim before replies.to_change(_, owner, change) {
+    (old @owner)?.restaurant == some(owner.restaurant)
+      and protocol.parse(line) returned :change(change)
+  }
+
+  claim before replies.to_query(_, owner, _) { (old @owner)?.restaurant == some(owner.restaurant) }
+
   // A search has just what its SEARCH asked for, whatever requests have come since.
   claim if @search is some(open) {
     (protocol.parse(line) returned :search(open.restaurant, open.cursor.wishes))
