@@ -2,6 +2,9 @@ import ./login { owner_of }
 import ./menu { Dish }
 import ./samples { bistro }
 
+// Lets other modules' tests start from nothing.
+pub fn empty() -> State { State {} }
+
 const toast = Dish { price: 1, mealtimes: [], contains: [] }
 
 test "a draft that has its quota of dishes can still change them" {
