@@ -61,7 +61,7 @@ cents, or whatever the currency's smallest unit is.
 |-|-|
 | `PUT kind name json`, `DELETE kind name` | Edits the draft, and returns its new revision. |
 | `GET kind name`, `DRAFT` | Reads one entry, or the draft's revision and all its names. |
-| `PUBLISH revision` | Makes the draft the menu, if it's still at that revision. Lists the unknown ingredients. |
+| `PUBLISH revision` | Makes the draft the menu, if it's still at that revision. Lists the unknown ingredients, up to 10,000. |
 | `DISCARD revision` | Puts the draft back to the published menu, if it's still at that revision. |
 
 - An **ingredient** is `"basic"`, `"unknown"` or `{"recipe":[names]}`. A sauce is a recipe. So is a

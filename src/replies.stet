@@ -5,6 +5,9 @@ import ./names { Name }
 import ./protocol { Change, Query }
 import ./state { State }
 
+// A reply stays in memory until it's read, and a draft can mention far more names than it lists.
+const max_unknown_listed = 10_000
+
 data PublishReply is Json { revision: Size, unknown: List<Name> }
 
 pub fn to_query(state: State, owner: Owner, query: Query) -> Text {
@@ -34,7 +37,8 @@ pub fn to_change(edit state: State, owner: Owner, change: Change) -> Text {
     :delete(kind, name) => "OK {state.delete(owner, kind, name)}"
     :discard(revision) => "OK {state.discard(owner, revision)}"
     :publish(revision) => {
-      unknown = state.publish(owner, revision).menu.unknown_ingredients()
+      var unknown = state.publish(owner, revision).menu.unknown_ingredients()
+      unknown.truncate(max_unknown_listed)
       "OK {json.encode(PublishReply { revision, unknown })}"
     }
   }
