@@ -5,7 +5,14 @@ SPEC.md leaves these open. Each has the answer that the program gives today.
 
 - **What if a diner excludes a name that the restaurant doesn't list?** The search is refused.
   Otherwise `peanuts`, typed for `peanut`, would exclude nothing. The cost is that a website has to
-  offer diners the restaurant's own names.
+  offer diners the restaurant's own names. A diner who drops `peanut` because it isn't listed won't
+  be restarted if a correction then adds it to a sauce. The alternative is to accept such a name,
+  and report it in the reply.
+- **Is a dish or an option with `"contains":[]` unknown?** No, it suits everyone, as "no sauce"
+  should. But so does an almond tart whose owner left the list empty, and PUBLISH doesn't warn. The
+  alternative is to refuse or withhold a dish that lists nothing and has no groups.
+- **Does excluding almond rule out a dish that lists only `tree-nut`?** No, since a family is just a
+  part of its members' recipes. The alternative is a separate kind of entry for families.
 - **May a diner with no exclusions be offered an unknown ingredient?** No. SPEC.md says "never".
 - **Which searches does a correction affect?** Those whose answer it changes, in any page, whether
   or not that was sent yet. A new price or dish that changes the answer restarts a search too, so
@@ -13,6 +20,8 @@ SPEC.md leaves these open. Each has the answer that the program gives today.
 - **Is a draft private to a person or to a restaurant?** To a restaurant, which has one. So an
   urgent correction goes out with whatever else is in the draft, unless that's discarded first.
 - **Should a diner be told of a correction without asking?** Today they learn at their next NEXT.
+- **Should removing a restaurant's token take its menu down?** It stays published, though nobody can
+  correct it. To retire a restaurant, delete its dishes and publish first.
 
 ## Rules that must always hold
 1. I'm never offered an order with something that I excluded, however deep in a recipe it is.
@@ -24,6 +33,7 @@ SPEC.md leaves these open. Each has the answer that the program gives today.
    correction changes my answer I'm told to start again.
 7. Nobody else sees or edits my draft. It's published whole or not at all, and what the server has
    confirmed is never lost.
+8. I don't wait behind all of another restaurant's searches and publications.
 
 ## Other rules
 - Among orders at the lowest price, the one with the fewest swaps is offered. Within a group, an
@@ -44,4 +54,4 @@ SPEC.md leaves these open. Each has the answer that the program gives today.
   has been idle for five seconds.
 - A draft may have 10,000 ingredients, 1,000 groups, 1,000 dishes and 4 MiB of JSON. A group may
   have 32 options, a dish 16 groups, a title 200 bytes, and a price 1,000,000,000 cents.
-- A change of OWNER_TOKENS takes a restart. Removing a token leaves its restaurant's menu published.
+- A change of OWNER_TOKENS takes a restart.

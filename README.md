@@ -12,6 +12,7 @@ that work.
 
 OWNER_TOKENS is a comma-separated list of `restaurant:token`. Make real tokens with
 `openssl rand -hex 16`. There's no TLS, so listen where only the websites can reach, or use a tunnel.
+Anyone who can reach the port can also take every connection, by keeping them all busy.
 
 Connect with any line client, such as `nc 127.0.0.1 7000`, and type the lines that follow `>`:
 
@@ -65,8 +66,10 @@ cents, or whatever the currency's smallest unit is.
 | `DISCARD revision` | Puts the draft back to the published menu, if it's still at that revision. |
 
 - An **ingredient** is `"basic"`, `"unknown"` or `{"recipe":[names]}`. A sauce is a recipe. So is a
-  member of a family: if almond is `{"recipe":["tree-nut"]}`, excluding tree-nut rules it out. A
-  name that's used but not listed is unknown.
+  member of a family: if almond is `{"recipe":["tree-nut"]}`, excluding tree-nut rules it out. But
+  excluding almond doesn't rule out tree-nut, so have dishes name the member. A name that's used but
+  not listed is unknown. List every common allergen, even if nothing uses it, so that diners can
+  exclude it.
 - A **group** has `options`, of which an order takes from `min` to `max`. An option has a `name` and
   what it `contains`. It may have a `price`, which is negative for a discount, and may be a `swap`.
 - A **dish** has a `price`, its `mealtimes` (breakfast, lunch or dinner) and what it always
@@ -118,6 +121,11 @@ These hold for any drafts, menus and diners.
   or menu. That includes refusals and quotas.
 - An owner can't change another restaurant's draft or menu, and only PUBLISH changes their own menu.
 
+**Sharing the server**
+
+- A menu is searched, or a change is saved, only during a turn. That turns keep one restaurant's
+  crowd from holding up another is only tested.
+
 ### Where the proofs stop
 
 - They begin at a parsed request. Those about pages end before the JSON is written.
@@ -145,10 +153,12 @@ These hold for any drafts, menus and diners.
 - That a valid edit or draft is accepted, that a draft is refused for a problem that it really has,
   and that PUBLISH lists the unknown ingredients.
 - Which of two equally good options is chosen, the quotas, and the time limits.
+- That large replies and old menus don't fill the memory, and that idle clients make way for others.
 - That a publication is whole and stays saved, through crashes, power failures and bad disks.
 
 The search is also compared with a model that tries every combination, on 7,000 random drafts, and
 with a second one on dishes of up to 16 groups of 32 options.
 
 test/run.py fills every count quota through the built server. On that menu, publishing takes about
-0.3 s and a page of 100 orders about 0.1 s.
+0.2 s, and each of its 250 pages about 0.01 s. A restaurant whose 4 MiB are all one-letter names
+takes about 130 MB at rest, and 500 MB while it publishes with searches open on old menus.

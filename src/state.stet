@@ -10,7 +10,7 @@ import ./menu { Menu }
 import ./names { Name }
 import ./rejection { Rejection }
 
-// This bounds the work of a search, and the share of memory that one restaurant can take.
+// This bounds the work of a search, and the memory that a draft or a menu can take.
 const max_draft_bytes = 4 << 20
 
 // Each edit makes a new revision. `bytes` is the size of all the entries' JSON.

@@ -150,7 +150,7 @@ def check_largest_menu():
         allergic.search("i0")
         assert allergic.all_orders() == []
         diner.search("spare")
-        with timed("all 10 pages"):
+        with timed("all 1,000 orders"):
             orders = diner.all_orders()
         assert len(orders) == 1_000
         for order in orders:
