@@ -115,6 +115,7 @@ fn State.draft_entries(self, owner: Owner) -> List<(Name, Entry)> {
 // Each of these returns the draft's new revision.
 
 pub fn State.put(edit self, owner: Owner, name: Name, entry: Entry) -> Size {
+  claim @differs_only_in_draft(old self, owner.restaurant)
   claim if succeeds {
     @drafted(owner.restaurant, entry.kind(), name) == some(entry)
       and @entries.differs_only_at(old @entries, (owner.restaurant, entry.kind().name, name))
@@ -137,6 +138,7 @@ pub fn State.put(edit self, owner: Owner, name: Name, entry: Entry) -> Size {
 }
 
 pub fn State.delete(edit self, owner: Owner, kind: Kind, name: Name) -> Size {
+  claim @differs_only_in_draft(old self, owner.restaurant)
   claim if succeeds {
     @drafted(owner.restaurant, kind, name) is none
       and @entries.differs_only_at(old @entries, (owner.restaurant, kind.name, name))
@@ -149,6 +151,7 @@ pub fn State.delete(edit self, owner: Owner, kind: Kind, name: Name) -> Size {
 
 // Puts the draft back to the published menu, or empties it if there's none.
 pub fn State.discard(edit self, owner: Owner, revision: Int) -> Size {
+  claim @differs_only_in_draft(old self, owner.restaurant)
   claim succeeds == (revision == (old self).revision(owner.restaurant))
   claim if succeeds {
     if @menus.row(owner.restaurant) is some(published) {
@@ -265,6 +268,16 @@ pub spec fn State.has_same_draft(self, other: State, restaurant: Name) -> Bool {
 
 pub spec fn State.has_same_menu(self, other: State, restaurant: Name) -> Bool {
   identical(@menus.row(restaurant), other.menus.row(restaurant))
+}
+
+spec fn State.differs_only_in_draft(self, other: State, restaurant: Name) -> Bool {
+  identical(@menus, other.menus)
+    and (every name: Name {
+      name == restaurant or identical(@drafts.row(name), other.drafts.row(name))
+    })
+    and every key: EntryKey {
+      key.0 == restaurant or identical(@entries.row(key), other.entries.row(key))
+    }
 }
 
 // Whether the menu has exactly the ingredients, groups and dishes of the restaurant's draft.
