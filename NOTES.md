@@ -1,48 +1,45 @@
 # Notes
 
 ## Open questions
-SPEC.md leaves these open. Each has the answer that the program gives today.
-
-- **What if a diner excludes a name that the restaurant doesn't list?** The search is refused.
-  Otherwise `peanuts`, typed for `peanut`, would exclude nothing. The cost is that a website has to
-  offer diners the restaurant's own names. A diner who drops `peanut` because it isn't listed won't
-  be restarted if a correction then adds it to a sauce. The alternative is to accept such a name,
-  and report it in the reply.
-- **Is a dish or an option with `"contains":[]` unknown?** No, it suits everyone, as "no sauce"
-  should. But so does an almond tart whose owner left the list empty, and PUBLISH doesn't warn. The
-  alternative is to refuse or withhold a dish that lists nothing and has no groups.
-- **Does excluding almond rule out a dish that lists only `tree-nut`?** No, since a family is just a
-  part of its members' recipes. The alternative is a separate kind of entry for families.
-- **May a diner with no exclusions be offered an unknown ingredient?** No. SPEC.md says "never".
-- **Which searches does a correction affect?** Those whose answer it changes, in any page, whether
-  or not that was sent yet. A new price or dish that changes the answer restarts a search too, so
-  that nobody is quoted an old price.
-- **Is a draft private to a person or to a restaurant?** To a restaurant, which has one. So an
-  urgent correction goes out with whatever else is in the draft, unless that's discarded first.
-- **Should a diner be told of a correction without asking?** Today they learn at their next NEXT.
-- **Should removing a restaurant's token take its menu down?** It stays published, though nobody can
-  correct it. To retire a restaurant, delete its dishes and publish first.
+None.
 
 ## Rules that must always hold
 1. I'm never offered an order with something that I excluded, however deep in a recipe it is.
 2. I'm never offered an order with an ingredient whose contents nobody knows.
 3. The kitchen can make what I'm offered: it obeys the dish's option limits.
 4. The price is the sum of the order's parts, and is within my budget.
-5. I'm offered every dish that can work for my mealtime, with the cheapest choices that do.
+5. I'm offered every dish that can work for my mealtime and isn't blank, with the cheapest choices
+   that do.
 6. If I ask for a page after a correction is published, it's never from the old menu, and if the
    correction changes my answer I'm told to start again.
 7. Nobody else sees or edits my draft. It's published whole or not at all, and what the server has
    confirmed is never lost.
-8. I don't wait behind all of another restaurant's searches and publications.
+8. I don't wait behind all of another restaurant's crowd, even if we have all just connected.
+9. Whatever I exclude stays excluded for my whole search, whether or not the restaurant listed it
+   when I began.
+10. I'm never offered an order in which no ingredient is named.
 
 ## Other rules
+- A search that excludes an unlisted name is refused, since `peanuts`, typed for `peanut`, would
+  exclude nothing. With `allow_unlisted` it's accepted, and each page says which names are unlisted.
+- A dish with an empty `contains` is blank, unless one of its groups has a `min` of 1 or more and no
+  option with an empty `contains`. It can be put and published, but is never offered.
+- A diner with no exclusions isn't offered an unknown ingredient either.
+- Excluding almond doesn't rule out a dish that lists only `tree-nut`.
+- A correction affects the searches whose answer it changes, in any page, whether or not that was
+  sent yet. So does a new price or dish, so that nobody is quoted an old price.
+- A diner learns of a correction at their next NEXT, and isn't told without asking.
+- A restaurant has one draft, which all who log in to it share. So an urgent correction goes out with
+  whatever else is in the draft, unless that's discarded first.
+- To diners, a restaurant with no token has never published. Its menu and draft are kept.
 - Among orders at the lowest price, the one with the fewest swaps is offered. Within a group, an
   option that's listed earlier beats a like one at the same price, and an optional extra is only
   added if it's a discount.
 - PUBLISH refuses a recipe that contains itself, and a dish that names a missing group, needs more
   swaps than it allows, or has discounts that could take its price below zero. Repeating it is safe.
-- A search also restarts if an ingredient that it excludes is no longer listed, or if since its last
-  page searches have been open on four later menus of that restaurant at once.
+- A search also restarts if an exclusion was listed in the menu that it last saw and no longer is, or
+  if since its last page searches have been open on four later menus of that restaurant at once. A
+  name's becoming listed restarts it only if the answer changes.
 - A rejected SEARCH ends the previous one. So do ten minutes without a page, and closing the
   connection.
 - Each restaurant's pages, edits and publications wait in lines of their own. A request that has
