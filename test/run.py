@@ -31,10 +31,19 @@ def server(data="data", **settings):
         process.kill()
 
 
+def search_request(*exclude, restaurant="luigi"):
+    wishes = {"exclude": exclude, "budget": 10**9, "mealtime": "lunch"}
+    return f"SEARCH {restaurant} {json.dumps(wishes)}"
+
+
 class Client:
     def __init__(self):
         self.socket = socket.create_connection(("127.0.0.1", PORT), timeout=60)
         self.replies = self.socket.makefile()
+
+    def close(self):
+        self.replies.close()
+        self.socket.close()
 
     def write(self, request):
         self.socket.sendall(f"{request}\n".encode())
@@ -58,8 +67,7 @@ class Client:
         return self.ask(f"PUT {kind} {name} {json.dumps(entry)}")
 
     def search(self, *exclude, restaurant="luigi"):
-        wishes = {"exclude": exclude, "budget": 10**9, "mealtime": "lunch"}
-        return self.ask(f"SEARCH {restaurant} {json.dumps(wishes)}")
+        return self.ask(search_request(*exclude, restaurant=restaurant))
 
     def all_orders(self):
         page = self.ask("NEXT 100")
@@ -181,6 +189,39 @@ def check_overtaking(crowd, request, overtake):
     return [client.read() for client in crowd]
 
 
+def read_replies(client, count):
+    """Returns the last of these replies, which all have to be OK, and when it came."""
+    for _ in range(count):
+        status, _, body = client.read().partition(" ")
+        assert status == "OK", body
+    return body, time.monotonic()
+
+
+def check_newcomers():
+    """Goes on with the largest menu. A crowd's first lines ask for pages, and then mei's come."""
+    with server(), concurrent.futures.ThreadPoolExecutor(202) as pool:
+        chef, mei = owner(), owner("mei")
+        mei.put("dish", "rice", {"price": 1, "mealtimes": ["lunch"], "contains": ["salt"]})
+        correct(mei)
+
+        # This makes every dish fit again. A listener is slowest to admit newcomers once a
+        # connection that did much work has closed.
+        chef.ask(f"PUBLISH {chef.put('ingredient', 'i0', 'basic')}")
+        chef.close()
+        crowd = [Client() for _ in range(200)]
+        for client in crowd:
+            client.write(f"{search_request()}\nNEXT")
+        time.sleep(0.02)
+        diner, editor = Client(), Client()
+        diner.write(f"{search_request(restaurant='mei')}\nNEXT")
+        editor.write(f'LOGIN {TOKENS["mei"]}\nPUT ingredient oil "basic"')
+        page, edit, *replies = pool.map(lambda it: read_replies(it, 2), [diner, editor] + crowd)
+
+        served = sum(at < max(page[1], edit[1]) for _, at in replies)
+        assert served < len(crowd) / 2, f"they waited for {served} of {len(crowd)} NEXT"
+        assert all(json.loads(body)["orders"] for body, _ in [page] + replies)
+
+
 def check_crowds():
     """Goes on with the largest menu, whose pages and publications are slow."""
     with server():
@@ -252,6 +293,7 @@ def check_idle_crowd():
 check_bad_setting()
 check_restart()
 check_largest_menu()
+check_newcomers()
 check_crowds()
 check_slow_readers()
 check_old_menus()
