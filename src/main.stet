@@ -16,8 +16,9 @@ import ./state { database }
 import ./talk
 import ./turns
 
-// No menu is searched, and nothing is saved, out of turn.
+// No menu is searched, and nothing stored is read or saved, out of turn.
 claim before search.Search.new(_, _) inside turns.in_turn { true }
+claim before saved_state.Database.state(_) inside turns.in_turn { true }
 claim before saved_state.Database.change(_, _, _) inside turns.in_turn { true }
 
 data Options is cli.Cli {

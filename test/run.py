@@ -48,20 +48,29 @@ class Client:
     def write(self, request):
         self.socket.sendall(f"{request}\n".encode())
 
-    def has_reply(self):
-        return bool(select.select([self.socket], [], [], 0)[0])
+    def has_reply(self, after=0):
+        """Whether a reply has begun to arrive, after this many short ones that are unread."""
+        if not select.select([self.socket], [], [], 0)[0]:
+            return False
+        return len(self.socket.recv(100, socket.MSG_PEEK).splitlines()) > after
 
     def read(self):
         return self.replies.readline().rstrip("\n")
+
+    def read_last(self, count):
+        """Reads this many replies, which all have to be OK, and returns the last one's value."""
+        for _ in range(count):
+            status, _, body = self.read().partition(" ")
+            assert status == "OK", body
+        return body
 
     def send(self, request):
         self.write(request)
         return self.read()
 
     def ask(self, request):
-        status, _, body = self.send(request).partition(" ")
-        assert status == "OK", body
-        return json.loads(body)
+        self.write(request)
+        return json.loads(self.read_last(1))
 
     def put(self, kind, name, entry):
         return self.ask(f"PUT {kind} {name} {json.dumps(entry)}")
@@ -189,37 +198,57 @@ def check_overtaking(crowd, request, overtake):
     return [client.read() for client in crowd]
 
 
-def read_replies(client, count):
-    """Returns the last of these replies, which all have to be OK, and when it came."""
-    for _ in range(count):
-        status, _, body = client.read().partition(" ")
-        assert status == "OK", body
-    return body, time.monotonic()
-
-
-def check_newcomers():
-    """Goes on with the largest menu. A crowd's first lines ask for pages, and then mei's come."""
-    with server(), concurrent.futures.ThreadPoolExecutor(202) as pool:
-        chef, mei = owner(), owner("mei")
-        mei.put("dish", "rice", {"price": 1, "mealtimes": ["lunch"], "contains": ["salt"]})
-        correct(mei)
-
-        # This makes every dish fit again. A listener is slowest to admit newcomers once a
-        # connection that did much work has closed.
-        chef.ask(f"PUBLISH {chef.put('ingredient', 'i0', 'basic')}")
-        chef.close()
-        crowd = [Client() for _ in range(200)]
-        for client in crowd:
-            client.write(f"{search_request()}\nNEXT")
-        time.sleep(0.02)
+def check_new_crowd(size, *lines):
+    """A crowd connects and sends these lines. A new diner and a new owner at mei's come just after,
+    but beat most of them. Returns the crowd's last replies."""
+    crowd = [Client() for _ in range(size)]
+    for client in crowd:
+        client.write("\n".join(lines))
+    time.sleep(0.02)
+    verb = lines[-1].split()[0]
+    with timed(f"two newcomers behind {size} {verb}"):
         diner, editor = Client(), Client()
         diner.write(f"{search_request(restaurant='mei')}\nNEXT")
         editor.write(f'LOGIN {TOKENS["mei"]}\nPUT ingredient oil "basic"')
-        page, edit, *replies = pool.map(lambda it: read_replies(it, 2), [diner, editor] + crowd)
+        assert json.loads(diner.read_last(2))["orders"] and editor.read_last(2)
+    served = sum(client.has_reply(after=len(lines) - 1) for client in crowd)
+    assert served < size / 2, f"they waited for {served} of {size} {verb}"
+    return [client.read_last(len(lines)) for client in crowd]
 
-        served = sum(at < max(page[1], edit[1]) for _, at in replies)
-        assert served < len(crowd) / 2, f"they waited for {served} of {len(crowd)} NEXT"
-        assert all(json.loads(body)["orders"] for body, _ in [page] + replies)
+
+def publish_small_menu():
+    mei = owner("mei")
+    mei.put("dish", "rice", {"price": 1, "mealtimes": ["lunch"], "contains": ["salt"]})
+    correct(mei)
+
+
+def check_newcomers():
+    """Tries each request whose work grows with the menu. It begins with the largest menu, and then
+    has one with the longest lists of names."""
+    login = f"LOGIN {TOKENS['luigi']}"
+    with server():
+        publish_small_menu()
+
+        # This makes every dish fit again. A listener is slowest to admit newcomers once a
+        # connection that did much work has closed.
+        chef = owner()
+        publish = f"PUBLISH {chef.put('ingredient', 'i0', 'basic')}"
+        chef.ask(publish)
+        chef.close()
+        pages = check_new_crowd(200, search_request(), "NEXT")
+        assert all(json.loads(page)["orders"] for page in pages)
+        check_new_crowd(400, login, publish)
+
+    with server("long-names"), concurrent.futures.ThreadPoolExecutor(50) as pool:
+        publish_small_menu()
+
+        # A menu keeps each recipe after its parts, so this chain leaves the names far from sorted.
+        names = [f"{n * 7_919 % 10_001:064}" for n in range(10_001)]
+        entries = [("ingredient", name, {"recipe": [part]}) for name, part in zip(names, names[1:])]
+        list(pool.map(put_all, [entries[n::50] for n in range(50)]))
+        owner().ask("PUBLISH 10000")
+        check_new_crowd(400, "INGREDIENTS luigi")
+        check_new_crowd(400, login, "DRAFT")
 
 
 def check_crowds():
