@@ -23,6 +23,7 @@ const idle_timeout = 10m
 pub const options: listener.Options = listener.Options {
   idle_timeout,
   evict_when_full: :any_idle,  // Diners who have walked away mustn't lock out an owner.
+  queues_new_callers: false,   // That's one line for all restaurants, and each has its own turns.
   request_read_timeout: 30s,
   shutdown_timeout: 4s,
   files_per_connection: 0,
