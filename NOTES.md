@@ -42,8 +42,8 @@ None.
   name's becoming listed restarts it only if the answer changes.
 - A rejected SEARCH ends the previous one. So do ten minutes without a page, and closing the
   connection.
-- Each restaurant's pages, edits and publications wait in lines of their own. A request that has
-  waited for 30 seconds gets `try_later`.
+- Each restaurant's lookups, pages, edits and publications wait in lines of their own. A request that
+  has waited for 30 seconds gets `try_later`.
 - JSON with a field that's unknown or repeated is rejected.
 - The names of published ingredients are public. Their recipes aren't sent to diners.
 - The server closes a connection after a wrong token, a line that isn't a command, a line over

@@ -123,8 +123,8 @@ These hold for any drafts, menus and diners.
 
 **Sharing the server**
 
-- A menu is searched, or a change is saved, only during a turn. That turns keep one restaurant's
-  crowd from holding up another is only tested.
+- A menu or a draft is read, a menu is searched, or a change is saved, only during a turn. That turns
+  keep one restaurant's crowd from holding up another, on new connections too, is only tested.
 
 ### Where the proofs stop
 

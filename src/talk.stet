@@ -14,6 +14,7 @@ import ./names { Name }
 import ./protocol { Change, Query }
 import ./rejection { Rejection }
 import ./replies
+import ./search { Wishes }
 import ./state { database, Published }
 import ./turns { Work }
 
@@ -99,22 +100,13 @@ fn Session.respond(edit self, line: [u8], socket: net.Conn, tokens: config.Token
     }
     :query(query) => run_query(@logged_in(), query)
     :change(change) => run_change(@logged_in(), change)
-    :ingredients(restaurant) => {
-      published = latest_menu(restaurant)
-      ingredients = published.menu.pantry.ingredients.keys().sorted()
-      "OK {json.encode(IngredientsReply { revision: published.revision, ingredients })}"
-    }
+    :ingredients(restaurant) =>
+      turns.in_turn(restaurant, :menu_lookup, () => list_ingredients(latest_menu(restaurant)))
     :search(restaurant, wishes) => {
-      published = latest_menu(restaurant)
-      start = Cursor(published, wishes)
-      @search = OpenSearch {
-        restaurant,
-        cursor: start,
-        hold: Hold(restaurant, published),
-        used_at: now,
-      }
-
-      "OK {published.revision}"
+      open = turns.in_turn(restaurant, :menu_lookup, () => OpenSearch(restaurant, wishes))
+      reply = "OK {open.cursor.revision}"
+      @search = open
+      reply
     }
     :next(size) => {
       edit open = @search else fail Rejection(:no_search, "send SEARCH first")
@@ -133,6 +125,21 @@ fn Session.respond(edit self, line: [u8], socket: net.Conn, tokens: config.Token
 }
 
 fn Session.logged_in(self) -> Owner { @owner else fail Rejection(:login, "log in first") }
+
+fn list_ingredients(published: Published) -> Text {
+  ingredients = published.menu.pantry.ingredients.keys().sorted()
+  "OK {json.encode(IngredientsReply { revision: published.revision, ingredients })}"
+}
+
+fn OpenSearch.new(restaurant: Name, wishes: Wishes) -> OpenSearch {
+  published = latest_menu(restaurant)
+  OpenSearch {
+    restaurant,
+    cursor: Cursor(published, wishes),
+    hold: Hold(restaurant, published),
+    used_at: Clock.monotonic(),
+  }
+}
 
 fn OpenSearch.next_page(edit self, size: PageSize) -> Page {
   // Each page is made from a menu that was read after it was asked for.
@@ -178,7 +185,9 @@ fn latest_menu(restaurant: Name) -> Published {
 }
 
 fn run_query(owner: Owner, query: Query) -> Text {
-  replies.to_query(database.state(), owner, query)
+  turns.in_turn(owner.restaurant, :draft_lookup, () => {
+    replies.to_query(database.state(), owner, query)
+  })
 }
 
 fn run_change(owner: Owner, change: Change) -> Text {

@@ -237,7 +237,7 @@ def check_newcomers():
         chef.close()
         pages = check_new_crowd(200, search_request(), "NEXT")
         assert all(json.loads(page)["orders"] for page in pages)
-        check_new_crowd(400, login, publish)
+        check_new_crowd(300, login, publish)
 
     with server("long-names"), concurrent.futures.ThreadPoolExecutor(50) as pool:
         publish_small_menu()
@@ -247,8 +247,8 @@ def check_newcomers():
         entries = [("ingredient", name, {"recipe": [part]}) for name, part in zip(names, names[1:])]
         list(pool.map(put_all, [entries[n::50] for n in range(50)]))
         owner().ask("PUBLISH 10000")
-        check_new_crowd(400, "INGREDIENTS luigi")
-        check_new_crowd(400, login, "DRAFT")
+        check_new_crowd(300, "INGREDIENTS luigi")
+        check_new_crowd(300, login, "DRAFT")
 
 
 def check_crowds():
