@@ -53,10 +53,15 @@ cents, or whatever the currency's smallest unit is.
 
 | Anyone | |
 |-|-|
-| `INGREDIENTS restaurant` | The names that can be excluded. |
-| `SEARCH restaurant wishes` | Starts the connection's search, in place of any other. `wishes` has `exclude`, `budget` and `mealtime`. |
+| `INGREDIENTS restaurant` | The names that the menu lists, for a diner to exclude. |
+| `SEARCH restaurant wishes` | Starts the connection's search, in place of any other. `wishes` has `exclude`, `budget` and `mealtime`, and may have `allow_unlisted`. |
 | `NEXT [count]` | The next 1 to 100 orders (20 by default), by dish name. A page ends early once its orders have 2,000 picks, so go by `more`. On `ERR restart`, drop the earlier pages and send SEARCH again. It works after the last page too, so a website can ask whether its results still hold. |
 | `LOGIN token` | Lets the connection edit that token's restaurant. |
+
+SEARCH refuses an exclusion that the menu doesn't list, since it may be misspelled. With
+`"allow_unlisted":true` it's accepted, and still applies if a correction adds that ingredient. Each
+page then ends with `"unlisted":[names]`, the exclusions that its menu doesn't list, even if there
+are none. Show those to the diner, because a misspelled one excludes nothing.
 
 | Owners | `kind` is `ingredient`, `group` or `dish` |
 |-|-|
@@ -67,9 +72,9 @@ cents, or whatever the currency's smallest unit is.
 
 - An **ingredient** is `"basic"`, `"unknown"` or `{"recipe":[names]}`. A sauce is a recipe. So is a
   member of a family: if almond is `{"recipe":["tree-nut"]}`, excluding tree-nut rules it out. But
-  excluding almond doesn't rule out tree-nut, so have dishes name the member. A name that's used but
-  not listed is unknown. List every common allergen, even if nothing uses it, so that diners can
-  exclude it.
+  excluding almond doesn't rule out plain tree-nut, so **websites should send the family's name
+  too**, as in `"exclude":["almond","tree-nut"]`. A name that's used but not listed is unknown. List
+  every common allergen, even if nothing uses it, so that diners can see how it's spelled.
 - A **group** has `options`, of which an order takes from `min` to `max`. An option has a `name` and
   what it `contains`. It may have a `price`, which is negative for a discount, and may be a `swap`.
 - A **dish** has a `price`, its `mealtimes` (breakfast, lunch or dinner) and what it always
@@ -106,10 +111,12 @@ These hold for any drafts, menus and diners.
 - A page has the next dishes that can be offered, in order of name, with none skipped or repeated.
   It says `more` exactly when another remains, and then it has the count that was asked for, or at
   least 2,000 picks.
-- It's made for the exclusions, budget and mealtime that the connection's last SEARCH gave, from that
-  restaurant's published menu as it was read for this NEXT.
+- It's made for the budget, the mealtime and all the exclusions, listed or not, that the connection's
+  last SEARCH gave, from that restaurant's published menu as it was read for this NEXT.
+- A page has `unlisted` exactly when its search has `allow_unlisted`. That's just the exclusions that
+  the page's menu doesn't list, sorted and without repeats.
 - Given the menu that it last saw, a search restarts exactly when a new revision changes its order,
-  or lack of one, for some dish, or no longer lists one of its exclusions.
+  or lack of one, for some dish, or no longer lists an exclusion that was listed there.
 - No more than four of a restaurant's menus are kept for that. Finding the right one, and restarting
   a search whose menu wasn't kept, are only tested.
 
@@ -141,7 +148,8 @@ These hold for any drafts, menus and diners.
 ## What's checked at run time
 
 - Every save replaces a menu only with a later revision.
-- The old menu that a search is compared with has its revision, and lists its exclusions.
+- The old menu that a search is compared with has its revision, and lists its exclusions unless the
+  search has `allow_unlisted`.
 - A menu that's made or loaded has each recipe after its parts, and every group that a dish names.
 
 ## What's only tested

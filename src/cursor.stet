@@ -14,7 +14,8 @@ const picks_per_page = 2_000
 
 pub type PageSize = Int where 1 <= it <= max_page_size
 
-pub data Page { revision: Size, orders: List<Order>, more: Bool }
+// `unlisted` has the exclusions that the menu doesn't list, if the search allows those.
+pub data Page { revision: Size, orders: List<Order>, more: Bool, unlisted: List<Name>? }
 
 pub Page is Json
 
@@ -43,12 +44,13 @@ pub fn Cursor.next_page(
   size: PageSize,
 ) -> (Page, Cursor) {
   require seen.revision == @revision
-  require every name in @wishes.exclude { seen.menu.pantry.ingredients.has(name) }
+  require @wishes.allow_unlisted or every name in @wishes.exclude { seen.menu.lists(name) }
   claim if succeeds {
     result.0.revision == latest.revision
       and is_page(result.0, size, @last_dish, result.1.last_dish, latest.menu, @wishes)
   }
 
+  claim if succeeds { are_unlisted(result.0.unlisted, latest.menu, @wishes) }
   claim if succeeds {
     result.1.wishes == @wishes and result.1.revision == latest.revision
   }
@@ -63,21 +65,22 @@ pub fn Cursor.next_page(
 
   // And it's only stopped by a new answer, or by an exclusion that's no longer listed.
   claim if fails { fails Rejection { reason: :restart, .. } }
-  claim if fails and every name in @wishes.exclude { latest.menu.pantry.ingredients.has(name) } {
+  claim if fails and stay_listed(@wishes.exclude, seen.menu, latest.menu) {
     latest.revision != seen.revision and any name: Name {
       Search(seen.menu, @wishes).cheapest_order(name)
         != Search(latest.menu, @wishes).cheapest_order(name)
     }
   }
 
-  claim if succeeds {
-    every name in @wishes.exclude { latest.menu.pantry.ingredients.has(name) }
-  }
+  claim if succeeds { stay_listed(@wishes.exclude, seen.menu, latest.menu) }
 
-  current = Search(latest.menu, @wishes) catch unlisted {
+  // An ingredient that has gone may have been renamed, and then it's no longer excluded.
+  were_listed = @wishes.exclude.filter(name => seen.menu.lists(name))
+  search.check_listed(latest.menu, were_listed) catch unlisted {
     fail Rejection(:restart, unlisted.message)
   }
 
+  current = Search(latest.menu, @wishes)
   if latest.revision != seen.revision
       and not have_same_answer(Search(seen.menu, @wishes), current) {
     fail Rejection(:restart, "the menu has changed, so drop these results and search again")
@@ -95,6 +98,7 @@ pub fn Cursor.next_page(
 
 fn page_after(last_dish: Text, current: Search, revision: Size, size: PageSize) -> Page {
   claim result.revision == revision
+  claim are_unlisted(result.unlisted, current.menu, current.wishes)
   claim is_page(
     result,
     size,
@@ -104,6 +108,7 @@ fn page_after(last_dish: Text, current: Search, revision: Size, size: PageSize) 
     current.wishes,
   )
 
+  unlisted = unlisted_exclusions(current.menu, current.wishes)
   names = current.menu.dishes.keys().filter(name => name > last_dish).sorted()
   prove every later in 0..names.size {
     every earlier in 0..later { names[earlier] < names[later] }
@@ -127,14 +132,21 @@ fn page_after(last_dish: Text, current: Search, revision: Size, size: PageSize) 
 
     order = current.cheapest_order(name) else continue
     if orders.size == size or pick_count >= picks_per_page {
-      return Page { revision, orders, more: true }
+      return Page { revision, orders, more: true, unlisted }
     }
 
     pick_count += order.choices.sum(choice => choice.picks.size)
     orders.push(order)
   }
 
-  Page { revision, orders, more: false }
+  Page { revision, orders, more: false, unlisted }
+}
+
+fn unlisted_exclusions(menu: Menu, wishes: Wishes) -> List<Name>? {
+  claim are_unlisted(result, menu, wishes)
+
+  if not wishes.allow_unlisted { return none }
+  Set.of(wishes.exclude).keys().filter(name => not menu.lists(name)).sorted()
 }
 
 fn have_same_answer(earlier: Search, later: Search) -> Bool {
@@ -163,6 +175,22 @@ spec fn is_page(page: Page, size: Int, from: Text, to: Text, menu: Menu, wishes:
     and if page.more {
       page.orders.size == size or picks_in(page.orders) >= picks_per_page
     }
+}
+
+// A search that allows unlisted exclusions is told of exactly those, in order and once each.
+spec fn are_unlisted(reported: List<Name>?, menu: Menu, wishes: Wishes) -> Bool {
+  names = reported else return not wishes.allow_unlisted
+  wishes.allow_unlisted
+    and (every name: Name {
+      names.has(name) == (wishes.exclude.has(name) and not menu.pantry.ingredients.has(name))
+    })
+    and every at in 1..names.size { names[at - 1] < names[at] }
+}
+
+spec fn stay_listed(names: [Name], earlier: Menu, later: Menu) -> Bool {
+  every name in names {
+    if earlier.pantry.ingredients.has(name) { later.pantry.ingredients.has(name) }
+  }
 }
 
 spec fn picks_in(orders: [Order]) -> Int {

@@ -59,7 +59,8 @@ test "whatever its orders, a page fits in the memory that a connection is though
   }
 
   published = published_as(1, sample)
-  wishes = Wishes { exclude: [], budget: Int.max_value(), mealtime: :lunch }
+  exclude = List.filled_by(1_000, long_name)  // more than fit in a line
+  wishes = Wishes { exclude, budget: Int.max_value(), mealtime: :lunch, allow_unlisted: true }
   (page, _) = Cursor(published, wishes).next_page(published, published, max_page_size)
   expect json.encode(page).size < talk.options.memory_per_connection
   if group_count * option_count <= 20 { expect page.orders.size == max_page_size }

@@ -45,6 +45,28 @@ fn search_without(connection: Str, ingredient: Str) -> Text {
   )
 }
 
+// Logs in on a connection that's named for the restaurant, and publishes one dish as revision 3.
+fn publish_fries(restaurant: Str, price: Int) {
+  log_in(restaurant, restaurant)
+  expect send(restaurant, `PUT ingredient potato "basic"`) == "OK 1"
+  expect send(restaurant, `PUT ingredient oil "basic"`) == "OK 2"
+  publish_edit(restaurant, put_fries(price), 3)
+}
+
+fn put_fries(price: Int) -> Text {
+  `PUT dish fries {"price":` + "{price}" + `,"mealtimes":["dinner"],"contains":["potato","oil"]}`
+}
+
+fn publish_edit(connection: Str, request: Str, revision: Int) {
+  expect send(connection, request) == "OK {revision}"
+  expect send(connection, "PUBLISH {revision}")
+    == `OK {"revision":` + "{revision}" + `,"unknown":[]}`
+}
+
+fn search_dinner(connection: Str, restaurant: Str, wishes: Str = `"exclude":[]`) -> Text {
+  send(connection, "SEARCH {restaurant} " + `{"budget":1000,"mealtime":"dinner",` + wishes + "}")
+}
+
 // Returns the dishes on the next page, or the reply if it isn't a page.
 fn next_dishes(connection: Str, size: Int) -> Text {
   reply = send(connection, "NEXT {size}")
@@ -395,6 +417,58 @@ test "diners who turn a page during a correction get the old answer or a restart
         expect page == "burger fries" and next_dishes(diners[at], 2) == restart
       }
     }
+  })
+}
+
+// ## Unlisted exclusions
+
+const allergies = `"exclude":["sesame","peanut","peanut"]`
+
+test "an unlisted exclusion is refused unless the search allows it" {
+  (setting, reason) = each(
+    ("", "unlisted"),
+    (`,"allow_unlisted":false`, "unlisted"),
+    (`,"allow_unlisted":"yes"`, "bad"),
+    (`,"allow_unlisted":null`, "bad"),
+  )
+  with_server(() => {
+    publish_fries("luigi", 500)
+    expect search_dinner("diner", "luigi", allergies + setting).starts_with("ERR {reason} ")
+  })
+}
+
+test "an unlisted exclusion is reported on each page, and applies to later menus" {
+  wishes = allergies + `,"allow_unlisted":true`
+  with_server(() => {
+    publish_fries("luigi", 500)
+    expect search_dinner("diner", "luigi", wishes) == "OK 3"
+    expect send("diner", "NEXT")
+      == `OK {"revision":3,"orders":[{"dish":"fries","price":500,"base_price":500,"choices":[]}],`
+        + `"more":false,"unlisted":["peanut","sesame"]}`
+
+    publish_edit("luigi", `PUT ingredient peanut "basic"`, 4)
+    expect send("diner", "NEXT")
+      == `OK {"revision":4,"orders":[],"more":false,"unlisted":["sesame"]}`
+    publish_edit("luigi", `PUT ingredient oil {"recipe":["peanut"]}`, 5)
+    expect send("diner", "NEXT") == restart
+    expect search_dinner("diner", "luigi", wishes) == "OK 5"
+    expect send("diner", "NEXT")
+      == `OK {"revision":5,"orders":[],"more":false,"unlisted":["sesame"]}`
+
+    publish_edit("luigi", `PUT ingredient sesame "basic"`, 6)
+    expect send("diner", "NEXT") == `OK {"revision":6,"orders":[],"more":false,"unlisted":[]}`
+    publish_edit("luigi", "DELETE ingredient sesame", 7)
+    expect send("diner", "NEXT") == `ERR restart "the menu doesn't list these ingredients: sesame"`
+  })
+}
+
+test "an exclusion that's listed and dropped again between two pages doesn't restart a search" {
+  with_server(() => {
+    publish_fries("luigi", 500)
+    expect search_dinner("diner", "luigi", allergies + `,"allow_unlisted":true`) == "OK 3"
+    publish_edit("luigi", `PUT ingredient sesame "basic"`, 4)
+    publish_edit("luigi", "DELETE ingredient sesame", 5)
+    expect next_dishes("diner", 5) == "fries"
   })
 }
 

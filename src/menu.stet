@@ -106,6 +106,8 @@ fn option_contents(groups: Map<Name, Group>) -> List<Name> {
   names
 }
 
+pub fn Menu.lists(self, ingredient: Name) -> Bool { @pantry.ingredients.has(ingredient) }
+
 // The ingredients that the menu mentions without saying what's in them, in order of name.
 pub fn Menu.unknown_ingredients(self) -> List<Name> {
   var mentioned = Set.of(@pantry.ingredients.keys())

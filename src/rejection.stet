@@ -10,7 +10,7 @@ pub type Reason =
   | quota      // The draft would be too large.
   | conflict   // The draft has been edited since the revision that the owner named.
   | invalid    // The draft can't be published as it is.
-  | unlisted   // The diner excluded an ingredient that the menu doesn't list.
+  | unlisted   // The menu doesn't list an exclusion, and the search doesn't allow that.
   | no_search  // The connection has no search to go on with.
   | restart    // A publication has changed the search's answer, and so has ended the search.
   | try_later  // The server can't do it now, and nothing was changed.

@@ -21,7 +21,14 @@ pub type Step = exchange(Exchange) | power_loss
 
 data Publication { revision: Size, sample: Sample }
 data Restaurant { draft: Sample = empty, revision: Size = 0, published: Publication? = none }
-data OpenSearch { restaurant: Name, wishes: Wishes, answer: List<Order>, sent: Size = 0 }
+
+data OpenSearch {
+  restaurant: Name,
+  wishes: Wishes,
+  answer: List<Order>,
+  unlisted: List<Name>,  // by the menu that it last saw
+  sent: Size = 0,
+}
 
 type World {
   rng: Rng,
@@ -210,9 +217,13 @@ fn World.list_ingredients(edit self, diner: Str, restaurant: Name) {
   @record(diner, request, `OK {"revision":` + "{revision}" + `,"ingredients":` + listed + "}")
 }
 
-// Returns none if the menu doesn't list an exclusion.
-fn whole_answer(sample: Sample, wishes: Wishes) -> List<Order>? {
-  if not wishes.exclude.all(name => sample.ingredients.has(name)) { return none }
+fn unlisted_in(sample: Sample, wishes: Wishes) -> List<Name> {
+  var names = wishes.exclude.filter(name => not sample.ingredients.has(name)).sorted()
+  names.dedup()
+  names
+}
+
+fn whole_answer(sample: Sample, wishes: Wishes) -> List<Order> {
   current = Search(Frozen.of(sample.menu()), wishes)
   sample.dishes.keys().sorted().filter_map(name => current.cheapest_order(name))
 }
@@ -222,13 +233,19 @@ fn World.search(edit self, diner: Str, restaurant: Name) {
     exclude: model.random_names(edit @rng, @rng.below(3)),
     budget: 10 + @rng.below(12),
     mealtime: Mealtime.all[@rng.below(3)],
+    allow_unlisted: @rng.below(2) == 0,
   }
 
   request = "SEARCH {restaurant} {json.encode(wishes)}"
   @searches.swap_remove(diner)
   latest = @restaurants[restaurant].published else return @record(diner, request, "ERR missing")
-  answer = whole_answer(latest.sample, wishes) else return @record(diner, request, "ERR unlisted")
-  @searches[diner] = OpenSearch { restaurant, wishes, answer }
+  unlisted = unlisted_in(latest.sample, wishes)
+  if not (unlisted.is_empty() or wishes.allow_unlisted) {
+    return @record(diner, request, "ERR unlisted")
+  }
+
+  answer = whole_answer(latest.sample, wishes)
+  @searches[diner] = OpenSearch { restaurant, wishes, answer, unlisted }
   @record(diner, request, "OK {latest.revision}")
 }
 
@@ -236,7 +253,9 @@ fn World.next(edit self, diner: Str, size: Size) {
   request = "NEXT {size}"
   open = @searches.get(diner) else return @record(diner, request, "ERR no_search")
   latest = @restaurants[open.restaurant].published else panic("a menu is never taken down")
-  if whole_answer(latest.sample, open.wishes) != some(open.answer) {
+  unlisted = unlisted_in(latest.sample, open.wishes)
+  if unlisted.any(name => not open.unlisted.has(name))
+      or whole_answer(latest.sample, open.wishes) != open.answer {
     @searches.swap_remove(diner)
     return @record(diner, request, "ERR restart")
   }
@@ -246,8 +265,10 @@ fn World.next(edit self, diner: Str, size: Size) {
     revision: latest.revision,
     orders: copy rest.first_items(size),
     more: rest.size > size,
+    unlisted: if open.wishes.allow_unlisted { unlisted } else { none },
   }
 
+  @searches[diner].unlisted = unlisted
   @searches[diner].sent += page.orders.size
   @record(diner, request, "OK {json.encode(page)}")
 }
@@ -268,6 +289,7 @@ test "the runs have every kind of reply, and searches that go on into a new menu
       if not request.starts_with("NEXT ") { continue }
       page = json.decode_strict<Page>(reply.strip_prefix("OK ") else continue)
       if page.orders.is_empty() { continue }
+      if page.unlisted is some([_, ..]) { seen.increment("unlisted names") }
       seen.increment(if page.more { "more" } else { "last page" })
       if (revisions.get(connection) else page.revision) != page.revision {
         seen.increment("new menu")
@@ -277,5 +299,5 @@ test "the runs have every kind of reply, and searches that go on into a new menu
     }
   }
 
-  expect seen.size == 9 and seen.all((_, count) => count >= 10)
+  expect seen.size == 10 and seen.all((_, count) => count >= 10)
 }

@@ -12,7 +12,12 @@ import ./swaps
 pub type Budget = Int where it >= 0
 
 // `exclude` has no default, so that a website can't lose a diner's exclusions by leaving it out.
-pub data Wishes { exclude: List<Name>, budget: Budget, mealtime: Mealtime }
+pub data Wishes {
+  exclude: List<Name>,
+  budget: Budget,
+  mealtime: Mealtime,
+  allow_unlisted: Bool = false,  // Whether `exclude` may have names that the menu doesn't list.
+}
 
 pub Wishes is Json
 
@@ -41,16 +46,20 @@ pub type Search {
   claim are_permitted(@choices, @menu.groups, @suitable)
   claim are_cheapest(@choices, @menu.groups, @suitable)
 
-// Fails if an exclusion isn't in the pantry. It may be a misspelling, which would exclude nothing.
+// An unlisted exclusion may be a misspelling, which would exclude nothing.
 pub fn check_exclusions(menu: Menu, wishes: Wishes) {
-  unlisted = wishes.exclude.filter(name => not menu.pantry.ingredients.has(name))
+  if not wishes.allow_unlisted { check_listed(menu, wishes.exclude) }
+}
+
+pub fn check_listed(menu: Menu, names: [Name]) {
+  unlisted = names.filter(name => not menu.lists(name))
   if not unlisted.is_empty() {
     fail Rejection(:unlisted, "the menu doesn't list these ingredients: {unlisted.join(", ")}")
   }
 }
 
 pub fn Search.new(take menu: Frozen<Menu>, take wishes: Wishes) -> Search {
-  claim succeeds == every name in wishes.exclude { menu.pantry.ingredients.has(name) }
+  claim succeeds == (wishes.allow_unlisted or every name in wishes.exclude { menu.lists(name) })
   claim if succeeds { identical(result.menu, menu) and result.wishes == wishes }
 
   check_exclusions(menu, wishes)
