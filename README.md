@@ -67,7 +67,7 @@ are none. Show those to the diner, because a misspelled one excludes nothing.
 |-|-|
 | `PUT kind name json`, `DELETE kind name` | Edits the draft, and returns its new revision. |
 | `GET kind name`, `DRAFT` | Reads one entry, or the draft's revision and all its names. |
-| `PUBLISH revision` | Makes the draft the menu, if it's still at that revision. Lists the unknown ingredients, up to 10,000. |
+| `PUBLISH revision` | Makes the draft the menu, if it's still at that revision. Lists the `unknown` ingredients, up to 10,000, and the `blank` dishes if there are any. |
 | `DISCARD revision` | Puts the draft back to the published menu, if it's still at that revision. |
 
 - An **ingredient** is `"basic"`, `"unknown"` or `{"recipe":[names]}`. A sauce is a recipe. So is a
@@ -80,6 +80,10 @@ are none. Show those to the diner, because a misspelled one excludes nothing.
 - A **dish** has a `price`, its `mealtimes` (breakfast, lunch or dinner) and what it always
   `contains`. It may have a `title`, `groups`, and `max_swaps` for all its groups together, which is
   0 to 16, and 16 by default.
+- A dish with an empty `contains` is **blank**, unless one of its groups has a `min` of 1 or more and
+  no option with an empty `contains`. It can be published, but is never offered. An empty option,
+  like "no sauce", suits everyone. **A list that's merely incomplete can't be noticed:** an almond
+  tart that lists only flour is offered to a diner who excludes tree-nut.
 
 ## What's proved
 
@@ -99,6 +103,7 @@ These hold for any drafts, menus and diners.
 **Orders**
 
 - Nothing in the dish or its chosen options is excluded or unknown, at any depth of recipes.
+- The dish isn't blank, and it or one of its chosen options names an ingredient.
 - An order takes the permitted number of each group's own options, none of them twice, and has no
   more swaps than the dish allows.
 - Its price is the dish's price plus those of its options as the menu lists them. That's within the
@@ -159,7 +164,7 @@ These hold for any drafts, menus and diners.
   failures are played to the server, and each reply is compared with a model's. Some are played
   again without one owner's edits, and everyone else has to get the same replies.
 - That a valid edit or draft is accepted, that a draft is refused for a problem that it really has,
-  and that PUBLISH lists the unknown ingredients.
+  and that PUBLISH lists the unknown ingredients and the blank dishes.
 - Which of two equally good options is chosen, the quotas, and the time limits.
 - That large replies and old menus don't fill the memory, and that idle clients make way for others.
 - That a publication is whole and stays saved, through crashes, power failures and bad disks.

@@ -48,12 +48,12 @@ test "whatever its orders, a page fits in the memory that a connection is though
     title: "\u{1}".repeat(200),  // JSON needs six bytes for each of these.
     price: options.max_cents,
     mealtimes: [:lunch],
-    contains: [],
+    contains: ["rice"],
     groups: List.filled_by(group_count, long_name),
   }
 
   sample = Sample {
-    ingredients: Map(),
+    ingredients: Map.of_pairs([("rice", :basic)]),
     groups: Map.of(dish.groups, name => (name, group)),
     dishes: Map.of(List.filled_by(max_page_size, long_name), name => (name, dish)),
   }

@@ -472,6 +472,49 @@ test "an exclusion that's listed and dropped again between two pages doesn't res
   })
 }
 
+// ## Blank dishes
+
+test "a blank dish is published and reported, but never offered" {
+  side = `,"max":1,"options":[{"name":"chips","contains":["potato"]}]}`
+  dish = `{"price":600,"mealtimes":["dinner"],"contains":[],"groups":`
+  with_server(() => {
+    publish_fries("luigi", 500)
+    for request in [
+      `PUT ingredient peanut "basic"`,
+      `PUT ingredient oil {"recipe":["peanut"]}`,
+      `PUT ingredient sesame "basic"`,
+      "DELETE ingredient sesame",
+      `PUT group side {"min":1` + side,
+      `PUT group topping {"min":1,"max":1,"options":[{"name":"plain","contains":[]},`
+        + `{"name":"crisps","contains":["potato"]}]}`,
+      "PUT dish tart " + dish + "[]}",
+      "PUT dish sundae " + dish + `["topping"]}`,
+      "PUT dish plate " + dish + `["side","topping"]}`,
+    ] {
+      expect send("luigi", request).starts_with("OK ")
+    }
+
+    for _ in 0..2 {
+      expect send("luigi", "PUBLISH 12")
+        == `OK {"revision":12,"unknown":[],"blank":["sundae","tart"]}`
+    }
+
+    expect search_dinner("diner", "luigi") == "OK 12"
+    expect send("diner", "NEXT")
+      == `OK {"revision":12,"orders":[{"dish":"fries","price":500,"base_price":500,"choices":[]},`
+        + `{"dish":"plate","price":600,"base_price":600,"choices":[`
+        + `{"group":"side","picks":[{"option":"chips","price":0,"swap":false}]},`
+        + `{"group":"topping","picks":[{"option":"plain","price":0,"swap":false}]}]}],"more":false}`
+
+    expect send("luigi", `PUT group side {"min":0` + side) == "OK 13"
+    expect send("luigi", "PUBLISH 13")
+      == `OK {"revision":13,"unknown":[],"blank":["plate","sundae","tart"]}`
+    expect send("diner", "NEXT") == restart
+    expect search_dinner("diner", "luigi") == "OK 13"
+    expect next_dishes("diner", 5) == "fries"
+  })
+}
+
 // ## Drawn runs
 
 // Plays the steps to a new server, and returns the reply to each exchange.

@@ -117,6 +117,23 @@ pub fn Menu.unknown_ingredients(self) -> List<Name> {
   mentioned.keys().filter(name => not @pantry.is_known(name)).sorted()
 }
 
+// Whether the dish says so little of what's in it that its list may have been forgotten.
+pub fn Menu.is_blank(self, dish: Dish) -> Bool {
+  claim result
+    == (dish.contains.size == 0 and every name in dish.groups {
+      if @groups.get(name) is some(group) {
+        group.min == 0 or any option in group.options { option.contains.size == 0 }
+      }
+    })
+
+  dish.contains.is_empty()
+    and not dish.groups.any(name => @groups.get(name) is some(group) and group.adds_ingredient())
+}
+
+pub fn Menu.blank_dishes(self) -> List<Name> {
+  @dishes.keys().filter(name => @is_blank(@dishes[name])).sorted()
+}
+
 // ## Terms for claims
 
 // Whether the restaurant never has to pay a diner, whatever they order.

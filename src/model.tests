@@ -17,6 +17,15 @@ fn is_edible(sample: Sample, wishes: Wishes, name: Name) -> Bool {
   }
 }
 
+pub fn is_blank(sample: Sample, dish: Dish) -> Bool {
+  for name in dish.groups {
+    group = sample.groups[name]
+    if group.min > 0 and not group.options.any(option => option.contains == []) { return false }
+  }
+
+  dish.contains == []
+}
+
 // Every set of options that the dish's groups permit, however many swaps it has.
 fn combinations(sample: Sample, groups: [Name]) -> List<List<Option>> {
   if groups.is_empty() { return [[]] }
@@ -38,6 +47,7 @@ pub fn best_by_model(sample: Sample, wishes: Wishes, dish: Dish) -> (Int, Int)? 
     swaps = chosen.count(option => option.swap)
     plate = dish.contains + chosen.flat_map(option => option.contains)
     works = plate.all(name => is_edible(sample, wishes, name))
+      and not is_blank(sample, dish)
       and swaps <= dish.max_swaps
       and price <= wishes.budget
       and dish.mealtimes.has(wishes.mealtime)
@@ -100,6 +110,9 @@ pub fn random_names(edit rng: Rng, count: Size, first: Int = 0) -> List<Name> {
   List<Name>.filled_by(count, _ => "i{first + rng.below(ingredient_count + 1 - first)}")
 }
 
+// What a dish always contains. One in four lists nothing, and so may be blank.
+pub fn random_base(edit rng: Rng) -> List<Name> { random_names(edit rng, Int(rng.below(4) > 0)) }
+
 pub fn random_ingredient(edit rng: Rng, number: Int) -> Ingredient {
   match rng.below(20) {
     0 => :unknown
@@ -131,7 +144,7 @@ fn random_sample(edit rng: Rng) -> Sample {
   sample.dishes["dish"] = Dish {
     price: 50,
     mealtimes: Mealtime.all.filter(_ => rng.below(10) > 0),
-    contains: random_names(edit rng, rng.below(2)),
+    contains: random_base(edit rng),
     groups: sample.groups.keys(),
     max_swaps: rng.below(5),
   }
@@ -180,7 +193,7 @@ fn random_draft(edit rng: Rng) -> Sample {
     sample.dishes["d{number}"] = Dish {
       price: rng.below(12),
       mealtimes: Mealtime.all.filter(_ => rng.below(10) > 0),
-      contains: random_names(edit rng, rng.below(2)),
+      contains: random_base(edit rng),
       groups,
       max_swaps: rng.below(6),
     }
@@ -274,11 +287,12 @@ test "the cheapest order is found among up to 16 groups of 32 options, with up t
     dish = Dish {
       price: 1_000_000_000,
       mealtimes: [:lunch],
-      contains: [],
+      contains: ["rice"],
       groups,
       max_swaps: random_size(edit rng, 16),
     }
 
+    sample.ingredients["rice"] = :basic
     sample.dishes["dish"] = dish
     wishes = Wishes { exclude: ["i{rng.below(12)}"], budget: Int.max_value(), mealtime: :lunch }
     found = Search(Frozen.of(sample.menu()), wishes).cheapest_order("dish").map(price_and_swaps)

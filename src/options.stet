@@ -24,6 +24,11 @@ pub data Group { min: OptionCount, max: OptionCount, options: List<Option> }
 
 pub Group is Json
 
+// Whether an order has to take an option, and each of them names an ingredient.
+pub fn Group.adds_ingredient(self) -> Bool {
+  @min >= 1 and @options.all(option => not option.contains.is_empty())
+}
+
 // An option as an order shows it.
 pub data Pick { option: Name, price: Surcharge, swap: Bool }
 

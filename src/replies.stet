@@ -8,7 +8,7 @@ import ./state { State }
 // A reply stays in memory until it's read, and a draft can mention far more names than it lists.
 const max_unknown_listed = 10_000
 
-data PublishReply is Json { revision: Size, unknown: List<Name> }
+data PublishReply is Json { revision: Size, unknown: List<Name>, blank: List<Name>? }
 
 pub fn to_query(state: State, owner: Owner, query: Query) -> Text {
   match query {
@@ -37,9 +37,12 @@ pub fn to_change(edit state: State, owner: Owner, change: Change) -> Text {
     :delete(kind, name) => "OK {state.delete(owner, kind, name)}"
     :discard(revision) => "OK {state.discard(owner, revision)}"
     :publish(revision) => {
-      var unknown = state.publish(owner, revision).menu.unknown_ingredients()
+      published = state.publish(owner, revision)
+      var unknown = published.menu.unknown_ingredients()
       unknown.truncate(max_unknown_listed)
-      "OK {json.encode(PublishReply { revision, unknown })}"
+      dishes = published.menu.blank_dishes()
+      blank = if dishes.is_empty() { none } else { some(dishes) }
+      "OK {json.encode(PublishReply { revision, unknown, blank })}"
     }
   }
 }

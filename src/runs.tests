@@ -106,7 +106,7 @@ fn random_entry(edit rng: Rng, kind: Kind, name: Name) -> Entry {
     :dish => :dish(Dish {
       price: 8 + rng.below(10),
       mealtimes: Mealtime.all.filter(_ => rng.below(10) > 0),
-      contains: model.random_names(edit rng, rng.below(2)),
+      contains: model.random_base(edit rng),
       groups: names_of(:group).filter(_ => rng.below(4) == 0),
       max_swaps: 2 + rng.below(4),
     })
@@ -185,10 +185,16 @@ fn World.publish(edit self, name: Name, revision: Int) {
       + "{revision}"
       + `,"unknown":`
       + sorted_json(unknown_in(restaurant.draft))
+      + blank_field(restaurant.draft)
       + "}"
   }
 
   @record(name, "PUBLISH {revision}", reply)
+}
+
+fn blank_field(sample: Sample) -> Text {
+  names = sample.dishes.keys().filter(name => model.is_blank(sample, sample.dishes[name]))
+  if names.is_empty() { "" } else { `,"blank":` + sorted_json(names) }
 }
 
 fn unknown_in(sample: Sample) -> List<Name> {
@@ -285,6 +291,7 @@ test "the runs have every kind of reply, and searches that go on into a new menu
     var revisions = Map<Text, Int>()  // of the last page of each diner's search
     for Exchange { connection, request, reply } in exchanges(draw(seed, run_length)) {
       if reply.starts_with("ERR ") { seen.increment(reply) }
+      if reply.contains(`"blank":`) { seen.increment("blank dishes") }
       if request.starts_with("SEARCH ") { revisions.swap_remove(connection) }
       if not request.starts_with("NEXT ") { continue }
       page = json.decode_strict<Page>(reply.strip_prefix("OK ") else continue)
@@ -299,5 +306,5 @@ test "the runs have every kind of reply, and searches that go on into a new menu
     }
   }
 
-  expect seen.size == 10 and seen.all((_, count) => count >= 10)
+  expect seen.size == 11 and seen.all((_, count) => count >= 10)
 }

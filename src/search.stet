@@ -79,9 +79,10 @@ fn choices_by_group(groups: Map<Name, Group>, suitable: Set<Name>) -> Map<Name, 
 pub fn Search.cheapest_order(self, name: Name) -> Order? {
   claim if result is some(order) { order.dish == name and is_right(order, @menu, @wishes) }
   claim is_unbeaten(result, name, @menu, @wishes)
+  claim if result is some(order) { names_ingredient(order, @menu) }
 
   dish = try @menu.dishes.get(name)
-  if not dish.mealtimes.has(@wishes.mealtime) { return none }
+  if @menu.is_blank(dish) or not dish.mealtimes.has(@wishes.mealtime) { return none }
   if not dish.contains.all(ingredient => @suitable.has(ingredient)) { return none }
 
   groups = dish.groups.map(group => @choices[group][..])
@@ -140,6 +141,7 @@ pub fn Search.cheapest_order(self, name: Name) -> Order? {
 pub spec fn is_right(order: Order, menu: Menu, wishes: Wishes) -> Bool {
   dish = menu.dishes.get(order.dish) else return false
   is_safe(order, dish, menu, wishes.exclude)
+    and not menu.is_blank(dish)
     and obeys_limits(order, dish, menu)
     and adds_up(order, dish)
     and order.title == dish.title
@@ -171,6 +173,16 @@ spec fn are_safe(picks: [Pick], group: Group, menu: Menu, excluded: [Name]) -> B
   every option in group.options {
     if picks.any(pick => pick.option == option.name) {
       every name in option.contains { menu.pantry.is_safe(name, excluded) }
+    }
+  }
+}
+
+// The dish, or one of the options that the order takes, says something of what's on the plate.
+spec fn names_ingredient(order: Order, menu: Menu) -> Bool {
+  dish = menu.dishes.get(order.dish) else return false
+  dish.contains.size > 0 or any choice in order.choices {
+    menu.groups.get(choice.group) is some(group) and any option in group.options {
+      option.contains.size > 0 and choice.picks.any(pick => pick.option == option.name)
     }
   }
 }

@@ -271,7 +271,7 @@ def check_slow_readers():
     """Every order has 512 options with long names, and the diners all ask before any reads."""
     options = [{"name": f"{k:064}", "contains": []} for k in range(32)]
     groups = [f"{n:064}" for n in range(16)]
-    dish = {"price": 1, "mealtimes": ["lunch"], "contains": [], "groups": groups}
+    dish = {"price": 1, "mealtimes": ["lunch"], "contains": ["salt"], "groups": groups}
     with server("slow-readers", STET_MEMORY="256M"):
         put_all(("group", name, {"min": 32, "max": 32, "options": options}) for name in groups)
         put_all(("dish", f"d{n}", dish) for n in range(100))
