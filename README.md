@@ -14,6 +14,9 @@ OWNER_TOKENS is a comma-separated list of `restaurant:token`. Make real tokens w
 `openssl rand -hex 16`. There's no TLS, so listen where only the websites can reach, or use a tunnel.
 Anyone who can reach the port can also take every connection, by keeping them all busy.
 
+Nobody could correct the menu of a restaurant that has no token, so diners are told that it has none.
+Its menu and draft are kept, and return once it has a token.
+
 Connect with any line client, such as `nc 127.0.0.1 7000`, and type the lines that follow `>`:
 
     > LOGIN change-me-0123456789
@@ -99,6 +102,7 @@ These hold for any drafts, menus and diners.
   ingredients, recipes, groups and dishes, even if the PUBLISH is a repeat. No change to the saved
   data can replace a menu with anything else, or without a later revision.
 - No way of ordering a published dish has a negative price.
+- A menu is read for a diner only if its restaurant has a token.
 
 **Orders**
 
@@ -165,6 +169,7 @@ These hold for any drafts, menus and diners.
   again without one owner's edits, and everyone else has to get the same replies.
 - That a valid edit or draft is accepted, that a draft is refused for a problem that it really has,
   and that PUBLISH lists the unknown ingredients and the blank dishes.
+- That a restaurant with no token looks as if it had never published, and loses nothing.
 - Which of two equally good options is chosen, the quotas, and the time limits.
 - That large replies and old menus don't fill the memory, and that idle clients make way for others.
 - That a publication is whole and stays saved, through crashes, power failures and bad disks.

@@ -474,26 +474,33 @@ test "an exclusion that's listed and dropped again between two pages doesn't res
 
 // ## Blank dishes
 
-test "a blank dish is published and reported, but never offered" {
-  side = `,"max":1,"options":[{"name":"chips","contains":["potato"]}]}`
-  dish = `{"price":600,"mealtimes":["dinner"],"contains":[],"groups":`
-  with_server(() => {
-    publish_fries("luigi", 500)
-    for request in [
-      `PUT ingredient peanut "basic"`,
-      `PUT ingredient oil {"recipe":["peanut"]}`,
-      `PUT ingredient sesame "basic"`,
-      "DELETE ingredient sesame",
-      `PUT group side {"min":1` + side,
-      `PUT group topping {"min":1,"max":1,"options":[{"name":"plain","contains":[]},`
-        + `{"name":"crisps","contains":["potato"]}]}`,
-      "PUT dish tart " + dish + "[]}",
-      "PUT dish sundae " + dish + `["topping"]}`,
-      "PUT dish plate " + dish + `["side","topping"]}`,
-    ] {
-      expect send("luigi", request).starts_with("OK ")
-    }
+fn put_side(least: Int) -> Text {
+  `PUT group side {"options":[{"name":"chips","contains":["potato"]}],"max":1,"min":` + "{least}}"
+}
 
+// Brings luigi's draft to revision 12, with three dishes whose own lists are empty.
+fn draft_empty_dishes() {
+  dish = `{"price":600,"mealtimes":["dinner"],"contains":[],"groups":`
+  publish_fries("luigi", 500)
+  for request in [
+    `PUT ingredient peanut "basic"`,
+    `PUT ingredient oil {"recipe":["peanut"]}`,
+    `PUT ingredient sesame "basic"`,
+    "DELETE ingredient sesame",
+    put_side(1),
+    `PUT group topping {"min":1,"max":1,"options":[{"name":"plain","contains":[]},`
+      + `{"name":"crisps","contains":["potato"]}]}`,
+    "PUT dish tart " + dish + "[]}",
+    "PUT dish sundae " + dish + `["topping"]}`,
+    "PUT dish plate " + dish + `["side","topping"]}`,
+  ] {
+    expect send("luigi", request).starts_with("OK ")
+  }
+}
+
+test "a blank dish is published and reported, but never offered" {
+  with_server(() => {
+    draft_empty_dishes()
     for _ in 0..2 {
       expect send("luigi", "PUBLISH 12")
         == `OK {"revision":12,"unknown":[],"blank":["sundae","tart"]}`
@@ -506,12 +513,42 @@ test "a blank dish is published and reported, but never offered" {
         + `{"group":"side","picks":[{"option":"chips","price":0,"swap":false}]},`
         + `{"group":"topping","picks":[{"option":"plain","price":0,"swap":false}]}]}],"more":false}`
 
-    expect send("luigi", `PUT group side {"min":0` + side) == "OK 13"
+    expect send("luigi", put_side(0)) == "OK 13"
     expect send("luigi", "PUBLISH 13")
       == `OK {"revision":13,"unknown":[],"blank":["plate","sundae","tart"]}`
     expect send("diner", "NEXT") == restart
     expect search_dinner("diner", "luigi") == "OK 13"
     expect next_dishes("diner", 5) == "fries"
+  })
+}
+
+// ## Restaurants without a token
+
+fn restart_with(tokens: Str) {
+  send_sigterm()
+  start(["OWNER_TOKENS={tokens}"])
+}
+
+test "a menu is served only while its restaurant has a token, and nothing is lost meanwhile" {
+  missing = `ERR missing "luigi has no published menu"`
+  with_server(() => {
+    draft_empty_dishes()
+    expect send("luigi", put_side(0)) == "OK 13"
+    expect send("luigi", "PUBLISH 13").starts_with("OK ")
+    expect send("luigi", `PUT ingredient salt "basic"`) == "OK 14"
+
+    restart_with(each("mei", "luigi-2") + ":other-0123456789abcdef")
+    expect send("ann", "INGREDIENTS luigi") == missing
+    expect search_dinner("ann", "luigi") == missing
+    expect search_dinner("ann", "luigi", allergies) == missing
+
+    restart_with("luigi:new-0123456789abcdef")
+    expect search_dinner("bo", "luigi") == "OK 13"
+    expect next_dishes("bo", 5) == "fries"
+    expect send("owner", "LOGIN new-0123456789abcdef") == "OK luigi"
+    expect send("owner", "DRAFT")
+      == `OK {"revision":14,"ingredients":["oil","peanut","potato","salt"],`
+        + `"groups":["side","topping"],"dishes":["fries","plate","sundae","tart"]}`
   })
 }
 

@@ -248,7 +248,11 @@ pub fn State.publish(edit self, owner: Owner, revision: Int) -> Published {
 pub fn State.published(self, restaurant: Name) -> Published {
   claim identical(@menus.row(restaurant), if succeeds { some(result) } else { none })
 
-  @menus.get(restaurant) else fail Rejection(:missing, "{restaurant} has no published menu")
+  @menus.get(restaurant) else fail no_menu(restaurant)
+}
+
+pub fn no_menu(restaurant: Name) -> Rejection {
+  Rejection(:missing, "{restaurant} has no published menu")
 }
 
 // ## Terms for claims

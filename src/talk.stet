@@ -75,6 +75,9 @@ fn Session.respond(edit self, line: [u8], socket: net.Conn, tokens: config.Token
 
   claim before replies.to_query(_, owner, _) { (old @owner)?.restaurant == some(owner.restaurant) }
 
+  // No menu is served that nobody could correct.
+  claim before state.State.published(_, restaurant) { tokens.has(restaurant) }
+
   // A search has just what its SEARCH asked for, whatever requests have come since.
   claim if @search is some(open) {
     (protocol.parse(line) returned :search(open.restaurant, open.cursor.wishes))
@@ -101,9 +104,9 @@ fn Session.respond(edit self, line: [u8], socket: net.Conn, tokens: config.Token
     :query(query) => run_query(@logged_in(), query)
     :change(change) => run_change(@logged_in(), change)
     :ingredients(restaurant) =>
-      turns.in_turn(restaurant, :menu_lookup, () => list_ingredients(latest_menu(restaurant)))
+      turns.in_turn(restaurant, :menu_lookup, () => list_ingredients(restaurant, tokens))
     :search(restaurant, wishes) => {
-      open = turns.in_turn(restaurant, :menu_lookup, () => OpenSearch(restaurant, wishes))
+      open = turns.in_turn(restaurant, :menu_lookup, () => OpenSearch(restaurant, wishes, tokens))
       reply = "OK {open.cursor.revision}"
       @search = open
       reply
@@ -113,7 +116,7 @@ fn Session.respond(edit self, line: [u8], socket: net.Conn, tokens: config.Token
       page = turns.in_turn(
         copy open.restaurant,
         :page,
-        () => open.next_page(size),
+        () => open.next_page(size, tokens),
       ) catch rejection {
         if rejection.reason is :restart { @search = none }
         fail rejection
@@ -126,13 +129,14 @@ fn Session.respond(edit self, line: [u8], socket: net.Conn, tokens: config.Token
 
 fn Session.logged_in(self) -> Owner { @owner else fail Rejection(:login, "log in first") }
 
-fn list_ingredients(published: Published) -> Text {
+fn list_ingredients(restaurant: Name, tokens: config.Tokens) -> Text {
+  published = latest_menu(restaurant, tokens)
   ingredients = published.menu.pantry.ingredients.keys().sorted()
   "OK {json.encode(IngredientsReply { revision: published.revision, ingredients })}"
 }
 
-fn OpenSearch.new(restaurant: Name, wishes: Wishes) -> OpenSearch {
-  published = latest_menu(restaurant)
+fn OpenSearch.new(restaurant: Name, wishes: Wishes, tokens: config.Tokens) -> OpenSearch {
+  published = latest_menu(restaurant, tokens)
   OpenSearch {
     restaurant,
     cursor: Cursor(published, wishes),
@@ -141,10 +145,10 @@ fn OpenSearch.new(restaurant: Name, wishes: Wishes) -> OpenSearch {
   }
 }
 
-fn OpenSearch.next_page(edit self, size: PageSize) -> Page {
+fn OpenSearch.next_page(edit self, size: PageSize, tokens: config.Tokens) -> Page {
   // Each page is made from a menu that was read after it was asked for.
   claim before Cursor.next_page(_, _, given, _) {
-    any latest_menu(restaurant) returned found {
+    any latest_menu(restaurant, _) returned found {
       restaurant == old @restaurant and identical(found, given)
     }
   }
@@ -160,7 +164,7 @@ fn OpenSearch.next_page(edit self, size: PageSize) -> Page {
 
   seen = HeldMenus.find(@restaurant, @cursor.revision)
     else fail Rejection(:restart, "these results are from a menu that's too old, so search again")
-  latest = latest_menu(@restaurant)
+  latest = latest_menu(@restaurant, tokens)
   hold = Hold(@restaurant, latest)
 
   // A large menu takes a while, and other connections shouldn't wait for it.
@@ -174,13 +178,14 @@ fn OpenSearch.next_page(edit self, size: PageSize) -> Page {
 
 // ## The only ways to the stored data
 
-fn latest_menu(restaurant: Name) -> Published {
+fn latest_menu(restaurant: Name, tokens: config.Tokens) -> Published {
   claim if succeeds {
     any state.State.published(_, name) returned found {
       name == restaurant and identical(found, result)
     }
   }
 
+  if not tokens.has(restaurant) { fail state.no_menu(restaurant) }
   database.state().published(restaurant)
 }
 
