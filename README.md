@@ -126,8 +126,11 @@ These hold for any drafts, menus and diners.
   the page's menu doesn't list, sorted and without repeats.
 - Given the menu that it last saw, a search restarts exactly when a new revision changes its order,
   or lack of one, for some dish, or no longer lists an exclusion that was listed there.
-- No more than four of a restaurant's menus are kept for that. Finding the right one, and restarting
-  a search whose menu wasn't kept, are only tested.
+- The old menu that a search is compared with is one that its own restaurant published, with the
+  revision that the search last saw. A restaurant never uses a revision for two menus, so that's the
+  very menu that it saw. If that menu is still kept, it's found.
+- No more than four of a restaurant's menus are kept for that. How long each is kept, and restarting
+  a search whose menu wasn't, are only tested.
 
 **Privacy**
 

@@ -364,6 +364,22 @@ test "a published correction restarts the searches that it affects, even a finis
   })
 }
 
+test "a search is compared with its own restaurant's old menu, though another's has that revision" {
+  with_server(() => {
+    publish_fries("luigi", 500)
+    publish_fries("mei", 600)
+    for (diner, restaurant) in [("ann", "luigi"), ("bo", "mei")] {
+      expect search_dinner(diner, restaurant) == "OK 3"
+      expect next_dishes(diner, 5) == "fries"
+    }
+
+    publish_edit("luigi", put_fries(600), 4)
+    publish_edit("mei", `PUT ingredient salt "basic"`, 4)
+    expect send("ann", "NEXT") == restart
+    expect send("bo", "NEXT") == `OK {"revision":4,"orders":[],"more":false}`
+  })
+}
+
 // Publishes an edit that changes no answer.
 fn publish_again() {
   revision = send("owner", `PUT ingredient beef "basic"`).trim_prefix("OK ")

@@ -78,6 +78,11 @@ fn Session.respond(edit self, line: [u8], socket: net.Conn, tokens: config.Token
   // No menu is served that nobody could correct.
   claim before state.State.published(_, restaurant) { tokens.has(restaurant) }
 
+  // A menu is only kept under the name of the restaurant that published it.
+  claim before HeldMenus.add(restaurant, kept) {
+    any latest_menu(name, _) returned found { name == restaurant and identical(found, kept) }
+  }
+
   // A search has just what its SEARCH asked for, whatever requests have come since.
   claim if @search is some(open) {
     (protocol.parse(line) returned :search(open.restaurant, open.cursor.wishes))
@@ -136,6 +141,12 @@ fn list_ingredients(restaurant: Name, tokens: config.Tokens) -> Text {
 }
 
 fn OpenSearch.new(restaurant: Name, wishes: Wishes, tokens: config.Tokens) -> OpenSearch {
+  claim if succeeds {
+    any latest_menu(name, _) returned found {
+      name == result.restaurant and found.revision == result.cursor.revision
+    }
+  }
+
   published = latest_menu(restaurant, tokens)
   OpenSearch {
     restaurant,
@@ -150,6 +161,15 @@ fn OpenSearch.next_page(edit self, size: PageSize, tokens: config.Tokens) -> Pag
   claim before Cursor.next_page(_, _, given, _) {
     any latest_menu(restaurant, _) returned found {
       restaurant == old @restaurant and identical(found, given)
+    }
+  }
+
+  // It's compared with the menu that's kept for this restaurant, at the revision that it last saw.
+  claim before Cursor.next_page(_, given, _, _) {
+    any HeldMenus.find(restaurant, revision) returned found {
+      restaurant == old @restaurant
+        and revision == old @cursor.revision
+        and identical(found, some(given))
     }
   }
 
