@@ -11,6 +11,7 @@ import select
 import socket
 import subprocess
 import time
+import zipfile
 
 PORT = int(os.environ["PORT"])
 COMMAND = [os.environ["PROGRAM"], "--listen", f"127.0.0.1:{PORT}"]
@@ -112,6 +113,16 @@ def check_restart():
         assert owner().send('PUT ingredient basil "basic"') == "OK 1"
     with server():
         assert owner().send("GET ingredient basil") == 'OK "basic"'
+
+
+def check_older_data():
+    """Opens data saved by commit b70764a, which offered its blank dishes, tart and sundae."""
+    fixture = os.path.join(os.path.dirname(__file__), "fixtures", "blank-dishes.zip")
+    zipfile.ZipFile(fixture).extractall("older-data")
+    with server("older-data"):
+        diner = Client()
+        assert diner.ask('SEARCH luigi {"exclude":[],"budget":1000,"mealtime":"dinner"}') == 12
+        assert [order["dish"] for order in diner.all_orders()] == ["fries", "plate"]
 
 
 def largest_draft():
@@ -321,6 +332,7 @@ def check_idle_crowd():
 
 check_bad_setting()
 check_restart()
+check_older_data()
 check_largest_menu()
 check_newcomers()
 check_crowds()
