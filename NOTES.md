@@ -8,8 +8,8 @@ None.
 2. I'm never offered an order with an ingredient whose contents nobody knows.
 3. The kitchen can make what I'm offered: it obeys the dish's option limits.
 4. The price is the sum of the order's parts, and is within my budget.
-5. I'm offered every dish that can work for my mealtime and isn't blank, with the cheapest choices
-   that do.
+5. I'm offered every dish that can work for my mealtime and isn't blank, with the best choices that
+   do: the cheapest, or if I prefer the usual, those with the fewest swaps and then the cheapest.
 6. If I ask for a page after a correction is published, it's never from the old menu, and if the
    correction changes my answer I'm told to start again.
 7. Nobody else sees or edits my draft. It's published whole or not at all, and what the server has
@@ -18,6 +18,11 @@ None.
 9. Whatever I exclude stays excluded for my whole search, whether or not the restaurant listed it
    when I began.
 10. I'm never offered an order in which no ingredient is named.
+11. I get exactly the options that I chose, in the best order that works, or a true reason why not.
+12. An option shows a total exactly when I could really have it, at that price, with my choices in
+    the other groups.
+13. If a correction changes or rules out an order that my search remembers, my next NEXT or CHOOSE
+    tells me to start again.
 
 ## Other rules
 - A search that excludes an unlisted name is refused, since `peanuts`, typed for `peanut`, would
@@ -28,13 +33,19 @@ None.
 - Excluding almond doesn't rule out a dish that lists only `tree-nut`.
 - A correction affects the searches whose answer it changes, in any page, whether or not that was
   sent yet. So does a new price or dish, so that nobody is quoted an old price.
-- A diner learns of a correction at their next NEXT, and isn't told without asking.
+- A diner learns of a correction at their next NEXT or CHOOSE, and isn't told without asking.
+- A search remembers the last accepted CHOOSE of ten dishes at most, and an accepted `{}` forgets
+  one. A correction that changes only the totals or reasons in `groups` restarts nothing.
+- An accepted CHOOSE counts as a page in the rules below. A refused one changes nothing, unless it
+  gets `restart`.
 - A restaurant has one draft, which all who log in to it share. So an urgent correction goes out with
   whatever else is in the draft, unless that's discarded first.
 - To diners, a restaurant with no token has never published. Its menu and draft are kept.
-- Among orders at the lowest price, the one with the fewest swaps is offered. Within a group, an
-  option that's listed earlier beats a like one at the same price, and an optional extra is only
-  added if it's a discount.
+- Among the cheapest orders, the one with the fewest swaps is best. With either preference, an option
+  that's listed earlier in its group beats a like one at the same price, and an optional extra that
+  wasn't chosen is only added if it's a discount.
+- An order lists a group's regular options and then its swaps, each by price and then as the group
+  lists them, however a CHOOSE ordered them.
 - PUBLISH refuses a recipe that contains itself, and a dish that names a missing group, needs more
   swaps than it allows, or has discounts that could take its price below zero. Repeating it is safe.
 - A search also restarts if an exclusion was listed in the menu that it last saw and no longer is, or
@@ -42,8 +53,8 @@ None.
   name's becoming listed restarts it only if the answer changes.
 - A rejected SEARCH ends the previous one. So do ten minutes without a page, and closing the
   connection.
-- Each restaurant's lookups, pages, edits and publications wait in lines of their own. A request that
-  has waited for 30 seconds gets `try_later`.
+- Each restaurant's lookups, pages, edits and publications wait in lines of their own. CHOOSE waits
+  with the pages. A request that has waited for 30 seconds gets `try_later`.
 - JSON with a field that's unknown or repeated is rejected.
 - The names of published ingredients are public. Their recipes aren't sent to diners.
 - The server closes a connection after a wrong token, a line that isn't a command, a line over
