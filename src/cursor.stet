@@ -58,8 +58,7 @@ pub fn Cursor.next_page(
   // A search goes on into a new menu only if that offers exactly the same orders.
   claim if succeeds and latest.revision != seen.revision {
     every name: Name {
-      Search(seen.menu, @wishes).cheapest_order(name)
-        == Search(latest.menu, @wishes).cheapest_order(name)
+      Search(seen.menu, @wishes).best_order(name) == Search(latest.menu, @wishes).best_order(name)
     }
   }
 
@@ -67,8 +66,7 @@ pub fn Cursor.next_page(
   claim if fails { fails Rejection { reason: :restart, .. } }
   claim if fails and stay_listed(@wishes.exclude, seen.menu, latest.menu) {
     latest.revision != seen.revision and any name: Name {
-      Search(seen.menu, @wishes).cheapest_order(name)
-        != Search(latest.menu, @wishes).cheapest_order(name)
+      Search(seen.menu, @wishes).best_order(name) != Search(latest.menu, @wishes).best_order(name)
     }
   }
 
@@ -130,7 +128,7 @@ fn page_after(last_dish: Text, current: Search, revision: Size, size: PageSize) 
       }
     }
 
-    order = current.cheapest_order(name) else continue
+    order = current.best_order(name) else continue
     if orders.size == size or pick_count >= picks_per_page {
       return Page { revision, orders, more: true, unlisted }
     }
@@ -150,11 +148,11 @@ fn unlisted_exclusions(menu: Menu, wishes: Wishes) -> List<Name>? {
 }
 
 fn have_same_answer(earlier: Search, later: Search) -> Bool {
-  claim result == every name: Name { earlier.cheapest_order(name) == later.cheapest_order(name) }
+  claim result == every name: Name { earlier.best_order(name) == later.best_order(name) }
 
-  earlier.menu.dishes.all((name, _) => earlier.cheapest_order(name) == later.cheapest_order(name))
+  earlier.menu.dishes.all((name, _) => earlier.best_order(name) == later.best_order(name))
     and later.menu.dishes.all(
-      (name, _) => earlier.menu.dishes.has(name) or later.cheapest_order(name) is none
+      (name, _) => earlier.menu.dishes.has(name) or later.best_order(name) is none
     )
 }
 
@@ -197,7 +195,7 @@ spec fn picks_in(orders: [Order]) -> Int {
   orders.sum(order => order.choices.sum(choice => choice.picks.size))
 }
 
-// Whether each is the cheapest right order of its dish, and their names rise from after `from`.
+// Whether each is the best right order of its dish, and their names rise from after `from`.
 spec fn are_offers(orders: [Order], from: Text, menu: Menu, wishes: Wishes) -> Bool {
   every at, order in orders {
     search.is_right(order, menu, wishes)

@@ -8,6 +8,7 @@ import ./cursor { Page }
 import ./entries
 import ./runs { Step }
 import ./samples
+import ./search { Order }
 
 with scenarios
 
@@ -30,12 +31,15 @@ fn log_in(connection: Str, restaurant: Str) {
 
 // Logs in on the connection "owner", and publishes the sample menu as luigi's revision 19.
 fn publish_bistro() {
+  draft_sample(samples.bistro())
+  expect send("owner", "PUBLISH 19") == `OK {"revision":19,"unknown":["spice-mix"]}`
+}
+
+fn draft_sample(sample: samples.Sample) {
   log_in("owner", "luigi")
-  for (name, entry) in entries.of_menu(samples.bistro().menu()) {
+  for (name, entry) in entries.of_menu(sample.menu()) {
     expect send("owner", "PUT {entry.kind().name} {name} {entry.to_json()}").starts_with("OK ")
   }
-
-  expect send("owner", "PUBLISH 19") == `OK {"revision":19,"unknown":["spice-mix"]}`
 }
 
 fn search_without(connection: Str, ingredient: Str) -> Text {
@@ -565,6 +569,56 @@ test "a menu is served only while its restaurant has a token, and nothing is los
     expect send("owner", "DRAFT")
       == `OK {"revision":14,"ingredients":["oil","peanut","potato","salt"],`
         + `"groups":["side","topping"],"dishes":["fries","plate","sundae","tart"]}`
+  })
+}
+
+// ## Preferences
+
+fn publish_grill() {
+  draft_sample(samples.grill())
+  expect send("owner", "PUBLISH 17") == `OK {"revision":17,"unknown":["relish"],"blank":["tart"]}`
+}
+
+const usual = `,"prefer":"usual"`
+
+// `exclude` goes between the brackets of a JSON list, and `rest` after the last field.
+fn search_grill(connection: Str, exclude: Str = "", budget: Int = 2000, rest: Str = "") -> Text {
+  send(
+    connection,
+    `SEARCH luigi {"mealtime":"dinner","exclude":[` + exclude + `],"budget":` + "{budget}{rest}}",
+  )
+}
+
+fn describe(order: Order) -> Text {
+  picked = order.choices.flat_map(choice => choice.picks.map(pick => pick.option))
+  "{order.dish} {order.price} {picked.join("+")}"
+}
+
+// Returns the next page's revision and orders, or the reply if it isn't a page.
+fn next_orders(connection: Str, size: Int = 20) -> Text {
+  reply = send(connection, "NEXT {size}")
+  page = json.decode_strict<Page>(reply.strip_prefix("OK ") else return reply)
+  "{page.revision}: {page.orders.map(describe).join(", ")}" + if page.more { "…" } else { "" }
+}
+
+test "a diner who prefers the usual gets the fewest swaps that work" {
+  with_server(() => {
+    publish_grill()
+    for (exclude, budget, rest, orders) in [
+      ("", 2000, "", "burger 1350 wrap+plain, slider 800 brioche+plain"),
+      ("", 2000, `,"prefer":"cheapest"`, "burger 1350 wrap+plain, slider 800 brioche+plain"),
+      ("", 2000, usual, "burger 1500 brioche+cheddar, slider 900 brioche+cheddar"),
+      ("", 1450, usual, "burger 1400 brioche+plain, slider 900 brioche+cheddar"),
+      ("", 1399, usual, "burger 1350 wrap+plain, slider 900 brioche+cheddar"),
+      (`"gluten"`, 2000, usual, "burger 1450 wrap+cheddar, slider 850 wrap+cheddar"),
+    ] {
+      expect search_grill("diner", exclude, budget, rest) == "OK 17"
+      expect next_orders("diner") == "17: {orders}"
+    }
+
+    for prefer in [`"best"`, "null"] {
+      expect search_grill("diner", rest: `,"prefer":` + prefer).starts_with("ERR bad ")
+    }
   })
 }
 

@@ -7,6 +7,7 @@ import ./options { Group, Option }
 import ./pantry { Ingredient }
 import ./samples { Sample }
 import ./search { Order, Search, Wishes }
+import ./swaps { Preference }
 
 fn is_edible(sample: Sample, wishes: Wishes, name: Name) -> Bool {
   if wishes.exclude.has(name) { return false }
@@ -39,7 +40,15 @@ fn combinations(sample: Sample, groups: [Name]) -> List<List<Option>> {
     .flat_map(subset => rests.map(rest => subset + rest))
 }
 
-// The lowest price that works, and the fewest swaps at that price.
+// Each item is the price and the number of swaps of an order that works.
+fn best_of(working: [(Int, Int)], prefer: Preference) -> (Int, Int)? {
+  match prefer {
+    :cheapest => working.min()
+    :usual =>
+      working.map(((price, swaps)) => (swaps, price)).min().map(((swaps, price)) => (price, swaps))
+  }
+}
+
 pub fn best_by_model(sample: Sample, wishes: Wishes, dish: Dish) -> (Int, Int)? {
   var working = List<(Int, Int)>()
   for chosen in combinations(sample, dish.groups) {
@@ -54,7 +63,7 @@ pub fn best_by_model(sample: Sample, wishes: Wishes, dish: Dish) -> (Int, Int)? 
     if works { working.push((price, swaps)) }
   }
 
-  working.min()
+  best_of(working, wishes.prefer)
 }
 
 pub fn price_and_swaps(order: Order) -> (Int, Int) {
@@ -152,14 +161,15 @@ fn random_sample(edit rng: Rng) -> Sample {
   sample
 }
 
-test "a dish is offered whenever some order of it works, at the lowest price that does" {
+test "a dish is offered whenever some order of it works, in the best order that does" {
   set_time_limit(120s)
+  prefer = each(Preference.all)
   var rng = random.new(1), offered = 0, withheld = 0
   for _ in 0..5_000 {
     sample = random_sample(edit rng)
     dish = sample.dishes["dish"]
     exclude = sample.ingredients.keys().filter(_ => rng.below(10) == 0)
-    wishes = Wishes { exclude, budget: 46 + rng.below(16), mealtime: :lunch }
+    wishes = Wishes { exclude, budget: 46 + rng.below(16), mealtime: :lunch, prefer }
     checked = sample.menu() catch rejection {
       expect rejection.message == "dish dish needs more swaps than it allows"
       expect combinations(sample, dish.groups)
@@ -167,7 +177,7 @@ test "a dish is offered whenever some order of it works, at the lowest price tha
       continue
     }
 
-    found = Search(Frozen.of(checked), wishes).cheapest_order("dish").map(price_and_swaps)
+    found = Search(Frozen.of(checked), wishes).best_order("dish").map(price_and_swaps)
     expect found == best_by_model(sample, wishes, dish)
     if found is none { withheld += 1 } else { offered += 1 }
   }
@@ -220,7 +230,7 @@ test "a draft is refused only for a problem that it has, or else each of its dis
     wishes = Wishes { exclude, budget: rng.below(14), mealtime: Mealtime.all[rng.below(3)] }
     search = Search(Frozen.of(checked), wishes)
     for name, dish in sample.dishes {
-      found = search.cheapest_order(name)
+      found = search.best_order(name)
       expect found.map(price_and_swaps) == best_by_model(sample, wishes, dish)
       if found is some(order) { prices.push(order.price) }
     }
@@ -253,7 +263,8 @@ fn best_by_table(sample: Sample, wishes: Wishes, dish: Dish) -> (Int, Int)? {
     }
   }
 
-  lowest.map((key, price) => (price, key.0)).min()
+  prices = lowest.map((key, price) => (price, key.0))
+  best_of(prices.filter(((price, _)) => price <= wishes.budget), wishes.prefer)
 }
 
 fn keep_lowest(edit lowest: Map<(Int, Int), Int>, key: (Int, Int), price: Int) {
@@ -276,7 +287,7 @@ fn random_large_group(edit rng: Rng, scale: Int) -> Group {
 // Half of the time, it's the limit itself.
 fn random_size(edit rng: Rng, limit: Size) -> Size { min(rng.below(2 * limit), limit) }
 
-test "the cheapest order is found among up to 16 groups of 32 options, with up to 16 swaps" {
+test "the best order is found among up to 16 groups of 32 options, with up to 16 swaps" {
   set_time_limit(120s)
   var rng = random.new(3), offered = 0, at_swap_limit = 0
   for _ in 0..100 {
@@ -295,9 +306,14 @@ test "the cheapest order is found among up to 16 groups of 32 options, with up t
     sample.ingredients["rice"] = :basic
     sample.dishes["dish"] = dish
     wishes = Wishes { exclude: ["i{rng.below(12)}"], budget: Int.max_value(), mealtime: :lunch }
-    found = Search(Frozen.of(sample.menu()), wishes).cheapest_order("dish").map(price_and_swaps)
+    checked = Frozen.of(sample.menu())
+    found = Search(checked, wishes).best_order("dish").map(price_and_swaps)
     expect found == best_by_table(sample, wishes, dish)
-    if found is some((_, swaps)) {
+    if found is some((price, swaps)) {
+      // This budget takes some of the swaps, but not all.
+      usual = Wishes { ..wishes, budget: price + 40 * scale, prefer: :usual }
+      expect Search(checked, usual).best_order("dish").map(price_and_swaps)
+        == best_by_table(sample, usual, dish)
       offered += 1
       if swaps == 16 { at_swap_limit += 1 }
     }

@@ -10,6 +10,7 @@ import ./model
 import ./names { Name }
 import ./samples { Sample }
 import ./search { Order, Search, Wishes }
+import ./swaps { Preference }
 
 // One name starts with the other, as their keys in the store then do.
 pub const restaurants: List<Name> = ["luigi", "luigi-2"]
@@ -231,7 +232,7 @@ fn unlisted_in(sample: Sample, wishes: Wishes) -> List<Name> {
 
 fn whole_answer(sample: Sample, wishes: Wishes) -> List<Order> {
   current = Search(Frozen.of(sample.menu()), wishes)
-  sample.dishes.keys().sorted().filter_map(name => current.cheapest_order(name))
+  sample.dishes.keys().sorted().filter_map(name => current.best_order(name))
 }
 
 fn World.search(edit self, diner: Str, restaurant: Name) {
@@ -240,6 +241,7 @@ fn World.search(edit self, diner: Str, restaurant: Name) {
     budget: 10 + @rng.below(12),
     mealtime: Mealtime.all[@rng.below(3)],
     allow_unlisted: @rng.below(2) == 0,
+    prefer: Preference.all[@rng.below(2)],
   }
 
   request = "SEARCH {restaurant} {json.encode(wishes)}"

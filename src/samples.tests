@@ -1,4 +1,4 @@
-// A small menu that several modules' tests share.
+// Small menus that several modules' tests share.
 import json { Json }
 import ./menu { Dish, Menu }
 import ./names { Name }
@@ -45,6 +45,44 @@ const bistro_json = `
       "fries": {"price": 400, "mealtimes": ["lunch", "dinner"], "contains": ["potato", "oil"],
         "groups": ["sauce"]},
       "omelet": {"price": 600, "mealtimes": ["breakfast", "lunch"], "contains": ["egg"]}
+    }
+  }
+  `
+
+// A menu whose swaps are discounts. It has 17 entries.
+pub fn grill() -> Sample { json.decode_strict<Sample>(grill_json) }
+
+const grill_json = `
+  {
+    "ingredients": {
+      "beef": "basic", "egg": "basic", "gluten": "basic", "lettuce": "basic", "milk": "basic",
+      "pork": "basic", "soy": "basic",
+      "bun": {"recipe": ["gluten", "milk"]},
+      "bacon": {"recipe": ["pork"]},
+      "relish": "unknown"
+    },
+    "groups": {
+      "bread": {"min": 1, "max": 1, "options": [
+        {"name": "brioche", "contains": ["bun"]},
+        {"name": "wrap", "contains": ["lettuce"], "price": -50, "swap": true}
+      ]},
+      "cheese": {"min": 1, "max": 1, "options": [
+        {"name": "cheddar", "contains": ["milk"]},
+        {"name": "plain", "contains": [], "price": -100, "swap": true}
+      ]},
+      "extras": {"min": 0, "max": 2, "options": [
+        {"name": "bacon", "contains": ["bacon"], "price": 150},
+        {"name": "egg", "contains": ["egg"], "price": 100},
+        {"name": "relish", "contains": ["relish"], "price": 50}
+      ]}
+    },
+    "dishes": {
+      "burger": {"price": 1500, "mealtimes": ["dinner"], "contains": ["beef"],
+        "groups": ["bread", "cheese", "extras"], "max_swaps": 2},
+      "slider": {"price": 900, "mealtimes": ["dinner"], "contains": ["beef"],
+        "groups": ["bread", "cheese", "extras"], "max_swaps": 1},
+      "omelette": {"price": 700, "mealtimes": ["breakfast"], "contains": ["egg"]},
+      "tart": {"price": 600, "mealtimes": ["dinner"], "contains": []}
     }
   }
   `

@@ -1,4 +1,4 @@
-// Finds the cheapest order of a dish that suits a diner. The rules that it's proved to obey are
+// Finds the best order of a dish that suits a diner. The rules that it's proved to obey are
 // at the end.
 part proofs/search
 
@@ -7,7 +7,7 @@ import ./menu { Dish, Mealtime, Menu, Price, Title }
 import ./names { Name }
 import ./options { Choice, Group, Pick }
 import ./rejection { Rejection }
-import ./swaps
+import ./swaps { Preference }
 
 pub type Budget = Int where it >= 0
 
@@ -17,6 +17,7 @@ pub data Wishes {
   budget: Budget,
   mealtime: Mealtime,
   allow_unlisted: Bool = false,  // Whether `exclude` may have names that the menu doesn't list.
+  prefer: Preference = :cheapest,
 }
 
 pub Wishes is Json
@@ -76,7 +77,7 @@ fn choices_by_group(groups: Map<Name, Group>, suitable: Set<Name>) -> Map<Name, 
 }
 
 // Returns none if the menu has no such dish, or no order of it suits the diner.
-pub fn Search.cheapest_order(self, name: Name) -> Order? {
+pub fn Search.best_order(self, name: Name) -> Order? {
   claim if result is some(order) { order.dish == name and is_right(order, @menu, @wishes) }
   claim is_unbeaten(result, name, @menu, @wishes)
   claim if result is some(order) { names_ingredient(order, @menu) }
@@ -106,10 +107,8 @@ pub fn Search.cheapest_order(self, name: Name) -> Order? {
     }
   }
 
-  mix = try swaps.cheapest_mix(groups, dish.max_swaps)
+  mix = try swaps.best_mix(groups, dish.max_swaps, @wishes.budget - dish.price, @wishes.prefer)
   price = dish.price + mix.sum(choice => choice.price)
-  if price > @wishes.budget { return none }
-
   choices =
     List.filled_by(mix.size, at => GroupPicks { group: dish.groups[at], picks: mix[at].picks })
   order = Order { dish: name, title: dish.title, price, base_price: dish.price, choices }
@@ -149,13 +148,19 @@ pub spec fn is_right(order: Order, menu: Menu, wishes: Wishes) -> Bool {
     and dish.mealtimes.has(wishes.mealtime)
 }
 
-// If any order of the dish is right, one is offered. No right order costs less, or costs the same
-// with fewer swaps.
+// If any order of the dish is right, one is offered. No right order is better, by the diner's
+// preference.
 pub spec fn is_unbeaten(offered: Order?, dish: Name, menu: Menu, wishes: Wishes) -> Bool {
   every rival: Order {
     if rival.dish == dish and is_right(rival, menu, wishes) {
       offered is some(order)
-        and swaps.is_no_worse(order.price, swap_count(order), rival.price, swap_count(rival))
+        and swaps.is_no_worse(
+          wishes.prefer,
+          order.price,
+          swap_count(order),
+          rival.price,
+          swap_count(rival),
+        )
     }
   }
 }

@@ -5,7 +5,7 @@ fn search_of(exclude: [Name], budget: Budget, mealtime: Mealtime) -> Search {
 }
 
 fn Search.summary(self, dish: Name) -> Text {
-  order = @cheapest_order(dish) else return "none"
+  order = @best_order(dish) else return "none"
   picked = order.choices.flat_map(choice => choice.picks.map(pick => pick.option))
   "{picked.join("+")}={order.price}"
 }

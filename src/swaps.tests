@@ -7,8 +7,13 @@ fn either(regular: Surcharge?, swap: Surcharge) -> List<Choice> {
   Group { min: 1, max: 1, options: listed }.cheapest_choices(Set())
 }
 
-fn mix(groups: [List<Choice>], limit: SwapLimit) -> Text {
-  choices = cheapest_mix(groups.map(group => group[..]), limit) else return "none"
+fn mix(
+  groups: [List<Choice>],
+  limit: SwapLimit,
+  max_price: Int = 1_000,
+  prefer: Preference = :cheapest,
+) -> Text {
+  choices = best_mix(groups.map(group => group[..]), limit, max_price, prefer) else return "none"
   choices.map(choice => choice.picks[0].option).join(" ")
 }
 
@@ -25,6 +30,14 @@ test "a swap that's needed comes before one that saves money" {
   expect mix(groups, 0) == "none"
   expect mix(groups, 1) == "regular swap"
   expect mix(groups, 2) == "swap swap"
+}
+
+test "the usual order has only the swaps that its price calls for" {
+  groups = [either(0, -10), either(0, -30), either(0, -20)]
+  expect mix(groups, 2, 0, :usual) == "regular regular regular"
+  expect mix(groups, 2, -1, :usual) == "regular swap regular"
+  expect mix(groups, 2, -50, :usual) == "regular swap swap"
+  expect mix(groups, 2, -51, :usual) == "none"
 }
 
 test "a swap that saves nothing isn't made" { expect mix([either(5, 5)], 1) == "regular" }

@@ -1,4 +1,4 @@
-// What `cheapest_mix` knows of its plans, as it goes from one group to the next.
+// What `cheapest_plans` knows of its plans, as it goes from one group to the next.
 part of swaps
 
 spec fn are_plans(plans: [Plan?], groups: [[Choice]]) -> Bool {
