@@ -93,39 +93,76 @@ pub fn Group.cheapest_choices(self, suitable: Set<Name>) -> List<Choice> {
   claim every choice in result { @permits(choice.picks, suitable) }
   claim @is_covered_by(result, suitable)
 
-  picks = @suitable_picks(suitable)
-  regular = picks.filter(pick => not pick.swap).sorted_by(pick => pick.price)
-  swaps = picks.filter(pick => pick.swap).sorted_by(pick => pick.price)
+  @suitable_pool(suitable).cheapest_choices()
+}
+
+// ## Pools
+
+// Some of a group's options, of which from `min` to `max` are to be taken.
+pub type Pool { picks: List<Pick>, min: OptionCount, max: OptionCount }
+  claim @min <= @max
+  claim every pick in @picks { @picks.count(other => other.option == pick.option) == 1 }
+
+pub spec fn Pool.admits(self, picks: [Pick]) -> Bool {
+  @min <= picks.size <= @max
+    and every pick in picks { @picks.has(pick) and picks.count_of(pick) == 1 }
+}
+
+fn Option.pick(self) -> Pick { Pick { option: @name, price: @price, swap: @swap } }
+
+pub fn Group.suitable_pool(self, suitable: Set<Name>) -> Pool {
+  claim every picks: List<Pick> { result.admits(picks) == @permits(picks, suitable) }
+
+  picks = @options
+    .filter(option => option.contains.all(name => suitable.has(name)))
+    .map(option => option.pick())
+  Pool { picks, min: @min, max: @max }
+}
+
+pub fn Group.whole_pool(self) -> Pool {
+  claim every picks: List<Pick> { result.admits(picks) == @allows(picks) }
+
+  Pool { picks: @options.map(option => option.pick()), min: @min, max: @max }
+}
+
+fn Pool.cheapest_choices(self) -> List<Choice> {
+  claim every choice in result { @admits(choice.picks) }
+  claim every rival: List<Pick> {
+    if @admits(rival) { can_match(result, rival) }
+  }
+
+  regular = @picks.filter(pick => not pick.swap).sorted_by(pick => pick.price)
+  swaps = @picks.filter(pick => pick.swap).sorted_by(pick => pick.price)
   discount_count = regular.count(pick => pick.price < 0)
 
   // No pick is in both lists, so no choice has one twice.
   prove every pick: Pick {
-    regular.count_of(pick) + swaps.count_of(pick) <= picks.count_of(pick)
+    regular.count_of(pick) + swaps.count_of(pick) <= @picks.count_of(pick)
   }
 
   prove is_by_price(regular) and is_by_price(swaps)
   prove discount_count == discounts_in(regular)
   prove every pick in regular { not pick.swap }
   prove every pick in swaps { pick.swap }
-  prove every pick in picks {
+  prove every pick in @picks {
     if pick.swap { swaps.has(pick) } else { regular.has(pick) }
   }
 
   prove every rival: List<Pick> {
-    if @permits(rival, suitable) { is_drawn_from(rival, regular, swaps) }
+    if @admits(rival) { is_drawn_from(rival, regular, swaps) }
   }
 
   var choices = List<Choice>()
   for swap_count in 0..=min(swaps.size, @max) {
-    invariant every choice in choices { @permits(choice.picks, suitable) }
+    invariant every choice in choices { @admits(choice.picks) }
     invariant every rival: List<Pick> {
-      if @permits(rival, suitable) and swaps_in(rival) < swap_count { can_match(choices, rival) }
+      if @admits(rival) and swaps_in(rival) < swap_count { can_match(choices, rival) }
     }
 
     // Take every discount that there's room for, and then only as many options as are required.
     regular_count = discount_count.clamp(@min - swap_count, @max - swap_count)
     prove every rival: List<Pick> {
-      if @permits(rival, suitable) and swaps_in(rival) == swap_count {
+      if @admits(rival) and swaps_in(rival) == swap_count {
         regular_count <= regular.size
           and price_of(regular[..regular_count]) + price_of(swaps[..swap_count]) <= price_of(rival)
       }
@@ -137,9 +174,9 @@ pub fn Group.cheapest_choices(self, suitable: Set<Name>) -> List<Choice> {
     if regular_count > regular.size { continue }
     chosen = regular[..regular_count] + swaps[..swap_count]
     prove @min <= chosen.size <= @max
-    prove every pick: Pick { chosen.count_of(pick) <= picks.count_of(pick) }
-    prove every pick in chosen { picks.has(pick) and chosen.count_of(pick) == 1 }
-    prove @permits(chosen, suitable)
+    prove every pick: Pick { chosen.count_of(pick) <= @picks.count_of(pick) }
+    prove every pick in chosen { @picks.has(pick) and chosen.count_of(pick) == 1 }
+    prove @admits(chosen)
     prove swaps_in(regular[..regular_count]) == 0
     prove swaps_in(swaps[..swap_count]) == swap_count
     prove swaps_in(chosen) == swap_count
@@ -148,7 +185,7 @@ pub fn Group.cheapest_choices(self, suitable: Set<Name>) -> List<Choice> {
   }
 
   prove every rival: List<Pick> {
-    if @permits(rival, suitable) { swaps_in(rival) <= min(swaps.size, @max) }
+    if @admits(rival) { swaps_in(rival) <= min(swaps.size, @max) }
   } by {
     rival_is_dearer(rival, regular, swaps)
   }
@@ -156,13 +193,35 @@ pub fn Group.cheapest_choices(self, suitable: Set<Name>) -> List<Choice> {
   choices
 }
 
-fn Group.suitable_picks(self, suitable: Set<Name>) -> List<Pick> {
-  claim every pick in result { @offers(pick, suitable) and result.count_of(pick) == 1 }
-  claim every pick: Pick {
-    if @offers(pick, suitable) { result.has(pick) }
+// Options that have to be taken from a group. If it's exact, no others may be.
+pub data Demand { options: List<Name>, is_exact: Bool }
+
+pub spec fn Demand.is_met_by(self, picks: [Pick]) -> Bool {
+  (every name in @options {
+    any pick in picks { pick.option == name }
+  }) and (not @is_exact or every pick in picks { @options.has(pick.option) })
+}
+
+// Returns the cheapest choice that meets the demand, for each number of swaps that has one. An
+// exact demand's picks are in the order that `cheapest_choices` would give them.
+pub fn Pool.cheapest_meeting(self, demand: Demand) -> List<Choice> {
+  claim every choice in result { @admits(choice.picks) and demand.is_met_by(choice.picks) }
+  claim every rival: List<Pick> {
+    if @admits(rival) and demand.is_met_by(rival) { can_match(result, rival) }
   }
 
-  @options
-    .filter(option => option.contains.all(name => suitable.has(name)))
-    .map(option => Pick { option: option.name, price: option.price, swap: option.swap })
+  fixed = @picks
+    .filter(pick => demand.options.has(pick.option))
+    .sorted_by(pick => (pick.swap, pick.price))
+  if fixed.size > @max or not demand.options.all(name => fixed.any(pick => pick.option == name)) {
+    return []
+  }
+
+  rest = Pool {
+    picks: @picks.filter(pick => not demand.is_exact and not demand.options.has(pick.option)),
+    min: max(@min - fixed.size, 0),
+    max: @max - fixed.size,
+  }
+
+  rest.cheapest_choices().map(choice => Choice(fixed + choice.picks))
 }
