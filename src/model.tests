@@ -1,6 +1,7 @@
 // Compares the search, and the checks on a menu, with a model that tries every combination of
 // options, on random menus. The model is written from SPEC.md, and calls none of the search's code.
 import random { Rng }
+import ./choosing { Choices }
 import ./menu { Dish, Mealtime }
 import ./names { Name }
 import ./options { Group, Option }
@@ -29,15 +30,20 @@ pub fn is_blank(sample: Sample, dish: Dish) -> Bool {
 
 // Every set of options that the dish's groups permit, however many swaps it has.
 fn combinations(sample: Sample, groups: [Name]) -> List<List<Option>> {
-  if groups.is_empty() { return [[]] }
-  group = sample.groups[groups[0]]
-  var subsets: List<List<Option>> = [[]]
-  for option in group.options { subsets = subsets + subsets.map(subset => subset + [option]) }
+  joined(groups.map(name => subsets(sample.groups[name])))
+}
 
-  rests = combinations(sample, groups[1..])
-  subsets
-    .filter(subset => group.min <= subset.size <= group.max)
-    .flat_map(subset => rests.map(rest => subset + rest))
+fn subsets(group: Group) -> List<List<Option>> {
+  var all: List<List<Option>> = [[]]
+  for option in group.options { all = all + all.map(subset => subset + [option]) }
+  all.filter(subset => group.min <= subset.size <= group.max)
+}
+
+// Every way to take one set of options from each list.
+fn joined(lists: [List<List<Option>>]) -> List<List<Option>> {
+  if lists.is_empty() { return [[]] }
+  rests = joined(lists[1..])
+  lists[0].flat_map(subset => rests.map(rest => subset + rest))
 }
 
 // Each item is the price and the number of swaps of an order that works.
@@ -238,6 +244,127 @@ test "a draft is refused only for a problem that it has, or else each of its dis
 
   expect Problem.all.all(problem => refusals.count(other => other == problem) >= 50)
   expect prices.size >= 500 and prices.count(price => price == 0) >= 30
+}
+
+// ## A diner's choices
+
+// The best order's price and number of swaps, or the name of the reason why there's none.
+type Verdict = best((Int, Int)) | refused(Text)
+
+fn verdict_on(sample: Sample, wishes: Wishes, dish: Dish, orders: List<List<Option>>) -> Verdict {
+  allowed = orders.filter(chosen => chosen.count(option => option.swap) <= dish.max_swaps)
+  if allowed.is_empty() { return :refused("limits") }
+  edible = allowed.filter(chosen => {
+    (dish.contains + chosen.flat_map(option => option.contains)).all(
+      name => is_edible(sample, wishes, name)
+    )
+  })
+
+  if edible.is_empty() { return :refused("unsuitable") }
+  working = edible
+    .map(
+      chosen => (
+        dish.price + chosen.sum(option => option.price),
+        chosen.count(option => option.swap),
+      )
+    )
+    .filter(((price, _)) => price <= wishes.budget)
+  :best(best_of(working, wishes.prefer) else return :refused("budget"))
+}
+
+// For each of the dish's groups, the sets of its options that keep the diner's choices.
+fn kept_subsets(sample: Sample, dish: Dish, choices: Choices) -> List<List<List<Option>>> {
+  dish.groups.map(name => subsets(sample.groups[name]).filter(subset => {
+    wanted = choices.get(name) else return true
+    Set.of(subset.map(option => option.name)) == Set.of(wanted)
+  }))
+}
+
+fn choose_by_model(sample: Sample, wishes: Wishes, name: Name, choices: Choices) -> Verdict {
+  dish = sample.dishes.get(name) else return :refused("missing")
+  for group, wanted in choices {
+    if not dish.groups.has(group) { return :refused("missing") }
+    listed = sample.groups[group].options.map(option => option.name)
+    if wanted.any(option => not listed.has(option)) { return :refused("missing") }
+  }
+
+  if is_blank(sample, dish) or not dish.mealtimes.has(wishes.mealtime) {
+    return :refused("unavailable")
+  }
+
+  verdict_on(sample, wishes, dish, joined(kept_subsets(sample, dish, choices)))
+}
+
+// Most of these name the dish's own groups and options, in a number that the group allows.
+pub fn random_choices(edit rng: Rng, sample: Sample, dish: Name) -> Choices {
+  var choices = Map<Name, List<Name>>()
+  for name in sample.dishes.get(dish)?.groups else [] {
+    if rng.below(2) == 0 { continue }
+    group = sample.groups[name]
+    var names = group.options.map(option => option.name)
+    rng.shuffle(edit names)
+    names.truncate(
+      if rng.below(10) == 0 {
+        rng.below(5)
+      } else {
+        group.min + rng.below(group.max - group.min + 1)
+      }
+    )
+    choices[name] = names
+  }
+
+  if rng.below(20) == 0 { choices["g{rng.below(4)}"] = ["o{rng.below(6)}"] }
+  choices
+}
+
+fn names_in(picks: [options.Pick]) -> List<Name> { picks.map(pick => pick.option) }
+
+test "a diner gets just what they chose, in the best order that works, or the first reason why not" {
+  set_time_limit(120s)
+  prefer = each(Preference.all)
+  var rng = random.new(4), seen = Map<Text, Int>()
+  for _ in 0..4_000 {
+    sample = random_sample(edit rng)
+    if problems_by_model(sample) != [] { continue }
+    exclude = sample.ingredients.keys().filter(_ => rng.below(10) == 0)
+    wishes = Wishes { exclude, budget: 46 + rng.below(12), mealtime: :lunch, prefer }
+    current = Search(Frozen.of(sample.menu()), wishes)
+    choices = random_choices(edit rng, sample, "dish")
+    expected = choose_by_model(sample, wishes, "dish", choices)
+    order = choosing.best_order(current, "dish", choices) catch rejection {
+      expect expected == :refused(rejection.reason.name)
+      seen.increment(rejection.reason.name)
+      continue
+    }
+
+    expect expected == :best(price_and_swaps(order))
+    for choice in order.choices {
+      wanted = choices.get(choice.group) else continue
+      expect names_in(choice.picks).sorted() == wanted.sorted()
+      seen.increment("kept")
+    }
+  }
+
+  expect seen.size == 6 and seen.all((_, count) => count >= 100)
+}
+
+test "choosing any part of a page's order gives that very order, even where others tie with it" {
+  set_time_limit(120s)
+  prefer = each(Preference.all)
+  var rng = random.new(5), compared = 0
+  for _ in 0..4_000 {
+    sample = random_sample(edit rng)
+    if problems_by_model(sample) != [] { continue }
+    wishes = Wishes { exclude: [], budget: 46 + rng.below(12), mealtime: :lunch, prefer }
+    current = Search(Frozen.of(sample.menu()), wishes)
+    offered = current.best_order("dish") else continue
+    named = offered.choices.filter(_ => rng.below(2) == 0)
+    choices = Map.of(named, choice => (choice.group, names_in(choice.picks).reversed()))
+    expect choosing.best_order(current, "dish", choices) == offered
+    compared += 1
+  }
+
+  expect compared >= 1_000
 }
 
 // ## Large dishes

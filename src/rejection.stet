@@ -2,19 +2,23 @@
 import json
 
 pub type Reason =
-  | command    // There's no such command.
-  | bad        // An argument is missing, malformed or out of range.
-  | token      // The token is wrong.
-  | login      // The command is for an owner who has logged in.
-  | missing    // There's no such thing.
-  | quota      // The draft would be too large.
-  | conflict   // The draft has been edited since the revision that the owner named.
-  | invalid    // The draft can't be published as it is.
-  | unlisted   // The menu doesn't list an exclusion, and the search doesn't allow that.
-  | no_search  // The connection has no search to go on with.
-  | restart    // A publication has changed the search's answer, and so has ended the search.
-  | try_later  // The server can't do it now, and nothing was changed.
-  | unsure     // The change may or may not have been saved.
+  | command      // There's no such command.
+  | bad          // An argument is missing, malformed or out of range.
+  | token        // The token is wrong.
+  | login        // The command is for an owner who has logged in.
+  | missing      // There's no such thing.
+  | quota        // The draft would be too large.
+  | conflict     // The draft has been edited since the revision that the owner named.
+  | invalid      // The draft can't be published as it is.
+  | unlisted     // The menu doesn't list an exclusion, and the search doesn't allow that.
+  | no_search    // The connection has no search to go on with.
+  | restart      // A publication has changed the search's answer, and so has ended the search.
+  | unavailable  // The dish is blank, or isn't served at the search's mealtime.
+  | limits       // No order with the diner's choices obeys the limits on options and swaps.
+  | unsuitable   // Every one that does has something that's excluded or unknown.
+  | budget       // Every one that's left costs too much.
+  | try_later    // The server can't do it now, and nothing was changed.
+  | unsure       // The change may or may not have been saved.
 
 pub data Rejection { reason: Reason, message: Text }
 

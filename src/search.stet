@@ -38,7 +38,7 @@ pub Order is Json
 pub type Search {
   pub readonly menu: Frozen<Menu>,
   pub readonly wishes: Wishes,
-  suitable: Set<Name>,
+  pub readonly suitable: Set<Name>,
   choices: Map<Name, List<Choice>>,  // by group
 }
   claim every name: Name {
@@ -83,9 +83,6 @@ pub fn Search.best_order(self, name: Name) -> Order? {
   claim if result is some(order) { names_ingredient(order, @menu) }
 
   dish = try @menu.dishes.get(name)
-  if @menu.is_blank(dish) or not dish.mealtimes.has(@wishes.mealtime) { return none }
-  if not dish.contains.all(ingredient => @suitable.has(ingredient)) { return none }
-
   groups = dish.groups.map(group => @choices[group][..])
   prove every rival: Order {
     if rival.dish == name and is_right(rival, @menu, @wishes) {
@@ -107,6 +104,21 @@ pub fn Search.best_order(self, name: Name) -> Order? {
     }
   }
 
+  @best_among(name, groups)
+}
+
+pub fn Search.can_offer(self, dish: Dish) -> Bool {
+  not @menu.is_blank(dish) and dish.mealtimes.has(@wishes.mealtime)
+}
+
+// Whether the diner can eat what's in every order of the dish.
+pub fn Search.suits(self, dish: Dish) -> Bool { dish.contains.all(name => @suitable.has(name)) }
+
+// The best order that takes one of these suitable choices from each of the dish's groups.
+pub fn Search.best_among(self, name: Name, groups: [[Choice]]) -> Order? {
+  dish = @menu.dishes[name]
+  if not (@can_offer(dish) and @suits(dish)) { return none }
+
   mix = try swaps.best_mix(groups, dish.max_swaps, @wishes.budget - dish.price, @wishes.prefer)
   price = dish.price + mix.sum(choice => choice.price)
   choices =
@@ -115,7 +127,7 @@ pub fn Search.best_order(self, name: Name) -> Order? {
 
   spec excluded = @wishes.exclude
   prove every at, choice in order.choices {
-    @menu.groups.has(choice.group) and @choices[choice.group].has(mix[at])
+    @menu.groups.has(choice.group) and groups[at].has(mix[at])
   }
 
   prove every choice in order.choices {
