@@ -1,8 +1,9 @@
-// Finds the best order of a dish that has the options that a diner chose, or why there's none. The
-// rules that it's proved to obey are at the end.
+// Finds the best order of a dish that has the options that a diner chose, or why there's none, and
+// what each of its options would come to. The rules that it's proved to obey are at the end.
+import json { Json }
 import ./menu { Dish, Menu }
 import ./names { Name }
-import ./options { Choice, Demand, Group, Pick, Pool }
+import ./options { Choice, Demand, Group, OptionCount, Pick, Pool, Surcharge }
 import ./rejection { Reason, Rejection }
 import ./search { Order, Search, Wishes }
 import ./swaps { Rival }
@@ -17,6 +18,20 @@ pub table Obstacle | reason: Reason | message: Str {
   unsuitable       | :unsuitable    | "the order would have something that's excluded or unknown"
   budget           | :budget        | "the order would be over the budget"
 }
+
+pub Obstacle is Json
+
+// An option has either the `total` of the best order that takes it, or `why` none works.
+pub data PricedOption { option: Name, price: Surcharge, swap: Bool, total: Int?, why: Obstacle? }
+
+pub data PricedGroup {
+  group: Name,
+  min: OptionCount,
+  max: OptionCount,
+  options: List<PricedOption>,
+}
+
+pub PricedGroup is Json
 
 type Outcome = works(Order) | blocked(Obstacle)
 
@@ -50,6 +65,41 @@ fn check_names(choices: Choices, dish: Dish, menu: Menu) {
         fail Rejection(:missing, "{group} has no option {name}")
       }
     }
+  }
+}
+
+// Tries each of the dish's options, with the diner's choices in the other groups.
+pub fn priced_groups(current: Search, name: Name, choices: Choices) -> List<PricedGroup> {
+  dish = current.menu.dishes[name]
+  kept = shortlists_for(choices, dish, current)
+  List.filled_by(kept.size, at => priced_group(current, name, kept, at))
+}
+
+fn priced_group(current: Search, name: Name, kept: [Shortlist], at: Size) -> PricedGroup {
+  group_name = current.menu.dishes[name].groups[at]
+  group = current.menu.groups[group_name]
+  (whole, suitable) = (group.whole_pool(), group.suitable_pool(current.suitable))
+  priced = group.options.map(option => {
+    tried = Shortlist(whole, suitable, Demand { options: [option.name], is_exact: false })
+    shortlists = List<read Shortlist>.filled_by(kept.size, other => if other == at {
+      tried
+    } else {
+      kept[other]
+    })
+
+    PricedOption(option, outcome(current, name, shortlists))
+  })
+
+  PricedGroup { group: group_name, min: group.min, max: group.max, options: priced }
+}
+
+fn PricedOption.new(option: options.Option, found: Outcome) -> PricedOption {
+  PricedOption {
+    option: option.name,
+    price: option.price,
+    swap: option.swap,
+    total: if found is :works(order) { order.price } else { none },
+    why: if found is :blocked(obstacle) { obstacle } else { none },
   }
 }
 

@@ -1,7 +1,7 @@
 // Compares the search, and the checks on a menu, with a model that tries every combination of
 // options, on random menus. The model is written from SPEC.md, and calls none of the search's code.
 import random { Rng }
-import ./choosing { Choices }
+import ./choosing { Choices, PricedGroup, PricedOption }
 import ./menu { Dish, Mealtime }
 import ./names { Name }
 import ./options { Group, Option }
@@ -295,6 +295,31 @@ fn choose_by_model(sample: Sample, wishes: Wishes, name: Name, choices: Choices)
   verdict_on(sample, wishes, dish, joined(kept_subsets(sample, dish, choices)))
 }
 
+fn groups_by_model(
+  sample: Sample,
+  wishes: Wishes,
+  dish: Dish,
+  choices: Choices,
+) -> List<PricedGroup> {
+  List.filled_by(dish.groups.size, at => {
+    group = sample.groups[dish.groups[at]]
+    priced = group.options.map(option => {
+      var lists = kept_subsets(sample, dish, choices)
+      lists[at] = subsets(group).filter(subset => subset.has(option))
+      verdict = verdict_on(sample, wishes, dish, joined(lists))
+      PricedOption {
+        option: option.name,
+        price: option.price,
+        swap: option.swap,
+        total: if verdict is :best((price, _)) { price } else { none },
+        why: if verdict is :refused(reason) { choosing.Obstacle.from_name(reason) } else { none },
+      }
+    })
+
+    PricedGroup { group: dish.groups[at], min: group.min, max: group.max, options: priced }
+  })
+}
+
 // Most of these name the dish's own groups and options, in a number that the group allows.
 pub fn random_choices(edit rng: Rng, sample: Sample, dish: Name) -> Choices {
   var choices = Map<Name, List<Name>>()
@@ -346,6 +371,27 @@ test "a diner gets just what they chose, in the best order that works, or the fi
   }
 
   expect seen.size == 6 and seen.all((_, count) => count >= 100)
+}
+
+test "each option has the total of its best order, with the other groups as chosen, or why not" {
+  set_time_limit(120s)
+  prefer = each(Preference.all)
+  var rng = random.new(6), seen = Map<Text, Int>()
+  for _ in 0..4_000 {
+    sample = random_sample(edit rng)
+    if problems_by_model(sample) != [] { continue }
+    exclude = sample.ingredients.keys().filter(_ => rng.below(10) == 0)
+    wishes = Wishes { exclude, budget: 46 + rng.below(8), mealtime: :lunch, prefer }
+    choices = random_choices(edit rng, sample, "dish")
+    if choose_by_model(sample, wishes, "dish", choices) is :refused(_) { continue }
+    groups = choosing.priced_groups(Search(Frozen.of(sample.menu()), wishes), "dish", choices)
+    expect groups == groups_by_model(sample, wishes, sample.dishes["dish"], choices)
+    for group in groups {
+      for option in group.options { seen.increment(option.why?.name else "total") }
+    }
+  }
+
+  expect seen.size == 4 and seen.all((_, count) => count >= 50)
 }
 
 test "choosing any part of a page's order gives that very order, even where others tie with it" {
