@@ -1,11 +1,13 @@
 // A diner's place in a search's answer, which is in order of the dishes' names. A cursor keeps no
 // orders and no menu, so it takes little memory, and each page is worked out from the latest menu.
 import json { Json }
+import ./choosing { Choices, PricedGroup }
 import ./menu { Menu }
 import ./names { Name }
 import ./rejection { Rejection }
 import ./search { Order, Search, Wishes }
 import ./state { Published }
+import ./swaps { SwapLimit }
 
 pub const max_page_size = 100
 
@@ -18,6 +20,17 @@ pub type PageSize = Int where 1 <= it <= max_page_size
 pub data Page { revision: Size, orders: List<Order>, more: Bool, unlisted: List<Name>? }
 
 pub Page is Json
+
+// The reply to CHOOSE.
+pub data Quote {
+  revision: Size,
+  order: Order,
+  max_swaps: SwapLimit,
+  groups: List<PricedGroup>,
+  unlisted: List<Name>?,
+}
+
+pub Quote is Json
 
 pub type Cursor {
   pub readonly wishes: Wishes,
@@ -72,6 +85,43 @@ pub fn Cursor.next_page(
 
   claim if succeeds { stay_listed(@wishes.exclude, seen.menu, latest.menu) }
 
+  current = @resume(seen, latest)
+  page = page_after(@last_dish, current, latest.revision, size)
+  next = Cursor {
+    wishes: @wishes,
+    revision: latest.revision,
+    last_dish: page.orders.last()?.dish else @last_dish,
+  }
+
+  (page, next)
+}
+
+// Answers a CHOOSE, and returns the cursor to go on with, which is at the same place in the pages.
+// Fails with :restart just when `next_page` would.
+pub fn Cursor.choose(
+  self,
+  seen: Published,
+  latest: Published,
+  name: Name,
+  choices: Choices,
+) -> (Quote, Cursor) {
+  current = @resume(seen, latest)
+  quote = Quote {
+    revision: latest.revision,
+    order: choosing.best_order(current, name, choices),
+    max_swaps: latest.menu.dishes[name].max_swaps,
+    groups: choosing.priced_groups(current, name, choices),
+    unlisted: unlisted_exclusions(current.menu, current.wishes),
+  }
+
+  (quote, Cursor { ..self, revision: latest.revision })
+}
+
+// Returns the search of the latest menu, unless the diner has to start again.
+fn Cursor.resume(self, seen: Published, latest: Published) -> Search {
+  require seen.revision == @revision
+  require @wishes.allow_unlisted or every name in @wishes.exclude { seen.menu.lists(name) }
+
   // An ingredient that has gone may have been renamed, and then it's no longer excluded.
   were_listed = @wishes.exclude.filter(name => seen.menu.lists(name))
   search.check_listed(latest.menu, were_listed) catch unlisted {
@@ -84,14 +134,7 @@ pub fn Cursor.next_page(
     fail Rejection(:restart, "the menu has changed, so drop these results and search again")
   }
 
-  page = page_after(@last_dish, current, latest.revision, size)
-  next = Cursor {
-    wishes: @wishes,
-    revision: latest.revision,
-    last_dish: page.orders.last()?.dish else @last_dish,
-  }
-
-  (page, next)
+  current
 }
 
 fn page_after(last_dish: Text, current: Search, revision: Size, size: PageSize) -> Page {

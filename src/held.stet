@@ -41,7 +41,10 @@ fn Shelf.add(edit self, restaurant: Name, published: Published) -> u64 {
     held.holds.add(@last_id)
   } else {
     if menus.size == max_menus { menus.remove(0) }
-    menus.push(HeldMenu { published, holds: Set.of([@last_id]) })
+
+    // CHOOSE takes its hold after its work, by when a later menu may be here.
+    at = menus.count(held => held.published.revision < published.revision)
+    menus.insert(at, HeldMenu { published, holds: Set.of([@last_id]) })
   }
 
   @last_id

@@ -25,3 +25,12 @@ test "one restaurant's menus don't push out another's" {
 
   _ = take holds
 }
+
+test "the oldest menu is pushed out, even if it wasn't the first to be held" {
+  holds = [2, 1, 3, 4, 5].map(revision => hold("luigi", Size(revision)))
+  for revision in 1..=5 {
+    expect (HeldMenus.find("luigi", revision) is none) == (revision == 1)
+  }
+
+  _ = take holds
+}

@@ -4,7 +4,7 @@ import tasks
 import server/scenarios {
   checkpoint, power_loss, send_sigterm, set_disk_fault, start, wait, write_bytes, write_bytes_until,
 }
-import ./cursor { Page }
+import ./cursor { Page, Quote }
 import ./entries
 import ./runs { Step }
 import ./samples
@@ -619,6 +619,135 @@ test "a diner who prefers the usual gets the fewest swaps that work" {
     for prefer in [`"best"`, "null"] {
       expect search_grill("diner", rest: `,"prefer":` + prefer).starts_with("ERR bad ")
     }
+  })
+}
+
+// ## Choosing
+
+// Returns the order that a CHOOSE gets, or "ERR" and the reason.
+fn choose(connection: Str, dish: Str, choices: Str) -> Text {
+  reply = send(connection, "CHOOSE {dish} {choices}")
+  describe(
+    json.decode_strict<Quote>(reply.strip_prefix("OK ") else return reply.cut_text(` "`).0).order
+  )
+}
+
+// Returns the total, or the reason, that an accepted CHOOSE gives each option.
+fn totals(connection: Str, dish: Str, choices: Str) -> Text {
+  quote = json.decode_strict<Quote>(send(connection, "CHOOSE {dish} {choices}").trim_prefix("OK "))
+  quote.groups
+    .flat_map(group => group.options)
+    .map(it => "{it.option}={it.total.map(total => "{total}") else ""}{it.why?.name else ""}")
+    .join(" ")
+}
+
+const bacon = `{"extras":["bacon"]}`
+
+fn search_without_egg() {
+  expect search_grill("diner", `"egg"`, 1600, usual) == "OK 17"
+}
+
+test "CHOOSE gives the order, and what each option would come to" {
+  with_server(() => {
+    publish_grill()
+    search_without_egg()
+    expect send("diner", "CHOOSE burger {bacon}")
+      == `OK {"revision":17,"order":{"dish":"burger","price":1550,"base_price":1500,"choices":[`
+        + `{"group":"bread","picks":[{"option":"brioche","price":0,"swap":false}]},`
+        + `{"group":"cheese","picks":[{"option":"plain","price":-100,"swap":true}]},`
+        + `{"group":"extras","picks":[{"option":"bacon","price":150,"swap":false}]}]},`
+        + `"max_swaps":2,"groups":[{"group":"bread","min":1,"max":1,"options":[`
+        + `{"option":"brioche","price":0,"swap":false,"total":1550},`
+        + `{"option":"wrap","price":-50,"swap":true,"total":1600}]},`
+        + `{"group":"cheese","min":1,"max":1,"options":[`
+        + `{"option":"cheddar","price":0,"swap":false,"total":1600},`
+        + `{"option":"plain","price":-100,"swap":true,"total":1550}]},`
+        + `{"group":"extras","min":0,"max":2,"options":[`
+        + `{"option":"bacon","price":150,"swap":false,"total":1550},`
+        + `{"option":"egg","price":100,"swap":false,"why":"unsuitable"},`
+        + `{"option":"relish","price":50,"swap":false,"why":"unsuitable"}]}]}`
+  })
+}
+
+test "an option's total keeps the choices in the other groups, and the pages keep none" {
+  (classic, wrap) = (`{"bread":["brioche"],"cheese":["cheddar"]`, `{"bread":["wrap"]}`)
+  with_server(() => {
+    publish_grill()
+    search_without_egg()
+    expect choose("diner", "burger", classic + "}") == "burger 1500 brioche+cheddar"
+    expect totals("diner", "burger", classic + "}")
+      == "brioche=1500 wrap=1450 cheddar=1500 plain=1400 bacon=budget egg=unsuitable relish=unsuitable"
+    expect choose("diner", "burger", classic + `,"extras":["bacon"]}`) == "ERR budget"
+    expect choose("diner", "slider", wrap) == "slider 850 wrap+cheddar"
+    expect totals("diner", "slider", wrap)
+      == "brioche=900 wrap=850 cheddar=850 plain=limits bacon=1000 egg=unsuitable relish=unsuitable"
+    expect next_orders("diner") == "17: burger 1500 brioche+cheddar, slider 900 brioche+cheddar"
+  })
+}
+
+test "a refused CHOOSE says why, and the search goes on" {
+  with_server(() => {
+    publish_grill()
+    search_without_egg()
+    expect next_orders("diner", 1) == "17: burger 1500 brioche+cheddar…"
+    for (dish, choices, reason) in [
+      ("burger", "", "bad"),
+      ("burger", `{"extras":["bacon","bacon"]}`, "bad"),
+      ("burger", `{"extras":[],"extras":["bacon"]}`, "bad"),
+      ("pizza", `{}`, "missing"),
+      ("burger", `{"sauce":[]}`, "missing"),
+      ("burger", `{"bread":["rye"]}`, "missing"),
+      ("omelette", `{}`, "unavailable"),
+      ("tart", `{}`, "unavailable"),
+      ("burger", `{"bread":[]}`, "limits"),
+      ("burger", `{"extras":["bacon","egg","relish"]}`, "limits"),
+      ("slider", `{"bread":["wrap"],"cheese":["plain"]}`, "limits"),
+      ("burger", `{"extras":["relish"]}`, "unsuitable"),
+      ("burger", `{"extras":["bacon","egg"]}`, "unsuitable"),
+    ] {
+      expect choose("diner", dish, choices) == "ERR {reason}"
+    }
+
+    expect next_orders("diner") == "17: slider 900 brioche+cheddar"
+    expect choose("other", "burger", "") == "ERR bad"
+    expect choose("other", "burger", `{}`) == "ERR no_search"
+    expect search_grill("other", `"milk"`) == "OK 17"
+    expect choose("other", "slider", `{}`) == "ERR unsuitable"
+  })
+}
+
+test "only an accepted CHOOSE counts as a page for a search's ten minutes" {
+  with_server(() => {
+    publish_grill()
+    for diner in ["ann", "bo"] { expect search_grill(diner) == "OK 17" }
+    wait(6m)
+    expect choose("ann", "slider", `{}`) == "slider 800 brioche+plain"
+    expect choose("bo", "slider", `{"bread":[]}`) == "ERR limits"
+    wait(6m)
+    expect next_dishes("ann", 1) == "burger"
+    expect choose("bo", "slider", `{}`) == "ERR no_search"
+  })
+}
+
+test "only an accepted CHOOSE moves a search on to the latest menu" {
+  with_server(() => {
+    publish_grill()
+    for diner in ["ann", "bo", "cy"] { expect search_grill(diner) == "OK 17" }
+    for number in 0..3 {
+      publish_again()
+      expect search_grill("diner-{number}").starts_with("OK ")
+    }
+
+    // No search is open on this fourth later menu until ann's CHOOSE is accepted.
+    publish_again()
+    for _ in 0..2 {
+      expect choose("bo", "slider", `{"bread":[]}`) == "ERR limits"
+    }
+
+    expect choose("ann", "slider", `{}`) == "slider 800 brioche+plain"
+    expect next_dishes("ann", 1) == "burger"
+    expect choose("bo", "slider", `{}`) == "ERR restart"
+    expect next_dishes("cy", 1).starts_with("ERR restart ")
   })
 }
 

@@ -1,5 +1,6 @@
 // Parses a line into a request. README.md lists the commands.
 import json { Json }
+import ./choosing { Choices }
 import ./cursor { PageSize }
 import ./entries { Entry, Kind }
 import ./names { Name }
@@ -15,6 +16,7 @@ pub type Request =
   | ingredients(restaurant: Name)
   | search(restaurant: Name, wishes: Wishes)
   | next(size: PageSize)
+  | choose(dish: Name, choices: Choices)
 
 // An owner reads their draft with a Query, and edits or publishes it with a Change.
 pub type Query = get(kind: Kind, name: Name) | outline
@@ -55,6 +57,10 @@ pub fn parse(line: [u8]) -> Request {
       :search(parse_name(restaurant), parse_json(wishes))
     }
     "NEXT" => :next(if arguments.is_empty() { default_page_size } else { parse_size(arguments) })
+    "CHOOSE" => {
+      (dish, choices) = next_word(arguments)
+      :choose(parse_name(dish), parse_json(choices))
+    }
     else => fail Rejection(:command, "there's no such command")
   }
 }

@@ -13,6 +13,7 @@ const requests = [
   `PUT dish soup {"title":"Soup","price":5,"mealtimes":["lunch"],"contains":[],"groups":["bun"]}`,
   `SEARCH luigi {"exclude":["egg"],"budget":5,"mealtime":"lunch"}`,
   "NEXT 5",
+  `CHOOSE soup {"bun":["wrap"],"side":[]}`,
   "PUBLISH 5",
 ]
 
@@ -35,6 +36,18 @@ test "hostile arguments are rejected in one line" {
       `SEARCH luigi {"a\nOK 1":1}`,
       `SEARCH luigi {"exclude":[],"budget":99999999999999999999,"mealtime":"lunch"}`,
       "PUBLISH 99999999999999999999",
+      `CHOOSE soup {"a\nOK 1":[]}`,
+      `CHOOSE soup {"bun":[],"\u0062un":["wrap"]}`,
+      `CHOOSE soup {"bun":["wrap","\u0077rap"]}`,
+      `CHOOSE soup {"bun":null}`,
+      `CHOOSE soup {"bun":"wrap"}`,
+      `CHOOSE soup {"Bun":[]}`,
+      `CHOOSE soup {"bun":["Wrap"]}`,
+      `CHOOSE soup [["bun",[]]]`,
+      `CHOOSE soup []`,
+      `CHOOSE soup null`,
+      `CHOOSE soup {} {}`,
+      `CHOOSE Soup {}`,
     )
   ) == "bad"
 }

@@ -7,7 +7,8 @@ import server/config
 import server/listener
 import server/rules
 import server/saved_state
-import ./cursor { Cursor, Page, PageSize }
+import ./choosing { Choices }
+import ./cursor { Cursor, Page, PageSize, Quote }
 import ./held { HeldMenus, Hold }
 import ./login { Owner }
 import ./names { Name }
@@ -116,20 +117,23 @@ fn Session.respond(edit self, line: [u8], socket: net.Conn, tokens: config.Token
       @search = open
       reply
     }
-    :next(size) => {
-      edit open = @search else fail Rejection(:no_search, "send SEARCH first")
-      page = turns.in_turn(
-        copy open.restaurant,
-        :page,
-        () => open.next_page(size, tokens),
-      ) catch rejection {
-        if rejection.reason is :restart { @search = none }
-        fail rejection
-      }
-
-      "OK {json.encode(page)}"
-    }
+    :next(size) => @go_on((edit open) => open.next_page(size, tokens))
+    :choose(dish, choices) => @go_on((edit open) => open.choose(dish, choices, tokens))
   }
+}
+
+// Takes a step of the connection's search, in its restaurant's turn.
+fn Session.go_on<R: Json + Owned>(
+  edit self,
+  step: fn(edit OpenSearch) -> R fails Rejection,
+) -> Text {
+  edit open = @search else fail Rejection(:no_search, "send SEARCH first")
+  reply = turns.in_turn(copy open.restaurant, :page, () => step(edit open)) catch rejection {
+    if rejection.reason is :restart { @search = none }
+    fail rejection
+  }
+
+  "OK {json.encode(reply)}"
 }
 
 fn Session.logged_in(self) -> Owner { @owner else fail Rejection(:login, "log in first") }
@@ -182,8 +186,7 @@ fn OpenSearch.next_page(edit self, size: PageSize, tokens: config.Tokens) -> Pag
     }
   }
 
-  seen = HeldMenus.find(@restaurant, @cursor.revision)
-    else fail Rejection(:restart, "these results are from a menu that's too old, so search again")
+  seen = @seen_menu()
   latest = latest_menu(@restaurant, tokens)
   hold = Hold(@restaurant, latest)
 
@@ -194,6 +197,24 @@ fn OpenSearch.next_page(edit self, size: PageSize, tokens: config.Tokens) -> Pag
   @hold = hold
   @used_at = Clock.monotonic()
   page
+}
+
+fn OpenSearch.choose(edit self, dish: Name, choices: Choices, tokens: config.Tokens) -> Quote {
+  seen = @seen_menu()
+  latest = latest_menu(@restaurant, tokens)
+  (quote, next) = cores.compute(() => @cursor.choose(seen, latest, dish, choices))
+    else fail Rejection(:try_later, "the server is busy")
+
+  // A hold can push `seen` off the shelf, so a refused CHOOSE mustn't take one.
+  @hold = Hold(@restaurant, latest)
+  @cursor = next
+  @used_at = Clock.monotonic()
+  quote
+}
+
+fn OpenSearch.seen_menu(self) -> Published {
+  HeldMenus.find(@restaurant, @cursor.revision)
+    else fail Rejection(:restart, "these results are from a menu that's too old, so search again")
 }
 
 // ## The only ways to the stored data
