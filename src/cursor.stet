@@ -1,5 +1,6 @@
-// A diner's place in a search's answer, which is in order of the dishes' names. A cursor keeps no
-// orders and no menu, so it takes little memory, and each page is worked out from the latest menu.
+// A diner's place in a search's answer, which is in order of the dishes' names, and the choices
+// that they have made. A cursor keeps no orders and no menu, so it takes little memory, and each
+// reply is worked out from the latest menu.
 import json { Json }
 import ./choosing { Choices, PricedGroup }
 import ./menu { Menu }
@@ -13,6 +14,8 @@ pub const max_page_size = 100
 
 // A page stays in memory until the diner has read it, so one with large orders ends early.
 const picks_per_page = 2_000
+
+const max_remembered = 10
 
 pub type PageSize = Int where 1 <= it <= max_page_size
 
@@ -35,8 +38,10 @@ pub Quote is Json
 pub type Cursor {
   pub readonly wishes: Wishes,
   pub readonly revision: Size,  // Every page so far is true of the menu with this revision.
-  last_dish: Text = "",         // The last that was sent. Every name sorts after "".
+  last_dish: Text = "",  // The last that was sent. Every name sorts after "".
+  pub readonly remembered: Map<Name, Frozen<Choices>> = Map(),  // each dish's last accepted CHOOSE
 }
+  claim @remembered.size <= max_remembered
 
 pub fn Cursor.new(published: Published, take wishes: Wishes) -> Cursor {
   claim if succeeds {
@@ -48,8 +53,8 @@ pub fn Cursor.new(published: Published, take wishes: Wishes) -> Cursor {
 }
 
 // Returns the next page, and the cursor for the one after it. Fails with :restart if the latest
-// menu gives this diner a different answer, whether in the pages so far or in those to come. `seen`
-// is the menu that this cursor was made from.
+// menu gives this diner a different answer, whether in the pages so far or in those to come, or for
+// choices that it remembers. `seen` is the menu that this cursor was made from.
 pub fn Cursor.next_page(
   self,
   seen: Published,
@@ -88,7 +93,7 @@ pub fn Cursor.next_page(
   current = @resume(seen, latest)
   page = page_after(@last_dish, current, latest.revision, size)
   next = Cursor {
-    wishes: @wishes,
+    ..self,
     revision: latest.revision,
     last_dish: page.orders.last()?.dish else @last_dish,
   }
@@ -106,15 +111,29 @@ pub fn Cursor.choose(
   choices: Choices,
 ) -> (Quote, Cursor) {
   current = @resume(seen, latest)
+  order = choosing.best_order(current, name, choices)
+
+  // With no choices the order is the page's, which is watched anyway.
+  var remembered = @remembered
+  if choices.is_empty() {
+    remembered.swap_remove(name)
+  } else {
+    remembered[name] = Frozen.of(choices)
+  }
+
+  if remembered.size > max_remembered {
+    fail Rejection(:quota, "a search remembers choices for {max_remembered} dishes at most")
+  }
+
   quote = Quote {
     revision: latest.revision,
-    order: choosing.best_order(current, name, choices),
+    order,
     max_swaps: latest.menu.dishes[name].max_swaps,
     groups: choosing.priced_groups(current, name, choices),
     unlisted: unlisted_exclusions(current.menu, current.wishes),
   }
 
-  (quote, Cursor { ..self, revision: latest.revision })
+  (quote, Cursor { ..self, revision: latest.revision, remembered })
 }
 
 // Returns the search of the latest menu, unless the diner has to start again.
@@ -129,8 +148,9 @@ fn Cursor.resume(self, seen: Published, latest: Published) -> Search {
   }
 
   current = Search(latest.menu, @wishes)
-  if latest.revision != seen.revision
-      and not have_same_answer(Search(seen.menu, @wishes), current) {
+  if latest.revision == seen.revision { return current }
+  earlier = Search(seen.menu, @wishes)
+  if not (have_same_answer(earlier, current) and @has_same_orders(earlier, current)) {
     fail Rejection(:restart, "the menu has changed, so drop these results and search again")
   }
 
@@ -197,6 +217,18 @@ fn have_same_answer(earlier: Search, later: Search) -> Bool {
     and later.menu.dishes.all(
       (name, _) => earlier.menu.dishes.has(name) or later.best_order(name) is none
     )
+}
+
+// Whether each CHOOSE that's remembered gets the same order from both.
+fn Cursor.has_same_orders(self, earlier: Search, later: Search) -> Bool {
+  @remembered.all(
+    (name, choices) => chosen_order(earlier, name, choices) == chosen_order(later, name, choices)
+  )
+}
+
+// Returns none if the choices are refused.
+fn chosen_order(current: Search, name: Name, choices: Choices) -> Order? {
+  choosing.best_order(current, name, choices) catch _ { return none }
 }
 
 // ## What's proved of every page

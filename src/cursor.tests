@@ -1,6 +1,6 @@
 import ./menu { Dish }
 import ./options { Group, Option }
-import ./samples { bistro, Sample }
+import ./samples { bistro, grill, Sample }
 import ./talk
 
 fn published_as(revision: Size, sample: Sample) -> Published {
@@ -107,4 +107,40 @@ test "a search that isn't affected goes on from where it was" {
   expect rest_after(it => { it.ingredients["beef"] = :recipe(["sesame"]) }) == "fries omelet"
   expect rest_after(it => { it.ingredients["wheat"] = :unknown }) == "fries omelet"
   expect rest_after(it => { it.dishes["another"] = it.dishes["curry"] }) == "fries omelet"
+}
+
+// Adds bacon to the burger, publishes a change, and says whether the search goes on.
+fn goes_on_after(change: fn(edit Sample)) -> Bool {
+  var sample = grill()
+  first = published_as(1, sample)
+  wishes = Wishes { exclude: ["soy"], budget: 1600, mealtime: :dinner, prefer: :usual }
+  (_, cursor) =
+    Cursor(first, wishes).choose(first, first, "burger", Map.of_pairs([("extras", ["bacon"])]))
+  change(edit sample)
+  _ = cursor.next_page(
+    first,
+    published_as(2, sample),
+    100,
+  ) catch Rejection { reason: :restart, .. } {
+    return false
+  }
+
+  true
+}
+
+test "a change that no page shows restarts a search if it changes or rules out a chosen order" {
+  expect not goes_on_after(it => { it.ingredients["pork"] = :unknown })
+  expect not goes_on_after(it => { it.groups["extras"].options.remove(0) })
+  expect not goes_on_after(it => { it.groups["extras"].max = 0 })
+  expect not goes_on_after(it => { it.groups["extras"].options[0].price = each(149, 251) })
+
+  // The diner didn't choose plain, but it's what pays for the bacon.
+  expect not goes_on_after(it => { it.groups["cheese"].options[1].price = -120 })
+}
+
+test "a change to the totals and reasons alone doesn't" {
+  expect goes_on_after(it => { it.groups["extras"].options[1].price = 120 })
+  expect goes_on_after(it => { it.ingredients["relish"] = :basic })
+  expect goes_on_after(it => { it.groups["extras"].options.reverse() })
+  expect goes_on_after(it => { it.dishes["burger"].max_swaps = 1 })
 }

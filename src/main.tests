@@ -6,6 +6,8 @@ import server/scenarios {
 }
 import ./cursor { Page, Quote }
 import ./entries
+import ./names { Name }
+import ./options
 import ./runs { Step }
 import ./samples
 import ./search { Order }
@@ -748,6 +750,116 @@ test "only an accepted CHOOSE moves a search on to the latest menu" {
     expect next_dishes("ann", 1) == "burger"
     expect choose("bo", "slider", `{}`) == "ERR restart"
     expect next_dishes("cy", 1).starts_with("ERR restart ")
+  })
+}
+
+// ## Corrections to chosen orders
+
+fn publish_correction(request: Str, revision: Int) {
+  expect send("owner", request) == "OK {revision}"
+  expect send("owner", "PUBLISH {revision}").starts_with("OK ")
+}
+
+const soy_in_bacon = `PUT ingredient bacon {"recipe":["pork","soy"]}`
+
+fn reprice(group: Name, option: Size, price: options.Surcharge) -> Text {
+  var changed = copy samples.grill().groups[group]
+  changed.options[option].price = price
+  "PUT group {group} {json.encode(changed)}"
+}
+
+test "a correction restarts just the searches that remember an order that it changes" {
+  with_server(() => {
+    publish_grill()
+    for diner in ["ann", "bo", "cy", "di"] {
+      expect search_grill(diner, `"soy"`) == "OK 17"
+      expect choose(diner, "burger", bacon) == "burger 1500 wrap+plain+bacon"
+    }
+
+    expect choose("ann", "burger", `{"extras":["relish"]}`) == "ERR unsuitable"
+    expect choose("cy", "burger", `{}`) == "burger 1350 wrap+plain"
+    expect choose("cy", "slider", `{"extras":["egg"]}`) == "slider 900 brioche+plain+egg"
+    expect search_grill("di", `"soy"`) == "OK 17"
+
+    publish_correction(soy_in_bacon, 18)
+    expect next_orders("ann") == restart
+    expect choose("bo", "slider", `{}`) == "ERR restart"
+    expect choose("bo", "slider", `{}`) == "ERR no_search"
+    for diner in ["cy", "di"] {
+      expect next_orders(diner) == "18: burger 1350 wrap+plain, slider 800 brioche+plain"
+    }
+
+    expect choose("cy", "burger", bacon) == "ERR unsuitable"
+    publish_correction(reprice("extras", 1, 120), 19)
+    expect next_orders("cy") == restart
+  })
+}
+
+fn publish_corrected_grill() {
+  publish_grill()
+  publish_correction(soy_in_bacon, 18)
+  publish_correction(reprice("extras", 1, 120), 19)
+}
+
+test "restarts go by the best orders, and CHOOSE keeps the diner's place in the pages" {
+  with_server(() => {
+    publish_corrected_grill()
+    expect search_grill("ann", `"peanut"`, rest: usual + `,"allow_unlisted":true`) == "OK 19"
+    expect next_orders("ann", 1) == "19: burger 1500 brioche+cheddar…"
+    expect choose("ann", "slider", `{"bread":["wrap"]}`) == "slider 850 wrap+cheddar"
+    expect send("ann", `CHOOSE slider {"bread":["wrap"]}`).ends_with(`]}],"unlisted":["peanut"]}`)
+    expect search_grill("bo") == "OK 19"
+
+    publish_correction(reprice("cheese", 1, -120), 20)
+    expect choose("bo", "burger", `{}`) == "ERR restart"
+    expect next_orders("ann") == "20: slider 900 brioche+cheddar"
+  })
+}
+
+test "a search remembers ten dishes at most" {
+  (burger, no_extras) = (json.encode(samples.grill().dishes["burger"]), `{"extras":[]}`)
+  dishes = List.filled_by(11, number => "d{(number + 1).zero_pad(2)}")
+  with_server(() => {
+    publish_corrected_grill()
+    publish_correction(reprice("cheese", 1, -120), 20)
+    for dish in dishes {
+      expect send("owner", "PUT dish {dish} {burger}").starts_with("OK ")
+    }
+
+    expect send("owner", "PUBLISH 31").starts_with("OK ")
+    expect search_grill("diner") == "OK 31"
+    for dish in dishes[..10] {
+      expect choose("diner", dish, no_extras) == "{dish} 1330 wrap+plain"
+    }
+
+    expect choose("diner", "d11", no_extras) == "ERR quota"
+    expect choose("diner", "d11", `{}`) == "d11 1330 wrap+plain"
+    expect choose("diner", "d11", `{"bread":[]}`) == "ERR limits"
+    expect choose("diner", "d01", bacon) == "d01 1480 wrap+plain+bacon"
+    expect choose("diner", "d02", `{}`) == "d02 1330 wrap+plain"
+    expect choose("diner", "d11", no_extras) == "d11 1330 wrap+plain"
+  })
+}
+
+test "diners who choose during a correction are refused, or else are told to start again" {
+  with_server(() => {
+    publish_grill()
+    diners = ["ann", "bo", "cy"]
+    for diner in diners { expect search_grill(diner, `"soy"`) == "OK 17" }
+    expect send("owner", soy_in_bacon) == "OK 18"
+    (publishing, orders) = simulate(
+      only: [],
+      () => tasks.all(
+        () => send("owner", "PUBLISH 18"),
+        () => tasks.map(diners, diner => choose(diner, "burger", bacon)),
+      ),
+    )
+
+    expect publishing.starts_with("OK ")
+    for at, order in orders {
+      expect (order, next_dishes(diners[at], 5)) is ("ERR unsuitable", "burger slider")
+        | ("burger 1500 wrap+plain+bacon", main.restart)
+    }
   })
 }
 

@@ -7,7 +7,7 @@ pub type Reason =
   | token        // The token is wrong.
   | login        // The command is for an owner who has logged in.
   | missing      // There's no such thing.
-  | quota        // The draft would be too large.
+  | quota        // The draft would be too large, or a search would remember too many dishes.
   | conflict     // The draft has been edited since the revision that the owner named.
   | invalid      // The draft can't be published as it is.
   | unlisted     // The menu doesn't list an exclusion, and the search doesn't allow that.

@@ -177,7 +177,10 @@ fn OpenSearch.next_page(edit self, size: PageSize, tokens: config.Tokens) -> Pag
     }
   }
 
-  claim before Cursor.next_page(from, _, _, count) { from == old @cursor and count == size }
+  claim before Cursor.next_page(from, _, _, count) {
+    identical(from, old @cursor) and count == size
+  }
+
   claim @restaurant == old @restaurant and @cursor.wishes == old @cursor.wishes
 
   claim if succeeds {
