@@ -905,7 +905,7 @@ test "pages add up to the whole answer, and a search restarts exactly when that 
 
 test "the same holds of any shorter run" (seed: u64) {
   set_time_limit(120s)
-  expect_model_replies(runs.draw(seed, 60))
+  expect_model_replies(runs.draw(seed, 90))
 }
 
 // ## Privacy

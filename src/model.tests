@@ -295,7 +295,7 @@ fn choose_by_model(sample: Sample, wishes: Wishes, name: Name, choices: Choices)
   verdict_on(sample, wishes, dish, joined(kept_subsets(sample, dish, choices)))
 }
 
-fn groups_by_model(
+pub fn groups_by_model(
   sample: Sample,
   wishes: Wishes,
   dish: Dish,

@@ -1,9 +1,11 @@
-// Draws runs of edits, publications, searches and pages, with the reply that each should get.
-// main.tests plays them to the server. The model here keeps a search's whole answer from the start,
-// and hands it out in pieces. It takes each dish's order from Search, which model.tests checks.
+// Draws runs of edits, publications, searches, pages and choices, with the reply that each should
+// get. main.tests plays them to the server. The model here keeps a search's whole answer from the
+// start, and hands it out in pieces. It also keeps each order that a CHOOSE got. It takes the
+// orders themselves from search and choosing, which model.tests checks.
 import json
 import random { Rng }
-import ./cursor { Page }
+import ./choosing { Choices }
+import ./cursor { Page, Quote }
 import ./entries { Entry, Kind }
 import ./menu { Dish, Mealtime }
 import ./model
@@ -29,6 +31,7 @@ data OpenSearch {
   answer: List<Order>,
   unlisted: List<Name>,  // by the menu that it last saw
   sent: Size = 0,
+  chosen: Map<Name, (Choices, Order)> = Map(),
 }
 
 type World {
@@ -65,7 +68,7 @@ fn World.take_step(edit self) {
   kind = Kind.all[@rng.below(3)]
   name = names_of(kind)[@rng.below(names_of(kind).size)]
   revision = @restaurants[restaurant].revision - Int(@rng.below(10) == 0)
-  match @rng.below(100) {
+  match @rng.below(140) {
     0..=17 => @put(restaurant, kind, name)
     18..=20 => @delete(restaurant, kind, name)
     21..=22 => @get(restaurant, kind, name)
@@ -78,9 +81,10 @@ fn World.take_step(edit self) {
       @steps.push(:power_loss)
       @searches.clear()
     }
+    48..=55 => @reprice(restaurant)
     else => {
       if not @searches.has(diner) and @rng.below(10) > 0 { @search(diner, restaurant) }
-      @next(diner, 1 + @rng.below(3))
+      if @rng.below(5) < 2 { @choose(diner) } else { @next(diner, 1 + @rng.below(3)) }
     }
   }
 }
@@ -132,7 +136,21 @@ fn World.revise(edit self, restaurant: Name, request: Str) {
 }
 
 fn World.put(edit self, restaurant: Name, kind: Kind, name: Name) {
-  entry = random_entry(edit @rng, kind, name)
+  @put_entry(restaurant, name, random_entry(edit @rng, kind, name))
+}
+
+// Publishes a new price for one option, which often changes a chosen order and no page.
+fn World.reprice(edit self, restaurant: Name) {
+  name = names_of(:group)[@rng.below(names_of(:group).size)]
+  var group = copy @restaurants[restaurant].draft.groups.get(name) else return
+  if group.options.is_empty() { return }
+  at = @rng.below(group.options.size)
+  group.options[at].price = @rng.below(4)
+  @put_entry(restaurant, name, :group(group))
+  @publish(restaurant, @restaurants[restaurant].revision)
+}
+
+fn World.put_entry(edit self, restaurant: Name, name: Name, entry: Entry) {
   edit draft = @restaurants[restaurant].draft
   match entry {
     :ingredient(ingredient) => draft.ingredients[name] = ingredient
@@ -140,7 +158,7 @@ fn World.put(edit self, restaurant: Name, kind: Kind, name: Name) {
     :dish(dish) => draft.dishes[name] = dish
   }
 
-  @revise(restaurant, "PUT {kind.name} {name} {entry.to_json()}")
+  @revise(restaurant, "PUT {entry.kind().name} {name} {entry.to_json()}")
 }
 
 fn World.delete(edit self, restaurant: Name, kind: Kind, name: Name) {
@@ -257,13 +275,24 @@ fn World.search(edit self, diner: Str, restaurant: Name) {
   @record(diner, request, "OK {latest.revision}")
 }
 
+fn OpenSearch.must_restart(self, latest: Sample) -> Bool {
+  if unlisted_in(latest, @wishes).any(name => not @unlisted.has(name)) { return true }
+  current = Search(Frozen.of(latest.menu()), @wishes)
+  for dish, (choices, order) in @chosen {
+    if (choosing.best_order(current, dish, choices) catch _ { return true }) != order {
+      return true
+    }
+  }
+
+  whole_answer(latest, @wishes) != @answer
+}
+
 fn World.next(edit self, diner: Str, size: Size) {
   request = "NEXT {size}"
   open = @searches.get(diner) else return @record(diner, request, "ERR no_search")
   latest = @restaurants[open.restaurant].published else panic("a menu is never taken down")
   unlisted = unlisted_in(latest.sample, open.wishes)
-  if unlisted.any(name => not open.unlisted.has(name))
-      or whole_answer(latest.sample, open.wishes) != open.answer {
+  if open.must_restart(latest.sample) {
     @searches.swap_remove(diner)
     return @record(diner, request, "ERR restart")
   }
@@ -281,11 +310,50 @@ fn World.next(edit self, diner: Str, size: Size) {
   @record(diner, request, "OK {json.encode(page)}")
 }
 
+// A run has too few dishes to reach the quota.
+fn World.choose(edit self, diner: Str) {
+  offered = (@searches.get(diner)?.answer else []).filter(order => not order.choices.is_empty())
+  dishes = if offered.is_empty() or @rng.below(4) == 0 {
+    names_of(:dish)
+  } else {
+    offered.map(order => order.dish)
+  }
+
+  dish = dishes[@rng.below(dishes.size)]
+  open = @searches.get(diner) else return @record(diner, "CHOOSE {dish} \{}", "ERR no_search")
+  latest = @restaurants[open.restaurant].published else panic("a menu is never taken down")
+  choices = model.random_choices(edit @rng, latest.sample, dish)
+  request = "CHOOSE {dish} {json.encode(choices)}"
+  if open.must_restart(latest.sample) {
+    @searches.swap_remove(diner)
+    return @record(diner, request, "ERR restart")
+  }
+
+  current = Search(Frozen.of(latest.sample.menu()), open.wishes)
+  order = choosing.best_order(current, dish, choices) catch rejection {
+    return @record(diner, request, "ERR {rejection.reason.name}")
+  }
+
+  unlisted = unlisted_in(latest.sample, open.wishes)
+  quote = Quote {
+    revision: latest.revision,
+    order,
+    max_swaps: latest.sample.dishes[dish].max_swaps,
+    groups: model.groups_by_model(latest.sample, open.wishes, latest.sample.dishes[dish], choices),
+    unlisted: if open.wishes.allow_unlisted { unlisted } else { none },
+  }
+
+  @searches[diner].unlisted = unlisted
+  @searches[diner].chosen[dish] = (choices, order)
+  if choices.is_empty() { @searches[diner].chosen.swap_remove(dish) }
+  @record(diner, request, "OK {json.encode(quote)}")
+}
+
 // ## What the runs reach
 
 // The seeds and the length of the runs that main.tests always plays.
 pub const seeds = List<u64>.filled_by(16, number => u64(number))
-pub const run_length = 400
+pub const run_length = 600
 
 test "the runs have every kind of reply, and searches that go on into a new menu" {
   var seen = Map<Text, Int>()
@@ -295,6 +363,7 @@ test "the runs have every kind of reply, and searches that go on into a new menu
       if reply.starts_with("ERR ") { seen.increment(reply) }
       if reply.contains(`"blank":`) { seen.increment("blank dishes") }
       if request.starts_with("SEARCH ") { revisions.swap_remove(connection) }
+      if reply.contains(`"total":`) { seen.increment("totals") }
       if not request.starts_with("NEXT ") { continue }
       page = json.decode_strict<Page>(reply.strip_prefix("OK ") else continue)
       if page.orders.is_empty() { continue }
@@ -308,5 +377,5 @@ test "the runs have every kind of reply, and searches that go on into a new menu
     }
   }
 
-  expect seen.size == 11 and seen.all((_, count) => count >= 10)
+  expect seen.size == 16 and seen.all((_, count) => count >= 10)
 }
