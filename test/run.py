@@ -32,8 +32,8 @@ def server(data="data", **settings):
         process.kill()
 
 
-def search_request(*exclude, restaurant="luigi"):
-    wishes = {"exclude": exclude, "budget": 10**9, "mealtime": "lunch"}
+def search_request(*exclude, restaurant="luigi", **others):
+    wishes = {"exclude": exclude, "budget": 10**9, "mealtime": "lunch", **others}
     return f"SEARCH {restaurant} {json.dumps(wishes)}"
 
 
@@ -209,7 +209,7 @@ def check_overtaking(crowd, request, overtake):
     return [client.read() for client in crowd]
 
 
-def check_new_crowd(size, *lines):
+def check_new_crowd(size, *lines, newcomer="NEXT"):
     """A crowd connects and sends these lines. A new diner and a new owner at mei's come just after,
     but beat most of them. Returns the crowd's last replies."""
     crowd = [Client() for _ in range(size)]
@@ -219,9 +219,9 @@ def check_new_crowd(size, *lines):
     verb = lines[-1].split()[0]
     with timed(f"two newcomers behind {size} {verb}"):
         diner, editor = Client(), Client()
-        diner.write(f"{search_request(restaurant='mei')}\nNEXT")
+        diner.write(f"{search_request(restaurant='mei')}\n{newcomer}")
         editor.write(f'LOGIN {TOKENS["mei"]}\nPUT ingredient oil "basic"')
-        assert json.loads(diner.read_last(2))["orders"] and editor.read_last(2)
+        assert '"dish":"rice"' in diner.read_last(2) and editor.read_last(2)
     served = sum(client.has_reply(after=len(lines) - 1) for client in crowd)
     assert served < size / 2, f"they waited for {served} of {size} {verb}"
     return [client.read_last(len(lines)) for client in crowd]
@@ -262,6 +262,29 @@ def check_newcomers():
         check_new_crowd(300, login, "DRAFT")
 
 
+def priced_options(quote):
+    return [option for group in quote["groups"] for option in group["options"]]
+
+
+def check_choosing():
+    """Goes on with the largest menu, whose dishes have 512 options each."""
+    request = 'CHOOSE d1 {"g1":[]}'
+    with server():
+        for prefer in ["cheapest", "usual"]:
+            diner = Client()
+            diner.ask(search_request(prefer=prefer))
+            start = time.monotonic()
+            with timed(f"CHOOSE, preferring the {prefer}"):
+                quote = diner.ask(request)
+            assert time.monotonic() - start < 1
+            assert sum("total" in option for option in priced_options(quote)) == 512
+
+            lines = [search_request(prefer=prefer), request]
+            with timed("200 CHOOSE"):
+                quotes = check_new_crowd(200, *lines, newcomer="CHOOSE rice {}")
+            assert all(json.loads(other) == quote for other in quotes)
+
+
 def check_crowds():
     """Goes on with the largest menu, whose pages and publications are slow."""
     with server():
@@ -295,6 +318,16 @@ def check_slow_readers():
         assert len(searcher().all_orders()) == 100
         correct(chef)
         assert all(json.loads(diner.read().removeprefix("OK "))["orders"] for diner in crowd)
+
+        # Each diner then has their search remember as much as it can.
+        choices = json.dumps({name: [option["name"] for option in options] for name in groups})
+        for n in range(10):
+            for diner in crowd:
+                diner.write(f"CHOOSE d{n} {choices}")
+            for diner in crowd:
+                assert len(priced_options(json.loads(diner.read_last(1)))) == 512
+        correct(chef)
+        assert all(diner.ask("NEXT 100")["orders"] for diner in crowd)
 
 
 def check_old_menus():
@@ -335,6 +368,7 @@ check_restart()
 check_older_data()
 check_largest_menu()
 check_newcomers()
+check_choosing()
 check_crowds()
 check_slow_readers()
 check_old_menus()
