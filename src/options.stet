@@ -213,6 +213,18 @@ pub fn Pool.cheapest_meeting(self, demand: Demand) -> List<Choice> {
   fixed = @picks
     .filter(pick => demand.options.has(pick.option))
     .sorted_by(pick => (pick.swap, pick.price))
+  prove every pick: Pick { fixed.count_of(pick) <= @picks.count_of(pick) }
+  prove every pick: Pick {
+    fixed.has(pick) == (@picks.has(pick) and demand.options.has(pick.option))
+  }
+
+  prove every pick in fixed { fixed.count_of(pick) == 1 }
+  prove every rival: List<Pick> {
+    if @admits(rival) and demand.is_met_by(rival) { is_split(rival, fixed, demand) }
+  } by {
+    rival_has_fixed(self, demand, fixed, rival)
+  }
+
   if fixed.size > @max or not demand.options.all(name => fixed.any(pick => pick.option == name)) {
     return []
   }
@@ -223,5 +235,24 @@ pub fn Pool.cheapest_meeting(self, demand: Demand) -> List<Choice> {
     max: @max - fixed.size,
   }
 
-  rest.cheapest_choices().map(choice => Choice(fixed + choice.picks))
+  fillings = rest.cheapest_choices()
+  prove every filling in fillings {
+    @admits(fixed + filling.picks) and demand.is_met_by(fixed + filling.picks)
+  } by {
+    filling_fits(self, demand, fixed, rest, filling.picks)
+  }
+
+  choices = fillings.map(filling => Choice(fixed + filling.picks))
+  prove every rival: List<Pick> {
+    if @admits(rival) and demand.is_met_by(rival) { can_match(choices, rival) }
+  } by {
+    rest_admits(self, demand, fixed, rest, rival)
+    prove can_match(fillings, undemanded(rival, demand))
+    prove every at, filling in fillings {
+      choices[at].price == price_of(fixed) + filling.price
+        and choices[at].swaps == swaps_in(fixed) + filling.swaps
+    }
+  }
+
+  choices
 }

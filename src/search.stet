@@ -7,7 +7,7 @@ import ./menu { Dish, Mealtime, Menu, Price, Title }
 import ./names { Name }
 import ./options { Choice, Group, Pick }
 import ./rejection { Rejection }
-import ./swaps { Preference }
+import ./swaps { Preference, Rival }
 
 pub type Budget = Int where it >= 0
 
@@ -116,6 +116,39 @@ pub fn Search.suits(self, dish: Dish) -> Bool { dish.contains.all(name => @suita
 
 // The best order that takes one of these suitable choices from each of the dish's groups.
 pub fn Search.best_among(self, name: Name, groups: [[Choice]]) -> Order? {
+  require @menu.dishes.has(name)
+  proved require groups.size == @menu.dishes[name].groups.size and every at, list in groups {
+    every choice in list {
+      @menu.groups[@menu.dishes[name].groups[at]].permits(choice.picks, @suitable)
+    }
+  }
+
+  claim if result is some(order) { order.dish == name and is_right(order, @menu, @wishes) }
+  claim if result is some(order) { names_ingredient(order, @menu) }
+  claim if result is some(order) {
+    every at, taken in order.choices {
+      any choice in groups[at] { choice.picks == taken.picks }
+    }
+  }
+
+  spec listed = @menu.dishes[name]
+  claim every rival: Rival {
+    if @can_offer(listed)
+        and @suits(listed)
+        and swaps.is_matched(rival, groups)
+        and swaps.rival_swaps(rival) <= listed.max_swaps
+        and listed.price + swaps.rival_price(rival) <= @wishes.budget {
+      result is some(order)
+        and swaps.is_no_worse(
+          @wishes.prefer,
+          order.price,
+          swap_count(order),
+          listed.price + swaps.rival_price(rival),
+          swaps.rival_swaps(rival),
+        )
+    }
+  }
+
   dish = @menu.dishes[name]
   if not (@can_offer(dish) and @suits(dish)) { return none }
 

@@ -57,12 +57,14 @@ pub fn best_mix(
     }
   }
 
-  plans =
-    cheapest_plans(groups, limit).filter_map(plan => plan).filter(plan => plan.price <= max_price)
-  match prefer {
-    :cheapest => plans.min_by(plan => plan.price)?.choices
-    :usual => plans.first()?.choices
+  plans = cheapest_plans(groups, limit).filter_map(plan => plan)
+  best = try match prefer {
+    :cheapest => plans.min_by(plan => plan.price)
+    :usual => plans.first_where(plan => plan.price <= max_price)
   }
+
+  if best.price > max_price { return none }
+  best.choices
 }
 
 // Item n is the cheapest plan that has exactly n swaps.

@@ -60,3 +60,67 @@ proof fn discounts_are_cheapest(sorted: [Pick], low: Int, high: Int, count: Int)
   spec best = max(low, min(discounts_in(sorted), high))
   claim 0 <= best <= sorted.size and price_of(sorted[..best]) <= price_of(sorted[..count])
 }
+
+// ## Demands
+
+// Picks that meet a demand are the fixed ones, which it names, and some from the rest of the pool.
+spec fn are_fixed(fixed: [Pick], pool: Pool, demand: Demand) -> Bool {
+  (every pick: Pick {
+    fixed.has(pick) == (pool.picks.has(pick) and demand.options.has(pick.option))
+  }) and every pick in fixed { fixed.count_of(pick) == 1 }
+}
+
+spec fn is_rest(rest: Pool, pool: Pool, demand: Demand, fixed: [Pick]) -> Bool {
+  rest.min == max(pool.min - fixed.size, 0)
+    and rest.max == pool.max - fixed.size
+    and every pick: Pick {
+      rest.picks.has(pick)
+        == (pool.picks.has(pick) and not demand.is_exact and not demand.options.has(pick.option))
+    }
+}
+
+spec fn undemanded(picks: [Pick], demand: Demand) -> List<Pick> {
+  picks.filter(pick => not demand.options.has(pick.option))
+}
+
+spec fn is_split(rival: [Pick], fixed: [Pick], demand: Demand) -> Bool {
+  rival.size == fixed.size + undemanded(rival, demand).size
+    and price_of(rival) == price_of(fixed) + price_of(undemanded(rival, demand))
+    and swaps_in(rival) == swaps_in(fixed) + swaps_in(undemanded(rival, demand))
+}
+
+proof fn rival_has_fixed(pool: Pool, demand: Demand, fixed: [Pick], rival: [Pick]) {
+  require are_fixed(fixed, pool, demand), pool.admits(rival), demand.is_met_by(rival)
+  claim is_split(rival, fixed, demand)
+
+  demanded = rival.filter(pick => demand.options.has(pick.option))
+  prove every one in pool.picks {
+    every other in pool.picks { one.option != other.option or one == other }
+  }
+
+  prove every pick in fixed { rival.has(pick) }
+  prove every pick in demanded { fixed.has(pick) and demanded.count_of(pick) == 1 }
+  prove every pick in fixed { demanded.has(pick) }
+  prove is_permutation(demanded, fixed)
+  prove demanded.size == fixed.size
+  prove price_of(demanded) == price_of(fixed)
+  prove swaps_in(demanded) == swaps_in(fixed)
+}
+
+proof fn rest_admits(pool: Pool, demand: Demand, fixed: [Pick], rest: Pool, rival: [Pick]) {
+  require is_rest(rest, pool, demand, fixed), is_split(rival, fixed, demand)
+  require pool.admits(rival), demand.is_met_by(rival)
+  claim rest.admits(undemanded(rival, demand))
+}
+
+proof fn filling_fits(pool: Pool, demand: Demand, fixed: [Pick], rest: Pool, filling: [Pick]) {
+  require are_fixed(fixed, pool, demand), is_rest(rest, pool, demand, fixed), rest.admits(filling)
+  require every name in demand.options {
+    any pick in fixed { pick.option == name }
+  }
+
+  claim pool.admits(fixed + filling) and demand.is_met_by(fixed + filling)
+
+  prove every pick in fixed { filling.count_of(pick) == 0 }
+  prove every pick in filling { fixed.count_of(pick) == 0 }
+}
