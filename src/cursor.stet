@@ -5,7 +5,7 @@ import json { Json }
 import ./choosing { Choices, PricedGroup }
 import ./menu { Menu }
 import ./names { Name }
-import ./rejection { Rejection }
+import ./rejection { Reason, Rejection }
 import ./search { Order, Search, Wishes }
 import ./state { Published }
 import ./swaps { SwapLimit }
@@ -48,6 +48,8 @@ pub fn Cursor.new(published: Published, take wishes: Wishes) -> Cursor {
     result.wishes == wishes and result.revision == published.revision and result.last_dish == ""
   }
 
+  claim if succeeds { result.remembered.is_empty() }
+
   search.check_exclusions(published.menu, wishes)
   Cursor { wishes, revision: published.revision }
 }
@@ -73,6 +75,8 @@ pub fn Cursor.next_page(
     result.1.wishes == @wishes and result.1.revision == latest.revision
   }
 
+  claim if succeeds { identical(result.1.remembered, @remembered) }
+
   // A search goes on into a new menu only if that offers exactly the same orders.
   claim if succeeds and latest.revision != seen.revision {
     every name: Name {
@@ -80,12 +84,20 @@ pub fn Cursor.next_page(
     }
   }
 
+  // Each CHOOSE that it remembers has to be accepted too, and get the same order.
+  claim if succeeds and latest.revision != seen.revision {
+    @keeps_orders(Search(seen.menu, @wishes), Search(latest.menu, @wishes))
+  }
+
   // And it's only stopped by a new answer, or by an exclusion that's no longer listed.
   claim if fails { fails Rejection { reason: :restart, .. } }
   claim if fails and stay_listed(@wishes.exclude, seen.menu, latest.menu) {
-    latest.revision != seen.revision and any name: Name {
-      Search(seen.menu, @wishes).best_order(name) != Search(latest.menu, @wishes).best_order(name)
-    }
+    latest.revision != seen.revision
+      and (not @keeps_orders(Search(seen.menu, @wishes), Search(latest.menu, @wishes))
+        or any name: Name {
+          Search(seen.menu, @wishes).best_order(name)
+            != Search(latest.menu, @wishes).best_order(name)
+        })
   }
 
   claim if succeeds { stay_listed(@wishes.exclude, seen.menu, latest.menu) }
@@ -110,6 +122,50 @@ pub fn Cursor.choose(
   name: Name,
   choices: Choices,
 ) -> (Quote, Cursor) {
+  require seen.revision == @revision
+  require @wishes.allow_unlisted or every excluded in @wishes.exclude { seen.menu.lists(excluded) }
+  claim if succeeds {
+    result.0.revision == latest.revision
+      and latest.menu.dishes.get(name)?.max_swaps == some(result.0.max_swaps)
+      and choosing.is_chosen(result.0.order, name, choices, latest.menu, @wishes)
+      and choosing.are_priced(result.0.groups, name, choices, latest.menu, @wishes)
+      and are_unlisted(result.0.unlisted, latest.menu, @wishes)
+  }
+
+  claim if succeeds {
+    result.1.wishes == @wishes
+      and result.1.revision == latest.revision
+      and result.1.last_dish == @last_dish
+  }
+
+  // It remembers these choices, which lead to the order that was sent, and forgets no other dish.
+  claim if succeeds {
+    chosen_order(Search(latest.menu, @wishes), name, choices) == some(result.0.order)
+      and if choices.is_empty() {
+        not result.1.remembered.has(name)
+      } else {
+        result.1.remembered.get(name) is some(kept) and identical(kept, Frozen.of(choices))
+      }
+  }
+
+  claim if succeeds {
+    every other: Name {
+      other == name or identical(result.1.remembered.get(other), @remembered.get(other))
+    }
+  }
+
+  claim (fails Rejection { reason: :restart, .. }) == (@next_page(seen, latest, 1) fails _)
+  claim if fails Rejection { reason: :quota, .. } {
+    @remembered.size == 10
+      and not @remembered.has(name)
+      and not choices.is_empty()
+      and chosen_order(Search(latest.menu, @wishes), name, choices) is not none
+  }
+
+  claim if fails refusal and refusal.reason is not :restart | :quota {
+    choosing.is_refused(refusal.reason, name, choices, latest.menu, @wishes)
+  }
+
   current = @resume(seen, latest)
   order = choosing.best_order(current, name, choices)
 
@@ -219,15 +275,27 @@ fn have_same_answer(earlier: Search, later: Search) -> Bool {
     )
 }
 
-// Whether each CHOOSE that's remembered gets the same order from both.
 fn Cursor.has_same_orders(self, earlier: Search, later: Search) -> Bool {
+  claim result == @keeps_orders(earlier, later)
+
   @remembered.all(
-    (name, choices) => chosen_order(earlier, name, choices) == chosen_order(later, name, choices)
+    (name, choices) => chosen_order(later, name, choices) is some(order)
+      and chosen_order(earlier, name, choices) == order
   )
 }
 
 // Returns none if the choices are refused.
 fn chosen_order(current: Search, name: Name, choices: Choices) -> Order? {
+  claim if result is some(order) {
+    choosing.is_chosen(order, name, choices, current.menu, current.wishes)
+  }
+
+  claim if result is none {
+    any reason: Reason {
+      choosing.is_refused(reason, name, choices, current.menu, current.wishes)
+    }
+  }
+
   choosing.best_order(current, name, choices) catch _ { return none }
 }
 
@@ -258,6 +326,14 @@ spec fn are_unlisted(reported: List<Name>?, menu: Menu, wishes: Wishes) -> Bool 
       names.has(name) == (wishes.exclude.has(name) and not menu.pantry.ingredients.has(name))
     })
     and every at in 1..names.size { names[at - 1] < names[at] }
+}
+
+// Whether each CHOOSE that's remembered is still accepted, and gets the same order.
+spec fn Cursor.keeps_orders(self, earlier: Search, later: Search) -> Bool {
+  every name, choices in @remembered {
+    chosen_order(later, name, choices) is some(order)
+      and chosen_order(earlier, name, choices) == order
+  }
 }
 
 spec fn stay_listed(names: [Name], earlier: Menu, later: Menu) -> Bool {

@@ -59,7 +59,7 @@ pub fn parse(line: [u8]) -> Request {
     "NEXT" => :next(if arguments.is_empty() { default_page_size } else { parse_size(arguments) })
     "CHOOSE" => {
       (dish, choices) = next_word(arguments)
-      :choose(parse_name(dish), parse_json(choices))
+      :choose(parse_name(dish), parse_choices(choices))
     }
     else => fail Rejection(:command, "there's no such command")
   }
@@ -98,6 +98,15 @@ fn parse_entry(kind: Kind, body: Str) -> Entry {
     :group => :group(parse_json(body))
     :dish => :dish(parse_json(body))
   }
+}
+
+fn parse_choices(body: Str) -> Choices {
+  choices = parse_json<Choices>(body)
+  for group, names in choices {
+    if Set.of(names).size < names.size { fail Rejection(:bad, "{group} has an option twice") }
+  }
+
+  choices
 }
 
 // This is strict, because skipping a misspelled field could drop an ingredient or an exclusion.

@@ -219,7 +219,7 @@ spec fn is_safe(order: Order, dish: Dish, menu: Menu, excluded: [Name]) -> Bool 
 }
 
 // The kitchen goes by the options' names alone.
-spec fn are_safe(picks: [Pick], group: Group, menu: Menu, excluded: [Name]) -> Bool {
+pub spec fn are_safe(picks: [Pick], group: Group, menu: Menu, excluded: [Name]) -> Bool {
   every option in group.options {
     if picks.any(pick => pick.option == option.name) {
       every name in option.contains { menu.pantry.is_safe(name, excluded) }
@@ -228,7 +228,7 @@ spec fn are_safe(picks: [Pick], group: Group, menu: Menu, excluded: [Name]) -> B
 }
 
 // The dish, or one of the options that the order takes, says something of what's on the plate.
-spec fn names_ingredient(order: Order, menu: Menu) -> Bool {
+pub spec fn names_ingredient(order: Order, menu: Menu) -> Bool {
   dish = menu.dishes.get(order.dish) else return false
   dish.contains.size > 0 or any choice in order.choices {
     menu.groups.get(choice.group) is some(group) and any option in group.options {
@@ -249,7 +249,9 @@ spec fn obeys_limits(order: Order, dish: Dish, menu: Menu) -> Bool {
     and swap_count(order) <= dish.max_swaps
 }
 
-spec fn swap_count(order: Order) -> Int {
+pub spec fn picks_of(order: Order) -> List<List<Pick>> { order.choices.map(choice => choice.picks) }
+
+pub spec fn swap_count(order: Order) -> Int {
   order.choices.sum(choice => choice.picks.count(pick => pick.swap))
 }
 

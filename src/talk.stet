@@ -93,6 +93,16 @@ fn Session.respond(edit self, line: [u8], socket: net.Conn, tokens: config.Token
         and open.cursor.wishes == earlier.cursor.wishes)
   }
 
+  // A CHOOSE is answered for the dish and the choices that were sent.
+  claim before OpenSearch.choose(_, dish, choices, _) {
+    any protocol.parse(sent) returned request {
+      sent == line
+        and request is :choose(name, wanted)
+        and name == dish
+        and identical(wanted, choices)
+    }
+  }
+
   // A search holds on to its menu, so one that's left unused would keep an old menu in memory.
   now = Clock.monotonic()
   if @search is some(open) and now - open.used_at > idle_timeout { @search = none }
@@ -183,6 +193,7 @@ fn OpenSearch.next_page(edit self, size: PageSize, tokens: config.Tokens) -> Pag
 
   claim @restaurant == old @restaurant and @cursor.wishes == old @cursor.wishes
 
+  claim if fails { identical(@cursor, old @cursor) }
   claim if succeeds {
     any Cursor.next_page(_, _, _, _) returned turned {
       result == turned.0 and identical(@cursor, turned.1)
@@ -203,6 +214,37 @@ fn OpenSearch.next_page(edit self, size: PageSize, tokens: config.Tokens) -> Pag
 }
 
 fn OpenSearch.choose(edit self, dish: Name, choices: Choices, tokens: config.Tokens) -> Quote {
+  // It's answered from the same menus as a page would be.
+  claim before Cursor.choose(_, _, given, _, _) {
+    any latest_menu(restaurant, _) returned found {
+      restaurant == old @restaurant and identical(found, given)
+    }
+  }
+
+  claim before Cursor.choose(_, given, _, _, _) {
+    any HeldMenus.find(restaurant, revision) returned found {
+      restaurant == old @restaurant
+        and revision == old @cursor.revision
+        and identical(found, some(given))
+    }
+  }
+
+  claim before Cursor.choose(from, _, _, name, wanted) {
+    identical(from, old @cursor) and name == dish and identical(wanted, choices)
+  }
+
+  claim @restaurant == old @restaurant and @cursor.wishes == old @cursor.wishes
+  claim if succeeds {
+    any Cursor.choose(_, _, _, _, _) returned answered {
+      result == answered.0 and identical(@cursor, answered.1)
+    }
+  }
+
+  // A refusal leaves the search as it was.
+  claim if fails {
+    identical(@cursor, old @cursor) and @used_at == old @used_at and HeldMenus.add never called
+  }
+
   seen = @seen_menu()
   latest = latest_menu(@restaurant, tokens)
   (quote, next) = cores.compute(() => @cursor.choose(seen, latest, dish, choices))

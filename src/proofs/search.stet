@@ -12,7 +12,7 @@ spec fn are_permitted(
   }
 }
 
-proof fn permitted_picks_are_safe(
+pub proof fn permitted_picks_are_safe(
   picks: [Pick],
   group: Group,
   menu: Menu,
@@ -34,9 +34,7 @@ spec fn are_cheapest(
   }
 }
 
-spec fn picks_of(order: Order) -> List<List<Pick>> { order.choices.map(choice => choice.picks) }
-
-proof fn safe_picks_are_permitted(
+pub proof fn safe_picks_are_permitted(
   picks: [Pick],
   group: Group,
   menu: Menu,
