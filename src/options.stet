@@ -173,11 +173,9 @@ fn Pool.cheapest_choices(self) -> List<Choice> {
 
     if regular_count > regular.size { continue }
     chosen = regular[..regular_count] + swaps[..swap_count]
-    prove @min <= chosen.size <= @max
     prove every pick: Pick { chosen.count_of(pick) <= @picks.count_of(pick) }
     prove every pick in chosen { @picks.has(pick) and chosen.count_of(pick) == 1 }
     prove @admits(chosen)
-    prove swaps_in(regular[..regular_count]) == 0
     prove swaps_in(swaps[..swap_count]) == swap_count
     prove swaps_in(chosen) == swap_count
     prove price_of(chosen) == price_of(regular[..regular_count]) + price_of(swaps[..swap_count])

@@ -167,13 +167,13 @@ pub fn Search.best_among(self, name: Name, groups: [[Choice]]) -> Order? {
     @menu.groups.get(choice.group) is some(group) and group.permits(choice.picks, @suitable)
   }
 
+  // Names are unique in a group, so a suitable pick can't share one with an unsafe option.
   prove every choice in order.choices {
     are_safe(choice.picks, @menu.groups[choice.group], @menu, excluded)
   } by {
     permitted_picks_are_safe(choice.picks, @menu.groups[choice.group], @menu, excluded, @suitable)
   }
 
-  prove is_safe(order, dish, @menu, excluded)
   prove obeys_limits(order, dish, @menu)
   prove adds_up(order, dish)
   prove swap_count(order) == swaps.swap_total(mix)

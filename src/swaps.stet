@@ -75,6 +75,8 @@ fn cheapest_plans(groups: [[Choice]], limit: SwapLimit) -> List<Plan?> {
   plans[0] = Plan { choices: [], price: 0 }
   for done, group in groups {
     invariant plans.size == limit + 1 and are_plans(plans, groups[..done])
+
+    // No way of choosing from the groups so far beats the plan that has as many swaps.
     invariant are_cheapest(plans, groups[..done])
 
     var longer = List<Plan?>.filled(limit + 1, none)

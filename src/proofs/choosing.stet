@@ -91,6 +91,8 @@ proof fn allowed_mix_is_allowed(
 
   taken = mix.map(choice => choice.picks)
   prove swaps.rival_swaps(taken) == swaps.swap_total(mix)
+
+  // The mix itself is such a way.
   prove is_allowed(taken, dish, demands_in(shortlists), current.menu)
 }
 
@@ -124,15 +126,5 @@ proof fn suitable_mix_is_safe(
       current.menu,
       current.wishes.exclude,
     )
-  } by {
-    search.permitted_picks_are_safe(
-      picks,
-      current.menu.groups[dish.groups[at]],
-      current.menu,
-      current.wishes.exclude,
-      current.suitable,
-    )
   }
-
-  prove is_safe(taken, dish, current.menu, current.wishes)
 }

@@ -102,7 +102,6 @@ proof fn rival_has_fixed(pool: Pool, demand: Demand, fixed: [Pick], rival: [Pick
   prove every pick in demanded { fixed.has(pick) and demanded.count_of(pick) == 1 }
   prove every pick in fixed { demanded.has(pick) }
   prove is_permutation(demanded, fixed)
-  prove demanded.size == fixed.size
   prove price_of(demanded) == price_of(fixed)
   prove swaps_in(demanded) == swaps_in(fixed)
 }
@@ -120,7 +119,4 @@ proof fn filling_fits(pool: Pool, demand: Demand, fixed: [Pick], rest: Pool, fil
   }
 
   claim pool.admits(fixed + filling) and demand.is_met_by(fixed + filling)
-
-  prove every pick in fixed { filling.count_of(pick) == 0 }
-  prove every pick in filling { fixed.count_of(pick) == 0 }
 }

@@ -12,7 +12,7 @@ spec fn are_permitted(
   }
 }
 
-pub proof fn permitted_picks_are_safe(
+proof fn permitted_picks_are_safe(
   picks: [Pick],
   group: Group,
   menu: Menu,
