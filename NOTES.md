@@ -41,9 +41,9 @@ None.
 - A restaurant has one draft, which all who log in to it share. So an urgent correction goes out with
   whatever else is in the draft, unless that's discarded first.
 - To diners, a restaurant with no token has never published. Its menu and draft are kept.
-- Among the cheapest orders, the one with the fewest swaps is best. With either preference, an option
-  that's listed earlier in its group beats a like one at the same price, and an optional extra that
-  wasn't chosen is only added if it's a discount.
+- Among the cheapest orders, the one with the fewest swaps is best. With either preference, an
+  option that's listed earlier in its group beats a like one at the same price, and an optional
+  extra that wasn't chosen is only added if it's a discount.
 - An order lists a group's regular options and then its swaps, each by price and then as the group
   lists them, however a CHOOSE ordered them.
 - PUBLISH refuses a recipe that contains itself, and a dish that names a missing group, needs more

@@ -2,8 +2,8 @@
 
 A TCP server that holds the menus of several restaurants. Owners edit ingredients, recipes, option
 groups and dishes in a private draft, and publish it as a whole. A diner gives exclusions, a budget
-and a mealtime, and pages through the dishes that can be made to fit, each with the cheapest choices
-that work.
+and a mealtime, and pages through the dishes that can be made to fit, each with the best choices
+that work. They can then choose a dish's options themselves, and see what each would come to.
 
 ## Running it
 
@@ -57,14 +57,34 @@ cents, or whatever the currency's smallest unit is.
 | Anyone | |
 |-|-|
 | `INGREDIENTS restaurant` | The names that the menu lists, for a diner to exclude. |
-| `SEARCH restaurant wishes` | Starts the connection's search, in place of any other. `wishes` has `exclude`, `budget` and `mealtime`, and may have `allow_unlisted`. |
+| `SEARCH restaurant wishes` | Starts the connection's search, in place of any other. `wishes` has `exclude`, `budget` and `mealtime`, and may have `allow_unlisted` and `prefer`. |
 | `NEXT [count]` | The next 1 to 100 orders (20 by default), by dish name. A page ends early once its orders have 2,000 picks, so go by `more`. On `ERR restart`, drop the earlier pages and send SEARCH again. It works after the last page too, so a website can ask whether its results still hold. |
+| `CHOOSE dish choices` | The best order of the dish that has these choices, for the connection's search, and what each option would come to. It can get `ERR restart` too. |
 | `LOGIN token` | Lets the connection edit that token's restaurant. |
 
 SEARCH refuses an exclusion that the menu doesn't list, since it may be misspelled. With
 `"allow_unlisted":true` it's accepted, and still applies if a correction adds that ingredient. Each
 page then ends with `"unlisted":[names]`, the exclusions that its menu doesn't list, even if there
 are none. Show those to the diner, because a misspelled one excludes nothing.
+
+With `"prefer":"cheapest"`, the default, the **best** order that works has the lowest price, and
+then the fewest swaps. With `"usual"` it has the fewest swaps, and then the lowest price.
+
+CHOOSE's `choices` maps some of the dish's groups to the options wanted, as in
+`{"extras":["bacon"]}`. A named group gets exactly those, so `[]` means none, and the others are
+filled in. The reply has `revision`, `order`, the dish's `max_swaps`, `groups`, and `unlisted` as on
+a page. `groups` gives each `group` with its `min`, `max` and `options`. An option has the `total`
+of the best order that takes it and keeps the choices in the *other* groups, or else `why` none
+works:
+
+    {"option":"wrap","price":-50,"swap":true,"total":1600}
+    {"option":"egg","price":100,"swap":false,"why":"unsuitable"}
+
+`why` is `limits`, `unsuitable` or `budget`. CHOOSE itself is refused for the first that applies of
+`bad`, `no_search`, `restart`, `missing`, `unavailable`, those three, and `quota`. Only `restart`
+ends the search. A search remembers the last accepted CHOOSE of up to ten dishes, and restarts if a
+correction changes or rules out one of those orders. An accepted `{}` forgets that dish. The pages
+are the same whatever is chosen.
 
 | Owners | `kind` is `ingredient`, `group` or `dish` |
 |-|-|
@@ -104,7 +124,7 @@ These hold for any drafts, menus and diners.
 - No way of ordering a published dish has a negative price.
 - A menu is read for a diner only if its restaurant has a token.
 
-**Orders**
+**Orders, on a page or from CHOOSE**
 
 - Nothing in the dish or its chosen options is excluded or unknown, at any depth of recipes.
 - The dish isn't blank, and it or one of its chosen options names an ingredient.
@@ -112,8 +132,24 @@ These hold for any drafts, menus and diners.
   more swaps than the dish allows.
 - Its price is the dish's price plus those of its options as the menu lists them. That's within the
   budget, and the dish is served at that mealtime. The order has the dish's title.
-- If any order of a dish meets all of that, the dish is offered. No such order is cheaper than the
-  one that's offered, or has the same price and fewer swaps.
+- If any order of a dish meets all of that, it *works*, and the dish is offered. No order that works
+  is better than the one on the page, by the diner's preference.
+
+**Choosing**
+
+- Each group that a CHOOSE names gets exactly those options, and no order that works and has them is
+  better. It's answered for the dish and choices that were sent, with the same wishes and menus as a
+  page would be.
+- `missing`, `unavailable`, `limits`, `unsuitable` and `budget` are given only when they're true and
+  no earlier one of them is. `quota` is given only if the order works and would be an eleventh to
+  remember.
+- `groups` has all the dish's groups and options, in order and as the menu lists them. An option has
+  a total exactly when some order works that takes it and keeps the choices in the other groups.
+  It's the price of the best one. Otherwise its `why` is the first reason that's true.
+- A search starts with nothing remembered. An accepted CHOOSE replaces that dish's choices, or with
+  `{}` forgets them, and keeps the other dishes' and the place in the pages. A page keeps them all.
+- CHOOSE gets `restart` from a menu exactly when NEXT would. Answering it with any other refusal
+  changes neither the search nor the old menus that are kept.
 
 **Pages**
 
@@ -125,7 +161,8 @@ These hold for any drafts, menus and diners.
 - A page has `unlisted` exactly when its search has `allow_unlisted`. That's just the exclusions that
   the page's menu doesn't list, sorted and without repeats.
 - Given the menu that it last saw, a search restarts exactly when a new revision changes its order,
-  or lack of one, for some dish, or no longer lists an exclusion that was listed there.
+  or lack of one, for some dish, changes or refuses the order of a CHOOSE that it remembers, or no
+  longer lists an exclusion that was listed there.
 - The old menu that a search is compared with is one that its own restaurant published, with the
   revision that the search last saw. A restaurant never uses a revision for two menus, so that's the
   very menu that it saw. If that menu is still kept, it's found.
@@ -147,10 +184,10 @@ These hold for any drafts, menus and diners.
 
 ### Where the proofs stop
 
-- They begin at a parsed request. Those about pages end before the JSON is written.
-- They cover calls that return, and not a panic or a lack of memory. The proof about restarts
-  supposes that searching both menus returns, and those about drafts suppose that listing and
-  measuring a draft's entries do.
+- They begin at a parsed request. Those about pages and CHOOSE end before the JSON is written.
+- They cover calls that return, and not a panic or a lack of memory. The proofs about restarts and
+  remembered choices suppose that searching the menus returns, and those about drafts suppose that
+  listing and measuring a draft's entries do.
 - They take the store's word for its tables and transactions. Those about saved data go from an
   empty store through each change, so they don't check a data folder that something else wrote.
 - The privacy proofs trust src/talk.stet to remember who logged in, and to send the reply
@@ -167,19 +204,24 @@ These hold for any drafts, menus and diners.
 ## What's only tested
 
 - That requests are read and replies written correctly, that a token logs in to its own restaurant,
-  and that each connection keeps its own search. Drawn runs of edits, publications, pages and power
-  failures are played to the server, and each reply is compared with a model's. Some are played
-  again without one owner's edits, and everyone else has to get the same replies.
+  and that each connection keeps its own search. Drawn runs of edits, publications, pages, choices
+  and power failures are played to the server, and each reply is compared with a model's. Some are
+  played again without one owner's edits, and everyone else has to get the same replies.
+- That a restart ends a search, and that nothing but an accepted CHOOSE changes what an open search
+  remembers between its requests.
 - That a valid edit or draft is accepted, that a draft is refused for a problem that it really has,
   and that PUBLISH lists the unknown ingredients and the blank dishes.
 - That a restaurant with no token looks as if it had never published, and loses nothing.
-- Which of two equally good options is chosen, the quotas, and the time limits.
+- Which of two equally good orders is chosen, and so that `{}` gets the page's very order. The order
+  of a group's picks, a draft's quotas, and the time limits.
 - That large replies and old menus don't fill the memory, and that idle clients make way for others.
 - That a publication is whole and stays saved, through crashes, power failures and bad disks.
 
 The search is also compared with a model that tries every combination, on 7,000 random drafts, and
-with a second one on dishes of up to 16 groups of 32 options.
+with a second one on dishes of up to 16 groups of 32 options. CHOOSE's orders, reasons and totals
+are compared with the first model too.
 
 test/run.py fills every count quota through the built server. On that menu, publishing takes about
-0.2 s, and each of its 250 pages about 0.01 s. A restaurant whose 4 MiB are all one-letter names
-takes about 130 MB at rest, and 500 MB while it publishes with searches open on old menus.
+0.2 s, each of its 250 pages about 0.01 s, and a CHOOSE that prices 512 options about 0.08 s. A
+restaurant whose 4 MiB are all one-letter names takes about 130 MB at rest, and 500 MB while it
+publishes with searches open on old menus. Ten of the largest CHOOSEs add about 0.5 MB to a search.
