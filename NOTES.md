@@ -23,6 +23,9 @@ None.
     the other groups.
 13. If a correction changes or rules out an order that my search remembers, my next NEXT or CHOOSE
     tells me to start again.
+14. Once my CORRECT gets OK, it's in both the menu and the draft, even after a crash. If it's
+    refused, nothing has changed.
+15. A CORRECT changes no entry but the one that I named.
 
 ## Other rules
 - A search that excludes an unlisted name is refused, since `peanuts`, typed for `peanut`, would
@@ -31,15 +34,20 @@ None.
   option with an empty `contains`. It can be put and published, but is never offered.
 - A diner with no exclusions isn't offered an unknown ingredient either.
 - Excluding almond doesn't rule out a dish that lists only `tree-nut`.
-- A correction affects the searches whose answer it changes, in any page, whether or not that was
-  sent yet. So does a new price or dish, so that nobody is quoted an old price.
+- A correction, by PUBLISH or by CORRECT, affects the searches whose answer it changes, in any page,
+  whether or not that was sent yet. So does a new price or dish, so that nobody is quoted an old
+  price.
 - A diner learns of a correction at their next NEXT or CHOOSE, and isn't told without asking.
 - A search remembers the last accepted CHOOSE of ten dishes at most, and an accepted `{}` forgets
   one. A correction that changes only the totals or reasons in `groups` restarts nothing.
 - An accepted CHOOSE counts as a page in the rules below. A refused one changes nothing, unless it
   gets `restart`.
-- A restaurant has one draft, which all who log in to it share. So an urgent correction goes out with
-  whatever else is in the draft, unless that's discarded first.
+- A restaurant has one draft, which all who log in to it share. So an urgent change to a group or a
+  dish goes out with whatever else is in the draft, unless that's discarded first.
+- CORRECT adds one to the menu's revision and one to the draft's, even if it's a repeat. So diners
+  learn nothing of the draft's edits, and a PUBLISH or DISCARD of an earlier revision gets `conflict`.
+- CORRECT is only `invalid` for a recipe that would contain itself in the menu. If one would in the
+  draft alone, it's accepted, and PUBLISH refuses that draft.
 - To diners, a restaurant with no token has never published. Its menu and draft are kept.
 - Among the cheapest orders, the one with the fewest swaps is best. With either preference, an
   option that's listed earlier in its group beats a like one at the same price, and an optional
@@ -54,12 +62,13 @@ None.
 - A rejected SEARCH ends the previous one. So do ten minutes without a page, and closing the
   connection.
 - Each restaurant's lookups, pages, edits and publications wait in lines of their own. CHOOSE waits
-  with the pages. A request that has waited for 30 seconds gets `try_later`.
+  with the pages, and CORRECT with the publications. A request that has waited for 30 seconds gets
+  `try_later`.
 - JSON with a field that's unknown or repeated is rejected.
 - The names of published ingredients are public. Their recipes aren't sent to diners.
 - The server closes a connection after a wrong token, a line that isn't a command, a line over
   64 KiB, or ten idle minutes. When it's full, a newcomer may take the place of any connection that
   has been idle for five seconds.
-- A draft may have 10,000 ingredients, 1,000 groups, 1,000 dishes and 4 MiB of JSON. A group may
-  have 32 options, a dish 16 groups, a title 200 bytes, and a price 1,000,000,000 cents.
+- A draft or a menu may have 10,000 ingredients, 1,000 groups, 1,000 dishes and 4 MiB of JSON. A
+  group may have 32 options, a dish 16 groups, a title 200 bytes, and a price 1,000,000,000 cents.
 - A change of OWNER_TOKENS takes a restart.
