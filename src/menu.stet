@@ -54,12 +54,22 @@ pub fn Menu.new(
 
   claim if succeeds { result.never_pays() }
 
-  pantry = Pantry(ingredients) catch circle {
-    fail Rejection(:invalid, "these recipes contain themselves: {circle.names.join(", ")}")
-  }
-
+  pantry = checked_pantry(ingredients)
   check_dishes(dishes, groups)
   Menu { pantry, groups, dishes }
+}
+
+// Adds or replaces one ingredient. The dishes were checked whatever is in them, so they still fit.
+pub fn Menu.with_ingredient(self, name: Name, ingredient: Ingredient) -> Menu {
+  var ingredients = copy @pantry.ingredients
+  ingredients[name] = ingredient
+  Menu { ..self, pantry: checked_pantry(ingredients) }
+}
+
+fn checked_pantry(ingredients: Map<Name, Ingredient>) -> Pantry {
+  Pantry(ingredients) catch circle {
+    fail Rejection(:invalid, "these recipes contain themselves: {circle.names.join(", ")}")
+  }
 }
 
 // Checks each dish for a diner who could have any option, since no other diner's order is cheaper.

@@ -8,6 +8,7 @@ import ./entries { Entry, Kind }
 import ./login { Owner }
 import ./menu { Menu }
 import ./names { Name }
+import ./pantry { Ingredient }
 import ./rejection { Rejection }
 
 // This bounds the work of a search, and the memory that a draft or a menu can take.
@@ -25,7 +26,8 @@ fn json_size(entry: Entry) -> Int { entry.to_json().size }
 // The restaurant, the kind's name and the entry's name.
 type EntryKey = (Name, Text, Name)
 
-// A menu is one row, so no reader can see half of a publication. `revision` is the draft's.
+// A menu is one row, so no reader can see half of a publication. `revision` is that of the draft
+// that was published, plus one for each correction since.
 pub data Published { revision: Size, menu: Frozen<Menu> }
 
 // The tables are private, and every method that reaches a draft takes its Owner.
@@ -121,20 +123,26 @@ pub fn State.put(edit self, owner: Owner, name: Name, entry: Entry) -> Size {
       and @entries.differs_only_at(old @entries, (owner.restaurant, entry.kind().name, name))
   }
 
-  kind = entry.kind()
+  sized = SizedEntry(entry)
+  bytes = @check_room(owner, name, sized)
+  @entries.put((owner.restaurant, entry.kind().name, name), sized)
+  @revise(owner, bytes)
+}
+
+// Fails unless the draft has room for this entry. Returns the bytes that it would have then.
+fn State.check_room(self, owner: Owner, name: Name, sized: SizedEntry) -> Size {
+  kind = sized.entry.kind()
   key: EntryKey = (owner.restaurant, kind.name, name)
   if not @entries.has(key) and @entries.count_under((owner.restaurant, kind.name)) >= kind.quota {
     fail Rejection(:quota, "a draft may have {kind.quota} of the kind {kind.name}")
   }
 
-  sized = SizedEntry(entry)
   bytes = @draft(owner).bytes - (@entries.get(key)?.bytes else 0) + sized.bytes
   if bytes > max_draft_bytes {
     fail Rejection(:quota, "a draft may have {max_draft_bytes} bytes")
   }
 
-  @entries.put(key, sized)
-  @revise(owner, bytes)
+  bytes
 }
 
 pub fn State.delete(edit self, owner: Owner, kind: Kind, name: Name) -> Size {
@@ -242,6 +250,36 @@ pub fn State.publish(edit self, owner: Owner, revision: Int) -> Published {
   published = Published { revision, menu: Frozen.of(entries.to_menu(@draft_entries(owner))) }
   @menus.put(owner.restaurant, published)
   published
+}
+
+// Sets one ingredient in both the menu and the draft, and publishes nothing else of the draft.
+pub fn State.correct(edit self, owner: Owner, name: Name, ingredient: Ingredient) -> Published {
+  earlier = @published(owner.restaurant)
+  sized = SizedEntry(:ingredient(ingredient))
+  check_room_on_menu(earlier.menu, name, sized)
+  bytes = @check_room(owner, name, sized)
+  menu = Frozen.of(earlier.menu.with_ingredient(name, ingredient))
+
+  // Both revisions go up by one, so they're only equal if the menu and the draft were the same.
+  published = Published { revision: earlier.revision + 1, menu }
+  @menus.put(owner.restaurant, published)
+  @entries.put((owner.restaurant, Kind.ingredient.name, name), sized)
+  _ = @revise(owner, bytes)
+  published
+}
+
+// DISCARD makes the menu the draft, so a menu has the same limits, whatever room the draft has.
+fn check_room_on_menu(menu: Menu, name: Name, ingredient: SizedEntry) {
+  quota = Kind.ingredient.quota
+  if not menu.lists(name) and menu.pantry.ingredients.size >= quota {
+    fail Rejection(:quota, "a menu may have {quota} of the kind ingredient")
+  }
+
+  replaced = menu.pantry.ingredients.get(name).map(it => json_size(:ingredient(it))) else 0
+  bytes = entries.of_menu(menu).sum(item => json_size(item.1)) - replaced + ingredient.bytes
+  if bytes > max_draft_bytes {
+    fail Rejection(:quota, "a menu may have {max_draft_bytes} bytes")
+  }
 }
 
 // This is all that a diner can reach.
