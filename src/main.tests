@@ -132,6 +132,7 @@ test "a draft is private to its restaurant" {
       "DRAFT",
       "PUBLISH 1",
       "DISCARD 1",
+      `CORRECT pesto "basic"`,
     ] {
       expect send("diner", request) == `ERR login "log in first"`
     }
@@ -860,6 +861,128 @@ test "diners who choose during a correction are refused, or else are told to sta
       expect (order, next_dishes(diners[at], 5)) is ("ERR unsuitable", "burger slider")
         | ("burger 1500 wrap+plain+bacon", main.restart)
     }
+  })
+}
+
+// ## Correcting one ingredient
+
+const seeded_bun = `{"recipe":["gluten","sesame"]}`
+
+fn put_dish(name: Str, price: Int, rest: Str) -> Text {
+  "PUT dish {name} " + `{"mealtimes":["dinner"],"price":` + "{price},{rest}}"
+}
+
+fn put_plain_fries(price: Int) -> Text { put_dish("fries", price, `"contains":["potato"]`) }
+
+// Publishes luigi's revision 7, and leaves the draft at 9, where it can't be published.
+fn leave_draft_unfinished() {
+  log_in("owner", "luigi")
+  for name in ["beef", "gluten", "potato", "sesame"] {
+    expect send("owner", "PUT ingredient {name} \"basic\"").starts_with("OK ")
+  }
+
+  expect send("owner", `PUT ingredient bun {"recipe":["gluten"]}`) == "OK 5"
+  expect send("owner", put_dish("burger", 1500, `"contains":["beef","bun"]`)) == "OK 6"
+  publish_edit("owner", put_plain_fries(500), 7)
+  expect send("owner", put_plain_fries(600)) == "OK 8"
+  expect send("owner", put_dish("stew", 1800, `"contains":["beef"],"groups":["sides"]`)) == "OK 9"
+  expect send("owner", "PUBLISH 9").starts_with("ERR invalid ")
+}
+
+// Returns the revision that a new search reports, and its dishes with their prices.
+fn offers(exclude: Str = "", connection: Str = "diner") -> Text {
+  revision = search_grill(connection, exclude).trim_prefix("OK ")
+  page = json.decode_strict<Page>(send(connection, "NEXT").trim_prefix("OK "))
+  "{revision}: {page.orders.map(order => "{order.dish} {order.price}").join(", ")}"
+}
+
+// Returns the owner's DRAFT, and then each of the draft's entries.
+fn whole_draft(connection: Str) -> List<Text> {
+  outline = json.decode_strict<state.Outline>(send(connection, "DRAFT").trim_prefix("OK "))
+  requests = outline.ingredients.map(name => "GET ingredient {name}")
+    + outline.groups.map(name => "GET group {name}")
+    + outline.dishes.map(name => "GET dish {name}")
+  [json.encode(outline)] + requests.map(request => send(connection, request))
+}
+
+test "CORRECT reaches diners at once, and the rest of the draft is neither published nor lost" {
+  with_server(() => {
+    leave_draft_unfinished()
+    expect send("owner", "CORRECT bun {seeded_bun}") == `OK {"revision":8,"unknown":[]}`
+    expect offers(`"sesame"`) == "8: fries 500"
+    expect offers() == "8: burger 1500, fries 500"
+    expect send("owner", "GET ingredient bun") == "OK {seeded_bun}"
+    expect send("owner", "GET dish fries").contains(`"price":600,`)
+    expect send("owner", "DRAFT").ends_with(`"dishes":["burger","fries","stew"]}`)
+
+    expect send("owner", `CORRECT bun {"recipe":["gluten","sesame","lupin"]}`)
+      == `OK {"revision":9,"unknown":["lupin"]}`
+    expect offers() == "9: fries 500"
+    expect send("owner", `CORRECT lupin "basic"`) == `OK {"revision":10,"unknown":[]}`
+    expect send("diner", "INGREDIENTS luigi")
+      == `OK {"revision":10,"ingredients":["beef","bun","gluten","lupin","potato","sesame"]}`
+    expect offers() == "10: burger 1500, fries 500"
+    expect offers(`"lupin"`) == "10: fries 500"
+
+    expect send("owner", `CORRECT potato "unknown"`) == `OK {"revision":11,"unknown":["potato"]}`
+    power_loss()
+    start([])
+    log_in("chef", "luigi")
+    expect offers("", "ann") == "11: burger 1500"
+    expect send("chef", "GET ingredient potato") == `OK "unknown"`
+    expect send("chef", `CORRECT potato "basic"`) == `OK {"revision":12,"unknown":[]}`
+    expect offers("", "ann") == "12: burger 1500, fries 500"
+
+    // Neither PUBLISH nor DISCARD takes a correction back.
+    publish_edit("chef", "DELETE dish stew", 15)
+    expect offers(`"sesame"`, "ann") == "15: fries 600"
+    expect send("chef", put_plain_fries(700)) == "OK 16"
+    expect send("chef", `CORRECT beef "unknown"`) == `OK {"revision":16,"unknown":["beef"]}`
+    expect send("chef", "DRAFT").starts_with(`OK {"revision":17,`)
+    expect send("chef", "DISCARD 17") == "OK 18"
+    expect send("chef", "GET dish fries").contains(`"price":600,`)
+    expect send("chef", "GET ingredient beef") == `OK "unknown"`
+    expect offers("", "ann") == "16: fries 600"
+  })
+}
+
+test "a refused CORRECT says why, and changes no entry and no revision" {
+  with_server(() => {
+    leave_draft_unfinished()
+    log_in("mei", "mei")
+    expect send("owner", "CORRECT bun {seeded_bun}").starts_with("OK ")
+    drafts = (whole_draft("owner"), whole_draft("mei"))
+    for (connection, arguments, reason) in [
+      ("owner", `gluten {"recipe":["bun"]}`, "invalid"),
+      ("owner", "bun", "bad"),
+      ("owner", `bun {"recipe":[]}`, "bad"),
+      ("owner", `dish burger {}`, "bad"),
+      ("stranger", "bun", "bad"),
+      ("stranger", `bun "basic"`, "login"),
+      ("mei", `bun "basic"`, "missing"),
+      ("mei", `bun {"recipe":["bun"]}`, "missing"),
+    ] {
+      expect send(connection, "CORRECT {arguments}").starts_with("ERR {reason} ")
+      expect (whole_draft("owner"), whole_draft("mei")) == drafts
+      expect offers(`"sesame"`) == "8: fries 500" and offers() == "8: burger 1500, fries 500"
+      expect send("diner", "INGREDIENTS mei").starts_with("ERR missing ")
+    }
+  })
+}
+
+test "CORRECT describes the menu and not the draft, and restarts just the searches it affects" {
+  with_server(() => {
+    publish_grill()
+    for diner in ["ann", "bo"] { expect search_grill(diner, `"soy"`) == "OK 17" }
+    expect choose("ann", "burger", bacon) == "burger 1500 wrap+plain+bacon"
+    expect send("owner", "DELETE dish tart") == "OK 18"
+    expect send("owner", `PUT ingredient relish "basic"`) == "OK 19"
+    expect send("owner", `CORRECT bacon {"recipe":["pork","soy"]}`)
+      == `OK {"revision":18,"unknown":["relish"],"blank":["tart"]}`
+    expect next_orders("ann") == restart
+    expect next_orders("bo", 1) == "18: burger 1350 wrap+plain…"
+    expect send("owner", `CORRECT beef {"recipe":["soy"]}`).starts_with("OK ")
+    expect next_orders("bo") == restart
   })
 }
 

@@ -4,6 +4,7 @@ import ./choosing { Choices }
 import ./cursor { PageSize }
 import ./entries { Entry, Kind }
 import ./names { Name }
+import ./pantry { Ingredient }
 import ./rejection { Rejection }
 import ./search { Wishes }
 
@@ -26,6 +27,7 @@ pub type Change =
   | delete(kind: Kind, name: Name)
   | publish(revision: Int)
   | discard(revision: Int)
+  | correct(name: Name, ingredient: Ingredient)
 
 pub fn parse(line: [u8]) -> Request {
   text = line.utf8() else fail Rejection(:command, "that isn't UTF-8")
@@ -51,6 +53,10 @@ pub fn parse(line: [u8]) -> Request {
     }
     "PUBLISH" => :change(:publish(parse_revision(arguments)))
     "DISCARD" => :change(:discard(parse_revision(arguments)))
+    "CORRECT" => {
+      (name, body) = next_word(arguments)
+      :change(:correct(parse_name(name), parse_json(body)))
+    }
     "INGREDIENTS" => :ingredients(parse_name(arguments))
     "SEARCH" => {
       (restaurant, wishes) = next_word(arguments)

@@ -15,6 +15,7 @@ const requests = [
   "NEXT 5",
   `CHOOSE soup {"bun":["wrap"],"side":[]}`,
   "PUBLISH 5",
+  `CORRECT pesto {"recipe":["basil"]}`,
 ]
 
 test "extra spaces between words are ignored" {
@@ -48,6 +49,10 @@ test "hostile arguments are rejected in one line" {
       `CHOOSE soup null`,
       `CHOOSE soup {} {}`,
       `CHOOSE Soup {}`,
+      `CORRECT Bun "basic"`,
+      `CORRECT ingredient bun "basic"`,
+      `CORRECT bun {"recipe":["sesame"],"recipe":["gluten"]}`,
+      `CORRECT bun {"recipe":["gluten"],"a\nOK 1":["sesame"]}`,
     )
   ) == "bad"
 }

@@ -7,9 +7,9 @@ pub type Reason =
   | token        // The token is wrong.
   | login        // The command is for an owner who has logged in.
   | missing      // There's no such thing.
-  | quota        // The draft would be too large, or a search would remember too many dishes.
+  | quota        // A draft or a menu would be too large, or a search would remember too much.
   | conflict     // The draft has been edited since the revision that the owner named.
-  | invalid      // The draft can't be published as it is.
+  | invalid      // The draft can't be published as it is, or the correction doesn't fit the menu.
   | unlisted     // The menu doesn't list an exclusion, and the search doesn't allow that.
   | no_search    // The connection has no search to go on with.
   | restart      // A publication has changed the search's answer, and so has ended the search.

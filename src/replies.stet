@@ -3,7 +3,7 @@ import json { Json }
 import ./login { Owner }
 import ./names { Name }
 import ./protocol { Change, Query }
-import ./state { State }
+import ./state { Published, State }
 
 // A reply stays in memory until it's read, and a draft can mention far more names than it lists.
 const max_unknown_listed = 10_000
@@ -36,13 +36,15 @@ pub fn to_change(edit state: State, owner: Owner, change: Change) -> Text {
     :put(name, entry) => "OK {state.put(owner, name, entry)}"
     :delete(kind, name) => "OK {state.delete(owner, kind, name)}"
     :discard(revision) => "OK {state.discard(owner, revision)}"
-    :publish(revision) => {
-      published = state.publish(owner, revision)
-      var unknown = published.menu.unknown_ingredients()
-      unknown.truncate(max_unknown_listed)
-      dishes = published.menu.blank_dishes()
-      blank = if dishes.is_empty() { none } else { some(dishes) }
-      "OK {json.encode(PublishReply { revision, unknown, blank })}"
-    }
+    :publish(revision) => describe(state.publish(owner, revision))
+    :correct(name, ingredient) => describe(state.correct(owner, name, ingredient))
   }
+}
+
+fn describe(published: Published) -> Text {
+  var unknown = published.menu.unknown_ingredients()
+  unknown.truncate(max_unknown_listed)
+  dishes = published.menu.blank_dishes()
+  blank = if dishes.is_empty() { none } else { some(dishes) }
+  "OK {json.encode(PublishReply { revision: published.revision, unknown, blank })}"
 }

@@ -284,7 +284,7 @@ fn run_query(owner: Owner, query: Query) -> Text {
 fn run_change(owner: Owner, change: Change) -> Text {
   work: Work = match change {
     :put(_, _) | :delete(_, _) => :entry
-    :publish(_) | :discard(_) => :whole_draft
+    :publish(_) | :discard(_) | :correct(_, _) => :whole_menu
   }
 
   turns.in_turn(owner.restaurant, work, () => save_change(owner, change))

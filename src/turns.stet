@@ -15,7 +15,7 @@ pub table Work | at_once: Int {
   page         | 4
   draft_lookup | 1
   entry        | 32
-  whole_draft  | 1
+  whole_menu   | 1
 }
 
 pub fn in_turn<R>(restaurant: Name, work: Work, run: fn() -> R fails Rejection) -> R {
