@@ -986,6 +986,53 @@ test "CORRECT describes the menu and not the draft, and restarts just the search
   })
 }
 
+// This runs many times, with a crash, a power loss or a bad disk at each step in turn.
+test "whatever fails, a CORRECT is in both the menu and the draft or neither, as its reply says" {
+  with_server(() => {
+    leave_draft_unfinished()
+    reply = simulate(() => send("owner", "CORRECT bun {seeded_bun}"))
+
+    log_in("chef", "luigi")
+    found = (offers(`"sesame"`), send("chef", "GET ingredient bun"))
+    was_saved = found == ("8: fries 500", "OK {seeded_bun}")
+    was_dropped = found == ("7: burger 1500, fries 500", `OK {"recipe":["gluten"]}`)
+    expect was_saved or was_dropped
+    if reply.starts_with("OK ") { expect was_saved }
+    if reply.starts_with("ERR try_later ") { expect was_dropped }
+    expect send("chef", "GET dish fries").contains(`"price":600,`)
+  })
+}
+
+test "corrections that are made during a PUBLISH or a DISCARD are never undone" {
+  verb = each("PUBLISH", "DISCARD")
+  with_server(() => {
+    leave_draft_unfinished()
+    for connection in ["ann", "bo"] { log_in(connection, "luigi") }
+    expect send("owner", "DELETE dish stew") == "OK 10"
+    (whole, bun, beef) = simulate(
+      only: [],
+      () => tasks.all(
+        () => send("owner", "{verb} 10"),
+        () => send("ann", "CORRECT bun {seeded_bun}"),
+        () => send("bo", `CORRECT beef {"recipe":["potato"]}`),
+      ),
+    )
+
+    expect bun.starts_with("OK ") and beef.starts_with("OK ")
+    expect whole.starts_with("OK ") or whole.starts_with("ERR conflict ")
+    (revision, price) = if verb == "PUBLISH" and whole.starts_with("OK ") {
+      (12, 600)
+    } else {
+      (9, 500)
+    }
+
+    expect offers(`"sesame"`) == "{revision}: fries {price}"
+    expect offers(`"potato"`) == "{revision}: "
+    expect send("owner", "GET ingredient bun") == "OK {seeded_bun}"
+    expect send("owner", "GET ingredient beef") == `OK {"recipe":["potato"]}`
+  })
+}
+
 // ## Drawn runs
 
 // Plays the steps to a new server, and returns the reply to each exchange.
@@ -1033,8 +1080,8 @@ test "the same holds of any shorter run" (seed: u64) {
 
 // ## Privacy
 
-fn is_from(step: Step, connection: Str) -> Bool {
-  step is :exchange(exchange) and exchange.connection == connection
+fn is_from(step: Step, connection: Str, verb: Str = "") -> Bool {
+  step is :exchange(it) and it.connection == connection and it.request.starts_with(verb)
 }
 
 // Returns each exchange in full, apart from those of this restaurant's owner.
@@ -1049,16 +1096,16 @@ fn replies_to_others(steps: [Step], restaurant: Str) -> List<(Text, Text)> {
 }
 
 // From some point in a run, one owner either works on their draft without publishing it, or does
-// nothing. At 0, they have no menu, and nobody should learn that they have a draft.
+// nothing but correct ingredients, which they do either way. At 0, they have no menu, and nobody
+// should learn that they have a draft.
 test "no reply to a diner or to another owner depends on a draft" {
   set_time_limit(120s)
   steps = runs.draw(each(runs.seeds[..4]), runs.run_length)
   (restaurant, from) = (each(runs.restaurants), each(0, 150))
   (earlier, later) = (steps[..from], steps[from..])
-  idle = later.filter(step => not is_from(step, restaurant))
-  drafting = later.filter(step => {
-    not (is_from(step, restaurant) and step is :exchange(it) and it.request.starts_with("PUBLISH "))
-  })
+  idle =
+    later.filter(step => not is_from(step, restaurant) or is_from(step, restaurant, "CORRECT "))
+  drafting = later.filter(step => not is_from(step, restaurant, "PUBLISH "))
 
   expect drafting.size > idle.size + 10
   expect replies_to_others(earlier + drafting, restaurant)

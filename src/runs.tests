@@ -1,7 +1,7 @@
-// Draws runs of edits, publications, searches, pages and choices, with the reply that each should
-// get. main.tests plays them to the server. The model here keeps a search's whole answer from the
-// start, and hands it out in pieces. It also keeps each order that a CHOOSE got. It takes the
-// orders themselves from search and choosing, which model.tests checks.
+// Draws runs of edits, publications, corrections, searches, pages and choices, with the reply that
+// each should get. main.tests plays them to the server. The model here keeps a search's whole
+// answer from the start, and hands it out in pieces. It also keeps each order that a CHOOSE got. It
+// takes the orders themselves from search and choosing, which model.tests checks.
 import json
 import random { Rng }
 import ./choosing { Choices }
@@ -10,6 +10,7 @@ import ./entries { Entry, Kind }
 import ./menu { Dish, Mealtime }
 import ./model
 import ./names { Name }
+import ./pantry { Ingredient }
 import ./samples { Sample }
 import ./search { Order, Search, Wishes }
 import ./swaps { Preference }
@@ -68,7 +69,7 @@ fn World.take_step(edit self) {
   kind = Kind.all[@rng.below(3)]
   name = names_of(kind)[@rng.below(names_of(kind).size)]
   revision = @restaurants[restaurant].revision - Int(@rng.below(10) == 0)
-  match @rng.below(140) {
+  match @rng.below(150) {
     0..=17 => @put(restaurant, kind, name)
     18..=20 => @delete(restaurant, kind, name)
     21..=22 => @get(restaurant, kind, name)
@@ -82,6 +83,7 @@ fn World.take_step(edit self) {
       @searches.clear()
     }
     48..=55 => @reprice(restaurant)
+    56..=65 => @correct(restaurant)
     else => {
       if not @searches.has(diner) and @rng.below(10) > 0 { @search(diner, restaurant) }
       if @rng.below(5) < 2 { @choose(diner) } else { @next(diner, 1 + @rng.below(3)) }
@@ -200,15 +202,45 @@ fn World.publish(edit self, name: Name, revision: Int) {
     "ERR invalid"
   } else {
     restaurant.published = Publication { revision, sample: restaurant.draft }
-    `OK {"revision":`
-      + "{revision}"
-      + `,"unknown":`
-      + sorted_json(unknown_in(restaurant.draft))
-      + blank_field(restaurant.draft)
-      + "}"
+    publication_reply(revision, restaurant.draft)
   }
 
   @record(name, "PUBLISH {revision}", reply)
+}
+
+// A run has too few entries to reach the quotas. Some of its recipes may have any part, and so
+// contain themselves.
+fn World.correct(edit self, name: Name) {
+  number = @rng.below(model.ingredient_count)
+  corrected = names_of(:ingredient)[number]
+  ingredient: Ingredient = if @rng.below(3) == 0 {
+    :recipe(model.random_names(edit @rng, 2))
+  } else {
+    model.random_ingredient(edit @rng, number)
+  }
+
+  request = "CORRECT {corrected} {json.encode(ingredient)}"
+  edit restaurant = @restaurants[name]
+  var menu = copy restaurant.published else return @record(name, request, "ERR missing")
+  menu.sample.ingredients[corrected] = ingredient
+  if model.problems_by_model(menu.sample).has(:circular) {
+    return @record(name, request, "ERR invalid")
+  }
+
+  menu.revision += 1
+  restaurant.published = menu
+  restaurant.draft.ingredients[corrected] = ingredient
+  restaurant.revision += 1
+  @record(name, request, publication_reply(menu.revision, menu.sample))
+}
+
+fn publication_reply(revision: Int, sample: Sample) -> Text {
+  `OK {"revision":`
+    + "{revision}"
+    + `,"unknown":`
+    + sorted_json(unknown_in(sample))
+    + blank_field(sample)
+    + "}"
 }
 
 fn blank_field(sample: Sample) -> Text {
@@ -362,6 +394,7 @@ test "the runs have every kind of reply, and searches that go on into a new menu
     for Exchange { connection, request, reply } in exchanges(draw(seed, run_length)) {
       if reply.starts_with("ERR ") { seen.increment(reply) }
       if reply.contains(`"blank":`) { seen.increment("blank dishes") }
+      if request.starts_with("CORRECT ") { seen.increment("CORRECT " + reply.cut('{').0) }
       if request.starts_with("SEARCH ") { revisions.swap_remove(connection) }
       if reply.contains(`"total":`) { seen.increment("totals") }
       if not request.starts_with("NEXT ") { continue }
@@ -377,5 +410,5 @@ test "the runs have every kind of reply, and searches that go on into a new menu
     }
   }
 
-  expect seen.size == 16 and seen.all((_, count) => count >= 10)
+  expect seen.size == 19 and seen.all((_, count) => count >= 10)
 }
