@@ -19,15 +19,19 @@ TOKENS = {restaurant: os.urandom(16).hex() for restaurant in ["luigi", "mei"]}
 
 
 @contextlib.contextmanager
-def server(data="data", **settings):
+def server(data="data", killed=False, **settings):
     tokens = ",".join(f"{restaurant}:{token}" for restaurant, token in TOKENS.items())
     env = {**os.environ, "OWNER_TOKENS": tokens, **settings}
     process = subprocess.Popen(COMMAND + ["--data", data], env=env, stdout=subprocess.PIPE)
     try:
         assert process.stdout.readline().startswith(b"listening on")
         yield process
-        process.terminate()
-        assert process.wait(10) == 0
+        if killed:
+            process.kill()
+            process.wait(10)
+        else:
+            process.terminate()
+            assert process.wait(10) == 0
     finally:
         process.kill()
 
@@ -75,6 +79,9 @@ class Client:
 
     def put(self, kind, name, entry):
         return self.ask(f"PUT {kind} {name} {json.dumps(entry)}")
+
+    def correct(self, name, ingredient):
+        return self.ask(f"CORRECT {name} {json.dumps(ingredient)}")
 
     def search(self, *exclude, restaurant="luigi"):
         return self.ask(search_request(*exclude, restaurant=restaurant))
@@ -124,6 +131,10 @@ def check_older_data():
         assert diner.ask('SEARCH luigi {"exclude":[],"budget":1000,"mealtime":"dinner"}') == 12
         assert [order["dish"] for order in diner.all_orders()] == ["fries", "plate"]
 
+        reply = owner().correct("potato", "unknown")
+        assert reply == {"revision": 13, "unknown": ["potato"], "blank": ["sundae", "tart"]}
+        assert diner.send("NEXT").startswith("ERR restart ")
+
 
 def largest_draft():
     """Fills every quota. The recipes nest 10,000 deep, and every option is a discount, so that
@@ -144,8 +155,8 @@ def largest_draft():
         yield "dish", f"d{n}", dish
 
 
-def put_all(entries):
-    client = owner()
+def put_all(entries, restaurant="luigi"):
+    client = owner(restaurant)
     for entry in entries:
         client.put(*entry)
 
@@ -285,6 +296,36 @@ def check_choosing():
             assert all(json.loads(other) == quote for other in quotes)
 
 
+def check_correcting():
+    """Goes on with the largest menu, and then has one with just its quota of ingredients."""
+    with server():
+        chef, diner = owner(), searcher()
+        with timed("CORRECT"):
+            assert chef.correct("i0", "unknown")["unknown"] == ["i0", "spare"]
+        assert diner.send("NEXT").startswith("ERR restart ")
+        assert chef.send('CORRECT i0 {"recipe":["i9998"]}').startswith("ERR invalid ")
+        replies = check_new_crowd(20, f"LOGIN {TOKENS['luigi']}", 'CORRECT i0 "basic"')
+        assert len({json.loads(reply)["revision"] for reply in replies}) == 20
+
+    with server("corrections", killed=True), concurrent.futures.ThreadPoolExecutor(50) as pool:
+        entries = [("ingredient", f"i{n}", "basic") for n in range(10_000)]
+        list(pool.map(put_all, [entries[n::50] for n in range(50)], ["mei"] * 50))
+        mei = owner("mei")
+        mei.ask("PUBLISH 10000")
+        start = time.monotonic()
+        assert mei.correct("i0", "unknown") == {"revision": 10_001, "unknown": ["i0"]}
+        assert time.monotonic() - start < 1
+
+    with server("corrections"):
+        mei = owner("mei")
+        assert mei.search(restaurant="mei") == 10_001
+        assert mei.ask("GET ingredient i0") == "unknown"
+        assert mei.send('CORRECT extra "basic"').startswith("ERR quota ")
+        mei.ask("DELETE ingredient i1")
+        assert mei.send('CORRECT extra "basic"').startswith("ERR quota ")
+        assert mei.correct("i1", "basic") == {"revision": 10_002, "unknown": ["i0"]}
+
+
 def check_crowds():
     """Goes on with the largest menu, whose pages and publications are slow."""
     with server():
@@ -369,6 +410,7 @@ check_older_data()
 check_largest_menu()
 check_newcomers()
 check_choosing()
+check_correcting()
 check_crowds()
 check_slow_readers()
 check_old_menus()
