@@ -61,6 +61,15 @@ pub fn Menu.new(
 
 // Adds or replaces one ingredient. The dishes were checked whatever is in them, so they still fit.
 pub fn Menu.with_ingredient(self, name: Name, ingredient: Ingredient) -> Menu {
+  claim if succeeds {
+    result.pantry.ingredients.get(name) == some(ingredient)
+      and (every other: Name {
+        other == name or result.pantry.ingredients.get(other) == @pantry.ingredients.get(other)
+      })
+      and identical(result.groups, @groups)
+      and identical(result.dishes, @dishes)
+  }
+
   var ingredients = copy @pantry.ingredients
   ingredients[name] = ingredient
   Menu { ..self, pantry: checked_pantry(ingredients) }

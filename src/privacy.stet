@@ -6,6 +6,7 @@
 // request. So that holds after any number of requests.
 import ./login { Owner }
 import ./names { Name }
+import ./pantry { Ingredient }
 import ./protocol { Change, Query }
 import ./rejection { Rejection }
 import ./replies
@@ -24,8 +25,8 @@ fn outcome_of_change(edit state: State, owner: Owner, change: Change) -> Outcome
   })
 }
 
-// An owner never changes another restaurant's draft or menu, and only PUBLISH changes their own
-// menu.
+// An owner never changes another restaurant's draft or menu, and only PUBLISH and CORRECT change
+// their own menu.
 pub fn change_stays_private(
   edit state: State,
   owner: Owner,
@@ -40,13 +41,14 @@ pub fn change_stays_private(
     if restaurant != owner.restaurant {
       state.has_same_draft(before, restaurant) and state.has_same_menu(before, restaurant)
     } else {
-      (change is :publish(_) and reply is :replied(_)) or state.has_same_menu(before, restaurant)
+      (change is :publish(_) | :correct(_, _) and reply is :replied(_))
+        or state.has_same_menu(before, restaurant)
     }
   )
 }
 
 // What a change does, and its reply, depend only on that owner's own draft and menu. One proof of
-// this for every change takes too long, so the next three functions share them out.
+// this for every change takes too long, so the next four functions share them out.
 inline fn has_same_effect(
   edit one: State,
   edit other: State,
@@ -93,6 +95,21 @@ pub fn discard_ignores_other_drafts(
   }
 }
 
+pub fn correction_ignores_other_drafts(
+  edit one: State,
+  edit other: State,
+  owner: Owner,
+  change: Change,
+) -> ProofOnly<Bool> fails nothing {
+  claim result
+
+  if change is :correct(_, _) {
+    has_same_effect(edit one, edit other, owner, change)
+  } else {
+    proof_only(true)
+  }
+}
+
 pub fn other_change_ignores_other_drafts(
   edit one: State,
   edit other: State,
@@ -101,7 +118,7 @@ pub fn other_change_ignores_other_drafts(
 ) -> ProofOnly<Bool> fails nothing {
   claim result
 
-  if change is not :put(_, _) | :discard(_) {
+  if change is not :put(_, _) | :discard(_) | :correct(_, _) {
     has_same_effect(edit one, edit other, owner, change)
   } else {
     proof_only(true)
@@ -120,6 +137,27 @@ pub fn query_ignores_other_drafts(
   first = outcome(() => replies.to_query(one, owner, query))
   second = outcome(() => replies.to_query(other, owner, query))
   proof_only(if look_alike(one, other, owner) { identical(first, second) })
+}
+
+// A draft that's full can refuse a correction. But nothing of the draft, not even how often it has
+// been edited, gets into the corrected menu.
+pub fn correction_shows_no_draft(
+  edit one: State,
+  edit other: State,
+  owner: Owner,
+  name: Name,
+  ingredient: Ingredient,
+) -> ProofOnly<Bool> fails nothing {
+  claim result
+
+  spec were_alike = one.has_same_menu(other, owner.restaurant)
+  first = outcome_of_change(edit one, owner, :correct(name, ingredient))
+  second = outcome_of_change(edit other, owner, :correct(name, ingredient))
+  proof_only(
+    if were_alike and first is :replied(_) and second is :replied(_) {
+      one.has_same_menu(other, owner.restaurant)
+    }
+  )
 }
 
 // Every reply to a diner is made from what `published` returns, as the claim in talk.stet ensures.

@@ -23,12 +23,16 @@ pub fn to_change(edit state: State, owner: Owner, change: Change) -> Text {
   claim if succeeds and change is :delete(kind, name) { State.delete(_, _, kind, name) returned _ }
   claim if succeeds and change is :discard(revision) { State.discard(_, _, revision) returned _ }
   claim if succeeds and change is :publish(revision) { State.publish(_, _, revision) returned _ }
+  claim if succeeds and change is :correct(name, ingredient) {
+    State.correct(_, _, name, ingredient) returned _
+  }
 
   // Nothing else is done, and nothing at all if it's refused.
   claim State.put.calls.size
       + State.delete.calls.size
       + State.discard.calls.size
       + State.publish.calls.size
+      + State.correct.calls.size
     <= 1
   claim if fails { identical(state, old state) }
 

@@ -51,7 +51,7 @@ pub State is saved_state.Stored {
     if not tx.skips_proof {
       proved require if before.is_valid() { after.is_valid() }
       proved require if before.is_valid() { is_newer }
-      proved require if before.is_valid() { publishes_only_drafts(before, after) }
+      proved require if before.is_valid() { only_publishes_or_corrects(before, after) }
       proved require if before.never_pays() { after.never_pays() }
       proved require revises_edited_drafts(before, after)
     }
@@ -254,7 +254,22 @@ pub fn State.publish(edit self, owner: Owner, revision: Int) -> Published {
 
 // Sets one ingredient in both the menu and the draft, and publishes nothing else of the draft.
 pub fn State.correct(edit self, owner: Owner, name: Name, ingredient: Ingredient) -> Published {
-  earlier = @published(owner.restaurant)
+  claim if succeeds { @is_corrected(old self, owner.restaurant, name) }
+  claim if succeeds {
+    @drafted(owner.restaurant, :ingredient, name) == some(:ingredient(ingredient))
+      and result.menu.pantry.ingredients.get(name) == some(ingredient)
+      and identical(@menus.row(owner.restaurant), some(result))
+  }
+
+  // Nobody can publish or discard the draft by a revision from before the correction.
+  claim if succeeds {
+    @revision(owner.restaurant) > (old self).revision(owner.restaurant)
+  }
+
+  claim if fails { identical(self, old self) }
+  claim (fails Rejection { reason: :missing, .. }) == ((old @menus).row(owner.restaurant) is none)
+
+  earlier = @menus.get(owner.restaurant) else fail no_menu(owner.restaurant)
   sized = SizedEntry(:ingredient(ingredient))
   check_room_on_menu(earlier.menu, name, sized)
   bytes = @check_room(owner, name, sized)
@@ -356,12 +371,32 @@ spec fn State.never_pays(self) -> Bool {
 
 pub proof fn new_state_is_valid() { claim State {}.is_valid() and State {}.never_pays() }
 
-// A menu stays as it is, unless its restaurant's whole draft replaces it.
-spec fn publishes_only_drafts(before: State, after: State) -> Bool {
+// Whether the menu and the draft now agree on this ingredient, and every other entry of both is as
+// it was.
+spec fn State.is_corrected(self, before: State, restaurant: Name, name: Name) -> Bool {
+  before.menus.row(restaurant) is some(earlier)
+    and @menus.row(restaurant) is some(later)
+    and @entries.differs_only_at(before.entries, (restaurant, Kind.ingredient.name, name))
+    and every kind: Kind {
+      every other: Name {
+        entries.entry_on(later.menu, kind, other)
+          == if kind is :ingredient and other == name {
+            @drafted(restaurant, kind, name)
+          } else {
+            entries.entry_on(earlier.menu, kind, other)
+          }
+      }
+    }
+}
+
+// A menu stays as it is, unless its restaurant's whole draft replaces it, or one ingredient is
+// corrected in both.
+spec fn only_publishes_or_corrects(before: State, after: State) -> Bool {
   every restaurant: Name {
     identical(after.menus.row(restaurant), before.menus.row(restaurant))
       or (after.menus.row(restaurant) is some(published)
         and after.is_draft(published.menu, restaurant))
+      or any name: Name { after.is_corrected(before, restaurant, name) }
   }
 }
 
