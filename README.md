@@ -1,9 +1,10 @@
 # Menus with workable substitutions
 
 A TCP server that holds the menus of several restaurants. Owners edit ingredients, recipes, option
-groups and dishes in a private draft, and publish it as a whole. A diner gives exclusions, a budget
-and a mealtime, and pages through the dishes that can be made to fit, each with the best choices
-that work. They can then choose a dish's options themselves, and see what each would come to.
+groups and dishes in a private draft, and publish it as a whole, or correct one ingredient at once. A
+diner gives exclusions, a budget and a mealtime, and pages through the dishes that can be made to
+fit, each with the best choices that work. They can then choose a dish's options themselves, and see
+what each would come to.
 
 ## Running it
 
@@ -92,6 +93,12 @@ are the same whatever is chosen.
 | `GET kind name`, `DRAFT` | Reads one entry, or the draft's revision and all its names. |
 | `PUBLISH revision` | Makes the draft the menu, if it's still at that revision. Lists the `unknown` ingredients, up to 10,000, and the `blank` dishes if there are any. |
 | `DISCARD revision` | Puts the draft back to the published menu, if it's still at that revision. |
+| `CORRECT name json` | Sets one ingredient in both the menu and the draft, and leaves their other entries alone. Its reply is like PUBLISH's, and describes the corrected menu. |
+
+CORRECT works even if the draft couldn't be published. Its reply's `revision` is the menu's, which
+SEARCH reports, so ask DRAFT for the one to publish or discard. It's refused for the first that
+applies of `bad`, `login`, `missing` (nothing was ever published), `quota` (the menu or the draft
+would be over a draft's limits) and `invalid` (a recipe in the menu would contain itself).
 
 - An **ingredient** is `"basic"`, `"unknown"` or `{"recipe":[names]}`. A sauce is a recipe. So is a
   member of a family: if almond is `{"recipe":["tree-nut"]}`, excluding tree-nut rules it out. But
@@ -119,8 +126,12 @@ These hold for any drafts, menus and diners.
 - PUT and DELETE change the entry that they name and no other. DISCARD leaves exactly the published
   menu's entries, or none if there's no menu. Any change to an entry raises the draft's revision.
 - PUBLISH succeeds only at the draft's current revision. The menu then has exactly the draft's
-  ingredients, recipes, groups and dishes, even if the PUBLISH is a repeat. No change to the saved
-  data can replace a menu with anything else, or without a later revision.
+  ingredients, recipes, groups and dishes, even if the PUBLISH is a repeat.
+- After an accepted CORRECT, the menu and the draft both have the ingredient that was sent, and every
+  other entry of both is as it was. The draft has a later revision. A refused CORRECT changes
+  nothing, and it's `missing` exactly when the restaurant has no menu.
+- No change to the saved data can replace a menu except in those two ways, or without a later
+  revision.
 - No way of ordering a published dish has a negative price.
 - A menu is read for a diner only if its restaurant has a token.
 
@@ -175,7 +186,8 @@ These hold for any drafts, menus and diners.
   a refusal, doesn't depend on any draft.
 - The reply to an owner, and what their request changes, don't depend on another restaurant's draft
   or menu. That includes refusals and quotas.
-- An owner can't change another restaurant's draft or menu, and only PUBLISH changes their own menu.
+- An owner can't change another restaurant's draft or menu, and only PUBLISH and CORRECT change their
+  own menu. The menu that an accepted CORRECT leaves, and its revision, don't depend on the draft.
 
 **Sharing the server**
 
@@ -204,24 +216,28 @@ These hold for any drafts, menus and diners.
 ## What's only tested
 
 - That requests are read and replies written correctly, that a token logs in to its own restaurant,
-  and that each connection keeps its own search. Drawn runs of edits, publications, pages, choices
-  and power failures are played to the server, and each reply is compared with a model's. Some are
-  played again without one owner's edits, and everyone else has to get the same replies.
+  and that each connection keeps its own search. Drawn runs of edits, publications, corrections,
+  pages, choices and power failures are played to the server, and each reply is compared with a
+  model's. Some are played again without one owner's edits, and everyone else has to get the same
+  replies.
 - That a restart ends a search, and that nothing but an accepted CHOOSE changes what an open search
   remembers between its requests.
-- That a valid edit or draft is accepted, that a draft is refused for a problem that it really has,
-  and that PUBLISH lists the unknown ingredients and the blank dishes.
+- That a valid edit, draft or CORRECT is accepted, that a draft is refused for a problem that it
+  really has, and that PUBLISH and CORRECT list the unknown ingredients and the blank dishes.
+- When CORRECT gets `bad`, `login`, `quota` or `invalid`, and which of those comes first.
 - That a restaurant with no token looks as if it had never published, and loses nothing.
 - Which of two equally good orders is chosen, and so that `{}` gets the page's very order. The order
-  of a group's picks, a draft's quotas, and the time limits.
+  of a group's picks, the quotas of a draft and of a corrected menu, and the time limits.
 - That large replies and old menus don't fill the memory, and that idle clients make way for others.
-- That a publication is whole and stays saved, through crashes, power failures and bad disks.
+- That a publication or a CORRECT is whole and stays saved, through crashes, power failures and bad
+  disks.
 
 The search is also compared with a model that tries every combination, on 7,000 random drafts, and
 with a second one on dishes of up to 16 groups of 32 options. CHOOSE's orders, reasons and totals
 are compared with the first model too.
 
 test/run.py fills every count quota through the built server. On that menu, publishing takes about
-0.2 s, each of its 250 pages about 0.01 s, and a CHOOSE that prices 512 options about 0.08 s. A
-restaurant whose 4 MiB are all one-letter names takes about 130 MB at rest, and 500 MB while it
-publishes with searches open on old menus. Ten of the largest CHOOSEs add about 0.5 MB to a search.
+0.2 s, a CORRECT about 0.1 s, each of its 250 pages about 0.01 s, and a CHOOSE that prices 512
+options about 0.08 s. A restaurant whose 4 MiB are all one-letter names takes about 130 MB at rest,
+and 500 MB while it publishes or corrects with searches open on old menus. Ten of the largest CHOOSEs
+add about 0.5 MB to a search.
