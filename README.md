@@ -117,7 +117,9 @@ would be over a draft's limits) and `invalid` (a recipe in the menu would contai
 
 ## What's proved
 
-These hold for any drafts, menus and diners.
+These hold for any drafts, menus and diners. They go by the ingredients that the owner listed, and
+can't tell whether a list is true. [Where the proofs stop](#where-the-proofs-stop) has the gaps that
+they share.
 
 **From the draft to the menu**
 
@@ -128,10 +130,11 @@ These hold for any drafts, menus and diners.
 - PUBLISH succeeds only at the draft's current revision. The menu then has exactly the draft's
   ingredients, recipes, groups and dishes, even if the PUBLISH is a repeat.
 - After an accepted CORRECT, the menu and the draft both have the ingredient that was sent, and every
-  other entry of both is as it was. The draft has a later revision. A refused CORRECT changes
-  nothing, and it's `missing` exactly when the restaurant has no menu.
-- No change to the saved data can replace a menu except in those two ways, or without a later
-  revision.
+  other entry of both is as it was. The draft has a later revision.
+- If CORRECT's rules refuse it, nothing changes. They give `missing` exactly when the restaurant has
+  no menu.
+- A menu is only ever replaced by its whole draft or by correcting one ingredient, and always gets a
+  later revision.
 - No way of ordering a published dish has a negative price.
 - A menu is read for a diner only if its restaurant has a token.
 
@@ -143,8 +146,8 @@ These hold for any drafts, menus and diners.
   more swaps than the dish allows.
 - Its price is the dish's price plus those of its options as the menu lists them. That's within the
   budget, and the dish is served at that mealtime. The order has the dish's title.
-- If any order of a dish meets all of that, it *works*, and the dish is offered. No order that works
-  is better than the one on the page, by the diner's preference.
+- An order that meets all of that *works*. A dish is offered if any order of it works, and none of
+  those is better than the one on the page, by the diner's preference.
 
 **Choosing**
 
@@ -157,28 +160,32 @@ These hold for any drafts, menus and diners.
 - `groups` has all the dish's groups and options, in order and as the menu lists them. An option has
   a total exactly when some order works that takes it and keeps the choices in the other groups.
   It's the price of the best one. Otherwise its `why` is the first reason that's true.
-- A search starts with nothing remembered. An accepted CHOOSE replaces that dish's choices, or with
-  `{}` forgets them, and keeps the other dishes' and the place in the pages. A page keeps them all.
-- CHOOSE gets `restart` from a menu exactly when NEXT would. Answering it with any other refusal
-  changes neither the search nor the old menus that are kept.
+- A search starts with no choices remembered. An accepted CHOOSE replaces that dish's choices, or
+  with `{}` forgets them. It keeps the other dishes' choices, and the diner's place in the pages.
+  NEXT keeps all the choices.
+- A change of menu restarts a CHOOSE exactly when it would restart a NEXT. Any other refusal leaves
+  the search as it was.
 
 **Pages**
 
-- A page has the next dishes that can be offered, in order of name, with none skipped or repeated.
-  It says `more` exactly when another remains, and then it has the count that was asked for, or at
-  least 2,000 picks.
-- It's made for the budget, the mealtime and all the exclusions, listed or not, that the connection's
-  last SEARCH gave, from that restaurant's published menu as it was read for this NEXT.
+- A page goes on from the diner's place with the next dishes that can be offered, in order of name,
+  and skips or repeats none. It says `more` exactly when another remains, and then it's full, or has
+  at least 2,000 picks.
+- It's made for the budget, the mealtime and all the exclusions, listed or not, of a SEARCH that this
+  connection sent. That a later SEARCH always ends that one, even if it's refused, is only tested.
+- The restaurant's published menu is read afresh for each page.
 - A page has `unlisted` exactly when its search has `allow_unlisted`. That's just the exclusions that
   the page's menu doesn't list, sorted and without repeats.
-- Given the menu that it last saw, a search restarts exactly when a new revision changes its order,
-  or lack of one, for some dish, changes or refuses the order of a CHOOSE that it remembers, or no
-  longer lists an exclusion that was listed there.
-- The old menu that a search is compared with is one that its own restaurant published, with the
-  revision that the search last saw. A restaurant never uses a revision for two menus, so that's the
-  very menu that it saw. If that menu is still kept, it's found.
-- No more than four of a restaurant's menus are kept for that. How long each is kept, and restarting
-  a search whose menu wasn't, are only tested.
+
+**Restarts**
+
+- When the menu has changed, a search is compared with the very menu that it last saw. It restarts
+  exactly when one of these has happened:
+  - A dish has become available to it, is no longer available, or has a different order.
+  - A CHOOSE that it remembers would get a different order, or be refused.
+  - One of its exclusions was listed, and no longer is.
+- At most four of a restaurant's menus are kept for that comparison. A search whose menu has been
+  dropped restarts even if nothing changed for it. That, and which menus are kept, are only tested.
 
 **Privacy**
 
@@ -191,20 +198,26 @@ These hold for any drafts, menus and diners.
 
 **Sharing the server**
 
-- A menu or a draft is read, a menu is searched, or a change is saved, only during a turn. That turns
-  keep one restaurant's crowd from holding up another, on new connections too, is only tested.
+- A request waits for a turn before it reads a menu or a draft, searches, or saves a change. It's
+  only tested that each restaurant has its own turns, so that its crowd doesn't hold up another's.
 
 ### Where the proofs stop
 
 - They begin at a parsed request. Those about pages and CHOOSE end before the JSON is written.
+- **Saving is only tested.** The proofs say what an owner's request does to the draft and the menu,
+  but not that it has been saved when they get OK. `ERR unsure` isn't a refusal: the change may have
+  been saved, so check, or send it again.
+- **Carrying a search from one request to the next is only tested,** except for its restaurant and
+  wishes. The proofs cover one NEXT or CHOOSE at a time, given the diner's place, their remembered
+  choices, the revision that they last saw and the page's size.
 - They cover calls that return, and not a panic or a lack of memory. The proofs about restarts and
   remembered choices suppose that searching the menus returns, and those about drafts suppose that
   listing and measuring a draft's entries do.
 - They take the store's word for its tables and transactions. Those about saved data go from an
   empty store through each change, so they don't check a data folder that something else wrote.
 - The privacy proofs trust src/talk.stet to remember who logged in, and to send the reply
-  that it was given. They say nothing of timing, or of `try_later` and `unsure`, which depend on a
-  disk and processors that all restaurants share.
+  that it was given. They say nothing of timing, or of `try_later` and `unsure`, which depend on the
+  disk, memory and processors that all restaurants share.
 
 ## What's checked at run time
 
@@ -220,8 +233,8 @@ These hold for any drafts, menus and diners.
   pages, choices and power failures are played to the server, and each reply is compared with a
   model's. Some are played again without one owner's edits, and everyone else has to get the same
   replies.
-- That a restart ends a search, and that nothing but an accepted CHOOSE changes what an open search
-  remembers between its requests.
+- That a restart or another SEARCH ends a search, that a search keeps its place and its choices
+  between requests, and that NEXT uses the count that was sent.
 - That a valid edit, draft or CORRECT is accepted, that a draft is refused for a problem that it
   really has, and that PUBLISH and CORRECT list the unknown ingredients and the blank dishes.
 - When CORRECT gets `bad`, `login`, `quota` or `invalid`, and which of those comes first.
@@ -229,8 +242,8 @@ These hold for any drafts, menus and diners.
 - Which of two equally good orders is chosen, and so that `{}` gets the page's very order. The order
   of a group's picks, the quotas of a draft and of a corrected menu, and the time limits.
 - That large replies and old menus don't fill the memory, and that idle clients make way for others.
-- That a publication or a CORRECT is whole and stays saved, through crashes, power failures and bad
-  disks.
+- That a change is saved before it gets OK. That a publication or a CORRECT is whole and stays saved,
+  through crashes, power failures and bad disks.
 
 The search is also compared with a model that tries every combination, on 7,000 random drafts, and
 with a second one on dishes of up to 16 groups of 32 options. CHOOSE's orders, reasons and totals
