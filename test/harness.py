@@ -12,7 +12,8 @@ import time
 
 PORT = int(os.environ["PORT"])
 COMMAND = [os.environ["PROGRAM"], "--listen", f"127.0.0.1:{PORT}"]
-TOKENS = {restaurant: os.urandom(16).hex() for restaurant in ["luigi", "mei"]}
+CHAIN = [f"branch-{n}" for n in range(24)]
+TOKENS = {restaurant: os.urandom(16).hex() for restaurant in ["luigi", "mei", *CHAIN]}
 
 
 @contextlib.contextmanager
