@@ -3,6 +3,8 @@
 import concurrent.futures
 import contextlib
 import json
+import random
+import shutil
 
 from harness import CHAIN, Client, owner, put_all, search_request, server
 
@@ -17,6 +19,16 @@ BASICS = [f"b{n}" for n in range(10)]
 def many_recipes(count):
     basics = [("ingredient", name, "basic") for name in BASICS]
     return basics + [("ingredient", f"i{n}", {"recipe": BASICS}) for n in range(count)]
+
+
+def long_recipes(count):
+    """One-letter names take the most memory for their JSON."""
+    return [("ingredient", f"i{n}", {"recipe": ["a"] * 12_000}) for n in range(count)]
+
+
+def full_groups(count):
+    options = [{"name": f"o{k}", "contains": BASICS} for k in range(32)]
+    return [("group", f"g{n}", {"min": 0, "max": 1, "options": options}) for n in range(count)]
 
 
 def publish(restaurant, entries):
@@ -75,4 +87,42 @@ def check_many_restaurants():
             goes_on(diner, revisions[restaurant])
 
 
+def change_menu(restaurant, verb):
+    if verb == "CORRECT":
+        return correct(restaurant)
+    revision = ask_as_owner(restaurant, 'PUT ingredient salt "basic"')
+    return ask_as_owner(restaurant, f"{verb} {revision}")
+
+
+def play(data, memory, rounds, with_diners):
+    """Returns the owners' replies. The changes of one round are sent at once."""
+    replies, idle = [], []
+    with server(data, STET_MEMORY=memory), concurrent.futures.ThreadPoolExecutor(24) as pool:
+        for changes in rounds:
+            if with_diners:
+                idle += [new_diner(restaurant) for restaurant in changes]
+            replies += pool.map(change_menu, changes.keys(), changes.values())
+    return replies
+
+
+def check_diners_make_no_difference(seed, memory, menus):
+    """These menus leave less than an eighth of the memory to spare when the largest is changed.
+    Drawn changes have to get the same replies, whether or not a diner waits on each old menu."""
+    rng, restaurants = random.Random(seed), CHAIN[: len(menus)]
+    with server(f"alone-{seed}"):
+        for restaurant, entries in zip(restaurants, menus):
+            publish(restaurant, entries)
+    shutil.copytree(f"alone-{seed}", f"watched-{seed}")
+
+    verbs = ["CORRECT", "CORRECT", "PUBLISH", "PUBLISH", "DISCARD"]
+    rounds = [
+        {name: rng.choice(verbs) for name in rng.sample(restaurants, rng.choice([1, 4]))}
+        for _ in range(20)
+    ]
+    alone = play(f"alone-{seed}", memory, rounds, with_diners=False)
+    assert play(f"watched-{seed}", memory, rounds, with_diners=True) == alone
+
+
 check_many_restaurants()
+check_diners_make_no_difference(1, "208M", [long_recipes(40)] + [long_recipes(5)] * 5)
+check_diners_make_no_difference(2, "160M", [full_groups(400), many_recipes(4_000), long_recipes(8)] * 3)
