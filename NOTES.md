@@ -26,6 +26,7 @@ None.
 14. Once my CORRECT gets OK, it's in both the menu and the draft, even after a crash. If it's
     refused, nothing has changed.
 15. A CORRECT changes no entry but the one that I named.
+16. Old menus that are kept for diners don't stop me from correcting or publishing.
 
 ## Other rules
 - A search that excludes an unlisted name is refused, since `peanuts`, typed for `peanut`, would
@@ -59,6 +60,8 @@ None.
 - A search also restarts if an exclusion was listed in the menu that it last saw and no longer is, or
   if since its last page searches have been open on four later menus of that restaurant at once. A
   name's becoming listed restarts it only if the answer changes.
+- A search on an old menu may also restart for want of memory, by the limits in README.md. One on
+  the current menu never does.
 - A rejected SEARCH ends the previous one. So do ten minutes without a page, and closing the
   connection.
 - Each restaurant's lookups, pages, edits and publications wait in lines of their own. CHOOSE waits

@@ -18,6 +18,13 @@ Anyone who can reach the port can also take every connection, by keeping them al
 Nobody could correct the menu of a restaurant that has no token, so diners are told that it has none.
 Its menu and draft are kept, and return once it has a token.
 
+A search keeps the menu that it last saw, to tell whether a later one changes its answer. **The old
+menus of all restaurants together may take an eighth of the memory limit,** which is `STET_MEMORY`,
+or else the container's or the machine's memory. Past that, the restaurant whose old menus take the
+most loses its oldest. They're all dropped if an owner's change might take the server past 70% of
+the limit. A search whose menu was dropped gets `ERR restart`, even if its answer is the same.
+Searches on a current menu carry on.
+
 Connect with any line client, such as `nc 127.0.0.1 7000`, and type the lines that follow `>`:
 
     > LOGIN change-me-0123456789
@@ -184,8 +191,11 @@ they share.
   - A dish has become available to it, is no longer available, or has a different order.
   - A CHOOSE that it remembers would get a different order, or be refused.
   - One of its exclusions was listed, and no longer is.
-- At most four of a restaurant's menus are kept for that comparison. A search whose menu has been
-  dropped restarts even if nothing changed for it. That, and which menus are kept, are only tested.
+- At most four of a restaurant's menus are kept for that comparison. Those that are known to be old
+  fit in their limit, and no other is dropped for want of memory. Noticing that a menu has been
+  replaced, and measuring it, are only tested.
+- A search whose menu has been dropped restarts even if nothing changed for it. That, and which
+  menus are dropped first, are only tested.
 
 **Privacy**
 
@@ -216,8 +226,8 @@ they share.
 - They take the store's word for its tables and transactions. Those about saved data go from an
   empty store through each change, so they don't check a data folder that something else wrote.
 - The privacy proofs trust src/talk.stet to remember who logged in, and to send the reply
-  that it was given. They say nothing of timing, or of `try_later` and `unsure`, which depend on the
-  disk, memory and processors that all restaurants share.
+  that it was given. They say nothing of timing, or of `try_later`, `unsure` and restarts for want
+  of memory, which depend on the disk, memory and processors that all restaurants share.
 
 ## What's checked at run time
 
@@ -241,7 +251,9 @@ they share.
 - That a restaurant with no token looks as if it had never published, and loses nothing.
 - Which of two equally good orders is chosen, and so that `{}` gets the page's very order. The order
   of a group's picks, the quotas of a draft and of a corrected menu, and the time limits.
-- That large replies and old menus don't fill the memory, and that idle clients make way for others.
+- That old menus leave room for an owner's change. How much it needs is an estimate, which
+  test/old_menus.py tries on servers that are nearly full.
+- That large replies don't fill the memory, and that idle clients make way for others.
 - That a change is saved before it gets OK. That a publication or a CORRECT is whole and stays saved,
   through crashes, power failures and bad disks.
 

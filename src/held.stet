@@ -1,14 +1,26 @@
 // The menus that open searches last saw, which tell whether a publication has changed an answer.
-// If each search kept its own, one restaurant's old menus could fill the memory.
+// A menu is *old* once it has been replaced. Until then it shares the store's memory, and
+// afterwards it only spares a diner a restart, so it's dropped when its memory is wanted.
 must only panic explicitly
 
+import runtime
+import server/config
 import ./names { Name }
 import ./state { Published }
 
 // For each restaurant. One more pushes out the oldest, even though it's held.
 const max_menus = 4
 
-pub shared port HeldMenus = Shelf { add, find, release }
+pub shared port HeldMenus = Shelf {
+  add,
+  find,
+  release,
+  begin_change,
+  end_change,
+  most_needed,
+  note_revision,
+  drop_old,
+}
 
 // Keeps a menu on the shelf until it's dropped, if there's room.
 pub unique type Hold { restaurant: Name, id: u64 } cleanup HeldMenus.release(restaurant, id)
@@ -17,16 +29,58 @@ pub fn Hold.new(restaurant: Name, published: Published) -> Hold {
   Hold { restaurant, id: HeldMenus.add(restaurant, published) }
 }
 
-type HeldMenu { published: Published, holds: Set<u64> }
+// Keeps old menus out of the memory that a restaurant's change needs, until it's dropped. A
+// restaurant may have one at a time.
+pub unique type Room { restaurant: Name } cleanup HeldMenus.end_change(restaurant)
 
-pub type Shelf { menus: Map<Name, List<HeldMenu>>, last_id: u64 }
+pub fn Room.new(restaurant: Name, needed: Int) -> Room {
+  HeldMenus.begin_change(restaurant, needed)
+  room = Room { restaurant }
+  give_way()
+  room
+}
+
+// Ends the change, which has left the restaurant's menu at this revision.
+pub fn Room.finish(take self, revision: Size) {
+  HeldMenus.note_revision(@restaurant, revision)
+  _ = take self
+  give_way()
+}
+
+// Drops every old menu if memory is short. The store makes one change at a time, so there only has
+// to be room for the largest that's under way.
+pub fn give_way() {
+  if not config.has_memory_for_growth(HeldMenus.most_needed()) { HeldMenus.drop_old() }
+}
+
+// What the old menus of all restaurants may take together.
+pub fn max_old_bytes() -> Size {
+  Size.of((runtime.read(:memory_limit) else (1 << 56)) / 8) else panic("a limit is a size")
+}
+
+// `old_bytes` is the menu's size once it's old.
+type HeldMenu { published: Published, holds: Set<u64>, old_bytes: Size? = none }
+
+pub type Shelf {
+  max_old_bytes: Size,
+  menus: Map<Name, List<HeldMenu>> = Map(),  // the oldest first
+  revisions: Map<Name, Size> = Map(),        // of each restaurant's current menu
+  needed: Map<Name, Int> = Map(),            // by each change that's under way
+  last_id: u64 = 0,
+}
   claim every _, menus in @menus { menus.size <= max_menus }
+  claim @menus.values().sum(menus => menus.sum(held => held.old_bytes else 0)) <= @max_old_bytes
+  claim every name, menus in @menus {
+    every held in menus {
+      held.old_bytes is none or held.published.revision < (@revisions.get(name) else 0)
+    }
+  }
 
-pub fn Shelf.new() -> Shelf { Shelf { menus: Map(), last_id: 0 } }
+pub fn Shelf.new(max_old_bytes: Size) -> Shelf { Shelf { max_old_bytes } }
 
 // Returns the new hold's id.
 fn Shelf.add(edit self, restaurant: Name, published: Published) -> u64 {
-  claim @find(restaurant, published.revision) is not none
+  claim @find(restaurant, published.revision) is not none or @is_old(restaurant, published)
   claim every name: Name {
     every other: Published {
       if @has(name, other) and not (old self).has(name, other) {
@@ -45,6 +99,7 @@ fn Shelf.add(edit self, restaurant: Name, published: Published) -> u64 {
     // CHOOSE takes its hold after its work, by when a later menu may be here.
     at = menus.count(held => held.published.revision < published.revision)
     menus.insert(at, HeldMenu { published, holds: Set.of([@last_id]) })
+    @note_revision(restaurant, published.revision)
   }
 
   @last_id
@@ -62,15 +117,101 @@ fn Shelf.find(self, restaurant: Name, revision: Size) -> Published? {
 }
 
 fn Shelf.release(edit self, restaurant: Name, id: u64) {
-  claim every name: Name {
-    every other: Published {
-      if @has(name, other) { (old self).has(name, other) }
-    }
-  }
+  claim @has_only_menus_of(old self)
 
   edit menus = @menus.get(restaurant) else return
   for edit held in menus { held.holds.swap_remove(id) }
   menus.retain(held => not held.holds.is_empty())
+}
+
+// ## Old menus
+
+fn Shelf.begin_change(edit self, restaurant: Name, needed: Int) { @needed[restaurant] = needed }
+
+fn Shelf.end_change(edit self, restaurant: Name) { @needed.swap_remove(restaurant) }
+
+fn Shelf.most_needed(self) -> Int { @needed.values().max() else 0 }
+
+// The restaurant's menus from before this revision are old from now on.
+fn Shelf.note_revision(edit self, restaurant: Name, revision: Size) {
+  claim @has_only_menus_of(old self) and @has_current_menus_of(old self)
+
+  current = max(revision, @revisions.get(restaurant) else 0)
+  @revisions[restaurant] = current
+  edit menus = @menus.get(restaurant) else return
+  for edit held in menus {
+    if held.published.revision < current and held.old_bytes is none {
+      held.old_bytes = held.published.memory_size()
+    }
+  }
+
+  trim(edit @menus, @max_old_bytes)
+}
+
+// Drops old menus until the rest fit. One restaurant's large menus mustn't push out another's small
+// ones, so the restaurant whose old menus take the most loses its oldest.
+fn trim(edit shelved: Map<Name, List<HeldMenu>>, limit: Size) {
+  claim is_trimmed(shelved, old shelved)
+  claim shelved.values().sum(menus => menus.sum(held => held.old_bytes else 0)) <= limit
+
+  loop {
+    invariant is_trimmed(shelved, old shelved)
+
+    sizes = shelved.map((_, menus) => old_bytes(menus))
+    if sizes.sum(size => i128(size)) <= limit { return }
+    edit largest = shelved.value_at(sizes.find_max_by(size => size) else panic("one has old menus"))
+    largest.remove(largest.find_where(held => held.old_bytes is not none) else panic("it has one"))
+  }
+}
+
+fn old_bytes(menus: [HeldMenu]) -> Size {
+  claim result == menus.sum(held => held.old_bytes else 0)
+
+  Size.of(menus.sum(held => i128(held.old_bytes else 0))) else panic("they're all in memory")
+}
+
+fn Shelf.drop_old(edit self) {
+  claim @has_only_menus_of(old self) and @has_current_menus_of(old self)
+
+  for _, edit menus in @menus { menus.retain(held => held.old_bytes is none) }
+}
+
+// ## Terms for claims
+
+spec fn Shelf.has_only_menus_of(self, before: Shelf) -> Bool {
+  every name: Name {
+    every other: Published {
+      if @has(name, other) { before.has(name, other) }
+    }
+  }
+}
+
+spec fn is_trimmed(after: Map<Name, List<HeldMenu>>, before: Map<Name, List<HeldMenu>>) -> Bool {
+  every name: Name {
+    after.has(name) == before.has(name)
+      and if after.get(name) is some(kept) and before.get(name) is some(menus) {
+        kept.size <= menus.size
+          and (every held in kept {
+            any other in menus { identical(held, other) }
+          })
+          and every held in menus {
+            held.old_bytes is not none or any other in kept { identical(held, other) }
+          }
+      }
+  }
+}
+
+// Whether only old menus have been dropped.
+spec fn Shelf.has_current_menus_of(self, before: Shelf) -> Bool {
+  every name: Name {
+    every other: Published {
+      if before.has(name, other) { @has(name, other) or @is_old(name, other) }
+    }
+  }
+}
+
+spec fn Shelf.is_old(self, restaurant: Name, published: Published) -> Bool {
+  published.revision < (@revisions.get(restaurant) else 0)
 }
 
 // Whether this very menu is kept under the restaurant's name.

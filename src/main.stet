@@ -21,6 +21,11 @@ claim before search.Search.new(_, _) inside turns.in_turn { true }
 claim before saved_state.Database.state(_) inside turns.in_turn { true }
 claim before saved_state.Database.change(_, _, _) inside turns.in_turn { true }
 
+// Nothing is saved until old menus have been told to give way to it.
+claim before saved_state.Database.change(_, _, _) inside turns.in_turn {
+  held.give_way() returned _
+}
+
 data Options is cli.Cli {
   listen: net.Address,  // where clients connect
   data: cli.File?,      // the folder that holds drafts and menus (data by default)
@@ -43,7 +48,7 @@ fn main() {
   options = cli.read<Options>("menus")
   tokens = login.read_tokens()
   data: Path = options.data?.path() else "data"
-  with saved_state.Store = database.open_in(data), HeldMenus = held.Shelf.new() {
+  with saved_state.Store = database.open_in(data), HeldMenus = held.Shelf(held.max_old_bytes()) {
     database.upkeep().run(() => serve(options.listen, tokens))
   }
 }

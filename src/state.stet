@@ -1,6 +1,7 @@
 // The stored data, which is each restaurant's private draft and its published menu.
 part proofs/state
 
+import bytes
 import json { Json }
 import server/saved_state
 import server/store
@@ -29,6 +30,10 @@ type EntryKey = (Name, Text, Name)
 // A menu is one row, so no reader can see half of a publication. `revision` is that of the draft
 // that was published, plus one for each correction since.
 pub data Published { revision: Size, menu: Frozen<Menu> }
+
+pub fn Published.memory_size(self) -> Size {
+  bytes.memory_size(@menu) else panic("a menu is plain data")
+}
 
 // The tables are private, and every method that reaches a draft takes its Owner.
 pub type State {
@@ -295,6 +300,19 @@ fn check_room_on_menu(menu: Menu, name: Name, ingredient: SizedEntry) {
   if bytes > max_draft_bytes {
     fail Rejection(:quota, "a menu may have {max_draft_bytes} bytes")
   }
+}
+
+// The revision of the owner's menu, or 0 if there's none.
+pub fn State.menu_revision(self, owner: Owner) -> Size {
+  @menus.get(owner.restaurant)?.revision else 0
+}
+
+// A generous estimate of the memory that PUBLISH, DISCARD or CORRECT takes while it works. They
+// were measured to take under five times the size of a menu. A draft's menu takes up to ten times
+// the size of its JSON, and 200 bytes more for each entry.
+pub fn State.memory_to_change_menu(self, owner: Owner) -> Int {
+  drafted = 10 * @draft(owner).bytes + 200 * @entries.count_under(owner.restaurant)
+  6 * max(drafted, @menus.get(owner.restaurant)?.memory_size() else 0)
 }
 
 // This is all that a diner can reach.

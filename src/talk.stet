@@ -9,7 +9,7 @@ import server/rules
 import server/saved_state
 import ./choosing { Choices }
 import ./cursor { Cursor, Page, PageSize, Quote }
-import ./held { HeldMenus, Hold }
+import ./held { HeldMenus, Hold, Room }
 import ./login { Owner }
 import ./names { Name }
 import ./protocol { Change, Query }
@@ -17,7 +17,7 @@ import ./rejection { Rejection }
 import ./replies
 import ./search { Wishes }
 import ./state { database, Published }
-import ./turns { Work }
+import ./turns
 
 const max_line_size = 64 << 10
 const idle_timeout = 10m
@@ -282,12 +282,24 @@ fn run_query(owner: Owner, query: Query) -> Text {
 }
 
 fn run_change(owner: Owner, change: Change) -> Text {
-  work: Work = match change {
-    :put(_, _) | :delete(_, _) => :entry
-    :publish(_) | :discard(_) | :correct(_, _) => :whole_menu
+  match change {
+    :put(_, _) | :delete(_, _) =>
+      turns.in_turn(owner.restaurant, :entry, () => change_entry(owner, change))
+    :publish(_) | :discard(_) | :correct(_, _) =>
+      turns.in_turn(owner.restaurant, :whole_menu, () => change_menu(owner, change))
   }
+}
 
-  turns.in_turn(owner.restaurant, work, () => save_change(owner, change))
+fn change_entry(owner: Owner, change: Change) -> Text {
+  held.give_way()
+  save_change(owner, change)
+}
+
+fn change_menu(owner: Owner, change: Change) -> Text {
+  room = Room(owner.restaurant, database.state().memory_to_change_menu(owner))
+  reply = save_change(owner, change)
+  room.finish(database.state().menu_revision(owner))
+  reply
 }
 
 type Outcome = saved(reply: Text) | rejected(Rejection)

@@ -74,7 +74,9 @@ def check_many_restaurants():
     """The 24 menus fit in the memory, but not with four old ones each."""
     with server("many-restaurants", STET_MEMORY="256M"):
         revisions = {restaurant: publish(restaurant, many_recipes(5_000)) for restaurant in CHAIN}
-        idle = []
+        assert publish("luigi", []) == publish("mei", []) == 3
+        on_current, on_small, idle = new_diner("luigi")[0], new_diner("mei")[0], []
+        correct("mei")
         for name in BASICS[:4]:
             for restaurant in CHAIN:
                 idle.append((restaurant, new_diner(restaurant)[0]))
@@ -83,8 +85,11 @@ def check_many_restaurants():
         first = CHAIN[0]
         revisions[first] = correct(first, "bun", {"recipe": ["sesame"]})
         assert new_diner(first, "sesame")[1] == []
-        for restaurant, diner in idle:
-            goes_on(diner, revisions[restaurant])
+        carried_on = sum(goes_on(diner, revisions[restaurant]) for restaurant, diner in idle)
+        assert 10 <= carried_on <= 20, f"{carried_on} old menus of over 2 MB were kept in 32 MB"
+
+        # Neither a search on a current menu nor one on a small old menu has had to give way.
+        assert goes_on(on_current, 3) and goes_on(on_small, 4)
 
 
 def change_menu(restaurant, verb):
