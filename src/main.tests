@@ -1033,6 +1033,60 @@ test "corrections that are made during a PUBLISH or a DISCARD are never undone" 
   })
 }
 
+// ## Edits that name a revision
+
+const plain_bun = `{"recipe":["gluten"]}`
+
+// Logs in on the connection "owner", and publishes a burger in a bun as luigi's revision 6.
+fn publish_burger() {
+  log_in("owner", "luigi")
+  for name in ["gluten", "sesame", "milk", "almond"] {
+    expect send("owner", "PUT ingredient {name} \"basic\"").starts_with("OK ")
+  }
+
+  expect send("owner", "PUT ingredient bun {plain_bun}") == "OK 5"
+  publish_edit("owner", put_dish("burger", 1000, `"contains":["bun"]`), 6)
+}
+
+test "an edit of a copy from before a correction is refused" {
+  conflict = `ERR conflict "the draft is at revision 7"`
+  with_server(() => {
+    publish_burger()
+    log_in("ann", "luigi")
+    expect send("ann", "DRAFT").starts_with(`OK {"revision":6,`)
+    expect send("owner", "CORRECT bun {seeded_bun}") == `OK {"revision":7,"unknown":[]}`
+    expect send("ann", `PUT 6 ingredient bun {"recipe":["gluten","milk"]}`) == conflict
+    expect send("ann", "DELETE 6 ingredient bun") == conflict
+    expect send("ann", "DRAFT").starts_with(`OK {"revision":7,`)
+    expect send("ann", "GET ingredient bun") == "OK {seeded_bun}"
+    publish_edit("ann", `PUT 7 ingredient bun {"recipe":["gluten","sesame","milk"]}`, 8)
+    expect offers(`"sesame"`) == "8: "
+  })
+}
+
+test "conflict comes after bad and login, and before missing" {
+  with_server(() => {
+    publish_burger()
+    for (connection, request, reason) in [
+      ("owner", "DELETE 5 ingredient lupin", "conflict"),
+      ("owner", "DELETE 7 ingredient lupin", "conflict"),
+      ("owner", "DELETE 6 ingredient lupin", "missing"),
+      ("owner", `PUT -1 ingredient lupin "basic"`, "bad"),
+      ("owner", `PUT 5 ingredient lupin "plain"`, "bad"),
+      ("owner", `PUT 6 6 ingredient lupin "basic"`, "bad"),
+      ("owner", "DELETE 5 ingredient", "bad"),
+      ("stranger", `PUT 5 ingredient lupin "basic"`, "login"),
+    ] {
+      expect send(connection, request).starts_with("ERR {reason} ")
+    }
+
+    expect send("owner", "DELETE 6 ingredient milk") == "OK 7"
+    expect send("owner", `PUT ingredient milk "basic"`) == "OK 8"
+    log_in("mei", "mei")
+    expect send("mei", `PUT 0 ingredient rice "basic"`) == "OK 1"
+  })
+}
+
 // ## Drawn runs
 
 // Plays the steps to a new server, and returns the reply to each exchange.
