@@ -1087,6 +1087,45 @@ test "conflict comes after bad and login, and before missing" {
   })
 }
 
+test "of the edits that are sent at once for one revision, only the first is made" {
+  milky_bun = `{"recipe":["gluten","milk"]}`
+  (rival, outcome) = each(
+    (`PUT 6 ingredient bun "unknown"`, `OK "unknown"`),
+    ("DELETE 6 ingredient bun", `ERR missing "the draft has no ingredient bun"`),
+    ("DISCARD 6", "OK {plain_bun}"),
+  )
+  with_server(() => {
+    publish_burger()
+    log_in("ann", "luigi")
+    replies = simulate(
+      only: [],
+      () => tasks.all(
+        () => send("ann", "PUT 6 ingredient bun {milky_bun}"),
+        () => send("owner", rival),
+      ),
+    )
+
+    conflict = `ERR conflict "the draft is at revision 7"`
+    found = (replies, send("ann", "GET ingredient bun"))
+    expect found == (("OK 7", conflict), "OK {milky_bun}") or found == ((conflict, "OK 7"), outcome)
+  })
+}
+
+test "an edit that names a revision never undoes a correction that's sent at the same time" {
+  request = each(`PUT 6 ingredient bun {"recipe":["gluten","milk"]}`, "DELETE 6 ingredient bun")
+  with_server(() => {
+    publish_burger()
+    log_in("ann", "luigi")
+    (editing, correcting) = simulate(
+      only: [],
+      () => tasks.all(() => send("ann", request), () => send("owner", "CORRECT bun {seeded_bun}")),
+    )
+
+    expect editing is "OK 7" | `ERR conflict "the draft is at revision 7"`
+    expect correcting.starts_with("OK ") and send("ann", "GET ingredient bun") == "OK {seeded_bun}"
+  })
+}
+
 // ## Drawn runs
 
 // Plays the steps to a new server, and returns the reply to each exchange.

@@ -50,7 +50,7 @@ pub fn draw(seed: u64, length: Size) -> List<Step> {
     for kind in Kind.all {
       for name in names_of(kind) {
         // Some names are left out, for a later draft to have before its menu does.
-        if kind is :group or world.rng.below(8) > 0 { world.put(restaurant, kind, name) }
+        if kind is :group or world.rng.below(8) > 0 { world.put(restaurant, kind, name, none) }
       }
     }
   }
@@ -70,8 +70,8 @@ fn World.take_step(edit self) {
   name = names_of(kind)[@rng.below(names_of(kind).size)]
   revision = @restaurants[restaurant].revision - Int(@rng.below(10) == 0)
   match @rng.below(150) {
-    0..=17 => @put(restaurant, kind, name)
-    18..=20 => @delete(restaurant, kind, name)
+    0..=17 => @put(restaurant, kind, name, @revision_to_edit(restaurant))
+    18..=20 => @delete(restaurant, kind, name, @revision_to_edit(restaurant))
     21..=22 => @get(restaurant, kind, name)
     23 => @outline(restaurant)
     24..=37 => @publish(restaurant, revision)
@@ -137,8 +137,26 @@ fn World.revise(edit self, restaurant: Name, request: Str) {
   @record(restaurant, request, "OK {@restaurants[restaurant].revision}")
 }
 
-fn World.put(edit self, restaurant: Name, kind: Kind, name: Name) {
-  @put_entry(restaurant, name, random_entry(edit @rng, kind, name))
+// An edit names no revision, the draft's, one that's next to that, or the menu's.
+fn World.revision_to_edit(edit self, name: Name) -> Int? {
+  match @rng.below(10) {
+    0..=3 => none
+    4..=7 => @restaurants[name].revision
+    8 => @restaurants[name].revision + @rng.below(2) * 2 - 1
+    else => @restaurants[name].published?.revision else 0
+  }
+}
+
+fn World.is_conflict(self, restaurant: Name, revision: Int?) -> Bool {
+  revision is some(named) and named != @restaurants[restaurant].revision
+}
+
+fn edit_request(verb: Str, revision: Int?, kind: Kind, name: Name) -> Text {
+  "{verb} {revision.map(named => "{named} ") else ""}{kind.name} {name}"
+}
+
+fn World.put(edit self, restaurant: Name, kind: Kind, name: Name, revision: Int?) {
+  @put_entry(restaurant, name, random_entry(edit @rng, kind, name), revision)
 }
 
 // Publishes a new price for one option, which often changes a chosen order and no page.
@@ -148,11 +166,13 @@ fn World.reprice(edit self, restaurant: Name) {
   if group.options.is_empty() { return }
   at = @rng.below(group.options.size)
   group.options[at].price = @rng.below(4)
-  @put_entry(restaurant, name, :group(group))
+  @put_entry(restaurant, name, :group(group), none)
   @publish(restaurant, @restaurants[restaurant].revision)
 }
 
-fn World.put_entry(edit self, restaurant: Name, name: Name, entry: Entry) {
+fn World.put_entry(edit self, restaurant: Name, name: Name, entry: Entry, revision: Int?) {
+  request = "{edit_request("PUT", revision, entry.kind(), name)} {entry.to_json()}"
+  if @is_conflict(restaurant, revision) { return @record(restaurant, request, "ERR conflict") }
   edit draft = @restaurants[restaurant].draft
   match entry {
     :ingredient(ingredient) => draft.ingredients[name] = ingredient
@@ -160,11 +180,12 @@ fn World.put_entry(edit self, restaurant: Name, name: Name, entry: Entry) {
     :dish(dish) => draft.dishes[name] = dish
   }
 
-  @revise(restaurant, "PUT {entry.kind().name} {name} {entry.to_json()}")
+  @revise(restaurant, request)
 }
 
-fn World.delete(edit self, restaurant: Name, kind: Kind, name: Name) {
-  request = "DELETE {kind.name} {name}"
+fn World.delete(edit self, restaurant: Name, kind: Kind, name: Name, revision: Int?) {
+  request = edit_request("DELETE", revision, kind, name)
+  if @is_conflict(restaurant, revision) { return @record(restaurant, request, "ERR conflict") }
   edit draft = @restaurants[restaurant].draft
   was_there = match kind {
     :ingredient => draft.ingredients.swap_remove(name) is not none
@@ -395,6 +416,12 @@ test "the runs have every kind of reply, and searches that go on into a new menu
       if reply.starts_with("ERR ") { seen.increment(reply) }
       if reply.contains(`"blank":`) { seen.increment("blank dishes") }
       if request.starts_with("CORRECT ") { seen.increment("CORRECT " + reply.cut('{').0) }
+      if request.words().list() is ["PUT" | "DELETE", word, ..] and word.to_int() is not none {
+        seen.increment(
+          request.cut(' ').0 + if reply == "ERR conflict" { " too late" } else { " in time" }
+        )
+      }
+
       if request.starts_with("SEARCH ") { revisions.swap_remove(connection) }
       if reply.contains(`"total":`) { seen.increment("totals") }
       if not request.starts_with("NEXT ") { continue }
@@ -410,5 +437,5 @@ test "the runs have every kind of reply, and searches that go on into a new menu
     }
   }
 
-  expect seen.size == 19 and seen.all((_, count) => count >= 10)
+  expect seen.size == 23 and seen.all((_, count) => count >= 10)
 }
