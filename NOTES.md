@@ -27,6 +27,7 @@ None.
     refused, nothing has changed.
 15. A CORRECT changes no entry but the one that I named.
 16. Old menus that are kept for diners don't stop me from correcting or publishing.
+17. An edit that names a revision is made only to the draft at that revision.
 
 ## Other rules
 - A search that excludes an unlisted name is refused, since `peanuts`, typed for `peanut`, would
@@ -46,7 +47,7 @@ None.
 - A restaurant has one draft, which all who log in to it share. So an urgent change to a group or a
   dish goes out with whatever else is in the draft, unless that's discarded first.
 - CORRECT adds one to the menu's revision and one to the draft's, even if it's a repeat. So diners
-  learn nothing of the draft's edits, and a PUBLISH or DISCARD of an earlier revision gets `conflict`.
+  learn nothing of the draft's edits, and a change that names an earlier revision gets `conflict`.
 - CORRECT is only `invalid` for a recipe that would contain itself in the menu. If one would in the
   draft alone, it's accepted, and PUBLISH refuses that draft.
 - To diners, a restaurant with no token has never published. Its menu and draft are kept.

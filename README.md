@@ -97,10 +97,15 @@ are the same whatever is chosen.
 | Owners | `kind` is `ingredient`, `group` or `dish` |
 |-|-|
 | `PUT kind name json`, `DELETE kind name` | Edits the draft, and returns its new revision. |
+| `PUT revision kind name json`, `DELETE revision kind name` | The same, if the draft is still at that revision. Otherwise it gets `conflict`, and nothing changes. |
 | `GET kind name`, `DRAFT` | Reads one entry, or the draft's revision and all its names. |
 | `PUBLISH revision` | Makes the draft the menu, if it's still at that revision. Lists the `unknown` ingredients, up to 10,000, and the `blank` dishes if there are any. |
 | `DISCARD revision` | Puts the draft back to the published menu, if it's still at that revision. |
 | `CORRECT name json` | Sets one ingredient in both the menu and the draft, and leaves their other entries alone. Its reply is like PUBLISH's, and describes the corrected menu. |
+
+**To edit an entry, ask DRAFT, then GET, and then PUT with the revision that DRAFT gave.** On
+`conflict`, begin again from DRAFT. A PUT without a revision replaces whatever is there, even a
+colleague's correction. `bad` and `login` come before `conflict`, and `missing` and `quota` after it.
 
 CORRECT works even if the draft couldn't be published. Its reply's `revision` is the menu's, which
 SEARCH reports, so ask DRAFT for the one to publish or discard. It's refused for the first that
@@ -134,6 +139,8 @@ they share.
   logged in to. If the draft's rules refuse it, nothing changes.
 - PUT and DELETE change the entry that they name and no other. DISCARD leaves exactly the published
   menu's entries, or none if there's no menu. Any change to an entry raises the draft's revision.
+- A PUT or DELETE gets `conflict` exactly when it names a revision that the draft isn't at. One
+  that's accepted raises the revision, so no second edit is accepted for the same one.
 - PUBLISH succeeds only at the draft's current revision. The menu then has exactly the draft's
   ingredients, recipes, groups and dishes, even if the PUBLISH is a repeat.
 - After an accepted CORRECT, the menu and the draft both have the ingredient that was sent, and every

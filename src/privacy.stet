@@ -73,7 +73,7 @@ pub fn put_ignores_other_drafts(
 ) -> ProofOnly<Bool> fails nothing {
   claim result
 
-  if change is :put(_, _) {
+  if change is :put(_, _, _) {
     has_same_effect(edit one, edit other, owner, change)
   } else {
     proof_only(true)
@@ -118,7 +118,7 @@ pub fn other_change_ignores_other_drafts(
 ) -> ProofOnly<Bool> fails nothing {
   claim result
 
-  if change is not :put(_, _) | :discard(_) | :correct(_, _) {
+  if change is not :put(_, _, _) | :discard(_) | :correct(_, _) {
     has_same_effect(edit one, edit other, owner, change)
   } else {
     proof_only(true)

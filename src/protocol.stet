@@ -23,8 +23,8 @@ pub type Request =
 pub type Query = get(kind: Kind, name: Name) | outline
 
 pub type Change =
-  | put(name: Name, entry: Entry)
-  | delete(kind: Kind, name: Name)
+  | put(name: Name, entry: Entry, revision: Int?)
+  | delete(kind: Kind, name: Name, revision: Int?)
   | publish(revision: Int)
   | discard(revision: Int)
   | correct(name: Name, ingredient: Ingredient)
@@ -35,17 +35,19 @@ pub fn parse(line: [u8]) -> Request {
   match verb {
     "LOGIN" => :login(arguments)
     "PUT" => {
-      (kind, rest) = next_word(arguments)
+      (revision, target) = optional_revision(arguments)
+      (kind, rest) = next_word(target)
       (name, body) = next_word(rest)
-      :change(:put(parse_name(name), parse_entry(parse_kind(kind), body)))
+      :change(:put(parse_name(name), parse_entry(parse_kind(kind), body), revision))
     }
     "GET" => {
       (kind, name) = next_word(arguments)
       :query(:get(parse_kind(kind), parse_name(name)))
     }
     "DELETE" => {
-      (kind, name) = next_word(arguments)
-      :change(:delete(parse_kind(kind), parse_name(name)))
+      (revision, target) = optional_revision(arguments)
+      (kind, name) = next_word(target)
+      :change(:delete(parse_kind(kind), parse_name(name), revision))
     }
     "DRAFT" => {
       if not arguments.is_empty() { fail Rejection(:bad, "DRAFT takes no arguments") }
@@ -85,6 +87,13 @@ fn parse_name(word: Str) -> Name {
 
 fn parse_revision(word: Str) -> Int {
   word.parse_digits(10) else fail Rejection(:bad, "give the draft's revision")
+}
+
+// Returns the revision that an edit begins with, if any, and the rest. A malformed one stays in the
+// rest, where it's rejected as a kind.
+fn optional_revision(arguments: Str) -> (Int?, Str) {
+  (word, rest) = next_word(arguments)
+  if word.parse_digits(10) is some(revision) { (revision, rest) } else { (none, arguments) }
 }
 
 fn parse_size(word: Str) -> PageSize {

@@ -14,6 +14,8 @@ const requests = [
   `SEARCH luigi {"exclude":["egg"],"budget":5,"mealtime":"lunch"}`,
   "NEXT 5",
   `CHOOSE soup {"bun":["wrap"],"side":[]}`,
+  `PUT 5 ingredient pesto "basic"`,
+  "DELETE 5 dish soup",
   "PUBLISH 5",
   `CORRECT pesto {"recipe":["basil"]}`,
 ]
@@ -37,6 +39,9 @@ test "hostile arguments are rejected in one line" {
       `SEARCH luigi {"a\nOK 1":1}`,
       `SEARCH luigi {"exclude":[],"budget":99999999999999999999,"mealtime":"lunch"}`,
       "PUBLISH 99999999999999999999",
+      `PUT 99999999999999999999 ingredient x "basic"`,
+      `PUT +5 ingredient x "basic"`,
+      "DELETE 5.0 dish soup",
       `CHOOSE soup {"a\nOK 1":[]}`,
       `CHOOSE soup {"bun":[],"\u0062un":["wrap"]}`,
       `CHOOSE soup {"bun":["wrap","\u0077rap"]}`,

@@ -19,8 +19,14 @@ pub fn to_query(state: State, owner: Owner, query: Query) -> Text {
 
 pub fn to_change(edit state: State, owner: Owner, change: Change) -> Text {
   // An owner gets OK only if what they asked for was done.
-  claim if succeeds and change is :put(name, entry) { State.put(_, _, name, entry) returned _ }
-  claim if succeeds and change is :delete(kind, name) { State.delete(_, _, kind, name) returned _ }
+  claim if succeeds and change is :put(name, entry, revision) {
+    State.put(_, _, name, entry, revision) returned _
+  }
+
+  claim if succeeds and change is :delete(kind, name, revision) {
+    State.delete(_, _, kind, name, revision) returned _
+  }
+
   claim if succeeds and change is :discard(revision) { State.discard(_, _, revision) returned _ }
   claim if succeeds and change is :publish(revision) { State.publish(_, _, revision) returned _ }
   claim if succeeds and change is :correct(name, ingredient) {
@@ -37,8 +43,8 @@ pub fn to_change(edit state: State, owner: Owner, change: Change) -> Text {
   claim if fails { identical(state, old state) }
 
   match change {
-    :put(name, entry) => "OK {state.put(owner, name, entry)}"
-    :delete(kind, name) => "OK {state.delete(owner, kind, name)}"
+    :put(name, entry, revision) => "OK {state.put(owner, name, entry, revision)}"
+    :delete(kind, name, revision) => "OK {state.delete(owner, kind, name, revision)}"
     :discard(revision) => "OK {state.discard(owner, revision)}"
     :publish(revision) => describe(state.publish(owner, revision))
     :correct(name, ingredient) => describe(state.correct(owner, name, ingredient))

@@ -119,15 +119,23 @@ fn State.draft_entries(self, owner: Owner) -> List<(Name, Entry)> {
 }
 
 // ## Editing a draft
-// Each of these returns the draft's new revision.
+// Each of these returns the draft's new revision. One that's given a revision only edits the draft
+// at that revision.
 
-pub fn State.put(edit self, owner: Owner, name: Name, entry: Entry) -> Size {
+pub fn State.put(edit self, owner: Owner, name: Name, entry: Entry, revision: Int? = none) -> Size {
   claim @differs_only_in_draft(old self, owner.restaurant)
+  claim if succeeds {
+    @revision(owner.restaurant) > (old self).revision(owner.restaurant)
+  }
+
+  claim (fails Rejection { reason: :conflict, .. })
+    == (old self).is_stale(owner.restaurant, revision)
   claim if succeeds {
     @drafted(owner.restaurant, entry.kind(), name) == some(entry)
       and @entries.differs_only_at(old @entries, (owner.restaurant, entry.kind().name, name))
   }
 
+  if revision is some(named) { @check_revision(owner, named) }
   sized = SizedEntry(entry)
   bytes = @check_room(owner, name, sized)
   @entries.put((owner.restaurant, entry.kind().name, name), sized)
@@ -150,13 +158,26 @@ fn State.check_room(self, owner: Owner, name: Name, sized: SizedEntry) -> Size {
   bytes
 }
 
-pub fn State.delete(edit self, owner: Owner, kind: Kind, name: Name) -> Size {
+pub fn State.delete(
+  edit self,
+  owner: Owner,
+  kind: Kind,
+  name: Name,
+  revision: Int? = none,
+) -> Size {
   claim @differs_only_in_draft(old self, owner.restaurant)
+  claim if succeeds {
+    @revision(owner.restaurant) > (old self).revision(owner.restaurant)
+  }
+
+  claim (fails Rejection { reason: :conflict, .. })
+    == (old self).is_stale(owner.restaurant, revision)
   claim if succeeds {
     @drafted(owner.restaurant, kind, name) is none
       and @entries.differs_only_at(old @entries, (owner.restaurant, kind.name, name))
   }
 
+  if revision is some(named) { @check_revision(owner, named) }
   bytes = @draft(owner).bytes - @sized_entry(owner, kind, name).bytes
   @entries.remove((owner.restaurant, kind.name, name))
   @revise(owner, bytes)
@@ -222,7 +243,7 @@ fn State.add_entries(edit self, owner: Owner, added: [(Name, Entry)]) -> Size {
   bytes
 }
 
-// Two people may share a draft, so each has to name the revision that they've looked at.
+// Two people may share a draft, so each names the revision that they've looked at.
 fn State.check_revision(self, owner: Owner, revision: Int) {
   current = @draft(owner).revision
   if revision != current {
@@ -334,6 +355,11 @@ pub spec fn State.drafted(self, restaurant: Name, kind: Kind, name: Name) -> Ent
 }
 
 spec fn State.revision(self, restaurant: Name) -> Int { @drafts.row(restaurant)?.revision else 0 }
+
+// Whether an edit names a revision that the draft isn't at.
+spec fn State.is_stale(self, restaurant: Name, revision: Int?) -> Bool {
+  revision is some(named) and named != @revision(restaurant)
+}
 
 pub spec fn State.has_same_draft(self, other: State, restaurant: Name) -> Bool {
   identical(@drafts.row(restaurant), other.drafts.row(restaurant)) and every key: EntryKey {

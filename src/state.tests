@@ -12,6 +12,8 @@ test "a draft that has its quota of dishes can still change them" {
   luigi = owner_of("luigi")
   for number in 0..1_000 { _ = state.put(luigi, "d{number}", :dish(toast)) }
   expect state.put(luigi, "extra", :dish(toast)) fails Rejection { reason: :quota, .. }
+  expect state.put(luigi, "extra", :dish(toast), 1_000) fails Rejection { reason: :quota, .. }
+  expect state.put(luigi, "extra", :dish(toast), 999) fails Rejection { reason: :conflict, .. }
   expect state.put(luigi, "d0", :dish(toast)) == 1_001
   expect state.put(luigi, "salt", :ingredient(:basic)) == 1_002
   expect state.put(owner_of("luigi-2"), "extra", :dish(toast)) == 1

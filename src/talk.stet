@@ -283,7 +283,7 @@ fn run_query(owner: Owner, query: Query) -> Text {
 
 fn run_change(owner: Owner, change: Change) -> Text {
   match change {
-    :put(_, _) | :delete(_, _) =>
+    :put(_, _, _) | :delete(_, _, _) =>
       turns.in_turn(owner.restaurant, :entry, () => change_entry(owner, change))
     :publish(_) | :discard(_) | :correct(_, _) =>
       turns.in_turn(owner.restaurant, :whole_menu, () => change_menu(owner, change))
