@@ -1126,6 +1126,22 @@ test "an edit that names a revision never undoes a correction that's sent at the
   })
 }
 
+// ## What CORRECT's reply warns of
+
+test "CORRECT says when nothing on the menu uses the name" {
+  with_server(() => {
+    publish_burger()
+    for (arguments, reply) in [
+      ("buns {seeded_bun}", `OK {"revision":7,"unknown":[],"unused":true}`),
+      ("buns {seeded_bun}", `OK {"revision":8,"unknown":[],"unused":true}`),
+      ("bun {seeded_bun}", `OK {"revision":9,"unknown":[]}`),
+      ("gluten \"basic\"", `OK {"revision":10,"unknown":[]}`),
+    ] {
+      expect send("owner", "CORRECT {arguments}") == reply
+    }
+  })
+}
+
 // ## Drawn runs
 
 // Plays the steps to a new server, and returns the reply to each exchange.
