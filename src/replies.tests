@@ -1,5 +1,7 @@
+import ./entries { Entry }
 import ./login { owner_of }
 import ./menu { Dish }
+import ./options { Group, Option }
 import ./talk
 
 test "the unknown ingredients and blank dishes that PUBLISH lists fit in a connection's memory" {
@@ -13,4 +15,32 @@ test "the unknown ingredients and blank dishes that PUBLISH lists fit in a conne
   expect reply.size < talk.options.memory_per_connection
   lists = json.decode_strict<PublishReply>(reply.trim_prefix("OK "))
   expect lists.unknown == names[..10_000] and lists.blank == some(copy names[..1_000])
+}
+
+// Every way for an entry to name an ingredient. No dish has the recipe or the group.
+fn users_of(name: Name) -> List<Entry> {
+  options: List<Option> = [
+    Option { name: "one", contains: [] },
+    Option { name: "two", contains: ["salt", name] },
+  ]
+  [
+    :ingredient(:recipe(["salt", name])),
+    :group(Group { min: 0, max: 1, options }),
+    :dish(Dish { price: 1, mealtimes: [], contains: ["salt", name] }),
+  ]
+}
+
+test "a corrected name is unused unless an entry of the menu names it, whatever the draft has" {
+  var stored = state.empty()
+  luigi = owner_of("luigi")
+  (on_menu, in_draft) = (each("bun", "buns"), each("bun", "buns"))
+  if each(true, false) { _ = stored.put(luigi, "bun", :ingredient(:basic)) }
+
+  // An entry that's merely called bun doesn't use it.
+  kind = each(0..3)
+  name: Name = if kind == 0 { "roll" } else { "bun" }
+  _ = stored.publish(luigi, stored.put(luigi, name, users_of(on_menu)[kind]))
+  _ = stored.put(luigi, name, users_of(in_draft)[kind])
+  reply = to_change(edit stored, luigi, :correct("bun", :unknown))
+  expect reply.ends_with(if on_menu == "bun" { "]}" } else { `],"unused":true}` })
 }

@@ -233,7 +233,7 @@ fn World.publish(edit self, name: Name, revision: Int) {
 // contain themselves.
 fn World.correct(edit self, name: Name) {
   number = @rng.below(model.ingredient_count)
-  corrected = names_of(:ingredient)[number]
+  corrected: Name = if @rng.below(8) == 0 { "typo" } else { names_of(:ingredient)[number] }
   ingredient: Ingredient = if @rng.below(3) == 0 {
     :recipe(model.random_names(edit @rng, 2))
   } else {
@@ -252,15 +252,17 @@ fn World.correct(edit self, name: Name) {
   restaurant.published = menu
   restaurant.draft.ingredients[corrected] = ingredient
   restaurant.revision += 1
-  @record(name, request, publication_reply(menu.revision, menu.sample))
+  unused: Text = if used_in(menu.sample).has(corrected) { "" } else { `,"unused":true` }
+  @record(name, request, publication_reply(menu.revision, menu.sample, unused))
 }
 
-fn publication_reply(revision: Int, sample: Sample) -> Text {
+fn publication_reply(revision: Int, sample: Sample, warnings: Str = "") -> Text {
   `OK {"revision":`
     + "{revision}"
     + `,"unknown":`
     + sorted_json(unknown_in(sample))
     + blank_field(sample)
+    + warnings
     + "}"
 }
 
@@ -269,11 +271,14 @@ fn blank_field(sample: Sample) -> Text {
   if names.is_empty() { "" } else { `,"blank":` + sorted_json(names) }
 }
 
-fn unknown_in(sample: Sample) -> List<Name> {
-  mentioned = sample.ingredients.keys()
-    + sample.ingredients.values().flat_map(ingredient => copy ingredient.parts())
+fn used_in(sample: Sample) -> List<Name> {
+  sample.ingredients.values().flat_map(ingredient => copy ingredient.parts())
     + sample.groups.values().flat_map(group => group.options.flat_map(option => option.contains))
     + sample.dishes.values().flat_map(dish => dish.contains)
+}
+
+fn unknown_in(sample: Sample) -> List<Name> {
+  mentioned = sample.ingredients.keys() + used_in(sample)
   Set.of(mentioned).keys().filter(name => sample.ingredients.get(name) is none | some(:unknown))
 }
 
@@ -415,6 +420,7 @@ test "the runs have every kind of reply, and searches that go on into a new menu
     for Exchange { connection, request, reply } in exchanges(draw(seed, run_length)) {
       if reply.starts_with("ERR ") { seen.increment(reply) }
       if reply.contains(`"blank":`) { seen.increment("blank dishes") }
+      if reply.contains(`"unused":`) { seen.increment("unused") }
       if request.starts_with("CORRECT ") { seen.increment("CORRECT " + reply.cut('{').0) }
       if request.words().list() is ["PUT" | "DELETE", word, ..] and word.to_int() is not none {
         seen.increment(
@@ -437,5 +443,5 @@ test "the runs have every kind of reply, and searches that go on into a new menu
     }
   }
 
-  expect seen.size == 23 and seen.all((_, count) => count >= 10)
+  expect seen.size == 24 and seen.all((_, count) => count >= 10)
 }
