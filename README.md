@@ -112,6 +112,10 @@ SEARCH reports, so ask DRAFT for the one to publish or discard. It's refused for
 applies of `bad`, `login`, `missing` (nothing was ever published), `quota` (the menu or the draft
 would be over a draft's limits) and `invalid` (a recipe in the menu would contain itself).
 
+CORRECT's reply has `"unused":true` if no recipe, option or dish of the corrected menu names that
+ingredient, whatever the draft has. It was accepted, but check the spelling. **A slip onto another
+name that's in use can't be noticed.**
+
 - An **ingredient** is `"basic"`, `"unknown"` or `{"recipe":[names]}`. A sauce is a recipe. So is a
   member of a family: if almond is `{"recipe":["tree-nut"]}`, excluding tree-nut rules it out. But
   excluding almond doesn't rule out plain tree-nut, so **websites should send the family's name
@@ -145,6 +149,8 @@ they share.
   ingredients, recipes, groups and dishes, even if the PUBLISH is a repeat.
 - After an accepted CORRECT, the menu and the draft both have the ingredient that was sent, and every
   other entry of both is as it was. The draft has a later revision.
+- CORRECT's reply has `unused` exactly when no recipe, option or dish of the corrected menu names the
+  ingredient.
 - If CORRECT's rules refuse it, nothing changes. They give `missing` exactly when the restaurant has
   no menu.
 - A menu is only ever replaced by its whole draft or by correcting one ingredient, and always gets a
@@ -220,7 +226,8 @@ they share.
 
 ### Where the proofs stop
 
-- They begin at a parsed request. Those about pages and CHOOSE end before the JSON is written.
+- They begin at a parsed request. Those about pages, CHOOSE and CORRECT's reply end before the JSON
+  is written.
 - **Saving is only tested.** The proofs say what an owner's request does to the draft and the menu,
   but not that it has been saved when they get OK. `ERR unsure` isn't a refusal: the change may have
   been saved, so check, or send it again.

@@ -127,6 +127,13 @@ fn option_contents(groups: Map<Name, Group>) -> List<Name> {
 
 pub fn Menu.lists(self, ingredient: Name) -> Bool { @pantry.ingredients.has(ingredient) }
 
+// Whether a recipe, an option or a dish names the ingredient, even one that no order could have.
+pub fn Menu.uses(self, name: Name) -> Bool {
+  @pantry.ingredients.any((_, ingredient) => ingredient.parts().has(name))
+    or @groups.any((_, group) => group.options.any(option => option.contains.has(name)))
+    or @dishes.any((_, dish) => dish.contains.has(name))
+}
+
 // The ingredients that the menu mentions without saying what's in them, in order of name.
 pub fn Menu.unknown_ingredients(self) -> List<Name> {
   var mentioned = Set.of(@pantry.ingredients.keys())

@@ -1,14 +1,22 @@
 // The reply to each of an owner's requests, as a function of the stored data.
 import json { Json }
 import ./login { Owner }
+import ./menu { Menu }
 import ./names { Name }
+import ./pantry { Ingredient }
 import ./protocol { Change, Query }
 import ./state { Published, State }
 
 // A reply stays in memory until it's read, and a draft can mention far more names than it lists.
 const max_unknown_listed = 10_000
 
-data PublishReply is Json { revision: Size, unknown: List<Name>, blank: List<Name>? }
+// The reply to PUBLISH or CORRECT. A field that's none is left out.
+data MenuReply is Json {
+  revision: Size,
+  unknown: List<Name>,
+  blank: List<Name>?,
+  unused: Bool? = none,  // only from CORRECT
+}
 
 pub fn to_query(state: State, owner: Owner, query: Query) -> Text {
   match query {
@@ -46,15 +54,37 @@ pub fn to_change(edit state: State, owner: Owner, change: Change) -> Text {
     :put(name, entry, revision) => "OK {state.put(owner, name, entry, revision)}"
     :delete(kind, name, revision) => "OK {state.delete(owner, kind, name, revision)}"
     :discard(revision) => "OK {state.discard(owner, revision)}"
-    :publish(revision) => describe(state.publish(owner, revision))
-    :correct(name, ingredient) => describe(state.correct(owner, name, ingredient))
+    :publish(revision) => "OK {json.encode(describe(state.publish(owner, revision)))}"
+    :correct(name, ingredient) => "OK {json.encode(correct(edit state, owner, name, ingredient))}"
   }
 }
 
-fn describe(published: Published) -> Text {
+fn correct(edit state: State, owner: Owner, name: Name, ingredient: Ingredient) -> MenuReply {
+  // The owner is warned exactly when the corrected menu has no use for the name.
+  claim if succeeds {
+    any State.correct(_, _, _, _) returned published {
+      result.unused == if is_named_on(published.menu, name) { none } else { some(true) }
+    }
+  }
+
+  published = state.correct(owner, name, ingredient)
+  MenuReply { ..describe(published), unused: if published.menu.uses(name) { none } else { true } }
+}
+
+fn describe(published: Published) -> MenuReply {
   var unknown = published.menu.unknown_ingredients()
   unknown.truncate(max_unknown_listed)
   dishes = published.menu.blank_dishes()
   blank = if dishes.is_empty() { none } else { some(dishes) }
-  "OK {json.encode(PublishReply { revision: published.revision, unknown, blank })}"
+  MenuReply { revision: published.revision, unknown, blank }
+}
+
+spec fn is_named_on(menu: Menu, name: Name) -> Bool {
+  (any _, ingredient in menu.pantry.ingredients {
+    ingredient is :recipe(parts) and parts.has(name)
+  })
+    or (any _, group in menu.groups {
+      any option in group.options { option.contains.has(name) }
+    })
+    or any _, dish in menu.dishes { dish.contains.has(name) }
 }

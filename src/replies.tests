@@ -13,7 +13,7 @@ test "the unknown ingredients and blank dishes that PUBLISH lists fit in a conne
   for name in names[..1_000] { _ = stored.put(luigi, name, :dish(blank)) }
   reply = to_change(edit stored, luigi, :publish(1_001))
   expect reply.size < talk.options.memory_per_connection
-  lists = json.decode_strict<PublishReply>(reply.trim_prefix("OK "))
+  lists = json.decode_strict<MenuReply>(reply.trim_prefix("OK "))
   expect lists.unknown == names[..10_000] and lists.blank == some(copy names[..1_000])
 }
 

@@ -209,7 +209,8 @@ def check_correcting():
         mei = owner("mei")
         mei.ask("PUBLISH 10000")
         start = time.monotonic()
-        assert mei.correct("i0", "unknown") == {"revision": 10_001, "unknown": ["i0"]}
+        reply = mei.correct("i0", "unknown")
+        assert reply == {"revision": 10_001, "unknown": ["i0"], "unused": True}
         assert time.monotonic() - start < 1
 
     with server("corrections"):
@@ -219,7 +220,7 @@ def check_correcting():
         assert mei.send('CORRECT extra "basic"').startswith("ERR quota ")
         mei.ask("DELETE ingredient i1")
         assert mei.send('CORRECT extra "basic"').startswith("ERR quota ")
-        assert mei.correct("i1", "basic") == {"revision": 10_002, "unknown": ["i0"]}
+        assert mei.correct("i1", "basic") == {"revision": 10_002, "unknown": ["i0"], "unused": True}
 
 
 def check_crowds():
