@@ -1142,6 +1142,38 @@ test "CORRECT says when nothing on the menu uses the name" {
   })
 }
 
+test "CORRECT hands back the unpublished work that it replaces" {
+  almond_bun = `{"recipe":["gluten","almond"]}`
+  with_server(() => {
+    publish_burger()
+    expect send("owner", "PUT ingredient bun {seeded_bun}") == "OK 7"
+    expect send("owner", "CORRECT bun {almond_bun}")
+      == `OK {"revision":7,"unknown":[],"replaced":{"recipe":["gluten","sesame"]}}`
+    expect send("owner", "GET ingredient bun") == "OK {almond_bun}"
+    expect send("owner", "CORRECT bun {almond_bun}") == `OK {"revision":8,"unknown":[]}`
+  })
+}
+
+test "CORRECT hands back an entry that the menu never had, but not the one sent or a deleted one" {
+  with_server(() => {
+    publish_burger()
+    for (request, reply) in [
+      (`PUT ingredient lupin "unknown"`, "OK 7"),
+      (`PUT dish flan {"price":500,"mealtimes":["dinner"],"contains":["lupin"]}`, "OK 8"),
+      (
+        `CORRECT lupin "basic"`,
+        `OK {"revision":7,"unknown":[],"unused":true,"replaced":"unknown"}`,
+      ),
+      (`PUT ingredient bun {"recipe":["milk"]}`, "OK 10"),
+      (`CORRECT bun {"recipe":["milk"]}`, `OK {"revision":8,"unknown":[]}`),
+      ("DELETE ingredient bun", "OK 12"),
+      (`CORRECT bun "basic"`, `OK {"revision":9,"unknown":[]}`),
+    ] {
+      expect send("owner", request) == reply
+    }
+  })
+}
+
 // ## Drawn runs
 
 // Plays the steps to a new server, and returns the reply to each exchange.
