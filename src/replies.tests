@@ -2,6 +2,7 @@ import ./entries { Entry }
 import ./login { owner_of }
 import ./menu { Dish }
 import ./options { Group, Option }
+import ./pantry { Ingredient }
 import ./talk
 
 test "the unknown ingredients and blank dishes that PUBLISH lists fit in a connection's memory" {
@@ -43,4 +44,30 @@ test "a corrected name is unused unless an entry of the menu names it, whatever 
   _ = stored.put(luigi, name, users_of(in_draft)[kind])
   reply = to_change(edit stored, luigi, :correct("bun", :unknown))
   expect reply.ends_with(if on_menu == "bun" { "]}" } else { `],"unused":true}` })
+}
+
+const versions: List<Ingredient> = [
+  :basic,
+  :unknown,
+  :recipe(["egg", "oil"]),
+  :recipe(["oil", "egg"]),
+]
+
+test "whatever the draft had is still on the old menu, or was sent again, or is handed back" {
+  var stored = state.empty()
+  luigi = owner_of("luigi")
+  (on_menu, in_draft) = (versions.get(each(-1..4)), versions.get(each(-1..4)))
+  sent = each(versions)
+  _ = stored.publish(luigi, stored.put(luigi, "bun", :ingredient(on_menu else :basic)))
+  revision = stored.delete(luigi, :ingredient, "bun")
+  if on_menu is none { _ = stored.publish(luigi, revision) }
+  if in_draft is some(drafted) { _ = stored.put(luigi, "bun", :ingredient(drafted)) }
+
+  got = to_query(stored, luigi, :get(:ingredient, "bun")) catch _ { "" }
+  reply = to_change(edit stored, luigi, :correct("bun", sent))
+  if in_draft is none or in_draft == on_menu or in_draft == sent {
+    expect reply.ends_with(`,"unused":true}`)
+  } else {
+    expect reply.ends_with(`,"unused":true,"replaced":` + got.trim_prefix("OK ") + "}")
+  }
 }

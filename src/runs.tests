@@ -243,6 +243,8 @@ fn World.correct(edit self, name: Name) {
   request = "CORRECT {corrected} {json.encode(ingredient)}"
   edit restaurant = @restaurants[name]
   var menu = copy restaurant.published else return @record(name, request, "ERR missing")
+  was_published = json_of(menu.sample, :ingredient, corrected)
+  was_drafted = json_of(restaurant.draft, :ingredient, corrected)
   menu.sample.ingredients[corrected] = ingredient
   if model.problems_by_model(menu.sample).has(:circular) {
     return @record(name, request, "ERR invalid")
@@ -252,8 +254,14 @@ fn World.correct(edit self, name: Name) {
   restaurant.published = menu
   restaurant.draft.ingredients[corrected] = ingredient
   restaurant.revision += 1
-  unused: Text = if used_in(menu.sample).has(corrected) { "" } else { `,"unused":true` }
-  @record(name, request, publication_reply(menu.revision, menu.sample, unused))
+  var warnings: Text = if used_in(menu.sample).has(corrected) { "" } else { `,"unused":true` }
+  if was_drafted is some(lost)
+      and lost != json.encode(ingredient)
+      and was_drafted != was_published {
+    warnings += `,"replaced":` + lost
+  }
+
+  @record(name, request, publication_reply(menu.revision, menu.sample, warnings))
 }
 
 fn publication_reply(revision: Int, sample: Sample, warnings: Str = "") -> Text {
@@ -420,7 +428,10 @@ test "the runs have every kind of reply, and searches that go on into a new menu
     for Exchange { connection, request, reply } in exchanges(draw(seed, run_length)) {
       if reply.starts_with("ERR ") { seen.increment(reply) }
       if reply.contains(`"blank":`) { seen.increment("blank dishes") }
-      if reply.contains(`"unused":`) { seen.increment("unused") }
+      for field in ["unused", "replaced"] {
+        if reply.contains("\"{field}\":") { seen.increment(field) }
+      }
+
       if request.starts_with("CORRECT ") { seen.increment("CORRECT " + reply.cut('{').0) }
       if request.words().list() is ["PUT" | "DELETE", word, ..] and word.to_int() is not none {
         seen.increment(
@@ -443,5 +454,5 @@ test "the runs have every kind of reply, and searches that go on into a new menu
     }
   }
 
-  expect seen.size == 24 and seen.all((_, count) => count >= 10)
+  expect seen.size == 25 and seen.all((_, count) => count >= 10)
 }
