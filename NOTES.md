@@ -28,7 +28,8 @@ None.
 15. A CORRECT changes no entry but the one that I named.
 16. Old menus that are kept for diners don't stop me from correcting or publishing.
 17. An edit that names a revision is made only to the draft at that revision.
-18. If my CORRECT sets a name that the menu doesn't use, its reply tells me.
+18. If my CORRECT sets a name that the menu doesn't use, or replaces unpublished work, its reply
+    tells me.
 
 ## Other rules
 - A search that excludes an unlisted name is refused, since `peanuts`, typed for `peanut`, would
@@ -52,6 +53,8 @@ None.
 - CORRECT is only `invalid` for a recipe that would contain itself in the menu. If one would in the
   draft alone, it's accepted, and PUBLISH refuses that draft.
 - A name isn't `unused` if any recipe or option of the menu has it, even one that no dish has.
+- For `replaced`, two recipes differ even if only in the order of their parts. A CORRECT that brings
+  back an ingredient that was deleted from the draft has nothing to hand back, and doesn't say so.
 - To diners, a restaurant with no token has never published. Its menu and draft are kept.
 - Among the cheapest orders, the one with the fewest swaps is best. With either preference, an
   option that's listed earlier in its group beats a like one at the same price, and an optional

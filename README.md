@@ -116,6 +116,13 @@ CORRECT's reply has `"unused":true` if no recipe, option or dish of the correcte
 ingredient, whatever the draft has. It was accepted, but check the spelling. **A slip onto another
 name that's in use can't be noticed.**
 
+It has `replaced` if the draft had unpublished work under that name, which is an entry that differed
+both from the menu's and from the one sent. That's the entry as GET would have given it. The draft
+no longer has it, so put back what's still true before the next PUBLISH. The fields come in the
+order `revision`, `unknown`, `blank`, `unused`, `replaced`:
+
+    OK {"revision":7,"unknown":[],"replaced":{"recipe":["gluten","sesame"]}}
+
 - An **ingredient** is `"basic"`, `"unknown"` or `{"recipe":[names]}`. A sauce is a recipe. So is a
   member of a family: if almond is `{"recipe":["tree-nut"]}`, excluding tree-nut rules it out. But
   excluding almond doesn't rule out plain tree-nut, so **websites should send the family's name
@@ -151,6 +158,8 @@ they share.
   other entry of both is as it was. The draft has a later revision.
 - CORRECT's reply has `unused` exactly when no recipe, option or dish of the corrected menu names the
   ingredient.
+- It has `replaced` exactly when the draft had an entry of that name that was neither the one sent nor
+  the menu's, and that's the entry.
 - If CORRECT's rules refuse it, nothing changes. They give `missing` exactly when the restaurant has
   no menu.
 - A menu is only ever replaced by its whole draft or by correcting one ingredient, and always gets a

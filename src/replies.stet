@@ -1,5 +1,6 @@
 // The reply to each of an owner's requests, as a function of the stored data.
 import json { Json }
+import ./entries { Entry }
 import ./login { Owner }
 import ./menu { Menu }
 import ./names { Name }
@@ -15,7 +16,8 @@ data MenuReply is Json {
   revision: Size,
   unknown: List<Name>,
   blank: List<Name>?,
-  unused: Bool? = none,  // only from CORRECT
+  unused: Bool? = none,  // This and `replaced` are only for CORRECT.
+  replaced: Ingredient? = none,
 }
 
 pub fn to_query(state: State, owner: Owner, query: Query) -> Text {
@@ -67,8 +69,22 @@ fn correct(edit state: State, owner: Owner, name: Name, ingredient: Ingredient) 
     }
   }
 
+  // What the draft had is handed back, exactly when it's neither what was sent nor what the menu
+  // had.
+  spec drafted = (old state).drafted(owner.restaurant, :ingredient, name)
+  spec is_lost = drafted != some(:ingredient(ingredient))
+    and drafted != (old state).on_menu(owner.restaurant, :ingredient, name)
+  claim if succeeds {
+    result.replaced.map(it => Entry.ingredient(it)) == if is_lost { drafted } else { none }
+  }
+
+  unpublished = state.unpublished(owner, name)
   published = state.correct(owner, name, ingredient)
-  MenuReply { ..describe(published), unused: if published.menu.uses(name) { none } else { true } }
+  MenuReply {
+    ..describe(published),
+    unused: if published.menu.uses(name) { none } else { true },
+    replaced: if unpublished == ingredient { none } else { unpublished },
+  }
 }
 
 fn describe(published: Published) -> MenuReply {

@@ -1,4 +1,3 @@
-import ./entries { Entry }
 import ./login { owner_of }
 import ./menu { Dish }
 import ./options { Group, Option }
@@ -16,6 +15,17 @@ test "the unknown ingredients and blank dishes that PUBLISH lists fit in a conne
   expect reply.size < talk.options.memory_per_connection
   lists = json.decode_strict<MenuReply>(reply.trim_prefix("OK "))
   expect lists.unknown == names[..10_000] and lists.blank == some(copy names[..1_000])
+
+  // CORRECT's reply fits too, with an entry that's longer than any line could put.
+  long = Ingredient.recipe(copy names[..1_000])
+  _ = stored.put(luigi, "soup", :ingredient(long))
+  correction = to_change(edit stored, luigi, :correct("soup", :basic))
+  expect correction.size < talk.options.memory_per_connection
+  expect correction
+    == reply.replace(":1001,", ":1002,").trim_suffix("}")
+      + `,"unused":true,"replaced":`
+      + json.encode(long)
+      + "}"
 }
 
 // Every way for an entry to name an ingredient. No dish has the recipe or the group.

@@ -78,6 +78,18 @@ fn State.sized_entry(self, owner: Owner, kind: Kind, name: Name) -> SizedEntry {
     else fail Rejection(:missing, "the draft has no {kind.name} {name}")
 }
 
+// The draft's ingredient of this name, unless the menu has the same.
+pub fn State.unpublished(self, owner: Owner, name: Name) -> Ingredient? {
+  row = try @entries.get((owner.restaurant, Kind.ingredient.name, name))
+  :ingredient(drafted) = row.entry else panic("an entry is saved under its own kind")
+  if @menus.get(owner.restaurant) is some(published)
+      and published.menu.pantry.ingredients.get(name) == drafted {
+    return none
+  }
+
+  drafted
+}
+
 pub data Outline { revision: Size, ingredients: List<Name>, groups: List<Name>, dishes: List<Name> }
 
 pub Outline is Json
@@ -352,6 +364,11 @@ pub fn no_menu(restaurant: Name) -> Rejection {
 // What the restaurant's draft has under this kind and name.
 pub spec fn State.drafted(self, restaurant: Name, kind: Kind, name: Name) -> Entry? {
   @entries.row((restaurant, kind.name, name))?.entry
+}
+
+// What the restaurant's menu has under this kind and name.
+pub spec fn State.on_menu(self, restaurant: Name, kind: Kind, name: Name) -> Entry? {
+  entries.entry_on((try @menus.row(restaurant)).menu, kind, name)
 }
 
 spec fn State.revision(self, restaurant: Name) -> Int { @drafts.row(restaurant)?.revision else 0 }
