@@ -1174,6 +1174,33 @@ test "CORRECT hands back an entry that the menu never had, but not the one sent 
   })
 }
 
+// ## Searches on old menus
+
+// Leaves a diner on each revision from 6 on, and the menu one further. Each is named for theirs.
+fn leave_diners_behind(count: Int) {
+  publish_burger()
+  for revision in 6..6 + count {
+    expect offers("", "diner-{revision}") == "{revision}: burger 1000"
+    expect send("owner", `CORRECT salt "basic"`).starts_with("OK ")
+  }
+}
+
+test "a search that moves to the latest menu isn't counted on two" {
+  request = each("NEXT", `CHOOSE burger {}`)
+  with_server(() => {
+    leave_diners_behind(4)
+    expect send("diner-9", request).starts_with("OK ")
+    expect send("diner-6", "NEXT") == `OK {"revision":10,"orders":[],"more":false}`
+  })
+}
+
+test "a search restarts once idle diners are on four later menus" {
+  with_server(() => {
+    leave_diners_behind(5)
+    expect send("diner-6", "NEXT").starts_with("ERR restart ")
+  })
+}
+
 // ## Drawn runs
 
 // Plays the steps to a new server, and returns the reply to each exchange.
