@@ -11,6 +11,7 @@ import ./options
 import ./runs { Step }
 import ./samples
 import ./search { Order }
+import ./waiting
 
 with scenarios
 
@@ -1198,6 +1199,28 @@ test "a search restarts once idle diners are on four later menus" {
   with_server(() => {
     leave_diners_behind(5)
     expect send("diner-6", "NEXT").starts_with("ERR restart ")
+  })
+}
+
+test "a search is too old exactly when searches have been open on four later menus at once" {
+  set_time_limit(120s)
+  steps = waiting.draw(each(waiting.seeds))
+  with_server(() => {
+    publish_burger()
+    for at, step in steps {
+      match step {
+        :exchange(it) => {
+          reply = send(it.connection, it.request)
+          expect (at, it.request, reply.first_bytes(it.reply.size)) == (at, it.request, it.reply)
+        }
+        :pause(minutes) => {
+          wait(1m * minutes)
+          for connection in waiting.connections + ["owner"] {
+            expect send(connection, "INGREDIENTS luigi").starts_with("OK ")
+          }
+        }
+      }
+    }
   })
 }
 
