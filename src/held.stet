@@ -23,10 +23,19 @@ pub shared port HeldMenus = Shelf {
 }
 
 // Keeps a menu on the shelf until it's dropped, if there's room.
-pub unique type Hold { restaurant: Name, id: u64 } cleanup HeldMenus.release(restaurant, id)
+pub unique type Hold { pub readonly restaurant: Name, id: u64 }
+  cleanup HeldMenus.release(restaurant, id)
 
 pub fn Hold.new(restaurant: Name, published: Published) -> Hold {
   Hold { restaurant, id: HeldMenus.add(restaurant, published) }
+}
+
+// The earlier menu is let go first, so that one search never counts as being on two.
+pub fn Hold.move_to(edit self, published: Published) {
+  claim @restaurant == old @restaurant
+
+  HeldMenus.release(@restaurant, @id)
+  self = Hold(@restaurant, published)
 }
 
 // Keeps old menus out of the memory that a restaurant's change needs, until it's dropped. A
@@ -80,7 +89,10 @@ pub fn Shelf.new(max_old_bytes: Size) -> Shelf { Shelf { max_old_bytes } }
 
 // Returns the new hold's id.
 fn Shelf.add(edit self, restaurant: Name, published: Published) -> u64 {
-  claim @find(restaurant, published.revision) is not none or @is_old(restaurant, published)
+  claim @find(restaurant, published.revision) is not none
+    or @is_old(restaurant, published)
+    or (old @menus).get(restaurant) is some(earlier)
+      and any held in earlier { held.published.revision > published.revision }
   claim every name: Name {
     every other: Published {
       if @has(name, other) and not (old self).has(name, other) {
@@ -94,15 +106,22 @@ fn Shelf.add(edit self, restaurant: Name, published: Published) -> u64 {
   if edit menus.first_where(held => held.published.revision == published.revision) is some(held) {
     held.holds.add(@last_id)
   } else {
-    if menus.size == max_menus { menus.remove(0) }
-
-    // CHOOSE takes its hold after its work, by when a later menu may be here.
-    at = menus.count(held => held.published.revision < published.revision)
-    menus.insert(at, HeldMenu { published, holds: Set.of([@last_id]) })
+    shelve(edit menus, HeldMenu { published, holds: Set.of([@last_id]) })
     @note_revision(restaurant, published.revision)
   }
 
   @last_id
+}
+
+// Adds a menu in its place among a restaurant's, and keeps the latest four.
+fn shelve(edit menus: List<HeldMenu>, take added: HeldMenu) {
+  claim menus.sum(held => held.old_bytes else 0)
+    <= (old menus).sum(held => held.old_bytes else 0) + (old added.old_bytes else 0)
+
+  // A search moves its hold after its work, by when later menus may be here.
+  at = menus.count(held => held.published.revision < added.published.revision)
+  menus.insert(at, added)
+  if menus.size > max_menus { menus.remove(0) }
 }
 
 fn Shelf.find(self, restaurant: Name, revision: Size) -> Published? {

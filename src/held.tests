@@ -38,6 +38,12 @@ test "the oldest menu is pushed out, even if it wasn't the first to be held" {
   _ = take holds
 }
 
+test "a hold that's taken late doesn't push out a later menu" {
+  holds = [2, 3, 4, 5, 1].map(revision => hold("luigi", Size(revision)))
+  expect kept("luigi") == [2, 3, 4, 5]
+  _ = take holds
+}
+
 // ## Old menus
 
 fn large(revision: Size) -> Published {

@@ -37,7 +37,9 @@ data IngredientsReply is Json { revision: Size, ingredients: List<Name> }
 
 // What the server remembers about a connection.
 type Session { owner: Owner? = none, search: OpenSearch? = none }
+
 type OpenSearch { restaurant: Name, cursor: Cursor, hold: Hold, used_at: MonotonicTime }
+  claim @hold.restaurant == @restaurant
 
 pub fn handle_connection(edit connection: listener.Connection, tokens: config.Tokens) {
   var session = Session {}
@@ -193,7 +195,10 @@ fn OpenSearch.next_page(edit self, size: PageSize, tokens: config.Tokens) -> Pag
 
   claim @restaurant == old @restaurant and @cursor.wishes == old @cursor.wishes
 
-  claim if fails { identical(@cursor, old @cursor) }
+  claim if fails {
+    identical(@cursor, old @cursor) and HeldMenus.add never called
+  }
+
   claim if succeeds {
     any Cursor.next_page(_, _, _, _) returned turned {
       result == turned.0 and identical(@cursor, turned.1)
@@ -202,13 +207,12 @@ fn OpenSearch.next_page(edit self, size: PageSize, tokens: config.Tokens) -> Pag
 
   seen = @seen_menu()
   latest = latest_menu(@restaurant, tokens)
-  hold = Hold(@restaurant, latest)
 
   // A large menu takes a while, and other connections shouldn't wait for it.
   (page, next) = cores.compute(() => @cursor.next_page(seen, latest, size))
     else fail Rejection(:try_later, "the server is busy")
   @cursor = next
-  @hold = hold
+  @hold.move_to(latest)
   @used_at = Clock.monotonic()
   page
 }
@@ -251,7 +255,7 @@ fn OpenSearch.choose(edit self, dish: Name, choices: Choices, tokens: config.Tok
     else fail Rejection(:try_later, "the server is busy")
 
   // A hold can push `seen` off the shelf, so a refused CHOOSE mustn't take one.
-  @hold = Hold(@restaurant, latest)
+  @hold.move_to(latest)
   @cursor = next
   @used_at = Clock.monotonic()
   quote
