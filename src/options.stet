@@ -175,7 +175,6 @@ fn Pool.cheapest_choices(self) -> List<Choice> {
     chosen = regular[..regular_count] + swaps[..swap_count]
     prove every pick: Pick { chosen.count_of(pick) <= @picks.count_of(pick) }
     prove every pick in chosen { @picks.has(pick) and chosen.count_of(pick) == 1 }
-    prove @admits(chosen)
     prove swaps_in(swaps[..swap_count]) == swap_count
     prove swaps_in(chosen) == swap_count
     prove price_of(chosen) == price_of(regular[..regular_count]) + price_of(swaps[..swap_count])
@@ -184,8 +183,6 @@ fn Pool.cheapest_choices(self) -> List<Choice> {
 
   prove every rival: List<Pick> {
     if @admits(rival) { swaps_in(rival) <= min(swaps.size, @max) }
-  } by {
-    rival_is_dearer(rival, regular, swaps)
   }
 
   choices

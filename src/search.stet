@@ -170,8 +170,6 @@ pub fn Search.best_among(self, name: Name, groups: [[Choice]]) -> Order? {
   // Names are unique in a group, so a suitable pick can't share one with an unsafe option.
   prove every choice in order.choices {
     are_safe(choice.picks, @menu.groups[choice.group], @menu, excluded)
-  } by {
-    permitted_picks_are_safe(choice.picks, @menu.groups[choice.group], @menu, excluded, @suitable)
   }
 
   prove obeys_limits(order, dish, @menu)

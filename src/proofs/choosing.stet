@@ -90,7 +90,6 @@ proof fn allowed_mix_is_allowed(
   claim any way: Rival { is_allowed(way, dish, demands_in(shortlists), current.menu) }
 
   taken = mix.map(choice => choice.picks)
-  prove swaps.rival_swaps(taken) == swaps.swap_total(mix)
 
   // The mix itself is such a way.
   prove is_allowed(taken, dish, demands_in(shortlists), current.menu)

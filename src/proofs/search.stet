@@ -12,18 +12,6 @@ spec fn are_permitted(
   }
 }
 
-proof fn permitted_picks_are_safe(
-  picks: [Pick],
-  group: Group,
-  menu: Menu,
-  excluded: [Name],
-  suitable: Set<Name>,
-) {
-  require group.permits(picks, suitable)
-  require every name in suitable { menu.pantry.is_safe(name, excluded) }
-  claim are_safe(picks, group, menu, excluded)
-}
-
 spec fn are_cheapest(
   choices: Map<Name, List<Choice>>,
   groups: Map<Name, Group>,
