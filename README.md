@@ -150,8 +150,8 @@ they share.
   logged in to. If the draft's rules refuse it, nothing changes.
 - PUT and DELETE change the entry that they name and no other. DISCARD leaves exactly the published
   menu's entries, or none if there's no menu. Any change to an entry raises the draft's revision.
-- A PUT or DELETE gets `conflict` exactly when it names a revision that the draft isn't at. One
-  that's accepted raises the revision, so no second edit is accepted for the same one.
+- The draft's rules give a PUT or DELETE `conflict` exactly when it names a revision that the draft
+  isn't at. One that's accepted raises the revision, so no second edit is accepted for the same one.
 - PUBLISH succeeds only at the draft's current revision. The menu then has exactly the draft's
   ingredients, recipes, groups and dishes, even if the PUBLISH is a repeat.
 - After an accepted CORRECT, the menu and the draft both have the ingredient that was sent, and every
@@ -270,7 +270,10 @@ they share.
   between requests, and that NEXT uses the count that was sent.
 - That a valid edit, draft or CORRECT is accepted, that a draft is refused for a problem that it
   really has, and that PUBLISH and CORRECT list the unknown ingredients and the blank dishes.
-- When CORRECT gets `bad`, `login`, `quota` or `invalid`, and which of those comes first.
+- When CORRECT gets `bad`, `login`, `quota` or `invalid`, and which of those comes first. That an
+  edit gets `bad` and `login` before `conflict`.
+- That a search is only too old once searches have been open on four later menus at once, or memory
+  is short. Drawn runs of eight diners are compared with a model of the four menus.
 - That a restaurant with no token looks as if it had never published, and loses nothing.
 - Which of two equally good orders is chosen, and so that `{}` gets the page's very order. The order
   of a group's picks, the quotas of a draft and of a corrected menu, and the time limits.

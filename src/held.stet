@@ -205,6 +205,7 @@ spec fn Shelf.has_only_menus_of(self, before: Shelf) -> Bool {
   }
 }
 
+// Whether each restaurant has the same menus as before, apart from some old ones that are gone.
 spec fn is_trimmed(after: Map<Name, List<HeldMenu>>, before: Map<Name, List<HeldMenu>>) -> Bool {
   every name: Name {
     after.has(name) == before.has(name)
