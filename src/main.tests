@@ -6,6 +6,7 @@ import server/scenarios {
 }
 import ./cursor { Page, Quote }
 import ./entries
+import ./menu { Mealtime }
 import ./names { Name }
 import ./options
 import ./runs { Step }
@@ -45,12 +46,21 @@ fn draft_sample(sample: samples.Sample) {
   }
 }
 
-fn search_without(connection: Str, ingredient: Str) -> Text {
-  send(
-    connection,
-    `SEARCH luigi {"budget":2000,"mealtime":"lunch","exclude":["` + ingredient + `"]}`,
-  )
+// `rest` goes after the last field of the wishes, and so begins with a comma.
+fn start_search(
+  connection: Str,
+  exclude: List<Text> = [],
+  budget: Int = 2000,
+  mealtime: Mealtime = :dinner,
+  restaurant: Str = "luigi",
+  rest: Str = "",
+) -> Text {
+  wishes = `{"exclude":` + json.encode(exclude) + `,"mealtime":` + json.encode(mealtime)
+  send(connection, "SEARCH {restaurant} {wishes}" + `,"budget":` + "{budget}{rest}}")
 }
+
+const prefer_usual = `,"prefer":"usual"`
+const allow_unlisted = `,"allow_unlisted":true`
 
 // Logs in on a connection that's named for the restaurant, and publishes one dish as revision 3.
 fn publish_fries(restaurant: Str, price: Int) {
@@ -68,10 +78,6 @@ fn publish_edit(connection: Str, request: Str, revision: Int) {
   expect send(connection, request) == "OK {revision}"
   expect send(connection, "PUBLISH {revision}")
     == `OK {"revision":` + "{revision}" + `,"unknown":[]}`
-}
-
-fn search_dinner(connection: Str, restaurant: Str, wishes: Str = `"exclude":[]`) -> Text {
-  send(connection, "SEARCH {restaurant} " + `{"budget":1000,"mealtime":"dinner",` + wishes + "}")
 }
 
 // Returns the dishes on the next page, or the reply if it isn't a page.
@@ -289,7 +295,7 @@ test "a page shows each order's choices and prices, even after a power failure" 
     publish_bistro()
     power_loss()
     start([])
-    expect search_without("diner", "egg") == "OK 19"
+    expect start_search("diner", ["egg"], mealtime: :lunch) == "OK 19"
     expect send("diner", "NEXT 1")
       == `OK {"revision":19,"orders":[{"dish":"burger","title":"House burger","price":950,`
         + `"base_price":900,"choices":[`
@@ -304,8 +310,8 @@ test "each connection has its own search, and none sees the draft" {
   with_server(() => {
     publish_bistro()
     expect send("owner", "DELETE dish omelet") == "OK 20"
-    expect search_without("ann", "beef") == "OK 19"
-    expect search_without("bo", "potato") == "OK 19"
+    expect start_search("ann", ["beef"], mealtime: :lunch) == "OK 19"
+    expect start_search("bo", ["potato"], mealtime: :lunch) == "OK 19"
     expect next_dishes("ann", 1) == "fries"
     expect next_dishes("bo", 5) == "burger omelet"
     expect send("ann", "NEXT {each("0", "101", "-1", "x")}").starts_with("ERR bad ")
@@ -327,7 +333,7 @@ test "a search that's rejected doesn't leave the previous one to answer for it" 
   )
   with_server(() => {
     publish_bistro()
-    expect search_without("diner", "milk") == "OK 19"
+    expect start_search("diner", ["milk"], mealtime: :lunch) == "OK 19"
     expect send("diner", "SEARCH {arguments}").starts_with("ERR {reason} ")
     expect next_dishes("diner", 5) == `ERR no_search "send SEARCH first"`
   })
@@ -336,7 +342,10 @@ test "a search that's rejected doesn't leave the previous one to answer for it" 
 test "a search ends after ten minutes without a page, even if its connection is in use" {
   with_server(() => {
     publish_bistro()
-    for diner in ["ann", "bo"] { expect search_without(diner, "milk") == "OK 19" }
+    for diner in ["ann", "bo"] {
+      expect start_search(diner, ["milk"], mealtime: :lunch) == "OK 19"
+    }
+
     wait(6m)
     expect next_dishes("ann", 1) == "burger"
     expect send("bo", "INGREDIENTS luigi").starts_with("OK ")
@@ -353,8 +362,11 @@ const restart = `ERR restart "the menu has changed, so drop these results and se
 test "a published correction restarts the searches that it affects, even a finished one" {
   with_server(() => {
     publish_bistro()
-    for diner in ["ann", "bo"] { expect search_without(diner, "sesame") == "OK 19" }
-    expect search_without("cy", "milk") == "OK 19"
+    for diner in ["ann", "bo"] {
+      expect start_search(diner, ["sesame"], mealtime: :lunch) == "OK 19"
+    }
+
+    expect start_search("cy", ["milk"], mealtime: :lunch) == "OK 19"
     expect next_dishes("bo", 5) == "burger fries omelet"
     expect next_dishes("cy", 1) == "burger"
 
@@ -367,7 +379,7 @@ test "a published correction restarts the searches that it affects, even a finis
     }
 
     expect next_dishes("cy", 5) == "fries omelet"
-    expect search_without("ann", "sesame") == "OK 20"
+    expect start_search("ann", ["sesame"], mealtime: :lunch) == "OK 20"
     expect next_dishes("ann", 5) == "burger omelet"
   })
 }
@@ -377,7 +389,7 @@ test "a search is compared with its own restaurant's old menu, though another's 
     publish_fries("luigi", 500)
     publish_fries("mei", 600)
     for (diner, restaurant) in [("ann", "luigi"), ("bo", "mei")] {
-      expect search_dinner(diner, restaurant) == "OK 3"
+      expect start_search(diner, restaurant: restaurant) == "OK 3"
       expect next_dishes(diner, 5) == "fries"
     }
 
@@ -401,19 +413,21 @@ test "an unaffected search restarts only once searches are open on four later me
   )
   with_server(() => {
     publish_bistro()
-    for diner in ["ann", "bo"] { expect search_without(diner, "milk") == "OK 19" }
+    for diner in ["ann", "bo"] {
+      expect start_search(diner, ["milk"], mealtime: :lunch) == "OK 19"
+    }
 
     // These menus don't count, since each search moves on from them or ends.
     for _ in 0..6 {
       publish_again()
       expect send("bo", "NEXT").starts_with("OK ")
-      expect search_without("cy", "milk").starts_with("OK ")
+      expect start_search("cy", ["milk"], mealtime: :lunch).starts_with("OK ")
     }
 
     for diner in ["bo", "cy"] { scenarios.close(diner) }
     for number in 0..later_searches {
       publish_again()
-      expect search_without("diner-{number}", "milk").starts_with("OK ")
+      expect start_search("diner-{number}", ["milk"], mealtime: :lunch).starts_with("OK ")
     }
 
     expect next_dishes("ann", 1) == reply
@@ -425,7 +439,10 @@ test "diners who turn a page during a correction get the old answer or a restart
   with_server(() => {
     publish_bistro()
     diners = ["ann", "bo", "cy"]
-    for diner in diners { expect search_without(diner, "sesame") == "OK 19" }
+    for diner in diners {
+      expect start_search(diner, ["sesame"], mealtime: :lunch) == "OK 19"
+    }
+
     expect send("owner", `PUT ingredient oil {"recipe":["sesame"]}`) == "OK 20"
     (publishing, pages) = simulate(
       only: [],
@@ -446,7 +463,7 @@ test "diners who turn a page during a correction get the old answer or a restart
 
 // ## Unlisted exclusions
 
-const allergies = `"exclude":["sesame","peanut","peanut"]`
+const allergies: List<Text> = ["sesame", "peanut", "peanut"]
 
 test "an unlisted exclusion is refused unless the search allows it" {
   (setting, reason) = each(
@@ -457,15 +474,14 @@ test "an unlisted exclusion is refused unless the search allows it" {
   )
   with_server(() => {
     publish_fries("luigi", 500)
-    expect search_dinner("diner", "luigi", allergies + setting).starts_with("ERR {reason} ")
+    expect start_search("diner", allergies, rest: setting).starts_with("ERR {reason} ")
   })
 }
 
 test "an unlisted exclusion is reported on each page, and applies to later menus" {
-  wishes = allergies + `,"allow_unlisted":true`
   with_server(() => {
     publish_fries("luigi", 500)
-    expect search_dinner("diner", "luigi", wishes) == "OK 3"
+    expect start_search("diner", allergies, rest: allow_unlisted) == "OK 3"
     expect send("diner", "NEXT")
       == `OK {"revision":3,"orders":[{"dish":"fries","price":500,"base_price":500,"choices":[]}],`
         + `"more":false,"unlisted":["peanut","sesame"]}`
@@ -475,7 +491,7 @@ test "an unlisted exclusion is reported on each page, and applies to later menus
       == `OK {"revision":4,"orders":[],"more":false,"unlisted":["sesame"]}`
     publish_edit("luigi", `PUT ingredient oil {"recipe":["peanut"]}`, 5)
     expect send("diner", "NEXT") == restart
-    expect search_dinner("diner", "luigi", wishes) == "OK 5"
+    expect start_search("diner", allergies, rest: allow_unlisted) == "OK 5"
     expect send("diner", "NEXT")
       == `OK {"revision":5,"orders":[],"more":false,"unlisted":["sesame"]}`
 
@@ -489,7 +505,7 @@ test "an unlisted exclusion is reported on each page, and applies to later menus
 test "an exclusion that's listed and dropped again between two pages doesn't restart a search" {
   with_server(() => {
     publish_fries("luigi", 500)
-    expect search_dinner("diner", "luigi", allergies + `,"allow_unlisted":true`) == "OK 3"
+    expect start_search("diner", allergies, rest: allow_unlisted) == "OK 3"
     publish_edit("luigi", `PUT ingredient sesame "basic"`, 4)
     publish_edit("luigi", "DELETE ingredient sesame", 5)
     expect next_dishes("diner", 5) == "fries"
@@ -530,7 +546,7 @@ test "a blank dish is published and reported, but never offered" {
         == `OK {"revision":12,"unknown":[],"blank":["sundae","tart"]}`
     }
 
-    expect search_dinner("diner", "luigi") == "OK 12"
+    expect start_search("diner") == "OK 12"
     expect send("diner", "NEXT")
       == `OK {"revision":12,"orders":[{"dish":"fries","price":500,"base_price":500,"choices":[]},`
         + `{"dish":"plate","price":600,"base_price":600,"choices":[`
@@ -541,7 +557,7 @@ test "a blank dish is published and reported, but never offered" {
     expect send("luigi", "PUBLISH 13")
       == `OK {"revision":13,"unknown":[],"blank":["plate","sundae","tart"]}`
     expect send("diner", "NEXT") == restart
-    expect search_dinner("diner", "luigi") == "OK 13"
+    expect start_search("diner") == "OK 13"
     expect next_dishes("diner", 5) == "fries"
   })
 }
@@ -563,11 +579,11 @@ test "a menu is served only while its restaurant has a token, and nothing is los
 
     restart_with(each("mei", "luigi-2") + ":other-0123456789abcdef")
     expect send("ann", "INGREDIENTS luigi") == missing
-    expect search_dinner("ann", "luigi") == missing
-    expect search_dinner("ann", "luigi", allergies) == missing
+    expect start_search("ann") == missing
+    expect start_search("ann", allergies) == missing
 
     restart_with("luigi:new-0123456789abcdef")
-    expect search_dinner("bo", "luigi") == "OK 13"
+    expect start_search("bo") == "OK 13"
     expect next_dishes("bo", 5) == "fries"
     expect send("owner", "LOGIN new-0123456789abcdef") == "OK luigi"
     expect send("owner", "DRAFT")
@@ -583,16 +599,6 @@ fn publish_grill() {
   expect send("owner", "PUBLISH 17") == `OK {"revision":17,"unknown":["relish"],"blank":["tart"]}`
 }
 
-const usual = `,"prefer":"usual"`
-
-// `exclude` goes between the brackets of a JSON list, and `rest` after the last field.
-fn search_grill(connection: Str, exclude: Str = "", budget: Int = 2000, rest: Str = "") -> Text {
-  send(
-    connection,
-    `SEARCH luigi {"mealtime":"dinner","exclude":[` + exclude + `],"budget":` + "{budget}{rest}}",
-  )
-}
-
 fn describe(order: Order) -> Text {
   picked = order.choices.flat_map(choice => choice.picks.map(pick => pick.option))
   "{order.dish} {order.price} {picked.join("+")}"
@@ -606,22 +612,23 @@ fn next_orders(connection: Str, size: Int = 20) -> Text {
 }
 
 test "a diner who prefers the usual gets the fewest swaps that work" {
+  cases: List<(List<Text>, Int, Text, Text)> = [
+    ([], 2000, "", "burger 1350 wrap+plain, slider 800 brioche+plain"),
+    ([], 2000, `,"prefer":"cheapest"`, "burger 1350 wrap+plain, slider 800 brioche+plain"),
+    ([], 2000, prefer_usual, "burger 1500 brioche+cheddar, slider 900 brioche+cheddar"),
+    ([], 1450, prefer_usual, "burger 1400 brioche+plain, slider 900 brioche+cheddar"),
+    ([], 1399, prefer_usual, "burger 1350 wrap+plain, slider 900 brioche+cheddar"),
+    (["gluten"], 2000, prefer_usual, "burger 1450 wrap+cheddar, slider 850 wrap+cheddar"),
+  ]
   with_server(() => {
     publish_grill()
-    for (exclude, budget, rest, orders) in [
-      ("", 2000, "", "burger 1350 wrap+plain, slider 800 brioche+plain"),
-      ("", 2000, `,"prefer":"cheapest"`, "burger 1350 wrap+plain, slider 800 brioche+plain"),
-      ("", 2000, usual, "burger 1500 brioche+cheddar, slider 900 brioche+cheddar"),
-      ("", 1450, usual, "burger 1400 brioche+plain, slider 900 brioche+cheddar"),
-      ("", 1399, usual, "burger 1350 wrap+plain, slider 900 brioche+cheddar"),
-      (`"gluten"`, 2000, usual, "burger 1450 wrap+cheddar, slider 850 wrap+cheddar"),
-    ] {
-      expect search_grill("diner", exclude, budget, rest) == "OK 17"
+    for (exclude, budget, rest, orders) in cases {
+      expect start_search("diner", exclude, budget, rest: rest) == "OK 17"
       expect next_orders("diner") == "17: {orders}"
     }
 
     for prefer in [`"best"`, "null"] {
-      expect search_grill("diner", rest: `,"prefer":` + prefer).starts_with("ERR bad ")
+      expect start_search("diner", rest: `,"prefer":` + prefer).starts_with("ERR bad ")
     }
   })
 }
@@ -647,14 +654,10 @@ fn totals(connection: Str, dish: Str, choices: Str) -> Text {
 
 const bacon = `{"extras":["bacon"]}`
 
-fn search_without_egg() {
-  expect search_grill("diner", `"egg"`, 1600, usual) == "OK 17"
-}
-
 test "CHOOSE gives the order, and what each option would come to" {
   with_server(() => {
     publish_grill()
-    search_without_egg()
+    expect start_search("diner", ["egg"], budget: 1600, rest: prefer_usual) == "OK 17"
     expect send("diner", "CHOOSE burger {bacon}")
       == `OK {"revision":17,"order":{"dish":"burger","price":1550,"base_price":1500,"choices":[`
         + `{"group":"bread","picks":[{"option":"brioche","price":0,"swap":false}]},`
@@ -677,7 +680,7 @@ test "an option's total keeps the choices in the other groups, and the pages kee
   (classic, wrap) = (`{"bread":["brioche"],"cheese":["cheddar"]`, `{"bread":["wrap"]}`)
   with_server(() => {
     publish_grill()
-    search_without_egg()
+    expect start_search("diner", ["egg"], budget: 1600, rest: prefer_usual) == "OK 17"
     expect choose("diner", "burger", classic + "}") == "burger 1500 brioche+cheddar"
     expect totals("diner", "burger", classic + "}")
       == "brioche=1500 wrap=1450 cheddar=1500 plain=1400 bacon=budget egg=unsuitable relish=unsuitable"
@@ -692,7 +695,7 @@ test "an option's total keeps the choices in the other groups, and the pages kee
 test "a refused CHOOSE says why, and the search goes on" {
   with_server(() => {
     publish_grill()
-    search_without_egg()
+    expect start_search("diner", ["egg"], budget: 1600, rest: prefer_usual) == "OK 17"
     expect next_orders("diner", 1) == "17: burger 1500 brioche+cheddar…"
     for (dish, choices, reason) in [
       ("burger", "", "bad"),
@@ -715,7 +718,7 @@ test "a refused CHOOSE says why, and the search goes on" {
     expect next_orders("diner") == "17: slider 900 brioche+cheddar"
     expect choose("other", "burger", "") == "ERR bad"
     expect choose("other", "burger", `{}`) == "ERR no_search"
-    expect search_grill("other", `"milk"`) == "OK 17"
+    expect start_search("other", ["milk"]) == "OK 17"
     expect choose("other", "slider", `{}`) == "ERR unsuitable"
   })
 }
@@ -723,7 +726,7 @@ test "a refused CHOOSE says why, and the search goes on" {
 test "only an accepted CHOOSE counts as a page for a search's ten minutes" {
   with_server(() => {
     publish_grill()
-    for diner in ["ann", "bo"] { expect search_grill(diner) == "OK 17" }
+    for diner in ["ann", "bo"] { expect start_search(diner) == "OK 17" }
     wait(6m)
     expect choose("ann", "slider", `{}`) == "slider 800 brioche+plain"
     expect choose("bo", "slider", `{"bread":[]}`) == "ERR limits"
@@ -736,10 +739,10 @@ test "only an accepted CHOOSE counts as a page for a search's ten minutes" {
 test "only an accepted CHOOSE moves a search on to the latest menu" {
   with_server(() => {
     publish_grill()
-    for diner in ["ann", "bo", "cy"] { expect search_grill(diner) == "OK 17" }
+    for diner in ["ann", "bo", "cy"] { expect start_search(diner) == "OK 17" }
     for number in 0..3 {
       publish_again()
-      expect search_grill("diner-{number}").starts_with("OK ")
+      expect start_search("diner-{number}").starts_with("OK ")
     }
 
     // No search is open on this fourth later menu until ann's CHOOSE is accepted.
@@ -774,14 +777,14 @@ test "a correction restarts just the searches that remember an order that it cha
   with_server(() => {
     publish_grill()
     for diner in ["ann", "bo", "cy", "di"] {
-      expect search_grill(diner, `"soy"`) == "OK 17"
+      expect start_search(diner, ["soy"]) == "OK 17"
       expect choose(diner, "burger", bacon) == "burger 1500 wrap+plain+bacon"
     }
 
     expect choose("ann", "burger", `{"extras":["relish"]}`) == "ERR unsuitable"
     expect choose("cy", "burger", `{}`) == "burger 1350 wrap+plain"
     expect choose("cy", "slider", `{"extras":["egg"]}`) == "slider 900 brioche+plain+egg"
-    expect search_grill("di", `"soy"`) == "OK 17"
+    expect start_search("di", ["soy"]) == "OK 17"
 
     publish_correction(soy_in_bacon, 18)
     expect next_orders("ann") == restart
@@ -806,11 +809,11 @@ fn publish_corrected_grill() {
 test "restarts go by the best orders, and CHOOSE keeps the diner's place in the pages" {
   with_server(() => {
     publish_corrected_grill()
-    expect search_grill("ann", `"peanut"`, rest: usual + `,"allow_unlisted":true`) == "OK 19"
+    expect start_search("ann", ["peanut"], rest: prefer_usual + allow_unlisted) == "OK 19"
     expect next_orders("ann", 1) == "19: burger 1500 brioche+cheddar…"
     expect choose("ann", "slider", `{"bread":["wrap"]}`) == "slider 850 wrap+cheddar"
     expect send("ann", `CHOOSE slider {"bread":["wrap"]}`).ends_with(`]}],"unlisted":["peanut"]}`)
-    expect search_grill("bo") == "OK 19"
+    expect start_search("bo") == "OK 19"
 
     publish_correction(reprice("cheese", 1, -120), 20)
     expect choose("bo", "burger", `{}`) == "ERR restart"
@@ -829,7 +832,7 @@ test "a search remembers ten dishes at most" {
     }
 
     expect send("owner", "PUBLISH 31").starts_with("OK ")
-    expect search_grill("diner") == "OK 31"
+    expect start_search("diner") == "OK 31"
     for dish in dishes[..10] {
       expect choose("diner", dish, no_extras) == "{dish} 1330 wrap+plain"
     }
@@ -847,7 +850,7 @@ test "diners who choose during a correction are refused, or else are told to sta
   with_server(() => {
     publish_grill()
     diners = ["ann", "bo", "cy"]
-    for diner in diners { expect search_grill(diner, `"soy"`) == "OK 17" }
+    for diner in diners { expect start_search(diner, ["soy"]) == "OK 17" }
     expect send("owner", soy_in_bacon) == "OK 18"
     (publishing, orders) = simulate(
       only: [],
@@ -891,8 +894,8 @@ fn leave_draft_unfinished() {
 }
 
 // Returns the revision that a new search reports, and its dishes with their prices.
-fn offers(exclude: Str = "", connection: Str = "diner") -> Text {
-  revision = search_grill(connection, exclude).trim_prefix("OK ")
+fn offers(exclude: List<Text> = [], connection: Str = "diner") -> Text {
+  revision = start_search(connection, exclude).trim_prefix("OK ")
   page = json.decode_strict<Page>(send(connection, "NEXT").trim_prefix("OK "))
   "{revision}: {page.orders.map(order => "{order.dish} {order.price}").join(", ")}"
 }
@@ -910,7 +913,7 @@ test "CORRECT reaches diners at once, and the rest of the draft is neither publi
   with_server(() => {
     leave_draft_unfinished()
     expect send("owner", "CORRECT bun {seeded_bun}") == `OK {"revision":8,"unknown":[]}`
-    expect offers(`"sesame"`) == "8: fries 500"
+    expect offers(["sesame"]) == "8: fries 500"
     expect offers() == "8: burger 1500, fries 500"
     expect send("owner", "GET ingredient bun") == "OK {seeded_bun}"
     expect send("owner", "GET dish fries").contains(`"price":600,`)
@@ -923,27 +926,27 @@ test "CORRECT reaches diners at once, and the rest of the draft is neither publi
     expect send("diner", "INGREDIENTS luigi")
       == `OK {"revision":10,"ingredients":["beef","bun","gluten","lupin","potato","sesame"]}`
     expect offers() == "10: burger 1500, fries 500"
-    expect offers(`"lupin"`) == "10: fries 500"
+    expect offers(["lupin"]) == "10: fries 500"
 
     expect send("owner", `CORRECT potato "unknown"`) == `OK {"revision":11,"unknown":["potato"]}`
     power_loss()
     start([])
     log_in("chef", "luigi")
-    expect offers("", "ann") == "11: burger 1500"
+    expect offers([], "ann") == "11: burger 1500"
     expect send("chef", "GET ingredient potato") == `OK "unknown"`
     expect send("chef", `CORRECT potato "basic"`) == `OK {"revision":12,"unknown":[]}`
-    expect offers("", "ann") == "12: burger 1500, fries 500"
+    expect offers([], "ann") == "12: burger 1500, fries 500"
 
     // Neither PUBLISH nor DISCARD takes a correction back.
     publish_edit("chef", "DELETE dish stew", 15)
-    expect offers(`"sesame"`, "ann") == "15: fries 600"
+    expect offers(["sesame"], "ann") == "15: fries 600"
     expect send("chef", put_plain_fries(700)) == "OK 16"
     expect send("chef", `CORRECT beef "unknown"`) == `OK {"revision":16,"unknown":["beef"]}`
     expect send("chef", "DRAFT").starts_with(`OK {"revision":17,`)
     expect send("chef", "DISCARD 17") == "OK 18"
     expect send("chef", "GET dish fries").contains(`"price":600,`)
     expect send("chef", "GET ingredient beef") == `OK "unknown"`
-    expect offers("", "ann") == "16: fries 600"
+    expect offers([], "ann") == "16: fries 600"
   })
 }
 
@@ -965,7 +968,7 @@ test "a refused CORRECT says why, and changes no entry and no revision" {
     ] {
       expect send(connection, "CORRECT {arguments}").starts_with("ERR {reason} ")
       expect (whole_draft("owner"), whole_draft("mei")) == drafts
-      expect offers(`"sesame"`) == "8: fries 500" and offers() == "8: burger 1500, fries 500"
+      expect offers(["sesame"]) == "8: fries 500" and offers() == "8: burger 1500, fries 500"
       expect send("diner", "INGREDIENTS mei").starts_with("ERR missing ")
     }
   })
@@ -974,7 +977,7 @@ test "a refused CORRECT says why, and changes no entry and no revision" {
 test "CORRECT describes the menu and not the draft, and restarts just the searches it affects" {
   with_server(() => {
     publish_grill()
-    for diner in ["ann", "bo"] { expect search_grill(diner, `"soy"`) == "OK 17" }
+    for diner in ["ann", "bo"] { expect start_search(diner, ["soy"]) == "OK 17" }
     expect choose("ann", "burger", bacon) == "burger 1500 wrap+plain+bacon"
     expect send("owner", "DELETE dish tart") == "OK 18"
     expect send("owner", `PUT ingredient relish "basic"`) == "OK 19"
@@ -994,7 +997,7 @@ test "whatever fails, a CORRECT is in both the menu and the draft or neither, as
     reply = simulate(() => send("owner", "CORRECT bun {seeded_bun}"))
 
     log_in("chef", "luigi")
-    found = (offers(`"sesame"`), send("chef", "GET ingredient bun"))
+    found = (offers(["sesame"]), send("chef", "GET ingredient bun"))
     was_saved = found == ("8: fries 500", "OK {seeded_bun}")
     was_dropped = found == ("7: burger 1500, fries 500", `OK {"recipe":["gluten"]}`)
     expect was_saved or was_dropped
@@ -1027,8 +1030,8 @@ test "corrections that are made during a PUBLISH or a DISCARD are never undone" 
       (9, 500)
     }
 
-    expect offers(`"sesame"`) == "{revision}: fries {price}"
-    expect offers(`"potato"`) == "{revision}: "
+    expect offers(["sesame"]) == "{revision}: fries {price}"
+    expect offers(["potato"]) == "{revision}: "
     expect send("owner", "GET ingredient bun") == "OK {seeded_bun}"
     expect send("owner", "GET ingredient beef") == `OK {"recipe":["potato"]}`
   })
@@ -1061,7 +1064,7 @@ test "an edit of a copy from before a correction is refused" {
     expect send("ann", "DRAFT").starts_with(`OK {"revision":7,`)
     expect send("ann", "GET ingredient bun") == "OK {seeded_bun}"
     publish_edit("ann", `PUT 7 ingredient bun {"recipe":["gluten","sesame","milk"]}`, 8)
-    expect offers(`"sesame"`) == "8: "
+    expect offers(["sesame"]) == "8: "
   })
 }
 
@@ -1181,7 +1184,7 @@ test "CORRECT hands back an entry that the menu never had, but not the one sent 
 fn leave_diners_behind(count: Int) {
   publish_burger()
   for revision in 6..6 + count {
-    expect offers("", "diner-{revision}") == "{revision}: burger 1000"
+    expect offers([], "diner-{revision}") == "{revision}: burger 1000"
     expect send("owner", `CORRECT salt "basic"`).starts_with("OK ")
   }
 }
