@@ -80,11 +80,25 @@ fn publish_edit(connection: Str, request: Str, revision: Int) {
     == `OK {"revision":` + "{revision}" + `,"unknown":[]}`
 }
 
-// Returns the dishes on the next page, or the reply if it isn't a page.
-fn next_dishes(connection: Str, size: Int) -> Text {
-  reply = send(connection, "NEXT {size}")
+// Returns the page's revision and orders, and "…" if there are more, or the reply if it's no page.
+fn next_page(connection: Str, size: Int? = none) -> Text {
+  reply = send(connection, size.map(count => "NEXT {count}") else "NEXT")
   page = json.decode_strict<Page>(reply.strip_prefix("OK ") else return reply)
-  page.orders.map(order => order.dish).join(" ")
+  "{page.revision}: {page.orders.map(describe).join(", ")}" + if page.more { "…" } else { "" }
+}
+
+// Starts a search and returns its `next_page`, which has to have the revision that SEARCH gave.
+fn first_page(connection: Str, exclude: List<Text> = []) -> Text {
+  reply = start_search(connection, exclude)
+  page = next_page(connection)
+  expect reply == "OK {page.cut(':').0}"
+  page
+}
+
+// An order is written as in "burger 1350 wrap+plain", or "fries 500" if it has no options.
+fn describe(order: Order) -> Text {
+  picked = order.choices.flat_map(choice => choice.picks.map(pick => pick.option))
+  "{order.dish} {order.price} {picked.join("+")}".trim_end()
 }
 
 // ## Connections
@@ -301,7 +315,7 @@ test "a page shows each order's choices and prices, even after a power failure" 
         + `"base_price":900,"choices":[`
         + `{"group":"bun","picks":[{"option":"brioche","price":0,"swap":false}]},`
         + `{"group":"sauce","picks":[{"option":"salsa","price":50,"swap":true}]}]}],"more":true}`
-    expect next_dishes("diner", 100) == "fries"
+    expect next_page("diner", 100) == "19: fries 450 salsa"
     expect send("diner", "NEXT") == `OK {"revision":19,"orders":[],"more":false}`
   })
 }
@@ -312,11 +326,11 @@ test "each connection has its own search, and none sees the draft" {
     expect send("owner", "DELETE dish omelet") == "OK 20"
     expect start_search("ann", ["beef"], mealtime: :lunch) == "OK 19"
     expect start_search("bo", ["potato"], mealtime: :lunch) == "OK 19"
-    expect next_dishes("ann", 1) == "fries"
-    expect next_dishes("bo", 5) == "burger omelet"
+    expect next_page("ann", 1) == "19: fries 420 aioli…"
+    expect next_page("bo", 5) == "19: burger 920 brioche+aioli, omelet 600"
     expect send("ann", "NEXT {each("0", "101", "-1", "x")}").starts_with("ERR bad ")
-    expect next_dishes("ann", 5) == "omelet"
-    expect next_dishes("cy", 5) == `ERR no_search "send SEARCH first"`
+    expect next_page("ann", 5) == "19: omelet 600"
+    expect next_page("cy", 5) == `ERR no_search "send SEARCH first"`
   })
 }
 
@@ -335,7 +349,7 @@ test "a search that's rejected doesn't leave the previous one to answer for it" 
     publish_bistro()
     expect start_search("diner", ["milk"], mealtime: :lunch) == "OK 19"
     expect send("diner", "SEARCH {arguments}").starts_with("ERR {reason} ")
-    expect next_dishes("diner", 5) == `ERR no_search "send SEARCH first"`
+    expect next_page("diner", 5) == `ERR no_search "send SEARCH first"`
   })
 }
 
@@ -347,11 +361,11 @@ test "a search ends after ten minutes without a page, even if its connection is 
     }
 
     wait(6m)
-    expect next_dishes("ann", 1) == "burger"
+    expect next_page("ann", 1) == "19: burger 1020 wrap+aioli…"
     expect send("bo", "INGREDIENTS luigi").starts_with("OK ")
     wait(6m)
-    expect next_dishes("ann", 1) == "fries"
-    expect next_dishes("bo", 1).starts_with("ERR no_search ")
+    expect next_page("ann", 1) == "19: fries 420 aioli…"
+    expect next_page("bo", 1).starts_with("ERR no_search ")
   })
 }
 
@@ -367,20 +381,20 @@ test "a published correction restarts the searches that it affects, even a finis
     }
 
     expect start_search("cy", ["milk"], mealtime: :lunch) == "OK 19"
-    expect next_dishes("bo", 5) == "burger fries omelet"
-    expect next_dishes("cy", 1) == "burger"
+    expect next_page("bo", 5) == "19: burger 920 brioche+aioli, fries 420 aioli, omelet 600"
+    expect next_page("cy", 1) == "19: burger 1020 wrap+aioli…"
 
     expect send("owner", `PUT ingredient oil {"recipe":["sesame"]}`) == "OK 20"
-    expect next_dishes("ann", 1) == "burger"
+    expect next_page("ann", 1) == "19: burger 920 brioche+aioli…"
     expect send("owner", "PUBLISH 20").starts_with("OK ")
     for diner in ["ann", "bo"] {
-      expect next_dishes(diner, 1) == restart
-      expect next_dishes(diner, 1).starts_with("ERR no_search ")
+      expect next_page(diner, 1) == restart
+      expect next_page(diner, 1).starts_with("ERR no_search ")
     }
 
-    expect next_dishes("cy", 5) == "fries omelet"
+    expect next_page("cy", 5) == "20: fries 420 aioli, omelet 600"
     expect start_search("ann", ["sesame"], mealtime: :lunch) == "OK 20"
-    expect next_dishes("ann", 5) == "burger omelet"
+    expect next_page("ann", 5) == "20: burger 950 brioche+salsa, omelet 600"
   })
 }
 
@@ -388,9 +402,9 @@ test "a search is compared with its own restaurant's old menu, though another's 
   with_server(() => {
     publish_fries("luigi", 500)
     publish_fries("mei", 600)
-    for (diner, restaurant) in [("ann", "luigi"), ("bo", "mei")] {
+    for (diner, restaurant, price) in [("ann", "luigi", 500), ("bo", "mei", 600)] {
       expect start_search(diner, restaurant: restaurant) == "OK 3"
-      expect next_dishes(diner, 5) == "fries"
+      expect next_page(diner, 5) == "3: fries {price}"
     }
 
     publish_edit("luigi", put_fries(600), 4)
@@ -408,7 +422,7 @@ fn publish_again() {
 
 test "an unaffected search restarts only once searches are open on four later menus" {
   (later_searches, reply) = each(
-    (3, "burger"),
+    (3, "28: burger 1020 wrap+aioli…"),
     (4, `ERR restart "these results are from a menu that's too old, so search again"`),
   )
   with_server(() => {
@@ -430,8 +444,10 @@ test "an unaffected search restarts only once searches are open on four later me
       expect start_search("diner-{number}", ["milk"], mealtime: :lunch).starts_with("OK ")
     }
 
-    expect next_dishes("ann", 1) == reply
-    for number in 0..later_searches { expect next_dishes("diner-{number}", 1) == "burger" }
+    expect next_page("ann", 1) == reply
+    for number in 0..later_searches {
+      expect next_page("diner-{number}", 1) == "{25 + later_searches}: burger 1020 wrap+aioli…"
+    }
   })
 }
 
@@ -448,14 +464,15 @@ test "diners who turn a page during a correction get the old answer or a restart
       only: [],
       () => tasks.all(
         () => send("owner", "PUBLISH 20"),
-        () => tasks.map(diners, diner => next_dishes(diner, 2)),
+        () => tasks.map(diners, diner => next_page(diner, 2)),
       ),
     )
 
     expect publishing.starts_with("OK ")
     for at, page in pages {
       if page != restart {
-        expect page == "burger fries" and next_dishes(diners[at], 2) == restart
+        expect page == "19: burger 920 brioche+aioli, fries 420 aioli…"
+          and next_page(diners[at], 2) == restart
       }
     }
   })
@@ -508,7 +525,7 @@ test "an exclusion that's listed and dropped again between two pages doesn't res
     expect start_search("diner", allergies, rest: allow_unlisted) == "OK 3"
     publish_edit("luigi", `PUT ingredient sesame "basic"`, 4)
     publish_edit("luigi", "DELETE ingredient sesame", 5)
-    expect next_dishes("diner", 5) == "fries"
+    expect next_page("diner", 5) == "5: fries 500"
   })
 }
 
@@ -558,7 +575,7 @@ test "a blank dish is published and reported, but never offered" {
       == `OK {"revision":13,"unknown":[],"blank":["plate","sundae","tart"]}`
     expect send("diner", "NEXT") == restart
     expect start_search("diner") == "OK 13"
-    expect next_dishes("diner", 5) == "fries"
+    expect next_page("diner", 5) == "13: fries 500"
   })
 }
 
@@ -584,7 +601,7 @@ test "a menu is served only while its restaurant has a token, and nothing is los
 
     restart_with("luigi:new-0123456789abcdef")
     expect start_search("bo") == "OK 13"
-    expect next_dishes("bo", 5) == "fries"
+    expect next_page("bo", 5) == "13: fries 500"
     expect send("owner", "LOGIN new-0123456789abcdef") == "OK luigi"
     expect send("owner", "DRAFT")
       == `OK {"revision":14,"ingredients":["oil","peanut","potato","salt"],`
@@ -597,18 +614,6 @@ test "a menu is served only while its restaurant has a token, and nothing is los
 fn publish_grill() {
   draft_sample(samples.grill())
   expect send("owner", "PUBLISH 17") == `OK {"revision":17,"unknown":["relish"],"blank":["tart"]}`
-}
-
-fn describe(order: Order) -> Text {
-  picked = order.choices.flat_map(choice => choice.picks.map(pick => pick.option))
-  "{order.dish} {order.price} {picked.join("+")}"
-}
-
-// Returns the next page's revision and orders, or the reply if it isn't a page.
-fn next_orders(connection: Str, size: Int = 20) -> Text {
-  reply = send(connection, "NEXT {size}")
-  page = json.decode_strict<Page>(reply.strip_prefix("OK ") else return reply)
-  "{page.revision}: {page.orders.map(describe).join(", ")}" + if page.more { "…" } else { "" }
 }
 
 test "a diner who prefers the usual gets the fewest swaps that work" {
@@ -624,7 +629,7 @@ test "a diner who prefers the usual gets the fewest swaps that work" {
     publish_grill()
     for (exclude, budget, rest, orders) in cases {
       expect start_search("diner", exclude, budget, rest: rest) == "OK 17"
-      expect next_orders("diner") == "17: {orders}"
+      expect next_page("diner") == "17: {orders}"
     }
 
     for prefer in [`"best"`, "null"] {
@@ -688,7 +693,7 @@ test "an option's total keeps the choices in the other groups, and the pages kee
     expect choose("diner", "slider", wrap) == "slider 850 wrap+cheddar"
     expect totals("diner", "slider", wrap)
       == "brioche=900 wrap=850 cheddar=850 plain=limits bacon=1000 egg=unsuitable relish=unsuitable"
-    expect next_orders("diner") == "17: burger 1500 brioche+cheddar, slider 900 brioche+cheddar"
+    expect next_page("diner") == "17: burger 1500 brioche+cheddar, slider 900 brioche+cheddar"
   })
 }
 
@@ -696,7 +701,7 @@ test "a refused CHOOSE says why, and the search goes on" {
   with_server(() => {
     publish_grill()
     expect start_search("diner", ["egg"], budget: 1600, rest: prefer_usual) == "OK 17"
-    expect next_orders("diner", 1) == "17: burger 1500 brioche+cheddar…"
+    expect next_page("diner", 1) == "17: burger 1500 brioche+cheddar…"
     for (dish, choices, reason) in [
       ("burger", "", "bad"),
       ("burger", `{"extras":["bacon","bacon"]}`, "bad"),
@@ -715,7 +720,7 @@ test "a refused CHOOSE says why, and the search goes on" {
       expect choose("diner", dish, choices) == "ERR {reason}"
     }
 
-    expect next_orders("diner") == "17: slider 900 brioche+cheddar"
+    expect next_page("diner") == "17: slider 900 brioche+cheddar"
     expect choose("other", "burger", "") == "ERR bad"
     expect choose("other", "burger", `{}`) == "ERR no_search"
     expect start_search("other", ["milk"]) == "OK 17"
@@ -731,7 +736,7 @@ test "only an accepted CHOOSE counts as a page for a search's ten minutes" {
     expect choose("ann", "slider", `{}`) == "slider 800 brioche+plain"
     expect choose("bo", "slider", `{"bread":[]}`) == "ERR limits"
     wait(6m)
-    expect next_dishes("ann", 1) == "burger"
+    expect next_page("ann", 1) == "17: burger 1350 wrap+plain…"
     expect choose("bo", "slider", `{}`) == "ERR no_search"
   })
 }
@@ -752,9 +757,9 @@ test "only an accepted CHOOSE moves a search on to the latest menu" {
     }
 
     expect choose("ann", "slider", `{}`) == "slider 800 brioche+plain"
-    expect next_dishes("ann", 1) == "burger"
+    expect next_page("ann", 1) == "21: burger 1350 wrap+plain…"
     expect choose("bo", "slider", `{}`) == "ERR restart"
-    expect next_dishes("cy", 1).starts_with("ERR restart ")
+    expect next_page("cy", 1).starts_with("ERR restart ")
   })
 }
 
@@ -787,16 +792,16 @@ test "a correction restarts just the searches that remember an order that it cha
     expect start_search("di", ["soy"]) == "OK 17"
 
     publish_correction(soy_in_bacon, 18)
-    expect next_orders("ann") == restart
+    expect next_page("ann") == restart
     expect choose("bo", "slider", `{}`) == "ERR restart"
     expect choose("bo", "slider", `{}`) == "ERR no_search"
     for diner in ["cy", "di"] {
-      expect next_orders(diner) == "18: burger 1350 wrap+plain, slider 800 brioche+plain"
+      expect next_page(diner) == "18: burger 1350 wrap+plain, slider 800 brioche+plain"
     }
 
     expect choose("cy", "burger", bacon) == "ERR unsuitable"
     publish_correction(reprice("extras", 1, 120), 19)
-    expect next_orders("cy") == restart
+    expect next_page("cy") == restart
   })
 }
 
@@ -810,14 +815,14 @@ test "restarts go by the best orders, and CHOOSE keeps the diner's place in the 
   with_server(() => {
     publish_corrected_grill()
     expect start_search("ann", ["peanut"], rest: prefer_usual + allow_unlisted) == "OK 19"
-    expect next_orders("ann", 1) == "19: burger 1500 brioche+cheddar…"
+    expect next_page("ann", 1) == "19: burger 1500 brioche+cheddar…"
     expect choose("ann", "slider", `{"bread":["wrap"]}`) == "slider 850 wrap+cheddar"
     expect send("ann", `CHOOSE slider {"bread":["wrap"]}`).ends_with(`]}],"unlisted":["peanut"]}`)
     expect start_search("bo") == "OK 19"
 
     publish_correction(reprice("cheese", 1, -120), 20)
     expect choose("bo", "burger", `{}`) == "ERR restart"
-    expect next_orders("ann") == "20: slider 900 brioche+cheddar"
+    expect next_page("ann") == "20: slider 900 brioche+cheddar"
   })
 }
 
@@ -862,8 +867,10 @@ test "diners who choose during a correction are refused, or else are told to sta
 
     expect publishing.starts_with("OK ")
     for at, order in orders {
-      expect (order, next_dishes(diners[at], 5)) is ("ERR unsuitable", "burger slider")
-        | ("burger 1500 wrap+plain+bacon", main.restart)
+      expect (order, next_page(diners[at], 5)) is (
+        "ERR unsuitable",
+        "18: burger 1350 wrap+plain, slider 800 brioche+plain",
+      ) | ("burger 1500 wrap+plain+bacon", main.restart)
     }
   })
 }
@@ -893,13 +900,6 @@ fn leave_draft_unfinished() {
   expect send("owner", "PUBLISH 9").starts_with("ERR invalid ")
 }
 
-// Returns the revision that a new search reports, and its dishes with their prices.
-fn offers(exclude: List<Text> = [], connection: Str = "diner") -> Text {
-  revision = start_search(connection, exclude).trim_prefix("OK ")
-  page = json.decode_strict<Page>(send(connection, "NEXT").trim_prefix("OK "))
-  "{revision}: {page.orders.map(order => "{order.dish} {order.price}").join(", ")}"
-}
-
 // Returns the owner's DRAFT, and then each of the draft's entries.
 fn whole_draft(connection: Str) -> List<Text> {
   outline = json.decode_strict<state.Outline>(send(connection, "DRAFT").trim_prefix("OK "))
@@ -913,40 +913,40 @@ test "CORRECT reaches diners at once, and the rest of the draft is neither publi
   with_server(() => {
     leave_draft_unfinished()
     expect send("owner", "CORRECT bun {seeded_bun}") == `OK {"revision":8,"unknown":[]}`
-    expect offers(["sesame"]) == "8: fries 500"
-    expect offers() == "8: burger 1500, fries 500"
+    expect first_page("diner", ["sesame"]) == "8: fries 500"
+    expect first_page("diner") == "8: burger 1500, fries 500"
     expect send("owner", "GET ingredient bun") == "OK {seeded_bun}"
     expect send("owner", "GET dish fries").contains(`"price":600,`)
     expect send("owner", "DRAFT").ends_with(`"dishes":["burger","fries","stew"]}`)
 
     expect send("owner", `CORRECT bun {"recipe":["gluten","sesame","lupin"]}`)
       == `OK {"revision":9,"unknown":["lupin"]}`
-    expect offers() == "9: fries 500"
+    expect first_page("diner") == "9: fries 500"
     expect send("owner", `CORRECT lupin "basic"`) == `OK {"revision":10,"unknown":[]}`
     expect send("diner", "INGREDIENTS luigi")
       == `OK {"revision":10,"ingredients":["beef","bun","gluten","lupin","potato","sesame"]}`
-    expect offers() == "10: burger 1500, fries 500"
-    expect offers(["lupin"]) == "10: fries 500"
+    expect first_page("diner") == "10: burger 1500, fries 500"
+    expect first_page("diner", ["lupin"]) == "10: fries 500"
 
     expect send("owner", `CORRECT potato "unknown"`) == `OK {"revision":11,"unknown":["potato"]}`
     power_loss()
     start([])
     log_in("chef", "luigi")
-    expect offers([], "ann") == "11: burger 1500"
+    expect first_page("ann") == "11: burger 1500"
     expect send("chef", "GET ingredient potato") == `OK "unknown"`
     expect send("chef", `CORRECT potato "basic"`) == `OK {"revision":12,"unknown":[]}`
-    expect offers([], "ann") == "12: burger 1500, fries 500"
+    expect first_page("ann") == "12: burger 1500, fries 500"
 
     // Neither PUBLISH nor DISCARD takes a correction back.
     publish_edit("chef", "DELETE dish stew", 15)
-    expect offers(["sesame"], "ann") == "15: fries 600"
+    expect first_page("ann", ["sesame"]) == "15: fries 600"
     expect send("chef", put_plain_fries(700)) == "OK 16"
     expect send("chef", `CORRECT beef "unknown"`) == `OK {"revision":16,"unknown":["beef"]}`
     expect send("chef", "DRAFT").starts_with(`OK {"revision":17,`)
     expect send("chef", "DISCARD 17") == "OK 18"
     expect send("chef", "GET dish fries").contains(`"price":600,`)
     expect send("chef", "GET ingredient beef") == `OK "unknown"`
-    expect offers([], "ann") == "16: fries 600"
+    expect first_page("ann") == "16: fries 600"
   })
 }
 
@@ -968,7 +968,8 @@ test "a refused CORRECT says why, and changes no entry and no revision" {
     ] {
       expect send(connection, "CORRECT {arguments}").starts_with("ERR {reason} ")
       expect (whole_draft("owner"), whole_draft("mei")) == drafts
-      expect offers(["sesame"]) == "8: fries 500" and offers() == "8: burger 1500, fries 500"
+      expect first_page("diner", ["sesame"]) == "8: fries 500"
+        and first_page("diner") == "8: burger 1500, fries 500"
       expect send("diner", "INGREDIENTS mei").starts_with("ERR missing ")
     }
   })
@@ -983,10 +984,10 @@ test "CORRECT describes the menu and not the draft, and restarts just the search
     expect send("owner", `PUT ingredient relish "basic"`) == "OK 19"
     expect send("owner", `CORRECT bacon {"recipe":["pork","soy"]}`)
       == `OK {"revision":18,"unknown":["relish"],"blank":["tart"]}`
-    expect next_orders("ann") == restart
-    expect next_orders("bo", 1) == "18: burger 1350 wrap+plain…"
+    expect next_page("ann") == restart
+    expect next_page("bo", 1) == "18: burger 1350 wrap+plain…"
     expect send("owner", `CORRECT beef {"recipe":["soy"]}`).starts_with("OK ")
-    expect next_orders("bo") == restart
+    expect next_page("bo") == restart
   })
 }
 
@@ -997,7 +998,7 @@ test "whatever fails, a CORRECT is in both the menu and the draft or neither, as
     reply = simulate(() => send("owner", "CORRECT bun {seeded_bun}"))
 
     log_in("chef", "luigi")
-    found = (offers(["sesame"]), send("chef", "GET ingredient bun"))
+    found = (first_page("diner", ["sesame"]), send("chef", "GET ingredient bun"))
     was_saved = found == ("8: fries 500", "OK {seeded_bun}")
     was_dropped = found == ("7: burger 1500, fries 500", `OK {"recipe":["gluten"]}`)
     expect was_saved or was_dropped
@@ -1030,8 +1031,8 @@ test "corrections that are made during a PUBLISH or a DISCARD are never undone" 
       (9, 500)
     }
 
-    expect offers(["sesame"]) == "{revision}: fries {price}"
-    expect offers(["potato"]) == "{revision}: "
+    expect first_page("diner", ["sesame"]) == "{revision}: fries {price}"
+    expect first_page("diner", ["potato"]) == "{revision}: "
     expect send("owner", "GET ingredient bun") == "OK {seeded_bun}"
     expect send("owner", "GET ingredient beef") == `OK {"recipe":["potato"]}`
   })
@@ -1064,7 +1065,7 @@ test "an edit of a copy from before a correction is refused" {
     expect send("ann", "DRAFT").starts_with(`OK {"revision":7,`)
     expect send("ann", "GET ingredient bun") == "OK {seeded_bun}"
     publish_edit("ann", `PUT 7 ingredient bun {"recipe":["gluten","sesame","milk"]}`, 8)
-    expect offers(["sesame"]) == "8: "
+    expect first_page("diner", ["sesame"]) == "8: "
   })
 }
 
@@ -1184,7 +1185,7 @@ test "CORRECT hands back an entry that the menu never had, but not the one sent 
 fn leave_diners_behind(count: Int) {
   publish_burger()
   for revision in 6..6 + count {
-    expect offers([], "diner-{revision}") == "{revision}: burger 1000"
+    expect first_page("diner-{revision}") == "{revision}: burger 1000"
     expect send("owner", `CORRECT salt "basic"`).starts_with("OK ")
   }
 }
