@@ -6,7 +6,7 @@ import server/scenarios {
 }
 import ./cursor { Page, Quote }
 import ./entries
-import ./menu { Mealtime }
+import ./menu { Dish, Mealtime, Price }
 import ./names { Name }
 import ./options
 import ./runs { Step }
@@ -33,16 +33,31 @@ fn log_in(connection: Str, restaurant: Str) {
   expect send(connection, "LOGIN {restaurant}-0123456789abcdef") == "OK {restaurant}"
 }
 
-// Logs in on the connection "owner", and publishes the sample menu as luigi's revision 19.
+const bistro_warnings = `"unknown":["spice-mix"]`
+const grill_warnings = `"unknown":["relish"],"blank":["tart"]`
+
 fn publish_bistro() {
   draft_sample(samples.bistro())
-  expect send("owner", "PUBLISH 19") == `OK {"revision":19,"unknown":["spice-mix"]}`
+  publish("luigi", 19, bistro_warnings)
+}
+
+fn publish_grill() {
+  draft_sample(samples.grill())
+  publish("luigi", 17, grill_warnings)
+}
+
+// Publishes fries, of potato and oil, as revision 3.
+fn publish_fries(restaurant: Str = "luigi", price: Price = 500) {
+  log_in(restaurant, restaurant)
+  expect send(restaurant, `PUT ingredient potato "basic"`) == "OK 1"
+  expect send(restaurant, `PUT ingredient oil "basic"`) == "OK 2"
+  publish_edit(restaurant, put_dish("fries", price, ["potato", "oil"]), 3)
 }
 
 fn draft_sample(sample: samples.Sample) {
-  log_in("owner", "luigi")
+  log_in("luigi", "luigi")
   for (name, entry) in entries.of_menu(sample.menu()) {
-    expect send("owner", "PUT {entry.kind().name} {name} {entry.to_json()}").starts_with("OK ")
+    expect send("luigi", "PUT {entry.kind().name} {name} {entry.to_json()}").starts_with("OK ")
   }
 }
 
@@ -62,22 +77,22 @@ fn start_search(
 const prefer_usual = `,"prefer":"usual"`
 const allow_unlisted = `,"allow_unlisted":true`
 
-// Logs in on a connection that's named for the restaurant, and publishes one dish as revision 3.
-fn publish_fries(restaurant: Str, price: Int) {
-  log_in(restaurant, restaurant)
-  expect send(restaurant, `PUT ingredient potato "basic"`) == "OK 1"
-  expect send(restaurant, `PUT ingredient oil "basic"`) == "OK 2"
-  publish_edit(restaurant, put_fries(price), 3)
+// Returns the request that puts a dinner dish.
+fn put_dish(name: Name, price: Price, contains: List<Name>, groups: List<Name> = []) -> Text {
+  "PUT dish {name} {json.encode(Dish { price, mealtimes: [:dinner], contains, groups })}"
 }
 
-fn put_fries(price: Int) -> Text {
-  `PUT dish fries {"price":` + "{price}" + `,"mealtimes":["dinner"],"contains":["potato","oil"]}`
+// Publishes the draft. `warnings` is all that the reply should have after its revision.
+fn publish(connection: Str, revision: Int, warnings: Str = no_warnings) {
+  expect send(connection, "PUBLISH {revision}") == `OK {"revision":` + "{revision},{warnings}}"
 }
 
-fn publish_edit(connection: Str, request: Str, revision: Int) {
+const no_warnings = `"unknown":[]`
+
+// Sends an edit, which should make this revision, and publishes it.
+fn publish_edit(connection: Str, request: Str, revision: Int, warnings: Str = no_warnings) {
   expect send(connection, request) == "OK {revision}"
-  expect send(connection, "PUBLISH {revision}")
-    == `OK {"revision":` + "{revision}" + `,"unknown":[]}`
+  publish(connection, revision, warnings)
 }
 
 // Returns the page's revision and orders, and "…" if there are more, or the reply if it's no page.
@@ -119,7 +134,7 @@ test "a wrong token or a line that isn't a command closes the connection" {
 
 test "a shutdown doesn't wait for an idle client" {
   with_server(() => {
-    log_in("owner", "luigi")
+    log_in("luigi", "luigi")
     since = checkpoint()
     send_sigterm()
     expect since.exit_codes() == [0]
@@ -129,11 +144,11 @@ test "a shutdown doesn't wait for an idle client" {
 
 test "a reply doesn't wait for the requests that were sent after it" {
   with_server(() => {
-    log_in("owner", "luigi")
+    log_in("luigi", "luigi")
     set_disk_fault(:slow(2s))
     requests = "GET ingredient salt\nPUT ingredient salt \"basic\"\n"
-    expect write_bytes("owner", requests, 1s).bytes().starts_with("ERR missing ")
-    expect write_bytes("owner", "", 60s).bytes() == "OK 1\n"
+    expect write_bytes("luigi", requests, 1s).bytes().starts_with("ERR missing ")
+    expect write_bytes("luigi", "", 60s).bytes() == "OK 1\n"
   })
 }
 
@@ -166,23 +181,23 @@ test "each edit of an ingredient, a group or a dish makes a new revision" {
   group = `{"min":0,"max":1,"options":[{"name":"egg","contains":["egg"],"price":50,"swap":false}]}`
   dish = `{"price":700,"mealtimes":["lunch"],"contains":["rice"],"groups":["egg"],"max_swaps":2}`
   with_server(() => {
-    log_in("owner", "mei")
-    expect send("owner", `PUT ingredient rice "basic"`) == "OK 1"
-    expect send("owner", `PUT ingredient egg "basic"`) == "OK 2"
-    expect send("owner", "PUT group egg {group}") == "OK 3"
-    expect send("owner", "PUT dish rice {dish}") == "OK 4"
-    expect send("owner", "DELETE ingredient rice") == "OK 5"
-    expect send("owner", "DELETE ingredient rice").starts_with("ERR missing ")
-    expect send("owner", "GET group egg") == "OK {group}"
-    expect send("owner", "GET dish rice") == "OK {dish}"
-    expect send("owner", "DRAFT")
+    log_in("mei", "mei")
+    expect send("mei", `PUT ingredient rice "basic"`) == "OK 1"
+    expect send("mei", `PUT ingredient egg "basic"`) == "OK 2"
+    expect send("mei", "PUT group egg {group}") == "OK 3"
+    expect send("mei", "PUT dish rice {dish}") == "OK 4"
+    expect send("mei", "DELETE ingredient rice") == "OK 5"
+    expect send("mei", "DELETE ingredient rice").starts_with("ERR missing ")
+    expect send("mei", "GET group egg") == "OK {group}"
+    expect send("mei", "GET dish rice") == "OK {dish}"
+    expect send("mei", "DRAFT")
       == `OK {"revision":5,"ingredients":["egg"],"groups":["egg"],"dishes":["rice"]}`
   })
 }
 
 test "a malformed edit is rejected, and the connection goes on" {
   with_server(() => {
-    log_in("owner", "luigi")
+    log_in("luigi", "luigi")
     for request in [
       `PUT ingredient Pesto "basic"`,
       `PUT sauce pesto "basic"`,
@@ -196,10 +211,10 @@ test "a malformed edit is rejected, and the connection goes on" {
       `PUT ingredient pesto {"recipe":["Pine Nut"]}`,
       `PUT ingredient pesto {"recipe":["basil"],"recipe":["oil"]}`,
     ] {
-      expect send("owner", request).starts_with("ERR bad ")
+      expect send("luigi", request).starts_with("ERR bad ")
     }
 
-    expect send("owner", "GET ingredient pesto").starts_with("ERR missing ")
+    expect send("luigi", "GET ingredient pesto").starts_with("ERR missing ")
   })
 }
 
@@ -218,15 +233,15 @@ test "a confirmed edit survives a power failure" {
 
 test "diners see a draft only once it's published, and all of it then" {
   with_server(() => {
-    log_in("owner", "luigi")
-    expect send("owner", `PUT ingredient pesto {"recipe":["basil","oil"]}`) == "OK 1"
-    expect send("owner", `PUT ingredient basil "basic"`) == "OK 2"
+    log_in("luigi", "luigi")
+    expect send("luigi", `PUT ingredient pesto {"recipe":["basil","oil"]}`) == "OK 1"
+    expect send("luigi", `PUT ingredient basil "basic"`) == "OK 2"
     expect send("diner", "INGREDIENTS luigi") == `ERR missing "luigi has no published menu"`
     for _ in 0..2 {
-      expect send("owner", "PUBLISH 2") == `OK {"revision":2,"unknown":["oil"]}`
+      expect send("luigi", "PUBLISH 2") == `OK {"revision":2,"unknown":["oil"]}`
     }
 
-    expect send("owner", `PUT ingredient oil "basic"`) == "OK 3"
+    expect send("luigi", `PUT ingredient oil "basic"`) == "OK 3"
     expect send("diner", "INGREDIENTS luigi") == `OK {"revision":2,"ingredients":["basil","pesto"]}`
     expect send("diner", "INGREDIENTS mei").starts_with("ERR missing ")
   })
@@ -234,18 +249,18 @@ test "diners see a draft only once it's published, and all of it then" {
 
 test "a draft that doesn't fit together leaves the menu as it was, and can be discarded" {
   with_server(() => {
-    log_in("owner", "luigi")
-    expect send("owner", `PUT ingredient stock "basic"`) == "OK 1"
-    expect send("owner", "PUBLISH 1").starts_with("OK ")
-    expect send("owner", `PUT ingredient salt "basic"`) == "OK 2"
-    expect send("owner", `PUT ingredient stock {"recipe":["salt","stock"]}`) == "OK 3"
-    expect send("owner", "PUBLISH 3") == `ERR invalid "these recipes contain themselves: stock"`
+    log_in("luigi", "luigi")
+    expect send("luigi", `PUT ingredient stock "basic"`) == "OK 1"
+    expect send("luigi", "PUBLISH 1").starts_with("OK ")
+    expect send("luigi", `PUT ingredient salt "basic"`) == "OK 2"
+    expect send("luigi", `PUT ingredient stock {"recipe":["salt","stock"]}`) == "OK 3"
+    expect send("luigi", "PUBLISH 3") == `ERR invalid "these recipes contain themselves: stock"`
     expect send("diner", "INGREDIENTS luigi") == `OK {"revision":1,"ingredients":["stock"]}`
 
-    expect send("owner", "DISCARD 2") == `ERR conflict "the draft is at revision 3"`
-    expect send("owner", "DISCARD 3") == "OK 4"
-    expect send("owner", "GET ingredient stock") == `OK "basic"`
-    expect send("owner", "GET ingredient salt").starts_with("ERR missing ")
+    expect send("luigi", "DISCARD 2") == `ERR conflict "the draft is at revision 3"`
+    expect send("luigi", "DISCARD 3") == "OK 4"
+    expect send("luigi", "GET ingredient stock") == `OK "basic"`
+    expect send("luigi", "GET ingredient salt").starts_with("ERR missing ")
   })
 }
 
@@ -286,12 +301,12 @@ test "a publication that can't get its turn is refused, and isn't made later" {
 // This runs many times, with a crash, a power loss or a bad disk at each step in turn.
 test "whatever fails, a publication happens whole or not at all, and the reply is truthful" {
   with_server(() => {
-    log_in("owner", "luigi")
-    expect send("owner", `PUT ingredient butter "basic"`) == "OK 1"
-    expect send("owner", "PUBLISH 1").starts_with("OK ")
-    expect send("owner", "DELETE ingredient butter") == "OK 2"
-    expect send("owner", `PUT ingredient oil "basic"`) == "OK 3"
-    reply = simulate(() => send("owner", "PUBLISH 3"))
+    log_in("luigi", "luigi")
+    expect send("luigi", `PUT ingredient butter "basic"`) == "OK 1"
+    expect send("luigi", "PUBLISH 1").starts_with("OK ")
+    expect send("luigi", "DELETE ingredient butter") == "OK 2"
+    expect send("luigi", `PUT ingredient oil "basic"`) == "OK 3"
+    reply = simulate(() => send("luigi", "PUBLISH 3"))
 
     listing = send("diner", "INGREDIENTS luigi")
     was_saved = listing == `OK {"revision":3,"ingredients":["oil"]}`
@@ -323,7 +338,7 @@ test "a page shows each order's choices and prices, even after a power failure" 
 test "each connection has its own search, and none sees the draft" {
   with_server(() => {
     publish_bistro()
-    expect send("owner", "DELETE dish omelet") == "OK 20"
+    expect send("luigi", "DELETE dish omelet") == "OK 20"
     expect start_search("ann", ["beef"], mealtime: :lunch) == "OK 19"
     expect start_search("bo", ["potato"], mealtime: :lunch) == "OK 19"
     expect next_page("ann", 1) == "19: fries 420 aioli…"
@@ -384,9 +399,9 @@ test "a published correction restarts the searches that it affects, even a finis
     expect next_page("bo", 5) == "19: burger 920 brioche+aioli, fries 420 aioli, omelet 600"
     expect next_page("cy", 1) == "19: burger 1020 wrap+aioli…"
 
-    expect send("owner", `PUT ingredient oil {"recipe":["sesame"]}`) == "OK 20"
+    expect send("luigi", `PUT ingredient oil {"recipe":["sesame"]}`) == "OK 20"
     expect next_page("ann", 1) == "19: burger 920 brioche+aioli…"
-    expect send("owner", "PUBLISH 20").starts_with("OK ")
+    expect send("luigi", "PUBLISH 20").starts_with("OK ")
     for diner in ["ann", "bo"] {
       expect next_page(diner, 1) == restart
       expect next_page(diner, 1).starts_with("ERR no_search ")
@@ -407,18 +422,15 @@ test "a search is compared with its own restaurant's old menu, though another's 
       expect next_page(diner, 5) == "3: fries {price}"
     }
 
-    publish_edit("luigi", put_fries(600), 4)
+    publish_edit("luigi", put_dish("fries", 600, ["potato", "oil"]), 4)
     publish_edit("mei", `PUT ingredient salt "basic"`, 4)
     expect send("ann", "NEXT") == restart
     expect send("bo", "NEXT") == `OK {"revision":4,"orders":[],"more":false}`
   })
 }
 
-// Publishes an edit that changes no answer.
-fn publish_again() {
-  revision = send("owner", `PUT ingredient beef "basic"`).trim_prefix("OK ")
-  expect send("owner", "PUBLISH {revision}").starts_with("OK ")
-}
+// An edit of the bistro or the grill that changes no answer.
+const same_beef = `PUT ingredient beef "basic"`
 
 test "an unaffected search restarts only once searches are open on four later menus" {
   (later_searches, reply) = each(
@@ -432,15 +444,15 @@ test "an unaffected search restarts only once searches are open on four later me
     }
 
     // These menus don't count, since each search moves on from them or ends.
-    for _ in 0..6 {
-      publish_again()
+    for revision in 20..=25 {
+      publish_edit("luigi", same_beef, revision, bistro_warnings)
       expect send("bo", "NEXT").starts_with("OK ")
       expect start_search("cy", ["milk"], mealtime: :lunch).starts_with("OK ")
     }
 
     for diner in ["bo", "cy"] { scenarios.close(diner) }
     for number in 0..later_searches {
-      publish_again()
+      publish_edit("luigi", same_beef, 26 + number, bistro_warnings)
       expect start_search("diner-{number}", ["milk"], mealtime: :lunch).starts_with("OK ")
     }
 
@@ -459,11 +471,11 @@ test "diners who turn a page during a correction get the old answer or a restart
       expect start_search(diner, ["sesame"], mealtime: :lunch) == "OK 19"
     }
 
-    expect send("owner", `PUT ingredient oil {"recipe":["sesame"]}`) == "OK 20"
+    expect send("luigi", `PUT ingredient oil {"recipe":["sesame"]}`) == "OK 20"
     (publishing, pages) = simulate(
       only: [],
       () => tasks.all(
-        () => send("owner", "PUBLISH 20"),
+        () => send("luigi", "PUBLISH 20"),
         () => tasks.map(diners, diner => next_page(diner, 2)),
       ),
     )
@@ -490,14 +502,14 @@ test "an unlisted exclusion is refused unless the search allows it" {
     (`,"allow_unlisted":null`, "bad"),
   )
   with_server(() => {
-    publish_fries("luigi", 500)
+    publish_fries()
     expect start_search("diner", allergies, rest: setting).starts_with("ERR {reason} ")
   })
 }
 
 test "an unlisted exclusion is reported on each page, and applies to later menus" {
   with_server(() => {
-    publish_fries("luigi", 500)
+    publish_fries()
     expect start_search("diner", allergies, rest: allow_unlisted) == "OK 3"
     expect send("diner", "NEXT")
       == `OK {"revision":3,"orders":[{"dish":"fries","price":500,"base_price":500,"choices":[]}],`
@@ -521,7 +533,7 @@ test "an unlisted exclusion is reported on each page, and applies to later menus
 
 test "an exclusion that's listed and dropped again between two pages doesn't restart a search" {
   with_server(() => {
-    publish_fries("luigi", 500)
+    publish_fries()
     expect start_search("diner", allergies, rest: allow_unlisted) == "OK 3"
     publish_edit("luigi", `PUT ingredient sesame "basic"`, 4)
     publish_edit("luigi", "DELETE ingredient sesame", 5)
@@ -537,8 +549,7 @@ fn put_side(least: Int) -> Text {
 
 // Brings luigi's draft to revision 12, with three dishes whose own lists are empty.
 fn draft_empty_dishes() {
-  dish = `{"price":600,"mealtimes":["dinner"],"contains":[],"groups":`
-  publish_fries("luigi", 500)
+  publish_fries()
   for request in [
     `PUT ingredient peanut "basic"`,
     `PUT ingredient oil {"recipe":["peanut"]}`,
@@ -547,9 +558,9 @@ fn draft_empty_dishes() {
     put_side(1),
     `PUT group topping {"min":1,"max":1,"options":[{"name":"plain","contains":[]},`
       + `{"name":"crisps","contains":["potato"]}]}`,
-    "PUT dish tart " + dish + "[]}",
-    "PUT dish sundae " + dish + `["topping"]}`,
-    "PUT dish plate " + dish + `["side","topping"]}`,
+    put_dish("tart", 600, []),
+    put_dish("sundae", 600, [], groups: ["topping"]),
+    put_dish("plate", 600, [], groups: ["side", "topping"]),
   ] {
     expect send("luigi", request).starts_with("OK ")
   }
@@ -602,19 +613,14 @@ test "a menu is served only while its restaurant has a token, and nothing is los
     restart_with("luigi:new-0123456789abcdef")
     expect start_search("bo") == "OK 13"
     expect next_page("bo", 5) == "13: fries 500"
-    expect send("owner", "LOGIN new-0123456789abcdef") == "OK luigi"
-    expect send("owner", "DRAFT")
+    expect send("chef", "LOGIN new-0123456789abcdef") == "OK luigi"
+    expect send("chef", "DRAFT")
       == `OK {"revision":14,"ingredients":["oil","peanut","potato","salt"],`
         + `"groups":["side","topping"],"dishes":["fries","plate","sundae","tart"]}`
   })
 }
 
 // ## Preferences
-
-fn publish_grill() {
-  draft_sample(samples.grill())
-  expect send("owner", "PUBLISH 17") == `OK {"revision":17,"unknown":["relish"],"blank":["tart"]}`
-}
 
 test "a diner who prefers the usual gets the fewest swaps that work" {
   cases: List<(List<Text>, Int, Text, Text)> = [
@@ -746,12 +752,12 @@ test "only an accepted CHOOSE moves a search on to the latest menu" {
     publish_grill()
     for diner in ["ann", "bo", "cy"] { expect start_search(diner) == "OK 17" }
     for number in 0..3 {
-      publish_again()
+      publish_edit("luigi", same_beef, 18 + number, grill_warnings)
       expect start_search("diner-{number}").starts_with("OK ")
     }
 
     // No search is open on this fourth later menu until ann's CHOOSE is accepted.
-    publish_again()
+    publish_edit("luigi", same_beef, 21, grill_warnings)
     for _ in 0..2 {
       expect choose("bo", "slider", `{"bread":[]}`) == "ERR limits"
     }
@@ -764,11 +770,6 @@ test "only an accepted CHOOSE moves a search on to the latest menu" {
 }
 
 // ## Corrections to chosen orders
-
-fn publish_correction(request: Str, revision: Int) {
-  expect send("owner", request) == "OK {revision}"
-  expect send("owner", "PUBLISH {revision}").starts_with("OK ")
-}
 
 const soy_in_bacon = `PUT ingredient bacon {"recipe":["pork","soy"]}`
 
@@ -791,7 +792,7 @@ test "a correction restarts just the searches that remember an order that it cha
     expect choose("cy", "slider", `{"extras":["egg"]}`) == "slider 900 brioche+plain+egg"
     expect start_search("di", ["soy"]) == "OK 17"
 
-    publish_correction(soy_in_bacon, 18)
+    publish_edit("luigi", soy_in_bacon, 18, grill_warnings)
     expect next_page("ann") == restart
     expect choose("bo", "slider", `{}`) == "ERR restart"
     expect choose("bo", "slider", `{}`) == "ERR no_search"
@@ -800,15 +801,15 @@ test "a correction restarts just the searches that remember an order that it cha
     }
 
     expect choose("cy", "burger", bacon) == "ERR unsuitable"
-    publish_correction(reprice("extras", 1, 120), 19)
+    publish_edit("luigi", reprice("extras", 1, 120), 19, grill_warnings)
     expect next_page("cy") == restart
   })
 }
 
 fn publish_corrected_grill() {
   publish_grill()
-  publish_correction(soy_in_bacon, 18)
-  publish_correction(reprice("extras", 1, 120), 19)
+  publish_edit("luigi", soy_in_bacon, 18, grill_warnings)
+  publish_edit("luigi", reprice("extras", 1, 120), 19, grill_warnings)
 }
 
 test "restarts go by the best orders, and CHOOSE keeps the diner's place in the pages" {
@@ -820,7 +821,7 @@ test "restarts go by the best orders, and CHOOSE keeps the diner's place in the 
     expect send("ann", `CHOOSE slider {"bread":["wrap"]}`).ends_with(`]}],"unlisted":["peanut"]}`)
     expect start_search("bo") == "OK 19"
 
-    publish_correction(reprice("cheese", 1, -120), 20)
+    publish_edit("luigi", reprice("cheese", 1, -120), 20, grill_warnings)
     expect choose("bo", "burger", `{}`) == "ERR restart"
     expect next_page("ann") == "20: slider 900 brioche+cheddar"
   })
@@ -831,12 +832,12 @@ test "a search remembers ten dishes at most" {
   dishes = List.filled_by(11, number => "d{(number + 1).zero_pad(2)}")
   with_server(() => {
     publish_corrected_grill()
-    publish_correction(reprice("cheese", 1, -120), 20)
+    publish_edit("luigi", reprice("cheese", 1, -120), 20, grill_warnings)
     for dish in dishes {
-      expect send("owner", "PUT dish {dish} {burger}").starts_with("OK ")
+      expect send("luigi", "PUT dish {dish} {burger}").starts_with("OK ")
     }
 
-    expect send("owner", "PUBLISH 31").starts_with("OK ")
+    expect send("luigi", "PUBLISH 31").starts_with("OK ")
     expect start_search("diner") == "OK 31"
     for dish in dishes[..10] {
       expect choose("diner", dish, no_extras) == "{dish} 1330 wrap+plain"
@@ -856,11 +857,11 @@ test "diners who choose during a correction are refused, or else are told to sta
     publish_grill()
     diners = ["ann", "bo", "cy"]
     for diner in diners { expect start_search(diner, ["soy"]) == "OK 17" }
-    expect send("owner", soy_in_bacon) == "OK 18"
+    expect send("luigi", soy_in_bacon) == "OK 18"
     (publishing, orders) = simulate(
       only: [],
       () => tasks.all(
-        () => send("owner", "PUBLISH 18"),
+        () => send("luigi", "PUBLISH 18"),
         () => tasks.map(diners, diner => choose(diner, "burger", bacon)),
       ),
     )
@@ -879,25 +880,19 @@ test "diners who choose during a correction are refused, or else are told to sta
 
 const seeded_bun = `{"recipe":["gluten","sesame"]}`
 
-fn put_dish(name: Str, price: Int, rest: Str) -> Text {
-  "PUT dish {name} " + `{"mealtimes":["dinner"],"price":` + "{price},{rest}}"
-}
-
-fn put_plain_fries(price: Int) -> Text { put_dish("fries", price, `"contains":["potato"]`) }
-
 // Publishes luigi's revision 7, and leaves the draft at 9, where it can't be published.
 fn leave_draft_unfinished() {
-  log_in("owner", "luigi")
+  log_in("luigi", "luigi")
   for name in ["beef", "gluten", "potato", "sesame"] {
-    expect send("owner", "PUT ingredient {name} \"basic\"").starts_with("OK ")
+    expect send("luigi", "PUT ingredient {name} \"basic\"").starts_with("OK ")
   }
 
-  expect send("owner", `PUT ingredient bun {"recipe":["gluten"]}`) == "OK 5"
-  expect send("owner", put_dish("burger", 1500, `"contains":["beef","bun"]`)) == "OK 6"
-  publish_edit("owner", put_plain_fries(500), 7)
-  expect send("owner", put_plain_fries(600)) == "OK 8"
-  expect send("owner", put_dish("stew", 1800, `"contains":["beef"],"groups":["sides"]`)) == "OK 9"
-  expect send("owner", "PUBLISH 9").starts_with("ERR invalid ")
+  expect send("luigi", `PUT ingredient bun {"recipe":["gluten"]}`) == "OK 5"
+  expect send("luigi", put_dish("burger", 1500, ["beef", "bun"])) == "OK 6"
+  publish_edit("luigi", put_dish("fries", 500, ["potato"]), 7)
+  expect send("luigi", put_dish("fries", 600, ["potato"])) == "OK 8"
+  expect send("luigi", put_dish("stew", 1800, ["beef"], groups: ["sides"])) == "OK 9"
+  expect send("luigi", "PUBLISH 9").starts_with("ERR invalid ")
 }
 
 // Returns the owner's DRAFT, and then each of the draft's entries.
@@ -912,23 +907,23 @@ fn whole_draft(connection: Str) -> List<Text> {
 test "CORRECT reaches diners at once, and the rest of the draft is neither published nor lost" {
   with_server(() => {
     leave_draft_unfinished()
-    expect send("owner", "CORRECT bun {seeded_bun}") == `OK {"revision":8,"unknown":[]}`
+    expect send("luigi", "CORRECT bun {seeded_bun}") == `OK {"revision":8,"unknown":[]}`
     expect first_page("diner", ["sesame"]) == "8: fries 500"
     expect first_page("diner") == "8: burger 1500, fries 500"
-    expect send("owner", "GET ingredient bun") == "OK {seeded_bun}"
-    expect send("owner", "GET dish fries").contains(`"price":600,`)
-    expect send("owner", "DRAFT").ends_with(`"dishes":["burger","fries","stew"]}`)
+    expect send("luigi", "GET ingredient bun") == "OK {seeded_bun}"
+    expect send("luigi", "GET dish fries").contains(`"price":600,`)
+    expect send("luigi", "DRAFT").ends_with(`"dishes":["burger","fries","stew"]}`)
 
-    expect send("owner", `CORRECT bun {"recipe":["gluten","sesame","lupin"]}`)
+    expect send("luigi", `CORRECT bun {"recipe":["gluten","sesame","lupin"]}`)
       == `OK {"revision":9,"unknown":["lupin"]}`
     expect first_page("diner") == "9: fries 500"
-    expect send("owner", `CORRECT lupin "basic"`) == `OK {"revision":10,"unknown":[]}`
+    expect send("luigi", `CORRECT lupin "basic"`) == `OK {"revision":10,"unknown":[]}`
     expect send("diner", "INGREDIENTS luigi")
       == `OK {"revision":10,"ingredients":["beef","bun","gluten","lupin","potato","sesame"]}`
     expect first_page("diner") == "10: burger 1500, fries 500"
     expect first_page("diner", ["lupin"]) == "10: fries 500"
 
-    expect send("owner", `CORRECT potato "unknown"`) == `OK {"revision":11,"unknown":["potato"]}`
+    expect send("luigi", `CORRECT potato "unknown"`) == `OK {"revision":11,"unknown":["potato"]}`
     power_loss()
     start([])
     log_in("chef", "luigi")
@@ -940,7 +935,7 @@ test "CORRECT reaches diners at once, and the rest of the draft is neither publi
     // Neither PUBLISH nor DISCARD takes a correction back.
     publish_edit("chef", "DELETE dish stew", 15)
     expect first_page("ann", ["sesame"]) == "15: fries 600"
-    expect send("chef", put_plain_fries(700)) == "OK 16"
+    expect send("chef", put_dish("fries", 700, ["potato"])) == "OK 16"
     expect send("chef", `CORRECT beef "unknown"`) == `OK {"revision":16,"unknown":["beef"]}`
     expect send("chef", "DRAFT").starts_with(`OK {"revision":17,`)
     expect send("chef", "DISCARD 17") == "OK 18"
@@ -954,20 +949,20 @@ test "a refused CORRECT says why, and changes no entry and no revision" {
   with_server(() => {
     leave_draft_unfinished()
     log_in("mei", "mei")
-    expect send("owner", "CORRECT bun {seeded_bun}").starts_with("OK ")
-    drafts = (whole_draft("owner"), whole_draft("mei"))
+    expect send("luigi", "CORRECT bun {seeded_bun}").starts_with("OK ")
+    drafts = (whole_draft("luigi"), whole_draft("mei"))
     for (connection, arguments, reason) in [
-      ("owner", `gluten {"recipe":["bun"]}`, "invalid"),
-      ("owner", "bun", "bad"),
-      ("owner", `bun {"recipe":[]}`, "bad"),
-      ("owner", `dish burger {}`, "bad"),
+      ("luigi", `gluten {"recipe":["bun"]}`, "invalid"),
+      ("luigi", "bun", "bad"),
+      ("luigi", `bun {"recipe":[]}`, "bad"),
+      ("luigi", `dish burger {}`, "bad"),
       ("stranger", "bun", "bad"),
       ("stranger", `bun "basic"`, "login"),
       ("mei", `bun "basic"`, "missing"),
       ("mei", `bun {"recipe":["bun"]}`, "missing"),
     ] {
       expect send(connection, "CORRECT {arguments}").starts_with("ERR {reason} ")
-      expect (whole_draft("owner"), whole_draft("mei")) == drafts
+      expect (whole_draft("luigi"), whole_draft("mei")) == drafts
       expect first_page("diner", ["sesame"]) == "8: fries 500"
         and first_page("diner") == "8: burger 1500, fries 500"
       expect send("diner", "INGREDIENTS mei").starts_with("ERR missing ")
@@ -980,13 +975,13 @@ test "CORRECT describes the menu and not the draft, and restarts just the search
     publish_grill()
     for diner in ["ann", "bo"] { expect start_search(diner, ["soy"]) == "OK 17" }
     expect choose("ann", "burger", bacon) == "burger 1500 wrap+plain+bacon"
-    expect send("owner", "DELETE dish tart") == "OK 18"
-    expect send("owner", `PUT ingredient relish "basic"`) == "OK 19"
-    expect send("owner", `CORRECT bacon {"recipe":["pork","soy"]}`)
+    expect send("luigi", "DELETE dish tart") == "OK 18"
+    expect send("luigi", `PUT ingredient relish "basic"`) == "OK 19"
+    expect send("luigi", `CORRECT bacon {"recipe":["pork","soy"]}`)
       == `OK {"revision":18,"unknown":["relish"],"blank":["tart"]}`
     expect next_page("ann") == restart
     expect next_page("bo", 1) == "18: burger 1350 wrap+plain…"
-    expect send("owner", `CORRECT beef {"recipe":["soy"]}`).starts_with("OK ")
+    expect send("luigi", `CORRECT beef {"recipe":["soy"]}`).starts_with("OK ")
     expect next_page("bo") == restart
   })
 }
@@ -995,7 +990,7 @@ test "CORRECT describes the menu and not the draft, and restarts just the search
 test "whatever fails, a CORRECT is in both the menu and the draft or neither, as its reply says" {
   with_server(() => {
     leave_draft_unfinished()
-    reply = simulate(() => send("owner", "CORRECT bun {seeded_bun}"))
+    reply = simulate(() => send("luigi", "CORRECT bun {seeded_bun}"))
 
     log_in("chef", "luigi")
     found = (first_page("diner", ["sesame"]), send("chef", "GET ingredient bun"))
@@ -1013,11 +1008,11 @@ test "corrections that are made during a PUBLISH or a DISCARD are never undone" 
   with_server(() => {
     leave_draft_unfinished()
     for connection in ["ann", "bo"] { log_in(connection, "luigi") }
-    expect send("owner", "DELETE dish stew") == "OK 10"
+    expect send("luigi", "DELETE dish stew") == "OK 10"
     (whole, bun, beef) = simulate(
       only: [],
       () => tasks.all(
-        () => send("owner", "{verb} 10"),
+        () => send("luigi", "{verb} 10"),
         () => send("ann", "CORRECT bun {seeded_bun}"),
         () => send("bo", `CORRECT beef {"recipe":["potato"]}`),
       ),
@@ -1033,8 +1028,8 @@ test "corrections that are made during a PUBLISH or a DISCARD are never undone" 
 
     expect first_page("diner", ["sesame"]) == "{revision}: fries {price}"
     expect first_page("diner", ["potato"]) == "{revision}: "
-    expect send("owner", "GET ingredient bun") == "OK {seeded_bun}"
-    expect send("owner", "GET ingredient beef") == `OK {"recipe":["potato"]}`
+    expect send("luigi", "GET ingredient bun") == "OK {seeded_bun}"
+    expect send("luigi", "GET ingredient beef") == `OK {"recipe":["potato"]}`
   })
 }
 
@@ -1042,15 +1037,15 @@ test "corrections that are made during a PUBLISH or a DISCARD are never undone" 
 
 const plain_bun = `{"recipe":["gluten"]}`
 
-// Logs in on the connection "owner", and publishes a burger in a bun as luigi's revision 6.
+// Publishes a burger in a bun as luigi's revision 6.
 fn publish_burger() {
-  log_in("owner", "luigi")
+  log_in("luigi", "luigi")
   for name in ["gluten", "sesame", "milk", "almond"] {
-    expect send("owner", "PUT ingredient {name} \"basic\"").starts_with("OK ")
+    expect send("luigi", "PUT ingredient {name} \"basic\"").starts_with("OK ")
   }
 
-  expect send("owner", "PUT ingredient bun {plain_bun}") == "OK 5"
-  publish_edit("owner", put_dish("burger", 1000, `"contains":["bun"]`), 6)
+  expect send("luigi", "PUT ingredient bun {plain_bun}") == "OK 5"
+  publish_edit("luigi", put_dish("burger", 1000, ["bun"]), 6)
 }
 
 test "an edit of a copy from before a correction is refused" {
@@ -1059,7 +1054,7 @@ test "an edit of a copy from before a correction is refused" {
     publish_burger()
     log_in("ann", "luigi")
     expect send("ann", "DRAFT").starts_with(`OK {"revision":6,`)
-    expect send("owner", "CORRECT bun {seeded_bun}") == `OK {"revision":7,"unknown":[]}`
+    expect send("luigi", "CORRECT bun {seeded_bun}") == `OK {"revision":7,"unknown":[]}`
     expect send("ann", `PUT 6 ingredient bun {"recipe":["gluten","milk"]}`) == conflict
     expect send("ann", "DELETE 6 ingredient bun") == conflict
     expect send("ann", "DRAFT").starts_with(`OK {"revision":7,`)
@@ -1073,20 +1068,20 @@ test "conflict comes after bad and login, and before missing" {
   with_server(() => {
     publish_burger()
     for (connection, request, reason) in [
-      ("owner", "DELETE 5 ingredient lupin", "conflict"),
-      ("owner", "DELETE 7 ingredient lupin", "conflict"),
-      ("owner", "DELETE 6 ingredient lupin", "missing"),
-      ("owner", `PUT -1 ingredient lupin "basic"`, "bad"),
-      ("owner", `PUT 5 ingredient lupin "plain"`, "bad"),
-      ("owner", `PUT 6 6 ingredient lupin "basic"`, "bad"),
-      ("owner", "DELETE 5 ingredient", "bad"),
+      ("luigi", "DELETE 5 ingredient lupin", "conflict"),
+      ("luigi", "DELETE 7 ingredient lupin", "conflict"),
+      ("luigi", "DELETE 6 ingredient lupin", "missing"),
+      ("luigi", `PUT -1 ingredient lupin "basic"`, "bad"),
+      ("luigi", `PUT 5 ingredient lupin "plain"`, "bad"),
+      ("luigi", `PUT 6 6 ingredient lupin "basic"`, "bad"),
+      ("luigi", "DELETE 5 ingredient", "bad"),
       ("stranger", `PUT 5 ingredient lupin "basic"`, "login"),
     ] {
       expect send(connection, request).starts_with("ERR {reason} ")
     }
 
-    expect send("owner", "DELETE 6 ingredient milk") == "OK 7"
-    expect send("owner", `PUT ingredient milk "basic"`) == "OK 8"
+    expect send("luigi", "DELETE 6 ingredient milk") == "OK 7"
+    expect send("luigi", `PUT ingredient milk "basic"`) == "OK 8"
     log_in("mei", "mei")
     expect send("mei", `PUT 0 ingredient rice "basic"`) == "OK 1"
   })
@@ -1106,7 +1101,7 @@ test "of the edits that are sent at once for one revision, only the first is mad
       only: [],
       () => tasks.all(
         () => send("ann", "PUT 6 ingredient bun {milky_bun}"),
-        () => send("owner", rival),
+        () => send("luigi", rival),
       ),
     )
 
@@ -1123,7 +1118,7 @@ test "an edit that names a revision never undoes a correction that's sent at the
     log_in("ann", "luigi")
     (editing, correcting) = simulate(
       only: [],
-      () => tasks.all(() => send("ann", request), () => send("owner", "CORRECT bun {seeded_bun}")),
+      () => tasks.all(() => send("ann", request), () => send("luigi", "CORRECT bun {seeded_bun}")),
     )
 
     expect editing is "OK 7" | `ERR conflict "the draft is at revision 7"`
@@ -1142,7 +1137,7 @@ test "CORRECT says when nothing on the menu uses the name" {
       ("bun {seeded_bun}", `OK {"revision":9,"unknown":[]}`),
       ("gluten \"basic\"", `OK {"revision":10,"unknown":[]}`),
     ] {
-      expect send("owner", "CORRECT {arguments}") == reply
+      expect send("luigi", "CORRECT {arguments}") == reply
     }
   })
 }
@@ -1151,11 +1146,11 @@ test "CORRECT hands back the unpublished work that it replaces" {
   almond_bun = `{"recipe":["gluten","almond"]}`
   with_server(() => {
     publish_burger()
-    expect send("owner", "PUT ingredient bun {seeded_bun}") == "OK 7"
-    expect send("owner", "CORRECT bun {almond_bun}")
+    expect send("luigi", "PUT ingredient bun {seeded_bun}") == "OK 7"
+    expect send("luigi", "CORRECT bun {almond_bun}")
       == `OK {"revision":7,"unknown":[],"replaced":{"recipe":["gluten","sesame"]}}`
-    expect send("owner", "GET ingredient bun") == "OK {almond_bun}"
-    expect send("owner", "CORRECT bun {almond_bun}") == `OK {"revision":8,"unknown":[]}`
+    expect send("luigi", "GET ingredient bun") == "OK {almond_bun}"
+    expect send("luigi", "CORRECT bun {almond_bun}") == `OK {"revision":8,"unknown":[]}`
   })
 }
 
@@ -1174,7 +1169,7 @@ test "CORRECT hands back an entry that the menu never had, but not the one sent 
       ("DELETE ingredient bun", "OK 12"),
       (`CORRECT bun "basic"`, `OK {"revision":9,"unknown":[]}`),
     ] {
-      expect send("owner", request) == reply
+      expect send("luigi", request) == reply
     }
   })
 }
@@ -1186,7 +1181,7 @@ fn leave_diners_behind(count: Int) {
   publish_burger()
   for revision in 6..6 + count {
     expect first_page("diner-{revision}") == "{revision}: burger 1000"
-    expect send("owner", `CORRECT salt "basic"`).starts_with("OK ")
+    expect send("luigi", `CORRECT salt "basic"`).starts_with("OK ")
   }
 }
 
@@ -1219,7 +1214,7 @@ test "a search is too old exactly when searches have been open on four later men
         }
         :pause(minutes) => {
           wait(1m * minutes)
-          for connection in waiting.connections + ["owner"] {
+          for connection in waiting.connections + ["luigi"] {
             expect send(connection, "INGREDIENTS luigi").starts_with("OK ")
           }
         }

@@ -58,7 +58,7 @@ fn World.correct(edit self) {
   if @rng.below(5) == 0 { @has_sesame = not @has_sesame }
   @revision += 1
   recipe = if @has_sesame { `{"recipe":["sesame"]}` } else { `{"recipe":["gluten"]}` }
-  @record("owner", "CORRECT bun {recipe}", "OK ")
+  @record("luigi", "CORRECT bun {recipe}", "OK ")
 }
 
 fn World.pause(edit self, minutes: Int) {
