@@ -2,16 +2,21 @@
 import json
 import tasks
 import server/scenarios {
-  checkpoint, power_loss, send_sigterm, set_disk_fault, start, wait, write_bytes, write_bytes_until,
+  checkpoint, power_loss, send_sigterm, set_disk_fault, start, wait, write_bytes,
 }
-import ./cursor { Page, Quote }
-import ./entries
-import ./menu { Dish, Mealtime, Price }
+import ./cursor { Quote }
 import ./names { Name }
 import ./options
 import ./runs { Step }
 import ./samples
-import ./search { Order }
+import ./scenes/client {
+  allow_unlisted, choose, first_page, log_in, next_page, prefer_usual, publish_edit, put_dish,
+  restart, send, start_search,
+}
+import ./scenes/setups {
+  bistro_warnings, grill_warnings, plain_bun, publish_bistro, publish_burger, publish_fries,
+  publish_grill, seeded_bun, with_bacon,
+}
 import ./waiting
 
 with scenarios
@@ -21,99 +26,6 @@ const owner_tokens = "OWNER_TOKENS=luigi:luigi-0123456789abcdef,mei:mei-01234567
 
 fn with_server(scene: fn()) {
   scenarios.run(main, settings: ["--listen", "127.0.0.1:8090", owner_tokens], scene)
-}
-
-// Sends a request on the named connection, which stays open. The reply is empty if none came.
-fn send(connection: Str, request: Str) -> Text {
-  reply = write_bytes_until(connection, "{request}\n", 10s, it => it.bytes().ends_with("\n"))
-  reply.bytes().utf8_lossy().trim_end()
-}
-
-fn log_in(connection: Str, restaurant: Str) {
-  expect send(connection, "LOGIN {restaurant}-0123456789abcdef") == "OK {restaurant}"
-}
-
-const bistro_warnings = `"unknown":["spice-mix"]`
-const grill_warnings = `"unknown":["relish"],"blank":["tart"]`
-
-fn publish_bistro() {
-  draft_sample(samples.bistro())
-  publish("luigi", 19, bistro_warnings)
-}
-
-fn publish_grill() {
-  draft_sample(samples.grill())
-  publish("luigi", 17, grill_warnings)
-}
-
-// Publishes fries, of potato and oil, as revision 3.
-fn publish_fries(restaurant: Str = "luigi", price: Price = 500) {
-  log_in(restaurant, restaurant)
-  expect send(restaurant, `PUT ingredient potato "basic"`) == "OK 1"
-  expect send(restaurant, `PUT ingredient oil "basic"`) == "OK 2"
-  publish_edit(restaurant, put_dish("fries", price, ["potato", "oil"]), 3)
-}
-
-fn draft_sample(sample: samples.Sample) {
-  log_in("luigi", "luigi")
-  for (name, entry) in entries.of_menu(sample.menu()) {
-    expect send("luigi", "PUT {entry.kind().name} {name} {entry.to_json()}").starts_with("OK ")
-  }
-}
-
-// `rest` goes after the last field of the wishes, and so begins with a comma.
-fn start_search(
-  connection: Str,
-  exclude: List<Text> = [],
-  budget: Int = 2000,
-  mealtime: Mealtime = :dinner,
-  restaurant: Str = "luigi",
-  rest: Str = "",
-) -> Text {
-  wishes = `{"exclude":` + json.encode(exclude) + `,"mealtime":` + json.encode(mealtime)
-  send(connection, "SEARCH {restaurant} {wishes}" + `,"budget":` + "{budget}{rest}}")
-}
-
-const prefer_usual = `,"prefer":"usual"`
-const allow_unlisted = `,"allow_unlisted":true`
-
-// Returns the request that puts a dinner dish.
-fn put_dish(name: Name, price: Price, contains: List<Name>, groups: List<Name> = []) -> Text {
-  "PUT dish {name} {json.encode(Dish { price, mealtimes: [:dinner], contains, groups })}"
-}
-
-// Publishes the draft. `warnings` is all that the reply should have after its revision.
-fn publish(connection: Str, revision: Int, warnings: Str = no_warnings) {
-  expect send(connection, "PUBLISH {revision}") == `OK {"revision":` + "{revision},{warnings}}"
-}
-
-const no_warnings = `"unknown":[]`
-
-// Sends an edit, which should make this revision, and publishes it.
-fn publish_edit(connection: Str, request: Str, revision: Int, warnings: Str = no_warnings) {
-  expect send(connection, request) == "OK {revision}"
-  publish(connection, revision, warnings)
-}
-
-// Returns the page's revision and orders, and "…" if there are more, or the reply if it's no page.
-fn next_page(connection: Str, size: Int? = none) -> Text {
-  reply = send(connection, size.map(count => "NEXT {count}") else "NEXT")
-  page = json.decode_strict<Page>(reply.strip_prefix("OK ") else return reply)
-  "{page.revision}: {page.orders.map(describe).join(", ")}" + if page.more { "…" } else { "" }
-}
-
-// Starts a search and returns its `next_page`, which has to have the revision that SEARCH gave.
-fn first_page(connection: Str, exclude: List<Text> = []) -> Text {
-  reply = start_search(connection, exclude)
-  page = next_page(connection)
-  expect reply == "OK {page.cut(':').0}"
-  page
-}
-
-// An order is written as in "burger 1350 wrap+plain", or "fries 500" if it has no options.
-fn describe(order: Order) -> Text {
-  picked = order.choices.flat_map(choice => choice.picks.map(pick => pick.option))
-  "{order.dish} {order.price} {picked.join("+")}".trim_end()
 }
 
 // ## Connections
@@ -386,8 +298,6 @@ test "a search ends after ten minutes without a page, even if its connection is 
 
 // ## Corrections
 
-const restart = `ERR restart "the menu has changed, so drop these results and search again"`
-
 test "a published correction restarts the searches that it affects, even a finished one" {
   with_server(() => {
     publish_bistro()
@@ -646,14 +556,6 @@ test "a diner who prefers the usual gets the fewest swaps that work" {
 
 // ## Choosing
 
-// Returns the order that a CHOOSE gets, or "ERR" and the reason.
-fn choose(connection: Str, dish: Str, choices: Str) -> Text {
-  reply = send(connection, "CHOOSE {dish} {choices}")
-  describe(
-    json.decode_strict<Quote>(reply.strip_prefix("OK ") else return reply.cut_text(` "`).0).order
-  )
-}
-
 // Returns the total, or the reason, that an accepted CHOOSE gives each option.
 fn totals(connection: Str, dish: Str, choices: Str) -> Text {
   quote = json.decode_strict<Quote>(send(connection, "CHOOSE {dish} {choices}").trim_prefix("OK "))
@@ -663,13 +565,11 @@ fn totals(connection: Str, dish: Str, choices: Str) -> Text {
     .join(" ")
 }
 
-const bacon = `{"extras":["bacon"]}`
-
 test "CHOOSE gives the order, and what each option would come to" {
   with_server(() => {
     publish_grill()
     expect start_search("diner", ["egg"], budget: 1600, rest: prefer_usual) == "OK 17"
-    expect send("diner", "CHOOSE burger {bacon}")
+    expect send("diner", "CHOOSE burger {with_bacon}")
       == `OK {"revision":17,"order":{"dish":"burger","price":1550,"base_price":1500,"choices":[`
         + `{"group":"bread","picks":[{"option":"brioche","price":0,"swap":false}]},`
         + `{"group":"cheese","picks":[{"option":"plain","price":-100,"swap":true}]},`
@@ -784,7 +684,7 @@ test "a correction restarts just the searches that remember an order that it cha
     publish_grill()
     for diner in ["ann", "bo", "cy", "di"] {
       expect start_search(diner, ["soy"]) == "OK 17"
-      expect choose(diner, "burger", bacon) == "burger 1500 wrap+plain+bacon"
+      expect choose(diner, "burger", with_bacon) == "burger 1500 wrap+plain+bacon"
     }
 
     expect choose("ann", "burger", `{"extras":["relish"]}`) == "ERR unsuitable"
@@ -800,7 +700,7 @@ test "a correction restarts just the searches that remember an order that it cha
       expect next_page(diner) == "18: burger 1350 wrap+plain, slider 800 brioche+plain"
     }
 
-    expect choose("cy", "burger", bacon) == "ERR unsuitable"
+    expect choose("cy", "burger", with_bacon) == "ERR unsuitable"
     publish_edit("luigi", reprice("extras", 1, 120), 19, grill_warnings)
     expect next_page("cy") == restart
   })
@@ -846,7 +746,7 @@ test "a search remembers ten dishes at most" {
     expect choose("diner", "d11", no_extras) == "ERR quota"
     expect choose("diner", "d11", `{}`) == "d11 1330 wrap+plain"
     expect choose("diner", "d11", `{"bread":[]}`) == "ERR limits"
-    expect choose("diner", "d01", bacon) == "d01 1480 wrap+plain+bacon"
+    expect choose("diner", "d01", with_bacon) == "d01 1480 wrap+plain+bacon"
     expect choose("diner", "d02", `{}`) == "d02 1330 wrap+plain"
     expect choose("diner", "d11", no_extras) == "d11 1330 wrap+plain"
   })
@@ -862,7 +762,7 @@ test "diners who choose during a correction are refused, or else are told to sta
       only: [],
       () => tasks.all(
         () => send("luigi", "PUBLISH 18"),
-        () => tasks.map(diners, diner => choose(diner, "burger", bacon)),
+        () => tasks.map(diners, diner => choose(diner, "burger", with_bacon)),
       ),
     )
 
@@ -871,14 +771,12 @@ test "diners who choose during a correction are refused, or else are told to sta
       expect (order, next_page(diners[at], 5)) is (
         "ERR unsuitable",
         "18: burger 1350 wrap+plain, slider 800 brioche+plain",
-      ) | ("burger 1500 wrap+plain+bacon", main.restart)
+      ) | ("burger 1500 wrap+plain+bacon", client.restart)
     }
   })
 }
 
 // ## Correcting one ingredient
-
-const seeded_bun = `{"recipe":["gluten","sesame"]}`
 
 // Publishes luigi's revision 7, and leaves the draft at 9, where it can't be published.
 fn leave_draft_unfinished() {
@@ -974,7 +872,7 @@ test "CORRECT describes the menu and not the draft, and restarts just the search
   with_server(() => {
     publish_grill()
     for diner in ["ann", "bo"] { expect start_search(diner, ["soy"]) == "OK 17" }
-    expect choose("ann", "burger", bacon) == "burger 1500 wrap+plain+bacon"
+    expect choose("ann", "burger", with_bacon) == "burger 1500 wrap+plain+bacon"
     expect send("luigi", "DELETE dish tart") == "OK 18"
     expect send("luigi", `PUT ingredient relish "basic"`) == "OK 19"
     expect send("luigi", `CORRECT bacon {"recipe":["pork","soy"]}`)
@@ -1034,19 +932,6 @@ test "corrections that are made during a PUBLISH or a DISCARD are never undone" 
 }
 
 // ## Edits that name a revision
-
-const plain_bun = `{"recipe":["gluten"]}`
-
-// Publishes a burger in a bun as luigi's revision 6.
-fn publish_burger() {
-  log_in("luigi", "luigi")
-  for name in ["gluten", "sesame", "milk", "almond"] {
-    expect send("luigi", "PUT ingredient {name} \"basic\"").starts_with("OK ")
-  }
-
-  expect send("luigi", "PUT ingredient bun {plain_bun}") == "OK 5"
-  publish_edit("luigi", put_dish("burger", 1000, ["bun"]), 6)
-}
 
 test "an edit of a copy from before a correction is refused" {
   conflict = `ERR conflict "the draft is at revision 7"`
