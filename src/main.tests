@@ -9,22 +9,22 @@ import ./names { Name }
 import ./options
 import ./runs { Step }
 import ./samples
+import ./waiting
 import ./scenes/client {
   allow_unlisted, choose, first_page, log_in, next_page, prefer_usual, publish_edit, put_dish,
   restart, send, start_search,
 }
 import ./scenes/setups {
-  bistro_warnings, grill_warnings, plain_bun, publish_bistro, publish_burger, publish_fries,
-  publish_grill, seeded_bun, with_bacon,
+  bistro_warnings, grill_warnings, publish_bistro, publish_burger, publish_fries, publish_grill,
+  seeded_bun, with_bacon,
 }
-import ./waiting
 
 with scenarios
 
 const owner_tokens = "OWNER_TOKENS=luigi:luigi-0123456789abcdef,mei:mei-0123456789abcdef"
   + ",luigi-2:luigi-2-0123456789abcdef"
 
-fn with_server(scene: fn()) {
+pub fn with_server(scene: fn()) {
   scenarios.run(main, settings: ["--listen", "127.0.0.1:8090", owner_tokens], scene)
 }
 
@@ -61,171 +61,6 @@ test "a reply doesn't wait for the requests that were sent after it" {
     requests = "GET ingredient salt\nPUT ingredient salt \"basic\"\n"
     expect write_bytes("luigi", requests, 1s).bytes().starts_with("ERR missing ")
     expect write_bytes("luigi", "", 60s).bytes() == "OK 1\n"
-  })
-}
-
-// ## Drafts
-
-test "a draft is private to its restaurant" {
-  with_server(() => {
-    log_in("luigi", "luigi")
-    log_in("mei", "mei")
-    expect send("luigi", `PUT ingredient pesto {"recipe":["basil"]}`) == "OK 1"
-    expect send("mei", "GET ingredient pesto") == `ERR missing "the draft has no ingredient pesto"`
-    expect send("mei", `PUT ingredient pesto "unknown"`) == "OK 1"
-    for request in [
-      "GET ingredient pesto",
-      `PUT ingredient pesto "basic"`,
-      "DELETE ingredient pesto",
-      "DRAFT",
-      "PUBLISH 1",
-      "DISCARD 1",
-      `CORRECT pesto "basic"`,
-    ] {
-      expect send("diner", request) == `ERR login "log in first"`
-    }
-
-    expect send("luigi", "GET ingredient pesto") == `OK {"recipe":["basil"]}`
-  })
-}
-
-test "each edit of an ingredient, a group or a dish makes a new revision" {
-  group = `{"min":0,"max":1,"options":[{"name":"egg","contains":["egg"],"price":50,"swap":false}]}`
-  dish = `{"price":700,"mealtimes":["lunch"],"contains":["rice"],"groups":["egg"],"max_swaps":2}`
-  with_server(() => {
-    log_in("mei", "mei")
-    expect send("mei", `PUT ingredient rice "basic"`) == "OK 1"
-    expect send("mei", `PUT ingredient egg "basic"`) == "OK 2"
-    expect send("mei", "PUT group egg {group}") == "OK 3"
-    expect send("mei", "PUT dish rice {dish}") == "OK 4"
-    expect send("mei", "DELETE ingredient rice") == "OK 5"
-    expect send("mei", "DELETE ingredient rice").starts_with("ERR missing ")
-    expect send("mei", "GET group egg") == "OK {group}"
-    expect send("mei", "GET dish rice") == "OK {dish}"
-    expect send("mei", "DRAFT")
-      == `OK {"revision":5,"ingredients":["egg"],"groups":["egg"],"dishes":["rice"]}`
-  })
-}
-
-test "a malformed edit is rejected, and the connection goes on" {
-  with_server(() => {
-    log_in("luigi", "luigi")
-    for request in [
-      `PUT ingredient Pesto "basic"`,
-      `PUT sauce pesto "basic"`,
-      `PUT ingredient pesto`,
-      `PUT dish pasta {"price":1,"mealtimes":[],"contains":[],"contain":["egg"]}`,
-      "DELETE ingredient pesto basil",
-      "DRAFT mei",
-      "PUBLISH",
-      "DISCARD -1",
-      `PUT ingredient pesto {"recipe":[]}`,
-      `PUT ingredient pesto {"recipe":["Pine Nut"]}`,
-      `PUT ingredient pesto {"recipe":["basil"],"recipe":["oil"]}`,
-    ] {
-      expect send("luigi", request).starts_with("ERR bad ")
-    }
-
-    expect send("luigi", "GET ingredient pesto").starts_with("ERR missing ")
-  })
-}
-
-test "a confirmed edit survives a power failure" {
-  with_server(() => {
-    log_in("before", "luigi")
-    expect send("before", `PUT ingredient basil "basic"`) == "OK 1"
-    power_loss()
-    start([])
-    log_in("after", "luigi")
-    expect send("after", "GET ingredient basil") == `OK "basic"`
-  })
-}
-
-// ## Publishing
-
-test "diners see a draft only once it's published, and all of it then" {
-  with_server(() => {
-    log_in("luigi", "luigi")
-    expect send("luigi", `PUT ingredient pesto {"recipe":["basil","oil"]}`) == "OK 1"
-    expect send("luigi", `PUT ingredient basil "basic"`) == "OK 2"
-    expect send("diner", "INGREDIENTS luigi") == `ERR missing "luigi has no published menu"`
-    for _ in 0..2 {
-      expect send("luigi", "PUBLISH 2") == `OK {"revision":2,"unknown":["oil"]}`
-    }
-
-    expect send("luigi", `PUT ingredient oil "basic"`) == "OK 3"
-    expect send("diner", "INGREDIENTS luigi") == `OK {"revision":2,"ingredients":["basil","pesto"]}`
-    expect send("diner", "INGREDIENTS mei").starts_with("ERR missing ")
-  })
-}
-
-test "a draft that doesn't fit together leaves the menu as it was, and can be discarded" {
-  with_server(() => {
-    log_in("luigi", "luigi")
-    expect send("luigi", `PUT ingredient stock "basic"`) == "OK 1"
-    expect send("luigi", "PUBLISH 1").starts_with("OK ")
-    expect send("luigi", `PUT ingredient salt "basic"`) == "OK 2"
-    expect send("luigi", `PUT ingredient stock {"recipe":["salt","stock"]}`) == "OK 3"
-    expect send("luigi", "PUBLISH 3") == `ERR invalid "these recipes contain themselves: stock"`
-    expect send("diner", "INGREDIENTS luigi") == `OK {"revision":1,"ingredients":["stock"]}`
-
-    expect send("luigi", "DISCARD 2") == `ERR conflict "the draft is at revision 3"`
-    expect send("luigi", "DISCARD 3") == "OK 4"
-    expect send("luigi", "GET ingredient stock") == `OK "basic"`
-    expect send("luigi", "GET ingredient salt").starts_with("ERR missing ")
-  })
-}
-
-test "an owner never publishes an edit that someone else makes at the same time" {
-  with_server(() => {
-    for connection in ["ann", "bo"] { log_in(connection, "luigi") }
-    expect send("ann", `PUT ingredient salt "basic"`) == "OK 1"
-    (publishing, editing) = simulate(
-      only: [],
-      () => tasks.all(
-        () => send("ann", "PUBLISH 1"),
-        () => send("bo", `PUT ingredient oil "basic"`),
-      ),
-    )
-
-    expect editing == "OK 2"
-    expect (publishing, send("diner", "INGREDIENTS luigi")) is (
-      `OK {"revision":1,"unknown":[]}`,
-      `OK {"revision":1,"ingredients":["salt"]}`,
-    ) | (`ERR conflict "the draft is at revision 2"`, `ERR missing "luigi has no published menu"`)
-  })
-}
-
-test "a publication that can't get its turn is refused, and isn't made later" {
-  with_server(() => {
-    for connection in ["ann", "bo"] { log_in(connection, "luigi") }
-    expect send("ann", `PUT ingredient salt "basic"`) == "OK 1"
-    set_disk_fault(:slow(40s))
-    _ = write_bytes("ann", "DISCARD 1\n", 1s)
-    expect write_bytes("bo", "PUBLISH 2\n", 31s).bytes() == `ERR try_later "luigi is busy"` + "\n"
-    set_disk_fault(:ok)
-    wait(2m)
-    expect send("bo", "INGREDIENTS luigi").starts_with("ERR missing ")
-    expect send("bo", "PUBLISH 2").starts_with("OK ")
-  })
-}
-
-// This runs many times, with a crash, a power loss or a bad disk at each step in turn.
-test "whatever fails, a publication happens whole or not at all, and the reply is truthful" {
-  with_server(() => {
-    log_in("luigi", "luigi")
-    expect send("luigi", `PUT ingredient butter "basic"`) == "OK 1"
-    expect send("luigi", "PUBLISH 1").starts_with("OK ")
-    expect send("luigi", "DELETE ingredient butter") == "OK 2"
-    expect send("luigi", `PUT ingredient oil "basic"`) == "OK 3"
-    reply = simulate(() => send("luigi", "PUBLISH 3"))
-
-    listing = send("diner", "INGREDIENTS luigi")
-    was_saved = listing == `OK {"revision":3,"ingredients":["oil"]}`
-    was_dropped = listing == `OK {"revision":1,"ingredients":["butter"]}`
-    expect was_saved or was_dropped
-    if reply.starts_with("OK ") { expect was_saved }
-    if reply.starts_with("ERR try_later ") { expect was_dropped }
   })
 }
 
@@ -448,85 +283,6 @@ test "an exclusion that's listed and dropped again between two pages doesn't res
     publish_edit("luigi", `PUT ingredient sesame "basic"`, 4)
     publish_edit("luigi", "DELETE ingredient sesame", 5)
     expect next_page("diner", 5) == "5: fries 500"
-  })
-}
-
-// ## Blank dishes
-
-fn put_side(least: Int) -> Text {
-  `PUT group side {"options":[{"name":"chips","contains":["potato"]}],"max":1,"min":` + "{least}}"
-}
-
-// Brings luigi's draft to revision 12, with three dishes whose own lists are empty.
-fn draft_empty_dishes() {
-  publish_fries()
-  for request in [
-    `PUT ingredient peanut "basic"`,
-    `PUT ingredient oil {"recipe":["peanut"]}`,
-    `PUT ingredient sesame "basic"`,
-    "DELETE ingredient sesame",
-    put_side(1),
-    `PUT group topping {"min":1,"max":1,"options":[{"name":"plain","contains":[]},`
-      + `{"name":"crisps","contains":["potato"]}]}`,
-    put_dish("tart", 600, []),
-    put_dish("sundae", 600, [], groups: ["topping"]),
-    put_dish("plate", 600, [], groups: ["side", "topping"]),
-  ] {
-    expect send("luigi", request).starts_with("OK ")
-  }
-}
-
-test "a blank dish is published and reported, but never offered" {
-  with_server(() => {
-    draft_empty_dishes()
-    for _ in 0..2 {
-      expect send("luigi", "PUBLISH 12")
-        == `OK {"revision":12,"unknown":[],"blank":["sundae","tart"]}`
-    }
-
-    expect start_search("diner") == "OK 12"
-    expect send("diner", "NEXT")
-      == `OK {"revision":12,"orders":[{"dish":"fries","price":500,"base_price":500,"choices":[]},`
-        + `{"dish":"plate","price":600,"base_price":600,"choices":[`
-        + `{"group":"side","picks":[{"option":"chips","price":0,"swap":false}]},`
-        + `{"group":"topping","picks":[{"option":"plain","price":0,"swap":false}]}]}],"more":false}`
-
-    expect send("luigi", put_side(0)) == "OK 13"
-    expect send("luigi", "PUBLISH 13")
-      == `OK {"revision":13,"unknown":[],"blank":["plate","sundae","tart"]}`
-    expect send("diner", "NEXT") == restart
-    expect start_search("diner") == "OK 13"
-    expect next_page("diner", 5) == "13: fries 500"
-  })
-}
-
-// ## Restaurants without a token
-
-fn restart_with(tokens: Str) {
-  send_sigterm()
-  start(["OWNER_TOKENS={tokens}"])
-}
-
-test "a menu is served only while its restaurant has a token, and nothing is lost meanwhile" {
-  missing = `ERR missing "luigi has no published menu"`
-  with_server(() => {
-    draft_empty_dishes()
-    expect send("luigi", put_side(0)) == "OK 13"
-    expect send("luigi", "PUBLISH 13").starts_with("OK ")
-    expect send("luigi", `PUT ingredient salt "basic"`) == "OK 14"
-
-    restart_with(each("mei", "luigi-2") + ":other-0123456789abcdef")
-    expect send("ann", "INGREDIENTS luigi") == missing
-    expect start_search("ann") == missing
-    expect start_search("ann", allergies) == missing
-
-    restart_with("luigi:new-0123456789abcdef")
-    expect start_search("bo") == "OK 13"
-    expect next_page("bo", 5) == "13: fries 500"
-    expect send("chef", "LOGIN new-0123456789abcdef") == "OK luigi"
-    expect send("chef", "DRAFT")
-      == `OK {"revision":14,"ingredients":["oil","peanut","potato","salt"],`
-        + `"groups":["side","topping"],"dishes":["fries","plate","sundae","tart"]}`
   })
 }
 
@@ -928,86 +684,6 @@ test "corrections that are made during a PUBLISH or a DISCARD are never undone" 
     expect first_page("diner", ["potato"]) == "{revision}: "
     expect send("luigi", "GET ingredient bun") == "OK {seeded_bun}"
     expect send("luigi", "GET ingredient beef") == `OK {"recipe":["potato"]}`
-  })
-}
-
-// ## Edits that name a revision
-
-test "an edit of a copy from before a correction is refused" {
-  conflict = `ERR conflict "the draft is at revision 7"`
-  with_server(() => {
-    publish_burger()
-    log_in("ann", "luigi")
-    expect send("ann", "DRAFT").starts_with(`OK {"revision":6,`)
-    expect send("luigi", "CORRECT bun {seeded_bun}") == `OK {"revision":7,"unknown":[]}`
-    expect send("ann", `PUT 6 ingredient bun {"recipe":["gluten","milk"]}`) == conflict
-    expect send("ann", "DELETE 6 ingredient bun") == conflict
-    expect send("ann", "DRAFT").starts_with(`OK {"revision":7,`)
-    expect send("ann", "GET ingredient bun") == "OK {seeded_bun}"
-    publish_edit("ann", `PUT 7 ingredient bun {"recipe":["gluten","sesame","milk"]}`, 8)
-    expect first_page("diner", ["sesame"]) == "8: "
-  })
-}
-
-test "conflict comes after bad and login, and before missing" {
-  with_server(() => {
-    publish_burger()
-    for (connection, request, reason) in [
-      ("luigi", "DELETE 5 ingredient lupin", "conflict"),
-      ("luigi", "DELETE 7 ingredient lupin", "conflict"),
-      ("luigi", "DELETE 6 ingredient lupin", "missing"),
-      ("luigi", `PUT -1 ingredient lupin "basic"`, "bad"),
-      ("luigi", `PUT 5 ingredient lupin "plain"`, "bad"),
-      ("luigi", `PUT 6 6 ingredient lupin "basic"`, "bad"),
-      ("luigi", "DELETE 5 ingredient", "bad"),
-      ("stranger", `PUT 5 ingredient lupin "basic"`, "login"),
-    ] {
-      expect send(connection, request).starts_with("ERR {reason} ")
-    }
-
-    expect send("luigi", "DELETE 6 ingredient milk") == "OK 7"
-    expect send("luigi", `PUT ingredient milk "basic"`) == "OK 8"
-    log_in("mei", "mei")
-    expect send("mei", `PUT 0 ingredient rice "basic"`) == "OK 1"
-  })
-}
-
-test "of the edits that are sent at once for one revision, only the first is made" {
-  milky_bun = `{"recipe":["gluten","milk"]}`
-  (rival, outcome) = each(
-    (`PUT 6 ingredient bun "unknown"`, `OK "unknown"`),
-    ("DELETE 6 ingredient bun", `ERR missing "the draft has no ingredient bun"`),
-    ("DISCARD 6", "OK {plain_bun}"),
-  )
-  with_server(() => {
-    publish_burger()
-    log_in("ann", "luigi")
-    replies = simulate(
-      only: [],
-      () => tasks.all(
-        () => send("ann", "PUT 6 ingredient bun {milky_bun}"),
-        () => send("luigi", rival),
-      ),
-    )
-
-    conflict = `ERR conflict "the draft is at revision 7"`
-    found = (replies, send("ann", "GET ingredient bun"))
-    expect found == (("OK 7", conflict), "OK {milky_bun}") or found == ((conflict, "OK 7"), outcome)
-  })
-}
-
-test "an edit that names a revision never undoes a correction that's sent at the same time" {
-  request = each(`PUT 6 ingredient bun {"recipe":["gluten","milk"]}`, "DELETE 6 ingredient bun")
-  with_server(() => {
-    publish_burger()
-    log_in("ann", "luigi")
-    (editing, correcting) = simulate(
-      only: [],
-      () => tasks.all(() => send("ann", request), () => send("luigi", "CORRECT bun {seeded_bun}")),
-    )
-
-    expect editing is "OK 7" | `ERR conflict "the draft is at revision 7"`
-    expect correcting.starts_with("OK ") and send("ann", "GET ingredient bun") == "OK {seeded_bun}"
   })
 }
 
