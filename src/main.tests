@@ -5,18 +5,15 @@ import server/scenarios {
   checkpoint, power_loss, send_sigterm, set_disk_fault, start, wait, write_bytes,
 }
 import ./cursor { Quote }
-import ./names { Name }
-import ./options
 import ./runs { Step }
 import ./samples
-import ./waiting
 import ./scenes/client {
   allow_unlisted, choose, first_page, log_in, next_page, prefer_usual, publish_edit, put_dish,
   restart, send, start_search,
 }
 import ./scenes/setups {
-  bistro_warnings, grill_warnings, publish_bistro, publish_burger, publish_fries, publish_grill,
-  seeded_bun, with_bacon,
+  grill_warnings, publish_bistro, publish_burger, publish_fries, publish_grill,
+  publish_revised_grill, reprice, seeded_bun, with_bacon,
 }
 
 with scenarios
@@ -128,110 +125,6 @@ test "a search ends after ten minutes without a page, even if its connection is 
     wait(6m)
     expect next_page("ann", 1) == "19: fries 420 aioli…"
     expect next_page("bo", 1).starts_with("ERR no_search ")
-  })
-}
-
-// ## Corrections
-
-test "a published correction restarts the searches that it affects, even a finished one" {
-  with_server(() => {
-    publish_bistro()
-    for diner in ["ann", "bo"] {
-      expect start_search(diner, ["sesame"], mealtime: :lunch) == "OK 19"
-    }
-
-    expect start_search("cy", ["milk"], mealtime: :lunch) == "OK 19"
-    expect next_page("bo", 5) == "19: burger 920 brioche+aioli, fries 420 aioli, omelet 600"
-    expect next_page("cy", 1) == "19: burger 1020 wrap+aioli…"
-
-    expect send("luigi", `PUT ingredient oil {"recipe":["sesame"]}`) == "OK 20"
-    expect next_page("ann", 1) == "19: burger 920 brioche+aioli…"
-    expect send("luigi", "PUBLISH 20").starts_with("OK ")
-    for diner in ["ann", "bo"] {
-      expect next_page(diner, 1) == restart
-      expect next_page(diner, 1).starts_with("ERR no_search ")
-    }
-
-    expect next_page("cy", 5) == "20: fries 420 aioli, omelet 600"
-    expect start_search("ann", ["sesame"], mealtime: :lunch) == "OK 20"
-    expect next_page("ann", 5) == "20: burger 950 brioche+salsa, omelet 600"
-  })
-}
-
-test "a search is compared with its own restaurant's old menu, though another's has that revision" {
-  with_server(() => {
-    publish_fries("luigi", 500)
-    publish_fries("mei", 600)
-    for (diner, restaurant, price) in [("ann", "luigi", 500), ("bo", "mei", 600)] {
-      expect start_search(diner, restaurant: restaurant) == "OK 3"
-      expect next_page(diner, 5) == "3: fries {price}"
-    }
-
-    publish_edit("luigi", put_dish("fries", 600, ["potato", "oil"]), 4)
-    publish_edit("mei", `PUT ingredient salt "basic"`, 4)
-    expect send("ann", "NEXT") == restart
-    expect send("bo", "NEXT") == `OK {"revision":4,"orders":[],"more":false}`
-  })
-}
-
-// An edit of the bistro or the grill that changes no answer.
-const same_beef = `PUT ingredient beef "basic"`
-
-test "an unaffected search restarts only once searches are open on four later menus" {
-  (later_searches, reply) = each(
-    (3, "28: burger 1020 wrap+aioli…"),
-    (4, `ERR restart "these results are from a menu that's too old, so search again"`),
-  )
-  with_server(() => {
-    publish_bistro()
-    for diner in ["ann", "bo"] {
-      expect start_search(diner, ["milk"], mealtime: :lunch) == "OK 19"
-    }
-
-    // These menus don't count, since each search moves on from them or ends.
-    for revision in 20..=25 {
-      publish_edit("luigi", same_beef, revision, bistro_warnings)
-      expect send("bo", "NEXT").starts_with("OK ")
-      expect start_search("cy", ["milk"], mealtime: :lunch).starts_with("OK ")
-    }
-
-    for diner in ["bo", "cy"] { scenarios.close(diner) }
-    for number in 0..later_searches {
-      publish_edit("luigi", same_beef, 26 + number, bistro_warnings)
-      expect start_search("diner-{number}", ["milk"], mealtime: :lunch).starts_with("OK ")
-    }
-
-    expect next_page("ann", 1) == reply
-    for number in 0..later_searches {
-      expect next_page("diner-{number}", 1) == "{25 + later_searches}: burger 1020 wrap+aioli…"
-    }
-  })
-}
-
-test "diners who turn a page during a correction get the old answer or a restart, and then restart" {
-  with_server(() => {
-    publish_bistro()
-    diners = ["ann", "bo", "cy"]
-    for diner in diners {
-      expect start_search(diner, ["sesame"], mealtime: :lunch) == "OK 19"
-    }
-
-    expect send("luigi", `PUT ingredient oil {"recipe":["sesame"]}`) == "OK 20"
-    (publishing, pages) = simulate(
-      only: [],
-      () => tasks.all(
-        () => send("luigi", "PUBLISH 20"),
-        () => tasks.map(diners, diner => next_page(diner, 2)),
-      ),
-    )
-
-    expect publishing.starts_with("OK ")
-    for at, page in pages {
-      if page != restart {
-        expect page == "19: burger 920 brioche+aioli, fries 420 aioli…"
-          and next_page(diners[at], 2) == restart
-      }
-    }
   })
 }
 
@@ -403,91 +296,11 @@ test "only an accepted CHOOSE counts as a page for a search's ten minutes" {
   })
 }
 
-test "only an accepted CHOOSE moves a search on to the latest menu" {
-  with_server(() => {
-    publish_grill()
-    for diner in ["ann", "bo", "cy"] { expect start_search(diner) == "OK 17" }
-    for number in 0..3 {
-      publish_edit("luigi", same_beef, 18 + number, grill_warnings)
-      expect start_search("diner-{number}").starts_with("OK ")
-    }
-
-    // No search is open on this fourth later menu until ann's CHOOSE is accepted.
-    publish_edit("luigi", same_beef, 21, grill_warnings)
-    for _ in 0..2 {
-      expect choose("bo", "slider", `{"bread":[]}`) == "ERR limits"
-    }
-
-    expect choose("ann", "slider", `{}`) == "slider 800 brioche+plain"
-    expect next_page("ann", 1) == "21: burger 1350 wrap+plain…"
-    expect choose("bo", "slider", `{}`) == "ERR restart"
-    expect next_page("cy", 1).starts_with("ERR restart ")
-  })
-}
-
-// ## Corrections to chosen orders
-
-const soy_in_bacon = `PUT ingredient bacon {"recipe":["pork","soy"]}`
-
-fn reprice(group: Name, option: Size, price: options.Surcharge) -> Text {
-  var changed = copy samples.grill().groups[group]
-  changed.options[option].price = price
-  "PUT group {group} {json.encode(changed)}"
-}
-
-test "a correction restarts just the searches that remember an order that it changes" {
-  with_server(() => {
-    publish_grill()
-    for diner in ["ann", "bo", "cy", "di"] {
-      expect start_search(diner, ["soy"]) == "OK 17"
-      expect choose(diner, "burger", with_bacon) == "burger 1500 wrap+plain+bacon"
-    }
-
-    expect choose("ann", "burger", `{"extras":["relish"]}`) == "ERR unsuitable"
-    expect choose("cy", "burger", `{}`) == "burger 1350 wrap+plain"
-    expect choose("cy", "slider", `{"extras":["egg"]}`) == "slider 900 brioche+plain+egg"
-    expect start_search("di", ["soy"]) == "OK 17"
-
-    publish_edit("luigi", soy_in_bacon, 18, grill_warnings)
-    expect next_page("ann") == restart
-    expect choose("bo", "slider", `{}`) == "ERR restart"
-    expect choose("bo", "slider", `{}`) == "ERR no_search"
-    for diner in ["cy", "di"] {
-      expect next_page(diner) == "18: burger 1350 wrap+plain, slider 800 brioche+plain"
-    }
-
-    expect choose("cy", "burger", with_bacon) == "ERR unsuitable"
-    publish_edit("luigi", reprice("extras", 1, 120), 19, grill_warnings)
-    expect next_page("cy") == restart
-  })
-}
-
-fn publish_corrected_grill() {
-  publish_grill()
-  publish_edit("luigi", soy_in_bacon, 18, grill_warnings)
-  publish_edit("luigi", reprice("extras", 1, 120), 19, grill_warnings)
-}
-
-test "restarts go by the best orders, and CHOOSE keeps the diner's place in the pages" {
-  with_server(() => {
-    publish_corrected_grill()
-    expect start_search("ann", ["peanut"], rest: prefer_usual + allow_unlisted) == "OK 19"
-    expect next_page("ann", 1) == "19: burger 1500 brioche+cheddar…"
-    expect choose("ann", "slider", `{"bread":["wrap"]}`) == "slider 850 wrap+cheddar"
-    expect send("ann", `CHOOSE slider {"bread":["wrap"]}`).ends_with(`]}],"unlisted":["peanut"]}`)
-    expect start_search("bo") == "OK 19"
-
-    publish_edit("luigi", reprice("cheese", 1, -120), 20, grill_warnings)
-    expect choose("bo", "burger", `{}`) == "ERR restart"
-    expect next_page("ann") == "20: slider 900 brioche+cheddar"
-  })
-}
-
 test "a search remembers ten dishes at most" {
   (burger, no_extras) = (json.encode(samples.grill().dishes["burger"]), `{"extras":[]}`)
   dishes = List.filled_by(11, number => "d{(number + 1).zero_pad(2)}")
   with_server(() => {
-    publish_corrected_grill()
+    publish_revised_grill()
     publish_edit("luigi", reprice("cheese", 1, -120), 20, grill_warnings)
     for dish in dishes {
       expect send("luigi", "PUT dish {dish} {burger}").starts_with("OK ")
@@ -505,30 +318,6 @@ test "a search remembers ten dishes at most" {
     expect choose("diner", "d01", with_bacon) == "d01 1480 wrap+plain+bacon"
     expect choose("diner", "d02", `{}`) == "d02 1330 wrap+plain"
     expect choose("diner", "d11", no_extras) == "d11 1330 wrap+plain"
-  })
-}
-
-test "diners who choose during a correction are refused, or else are told to start again" {
-  with_server(() => {
-    publish_grill()
-    diners = ["ann", "bo", "cy"]
-    for diner in diners { expect start_search(diner, ["soy"]) == "OK 17" }
-    expect send("luigi", soy_in_bacon) == "OK 18"
-    (publishing, orders) = simulate(
-      only: [],
-      () => tasks.all(
-        () => send("luigi", "PUBLISH 18"),
-        () => tasks.map(diners, diner => choose(diner, "burger", with_bacon)),
-      ),
-    )
-
-    expect publishing.starts_with("OK ")
-    for at, order in orders {
-      expect (order, next_page(diners[at], 5)) is (
-        "ERR unsuitable",
-        "18: burger 1350 wrap+plain, slider 800 brioche+plain",
-      ) | ("burger 1500 wrap+plain+bacon", client.restart)
-    }
   })
 }
 
@@ -731,55 +520,6 @@ test "CORRECT hands back an entry that the menu never had, but not the one sent 
       (`CORRECT bun "basic"`, `OK {"revision":9,"unknown":[]}`),
     ] {
       expect send("luigi", request) == reply
-    }
-  })
-}
-
-// ## Searches on old menus
-
-// Leaves a diner on each revision from 6 on, and the menu one further. Each is named for theirs.
-fn leave_diners_behind(count: Int) {
-  publish_burger()
-  for revision in 6..6 + count {
-    expect first_page("diner-{revision}") == "{revision}: burger 1000"
-    expect send("luigi", `CORRECT salt "basic"`).starts_with("OK ")
-  }
-}
-
-test "a search that moves to the latest menu isn't counted on two" {
-  request = each("NEXT", `CHOOSE burger {}`)
-  with_server(() => {
-    leave_diners_behind(4)
-    expect send("diner-9", request).starts_with("OK ")
-    expect send("diner-6", "NEXT") == `OK {"revision":10,"orders":[],"more":false}`
-  })
-}
-
-test "a search restarts once idle diners are on four later menus" {
-  with_server(() => {
-    leave_diners_behind(5)
-    expect send("diner-6", "NEXT").starts_with("ERR restart ")
-  })
-}
-
-test "a search is too old exactly when searches have been open on four later menus at once" {
-  set_time_limit(120s)
-  steps = waiting.draw(each(waiting.seeds))
-  with_server(() => {
-    publish_burger()
-    for at, step in steps {
-      match step {
-        :exchange(it) => {
-          reply = send(it.connection, it.request)
-          expect (at, it.request, reply.first_bytes(it.reply.size)) == (at, it.request, it.reply)
-        }
-        :pause(minutes) => {
-          wait(1m * minutes)
-          for connection in waiting.connections + ["luigi"] {
-            expect send(connection, "INGREDIENTS luigi").starts_with("OK ")
-          }
-        }
-      }
     }
   })
 }

@@ -1,6 +1,6 @@
 // Draws runs in which many diners wait on different menus, with the start of the reply that each
-// request should get. main.tests plays them to the server, from the burger menu at revision 6.
-// runs.tests has too few diners to reach the limit on later menus.
+// request should get. scenes/old_menus.tests plays them to the server, from the burger menu at
+// revision 6. runs.tests has too few diners to reach the limit on later menus.
 import random { Rng }
 import ./runs { Exchange }
 

@@ -1,7 +1,10 @@
 // The menus that scenes begin with. Each is luigi's unless it says otherwise, and leaves its owner
 // logged in on a connection that has the restaurant's name.
+import json
 import ../entries
 import ../menu { Price }
+import ../names { Name }
+import ../options
 import ../samples
 import ./client { log_in, publish, publish_edit, put_dish, send }
 
@@ -29,6 +32,22 @@ pub fn publish_grill() {
 
 // The choices for a grill dish that add bacon.
 pub const with_bacon = `{"extras":["bacon"]}`
+
+pub const soy_in_bacon = `PUT ingredient bacon {"recipe":["pork","soy"]}`
+
+// Returns the request that gives one of the grill's options a new price.
+pub fn reprice(group: Name, option: Size, price: options.Surcharge) -> Text {
+  var changed = copy samples.grill().groups[group]
+  changed.options[option].price = price
+  "PUT group {group} {json.encode(changed)}"
+}
+
+// Publishes the grill as revision 19, with soy in its bacon and its egg at 120.
+pub fn publish_revised_grill() {
+  publish_grill()
+  publish_edit("luigi", soy_in_bacon, 18, grill_warnings)
+  publish_edit("luigi", reprice("extras", 1, 120), 19, grill_warnings)
+}
 
 // ## Menus of one dish
 
