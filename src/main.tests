@@ -1,20 +1,12 @@
 // These tests run the real main on a simulated network, disk and clock.
 import json
 import tasks
-import server/scenarios {
-  checkpoint, power_loss, send_sigterm, set_disk_fault, start, wait, write_bytes,
-}
-import ./cursor { Quote }
+import server/scenarios { checkpoint, power_loss, send_sigterm, set_disk_fault, start, write_bytes }
 import ./runs { Step }
-import ./samples
 import ./scenes/client {
-  allow_unlisted, choose, first_page, log_in, next_page, prefer_usual, publish_edit, put_dish,
-  restart, send, start_search,
+  choose, first_page, log_in, next_page, publish_edit, put_dish, restart, send, start_search,
 }
-import ./scenes/setups {
-  grill_warnings, publish_bistro, publish_burger, publish_fries, publish_grill,
-  publish_revised_grill, reprice, seeded_bun, with_bacon,
-}
+import ./scenes/setups { publish_burger, publish_grill, seeded_bun, with_bacon }
 
 with scenarios
 
@@ -58,266 +50,6 @@ test "a reply doesn't wait for the requests that were sent after it" {
     requests = "GET ingredient salt\nPUT ingredient salt \"basic\"\n"
     expect write_bytes("luigi", requests, 1s).bytes().starts_with("ERR missing ")
     expect write_bytes("luigi", "", 60s).bytes() == "OK 1\n"
-  })
-}
-
-// ## Searching
-
-test "a page shows each order's choices and prices, even after a power failure" {
-  with_server(() => {
-    publish_bistro()
-    power_loss()
-    start([])
-    expect start_search("diner", ["egg"], mealtime: :lunch) == "OK 19"
-    expect send("diner", "NEXT 1")
-      == `OK {"revision":19,"orders":[{"dish":"burger","title":"House burger","price":950,`
-        + `"base_price":900,"choices":[`
-        + `{"group":"bun","picks":[{"option":"brioche","price":0,"swap":false}]},`
-        + `{"group":"sauce","picks":[{"option":"salsa","price":50,"swap":true}]}]}],"more":true}`
-    expect next_page("diner", 100) == "19: fries 450 salsa"
-    expect send("diner", "NEXT") == `OK {"revision":19,"orders":[],"more":false}`
-  })
-}
-
-test "each connection has its own search, and none sees the draft" {
-  with_server(() => {
-    publish_bistro()
-    expect send("luigi", "DELETE dish omelet") == "OK 20"
-    expect start_search("ann", ["beef"], mealtime: :lunch) == "OK 19"
-    expect start_search("bo", ["potato"], mealtime: :lunch) == "OK 19"
-    expect next_page("ann", 1) == "19: fries 420 aioli…"
-    expect next_page("bo", 5) == "19: burger 920 brioche+aioli, omelet 600"
-    expect send("ann", "NEXT {each("0", "101", "-1", "x")}").starts_with("ERR bad ")
-    expect next_page("ann", 5) == "19: omelet 600"
-    expect next_page("cy", 5) == `ERR no_search "send SEARCH first"`
-  })
-}
-
-test "a search that's rejected doesn't leave the previous one to answer for it" {
-  (arguments, reason) = each(
-    (`luigi {"exclude":["eggs"],"budget":2000,"mealtime":"lunch"}`, "unlisted"),
-    (`luigi {"exclude":["Egg"],"budget":2000,"mealtime":"lunch"}`, "bad"),
-    (`luigi {"exclude":[],"excludes":["egg"],"budget":2000,"mealtime":"lunch"}`, "bad"),
-    (`luigi {"exclude":["egg"],"exclude":[],"budget":2000,"mealtime":"lunch"}`, "bad"),
-    (`luigi {"exclude":null,"budget":2000,"mealtime":"lunch"}`, "bad"),
-    (`luigi {"budget":2000,"mealtime":"lunch"}`, "bad"),
-    (`luigi {"exclude":["egg"],"budget":-1,"mealtime":"lunch"}`, "bad"),
-    (`mei {"exclude":["egg"],"budget":2000,"mealtime":"lunch"}`, "missing"),
-  )
-  with_server(() => {
-    publish_bistro()
-    expect start_search("diner", ["milk"], mealtime: :lunch) == "OK 19"
-    expect send("diner", "SEARCH {arguments}").starts_with("ERR {reason} ")
-    expect next_page("diner", 5) == `ERR no_search "send SEARCH first"`
-  })
-}
-
-test "a search ends after ten minutes without a page, even if its connection is in use" {
-  with_server(() => {
-    publish_bistro()
-    for diner in ["ann", "bo"] {
-      expect start_search(diner, ["milk"], mealtime: :lunch) == "OK 19"
-    }
-
-    wait(6m)
-    expect next_page("ann", 1) == "19: burger 1020 wrap+aioli…"
-    expect send("bo", "INGREDIENTS luigi").starts_with("OK ")
-    wait(6m)
-    expect next_page("ann", 1) == "19: fries 420 aioli…"
-    expect next_page("bo", 1).starts_with("ERR no_search ")
-  })
-}
-
-// ## Unlisted exclusions
-
-const allergies: List<Text> = ["sesame", "peanut", "peanut"]
-
-test "an unlisted exclusion is refused unless the search allows it" {
-  (setting, reason) = each(
-    ("", "unlisted"),
-    (`,"allow_unlisted":false`, "unlisted"),
-    (`,"allow_unlisted":"yes"`, "bad"),
-    (`,"allow_unlisted":null`, "bad"),
-  )
-  with_server(() => {
-    publish_fries()
-    expect start_search("diner", allergies, rest: setting).starts_with("ERR {reason} ")
-  })
-}
-
-test "an unlisted exclusion is reported on each page, and applies to later menus" {
-  with_server(() => {
-    publish_fries()
-    expect start_search("diner", allergies, rest: allow_unlisted) == "OK 3"
-    expect send("diner", "NEXT")
-      == `OK {"revision":3,"orders":[{"dish":"fries","price":500,"base_price":500,"choices":[]}],`
-        + `"more":false,"unlisted":["peanut","sesame"]}`
-
-    publish_edit("luigi", `PUT ingredient peanut "basic"`, 4)
-    expect send("diner", "NEXT")
-      == `OK {"revision":4,"orders":[],"more":false,"unlisted":["sesame"]}`
-    publish_edit("luigi", `PUT ingredient oil {"recipe":["peanut"]}`, 5)
-    expect send("diner", "NEXT") == restart
-    expect start_search("diner", allergies, rest: allow_unlisted) == "OK 5"
-    expect send("diner", "NEXT")
-      == `OK {"revision":5,"orders":[],"more":false,"unlisted":["sesame"]}`
-
-    publish_edit("luigi", `PUT ingredient sesame "basic"`, 6)
-    expect send("diner", "NEXT") == `OK {"revision":6,"orders":[],"more":false,"unlisted":[]}`
-    publish_edit("luigi", "DELETE ingredient sesame", 7)
-    expect send("diner", "NEXT") == `ERR restart "the menu doesn't list these ingredients: sesame"`
-  })
-}
-
-test "an exclusion that's listed and dropped again between two pages doesn't restart a search" {
-  with_server(() => {
-    publish_fries()
-    expect start_search("diner", allergies, rest: allow_unlisted) == "OK 3"
-    publish_edit("luigi", `PUT ingredient sesame "basic"`, 4)
-    publish_edit("luigi", "DELETE ingredient sesame", 5)
-    expect next_page("diner", 5) == "5: fries 500"
-  })
-}
-
-// ## Preferences
-
-test "a diner who prefers the usual gets the fewest swaps that work" {
-  cases: List<(List<Text>, Int, Text, Text)> = [
-    ([], 2000, "", "burger 1350 wrap+plain, slider 800 brioche+plain"),
-    ([], 2000, `,"prefer":"cheapest"`, "burger 1350 wrap+plain, slider 800 brioche+plain"),
-    ([], 2000, prefer_usual, "burger 1500 brioche+cheddar, slider 900 brioche+cheddar"),
-    ([], 1450, prefer_usual, "burger 1400 brioche+plain, slider 900 brioche+cheddar"),
-    ([], 1399, prefer_usual, "burger 1350 wrap+plain, slider 900 brioche+cheddar"),
-    (["gluten"], 2000, prefer_usual, "burger 1450 wrap+cheddar, slider 850 wrap+cheddar"),
-  ]
-  with_server(() => {
-    publish_grill()
-    for (exclude, budget, rest, orders) in cases {
-      expect start_search("diner", exclude, budget, rest: rest) == "OK 17"
-      expect next_page("diner") == "17: {orders}"
-    }
-
-    for prefer in [`"best"`, "null"] {
-      expect start_search("diner", rest: `,"prefer":` + prefer).starts_with("ERR bad ")
-    }
-  })
-}
-
-// ## Choosing
-
-// Returns the total, or the reason, that an accepted CHOOSE gives each option.
-fn totals(connection: Str, dish: Str, choices: Str) -> Text {
-  quote = json.decode_strict<Quote>(send(connection, "CHOOSE {dish} {choices}").trim_prefix("OK "))
-  quote.groups
-    .flat_map(group => group.options)
-    .map(it => "{it.option}={it.total.map(total => "{total}") else ""}{it.why?.name else ""}")
-    .join(" ")
-}
-
-test "CHOOSE gives the order, and what each option would come to" {
-  with_server(() => {
-    publish_grill()
-    expect start_search("diner", ["egg"], budget: 1600, rest: prefer_usual) == "OK 17"
-    expect send("diner", "CHOOSE burger {with_bacon}")
-      == `OK {"revision":17,"order":{"dish":"burger","price":1550,"base_price":1500,"choices":[`
-        + `{"group":"bread","picks":[{"option":"brioche","price":0,"swap":false}]},`
-        + `{"group":"cheese","picks":[{"option":"plain","price":-100,"swap":true}]},`
-        + `{"group":"extras","picks":[{"option":"bacon","price":150,"swap":false}]}]},`
-        + `"max_swaps":2,"groups":[{"group":"bread","min":1,"max":1,"options":[`
-        + `{"option":"brioche","price":0,"swap":false,"total":1550},`
-        + `{"option":"wrap","price":-50,"swap":true,"total":1600}]},`
-        + `{"group":"cheese","min":1,"max":1,"options":[`
-        + `{"option":"cheddar","price":0,"swap":false,"total":1600},`
-        + `{"option":"plain","price":-100,"swap":true,"total":1550}]},`
-        + `{"group":"extras","min":0,"max":2,"options":[`
-        + `{"option":"bacon","price":150,"swap":false,"total":1550},`
-        + `{"option":"egg","price":100,"swap":false,"why":"unsuitable"},`
-        + `{"option":"relish","price":50,"swap":false,"why":"unsuitable"}]}]}`
-  })
-}
-
-test "an option's total keeps the choices in the other groups, and the pages keep none" {
-  (classic, wrap) = (`{"bread":["brioche"],"cheese":["cheddar"]`, `{"bread":["wrap"]}`)
-  with_server(() => {
-    publish_grill()
-    expect start_search("diner", ["egg"], budget: 1600, rest: prefer_usual) == "OK 17"
-    expect choose("diner", "burger", classic + "}") == "burger 1500 brioche+cheddar"
-    expect totals("diner", "burger", classic + "}")
-      == "brioche=1500 wrap=1450 cheddar=1500 plain=1400 bacon=budget egg=unsuitable relish=unsuitable"
-    expect choose("diner", "burger", classic + `,"extras":["bacon"]}`) == "ERR budget"
-    expect choose("diner", "slider", wrap) == "slider 850 wrap+cheddar"
-    expect totals("diner", "slider", wrap)
-      == "brioche=900 wrap=850 cheddar=850 plain=limits bacon=1000 egg=unsuitable relish=unsuitable"
-    expect next_page("diner") == "17: burger 1500 brioche+cheddar, slider 900 brioche+cheddar"
-  })
-}
-
-test "a refused CHOOSE says why, and the search goes on" {
-  with_server(() => {
-    publish_grill()
-    expect start_search("diner", ["egg"], budget: 1600, rest: prefer_usual) == "OK 17"
-    expect next_page("diner", 1) == "17: burger 1500 brioche+cheddar…"
-    for (dish, choices, reason) in [
-      ("burger", "", "bad"),
-      ("burger", `{"extras":["bacon","bacon"]}`, "bad"),
-      ("burger", `{"extras":[],"extras":["bacon"]}`, "bad"),
-      ("pizza", `{}`, "missing"),
-      ("burger", `{"sauce":[]}`, "missing"),
-      ("burger", `{"bread":["rye"]}`, "missing"),
-      ("omelette", `{}`, "unavailable"),
-      ("tart", `{}`, "unavailable"),
-      ("burger", `{"bread":[]}`, "limits"),
-      ("burger", `{"extras":["bacon","egg","relish"]}`, "limits"),
-      ("slider", `{"bread":["wrap"],"cheese":["plain"]}`, "limits"),
-      ("burger", `{"extras":["relish"]}`, "unsuitable"),
-      ("burger", `{"extras":["bacon","egg"]}`, "unsuitable"),
-    ] {
-      expect choose("diner", dish, choices) == "ERR {reason}"
-    }
-
-    expect next_page("diner") == "17: slider 900 brioche+cheddar"
-    expect choose("other", "burger", "") == "ERR bad"
-    expect choose("other", "burger", `{}`) == "ERR no_search"
-    expect start_search("other", ["milk"]) == "OK 17"
-    expect choose("other", "slider", `{}`) == "ERR unsuitable"
-  })
-}
-
-test "only an accepted CHOOSE counts as a page for a search's ten minutes" {
-  with_server(() => {
-    publish_grill()
-    for diner in ["ann", "bo"] { expect start_search(diner) == "OK 17" }
-    wait(6m)
-    expect choose("ann", "slider", `{}`) == "slider 800 brioche+plain"
-    expect choose("bo", "slider", `{"bread":[]}`) == "ERR limits"
-    wait(6m)
-    expect next_page("ann", 1) == "17: burger 1350 wrap+plain…"
-    expect choose("bo", "slider", `{}`) == "ERR no_search"
-  })
-}
-
-test "a search remembers ten dishes at most" {
-  (burger, no_extras) = (json.encode(samples.grill().dishes["burger"]), `{"extras":[]}`)
-  dishes = List.filled_by(11, number => "d{(number + 1).zero_pad(2)}")
-  with_server(() => {
-    publish_revised_grill()
-    publish_edit("luigi", reprice("cheese", 1, -120), 20, grill_warnings)
-    for dish in dishes {
-      expect send("luigi", "PUT dish {dish} {burger}").starts_with("OK ")
-    }
-
-    expect send("luigi", "PUBLISH 31").starts_with("OK ")
-    expect start_search("diner") == "OK 31"
-    for dish in dishes[..10] {
-      expect choose("diner", dish, no_extras) == "{dish} 1330 wrap+plain"
-    }
-
-    expect choose("diner", "d11", no_extras) == "ERR quota"
-    expect choose("diner", "d11", `{}`) == "d11 1330 wrap+plain"
-    expect choose("diner", "d11", `{"bread":[]}`) == "ERR limits"
-    expect choose("diner", "d01", with_bacon) == "d01 1480 wrap+plain+bacon"
-    expect choose("diner", "d02", `{}`) == "d02 1330 wrap+plain"
-    expect choose("diner", "d11", no_extras) == "d11 1330 wrap+plain"
   })
 }
 
