@@ -1,12 +1,7 @@
-// These tests run the real main on a simulated network, disk and clock.
-import json
-import tasks
-import server/scenarios { checkpoint, power_loss, send_sigterm, set_disk_fault, start, write_bytes }
-import ./runs { Step }
-import ./scenes/client {
-  choose, first_page, log_in, next_page, publish_edit, put_dish, restart, send, start_search,
-}
-import ./scenes/setups { publish_burger, publish_grill, seeded_bun, with_bacon }
+// A *scene* runs the real main on a simulated network, disk and clock. Those here are about
+// connections. The rest are in scenes/, by subject, and share client.tests and setups.tests there.
+import server/scenarios { checkpoint, send_sigterm, set_disk_fault, write_bytes }
+import ./scenes/client { log_in }
 
 with scenarios
 
@@ -16,8 +11,6 @@ const owner_tokens = "OWNER_TOKENS=luigi:luigi-0123456789abcdef,mei:mei-01234567
 pub fn with_server(scene: fn()) {
   scenarios.run(main, settings: ["--listen", "127.0.0.1:8090", owner_tokens], scene)
 }
-
-// ## Connections
 
 test "a wrong token or a line that isn't a command closes the connection" {
   (line, answer) = each(
@@ -51,286 +44,4 @@ test "a reply doesn't wait for the requests that were sent after it" {
     expect write_bytes("luigi", requests, 1s).bytes().starts_with("ERR missing ")
     expect write_bytes("luigi", "", 60s).bytes() == "OK 1\n"
   })
-}
-
-// ## Correcting one ingredient
-
-// Publishes luigi's revision 7, and leaves the draft at 9, where it can't be published.
-fn leave_draft_unfinished() {
-  log_in("luigi", "luigi")
-  for name in ["beef", "gluten", "potato", "sesame"] {
-    expect send("luigi", "PUT ingredient {name} \"basic\"").starts_with("OK ")
-  }
-
-  expect send("luigi", `PUT ingredient bun {"recipe":["gluten"]}`) == "OK 5"
-  expect send("luigi", put_dish("burger", 1500, ["beef", "bun"])) == "OK 6"
-  publish_edit("luigi", put_dish("fries", 500, ["potato"]), 7)
-  expect send("luigi", put_dish("fries", 600, ["potato"])) == "OK 8"
-  expect send("luigi", put_dish("stew", 1800, ["beef"], groups: ["sides"])) == "OK 9"
-  expect send("luigi", "PUBLISH 9").starts_with("ERR invalid ")
-}
-
-// Returns the owner's DRAFT, and then each of the draft's entries.
-fn whole_draft(connection: Str) -> List<Text> {
-  outline = json.decode_strict<state.Outline>(send(connection, "DRAFT").trim_prefix("OK "))
-  requests = outline.ingredients.map(name => "GET ingredient {name}")
-    + outline.groups.map(name => "GET group {name}")
-    + outline.dishes.map(name => "GET dish {name}")
-  [json.encode(outline)] + requests.map(request => send(connection, request))
-}
-
-test "CORRECT reaches diners at once, and the rest of the draft is neither published nor lost" {
-  with_server(() => {
-    leave_draft_unfinished()
-    expect send("luigi", "CORRECT bun {seeded_bun}") == `OK {"revision":8,"unknown":[]}`
-    expect first_page("diner", ["sesame"]) == "8: fries 500"
-    expect first_page("diner") == "8: burger 1500, fries 500"
-    expect send("luigi", "GET ingredient bun") == "OK {seeded_bun}"
-    expect send("luigi", "GET dish fries").contains(`"price":600,`)
-    expect send("luigi", "DRAFT").ends_with(`"dishes":["burger","fries","stew"]}`)
-
-    expect send("luigi", `CORRECT bun {"recipe":["gluten","sesame","lupin"]}`)
-      == `OK {"revision":9,"unknown":["lupin"]}`
-    expect first_page("diner") == "9: fries 500"
-    expect send("luigi", `CORRECT lupin "basic"`) == `OK {"revision":10,"unknown":[]}`
-    expect send("diner", "INGREDIENTS luigi")
-      == `OK {"revision":10,"ingredients":["beef","bun","gluten","lupin","potato","sesame"]}`
-    expect first_page("diner") == "10: burger 1500, fries 500"
-    expect first_page("diner", ["lupin"]) == "10: fries 500"
-
-    expect send("luigi", `CORRECT potato "unknown"`) == `OK {"revision":11,"unknown":["potato"]}`
-    power_loss()
-    start([])
-    log_in("chef", "luigi")
-    expect first_page("ann") == "11: burger 1500"
-    expect send("chef", "GET ingredient potato") == `OK "unknown"`
-    expect send("chef", `CORRECT potato "basic"`) == `OK {"revision":12,"unknown":[]}`
-    expect first_page("ann") == "12: burger 1500, fries 500"
-
-    // Neither PUBLISH nor DISCARD takes a correction back.
-    publish_edit("chef", "DELETE dish stew", 15)
-    expect first_page("ann", ["sesame"]) == "15: fries 600"
-    expect send("chef", put_dish("fries", 700, ["potato"])) == "OK 16"
-    expect send("chef", `CORRECT beef "unknown"`) == `OK {"revision":16,"unknown":["beef"]}`
-    expect send("chef", "DRAFT").starts_with(`OK {"revision":17,`)
-    expect send("chef", "DISCARD 17") == "OK 18"
-    expect send("chef", "GET dish fries").contains(`"price":600,`)
-    expect send("chef", "GET ingredient beef") == `OK "unknown"`
-    expect first_page("ann") == "16: fries 600"
-  })
-}
-
-test "a refused CORRECT says why, and changes no entry and no revision" {
-  with_server(() => {
-    leave_draft_unfinished()
-    log_in("mei", "mei")
-    expect send("luigi", "CORRECT bun {seeded_bun}").starts_with("OK ")
-    drafts = (whole_draft("luigi"), whole_draft("mei"))
-    for (connection, arguments, reason) in [
-      ("luigi", `gluten {"recipe":["bun"]}`, "invalid"),
-      ("luigi", "bun", "bad"),
-      ("luigi", `bun {"recipe":[]}`, "bad"),
-      ("luigi", `dish burger {}`, "bad"),
-      ("stranger", "bun", "bad"),
-      ("stranger", `bun "basic"`, "login"),
-      ("mei", `bun "basic"`, "missing"),
-      ("mei", `bun {"recipe":["bun"]}`, "missing"),
-    ] {
-      expect send(connection, "CORRECT {arguments}").starts_with("ERR {reason} ")
-      expect (whole_draft("luigi"), whole_draft("mei")) == drafts
-      expect first_page("diner", ["sesame"]) == "8: fries 500"
-        and first_page("diner") == "8: burger 1500, fries 500"
-      expect send("diner", "INGREDIENTS mei").starts_with("ERR missing ")
-    }
-  })
-}
-
-test "CORRECT describes the menu and not the draft, and restarts just the searches it affects" {
-  with_server(() => {
-    publish_grill()
-    for diner in ["ann", "bo"] { expect start_search(diner, ["soy"]) == "OK 17" }
-    expect choose("ann", "burger", with_bacon) == "burger 1500 wrap+plain+bacon"
-    expect send("luigi", "DELETE dish tart") == "OK 18"
-    expect send("luigi", `PUT ingredient relish "basic"`) == "OK 19"
-    expect send("luigi", `CORRECT bacon {"recipe":["pork","soy"]}`)
-      == `OK {"revision":18,"unknown":["relish"],"blank":["tart"]}`
-    expect next_page("ann") == restart
-    expect next_page("bo", 1) == "18: burger 1350 wrap+plain…"
-    expect send("luigi", `CORRECT beef {"recipe":["soy"]}`).starts_with("OK ")
-    expect next_page("bo") == restart
-  })
-}
-
-// This runs many times, with a crash, a power loss or a bad disk at each step in turn.
-test "whatever fails, a CORRECT is in both the menu and the draft or neither, as its reply says" {
-  with_server(() => {
-    leave_draft_unfinished()
-    reply = simulate(() => send("luigi", "CORRECT bun {seeded_bun}"))
-
-    log_in("chef", "luigi")
-    found = (first_page("diner", ["sesame"]), send("chef", "GET ingredient bun"))
-    was_saved = found == ("8: fries 500", "OK {seeded_bun}")
-    was_dropped = found == ("7: burger 1500, fries 500", `OK {"recipe":["gluten"]}`)
-    expect was_saved or was_dropped
-    if reply.starts_with("OK ") { expect was_saved }
-    if reply.starts_with("ERR try_later ") { expect was_dropped }
-    expect send("chef", "GET dish fries").contains(`"price":600,`)
-  })
-}
-
-test "corrections that are made during a PUBLISH or a DISCARD are never undone" {
-  verb = each("PUBLISH", "DISCARD")
-  with_server(() => {
-    leave_draft_unfinished()
-    for connection in ["ann", "bo"] { log_in(connection, "luigi") }
-    expect send("luigi", "DELETE dish stew") == "OK 10"
-    (whole, bun, beef) = simulate(
-      only: [],
-      () => tasks.all(
-        () => send("luigi", "{verb} 10"),
-        () => send("ann", "CORRECT bun {seeded_bun}"),
-        () => send("bo", `CORRECT beef {"recipe":["potato"]}`),
-      ),
-    )
-
-    expect bun.starts_with("OK ") and beef.starts_with("OK ")
-    expect whole.starts_with("OK ") or whole.starts_with("ERR conflict ")
-    (revision, price) = if verb == "PUBLISH" and whole.starts_with("OK ") {
-      (12, 600)
-    } else {
-      (9, 500)
-    }
-
-    expect first_page("diner", ["sesame"]) == "{revision}: fries {price}"
-    expect first_page("diner", ["potato"]) == "{revision}: "
-    expect send("luigi", "GET ingredient bun") == "OK {seeded_bun}"
-    expect send("luigi", "GET ingredient beef") == `OK {"recipe":["potato"]}`
-  })
-}
-
-// ## What CORRECT's reply warns of
-
-test "CORRECT says when nothing on the menu uses the name" {
-  with_server(() => {
-    publish_burger()
-    for (arguments, reply) in [
-      ("buns {seeded_bun}", `OK {"revision":7,"unknown":[],"unused":true}`),
-      ("buns {seeded_bun}", `OK {"revision":8,"unknown":[],"unused":true}`),
-      ("bun {seeded_bun}", `OK {"revision":9,"unknown":[]}`),
-      ("gluten \"basic\"", `OK {"revision":10,"unknown":[]}`),
-    ] {
-      expect send("luigi", "CORRECT {arguments}") == reply
-    }
-  })
-}
-
-test "CORRECT hands back the unpublished work that it replaces" {
-  almond_bun = `{"recipe":["gluten","almond"]}`
-  with_server(() => {
-    publish_burger()
-    expect send("luigi", "PUT ingredient bun {seeded_bun}") == "OK 7"
-    expect send("luigi", "CORRECT bun {almond_bun}")
-      == `OK {"revision":7,"unknown":[],"replaced":{"recipe":["gluten","sesame"]}}`
-    expect send("luigi", "GET ingredient bun") == "OK {almond_bun}"
-    expect send("luigi", "CORRECT bun {almond_bun}") == `OK {"revision":8,"unknown":[]}`
-  })
-}
-
-test "CORRECT hands back an entry that the menu never had, but not the one sent or a deleted one" {
-  with_server(() => {
-    publish_burger()
-    for (request, reply) in [
-      (`PUT ingredient lupin "unknown"`, "OK 7"),
-      (`PUT dish flan {"price":500,"mealtimes":["dinner"],"contains":["lupin"]}`, "OK 8"),
-      (
-        `CORRECT lupin "basic"`,
-        `OK {"revision":7,"unknown":[],"unused":true,"replaced":"unknown"}`,
-      ),
-      (`PUT ingredient bun {"recipe":["milk"]}`, "OK 10"),
-      (`CORRECT bun {"recipe":["milk"]}`, `OK {"revision":8,"unknown":[]}`),
-      ("DELETE ingredient bun", "OK 12"),
-      (`CORRECT bun "basic"`, `OK {"revision":9,"unknown":[]}`),
-    ] {
-      expect send("luigi", request) == reply
-    }
-  })
-}
-
-// ## Drawn runs
-
-// Plays the steps to a new server, and returns the reply to each exchange.
-fn play(steps: [Step]) -> List<Text> {
-  var replies = List<Text>(), boot = 0  // A power loss ends every connection.
-  with_server(() => {
-    log_in_owners(boot)
-    for step in steps {
-      match step {
-        :exchange(exchange) => replies.push(send("{exchange.connection}.{boot}", exchange.request))
-        :power_loss => {
-          power_loss()
-          start([])
-          boot += 1
-          log_in_owners(boot)
-        }
-      }
-    }
-  })
-
-  replies
-}
-
-fn log_in_owners(boot: Int) {
-  for restaurant in runs.restaurants { log_in("{restaurant}.{boot}", restaurant) }
-}
-
-fn expect_model_replies(steps: [Step]) {
-  replies = play(steps)
-  for at, expected in runs.exchanges(steps) {
-    reply = if replies[at].starts_with("ERR ") { replies[at].cut_text(` "`).0 } else { replies[at] }
-    expect (at, expected.request, reply) == (at, expected.request, expected.reply)
-  }
-}
-
-test "pages add up to the whole answer, and a search restarts exactly when that changes" {
-  set_time_limit(120s)
-  expect_model_replies(runs.draw(each(runs.seeds), runs.run_length))
-}
-
-test "the same holds of any shorter run" (seed: u64) {
-  set_time_limit(120s)
-  expect_model_replies(runs.draw(seed, 90))
-}
-
-// ## Privacy
-
-fn is_from(step: Step, connection: Str, verb: Str = "") -> Bool {
-  step is :exchange(it) and it.connection == connection and it.request.starts_with(verb)
-}
-
-// Returns each exchange in full, apart from those of this restaurant's owner.
-fn replies_to_others(steps: [Step], restaurant: Str) -> List<(Text, Text)> {
-  replies = play(steps)
-  var seen = List<(Text, Text)>()
-  for at, exchange in runs.exchanges(steps) {
-    if exchange.connection != restaurant { seen.push((exchange.request, replies[at])) }
-  }
-
-  seen
-}
-
-// From some point in a run, one owner either works on their draft without publishing it, or does
-// nothing but correct ingredients, which they do either way. At 0, they have no menu, and nobody
-// should learn that they have a draft.
-test "no reply to a diner or to another owner depends on a draft" {
-  set_time_limit(120s)
-  steps = runs.draw(each(runs.seeds[..4]), runs.run_length)
-  (restaurant, from) = (each(runs.restaurants), each(0, 150))
-  (earlier, later) = (steps[..from], steps[from..])
-  idle =
-    later.filter(step => not is_from(step, restaurant) or is_from(step, restaurant, "CORRECT "))
-  drafting = later.filter(step => not is_from(step, restaurant, "PUBLISH "))
-
-  expect drafting.size > idle.size + 10
-  expect replies_to_others(earlier + drafting, restaurant)
-    == replies_to_others(earlier + idle, restaurant)
 }

@@ -1,7 +1,7 @@
 // Draws runs of edits, publications, corrections, searches, pages and choices, with the reply that
-// each should get. main.tests plays them to the server. The model here keeps a search's whole
-// answer from the start, and hands it out in pieces. It also keeps each order that a CHOOSE got. It
-// takes the orders themselves from search and choosing, which model.tests checks.
+// each should get. scenes/drawn_runs.tests plays them to the server. The model here keeps a
+// search's whole answer from the start, and hands it out in pieces. It also keeps each order that a
+// CHOOSE got. It takes the orders themselves from search and choosing, which model.tests checks.
 import json
 import random { Rng }
 import ./choosing { Choices }
@@ -417,7 +417,7 @@ fn World.choose(edit self, diner: Str) {
 
 // ## What the runs reach
 
-// The seeds and the length of the runs that main.tests always plays.
+// The seeds and the length of the runs that are always played.
 pub const seeds = List<u64>.filled_by(16, number => u64(number))
 pub const run_length = 600
 
