@@ -1,7 +1,8 @@
 // A *scene* runs the real main on a simulated network, disk and clock. Those here are about
 // connections. The rest are in scenes/, by subject, and share client.tests and setups.tests there.
 import server/scenarios { checkpoint, send_sigterm, set_disk_fault, write_bytes }
-import ./scenes/client { log_in }
+import ./scenes/client { log_in, next_page, send, start_search }
+import ./scenes/setups { publish_kiosk }
 
 with scenarios
 
@@ -23,6 +24,22 @@ test "a wrong token or a line that isn't a command closes the connection" {
     reply = write_bytes("stranger", "{line}\nLOGIN luigi-0123456789abcdef\n", 1s)
     expect reply.bytes() == "{answer}\n"
     expect reply.is_closed()
+  })
+}
+
+test "a second LOGIN changes whose draft a connection edits, and its search goes on" {
+  with_server(() => {
+    publish_kiosk()
+    expect start_search("luigi", budget: 5000) == "OK 10"
+    log_in("luigi", "mei")
+    expect send("luigi", `PUT ingredient rice "basic"`) == "OK 1"
+    expect send("luigi", "GET ingredient beef").starts_with("ERR missing ")
+    expect next_page("luigi") == "10: burger 1000 brioche"
+
+    log_in("chef", "luigi")
+    expect send("chef", "DRAFT")
+      == `OK {"revision":10,"ingredients":["bacon","beef","brioche","egg","roll","sesame","wrap"],`
+        + `"groups":["bread","extras"],"dishes":["burger"]}`
   })
 }
 

@@ -86,3 +86,30 @@ const grill_json = `
     }
   }
   `
+
+// One dish, whose options each contain the ingredient of their own name. It has 10 entries.
+pub fn kiosk() -> Sample { json.decode_strict<Sample>(kiosk_json) }
+
+const kiosk_json = `
+  {
+    "ingredients": {
+      "beef": "basic", "brioche": "basic", "wrap": "basic", "roll": "basic", "bacon": "basic",
+      "egg": "basic", "sesame": "basic"
+    },
+    "groups": {
+      "bread": {"min": 1, "max": 1, "options": [
+        {"name": "brioche", "contains": ["brioche"]},
+        {"name": "wrap", "contains": ["wrap"], "price": 10},
+        {"name": "roll", "contains": ["roll"], "price": 20}
+      ]},
+      "extras": {"min": 0, "max": 2, "options": [
+        {"name": "bacon", "contains": ["bacon"], "price": 200},
+        {"name": "egg", "contains": ["egg"], "price": 100}
+      ]}
+    },
+    "dishes": {
+      "burger": {"price": 1000, "mealtimes": ["dinner"], "contains": ["beef"],
+        "groups": ["bread", "extras"]}
+    }
+  }
+  `

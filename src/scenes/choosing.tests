@@ -5,7 +5,9 @@ import ../cursor { Quote }
 import ../main { with_server }
 import ../samples
 import ./client { choose, next_page, prefer_usual, publish_edit, send, start_search }
-import ./setups { grill_warnings, publish_grill, publish_revised_grill, reprice, with_bacon }
+import ./setups {
+  grill_warnings, publish_grill, publish_kiosk, publish_revised_grill, reprice, with_bacon,
+}
 
 with scenarios
 
@@ -53,6 +55,17 @@ test "an option's total keeps the choices in the other groups, and the pages kee
     expect totals("diner", "slider", wrap)
       == "brioche=900 wrap=850 cheddar=850 plain=limits bacon=1000 egg=unsuitable relish=unsuitable"
     expect next_page("diner") == "17: burger 1500 brioche+cheddar, slider 900 brioche+cheddar"
+  })
+}
+
+test "an option's total is in place of the choices in its own group" {
+  with_server(() => {
+    publish_kiosk()
+    expect start_search("diner", budget: 1200) == "OK 10"
+    expect choose("diner", "burger", with_bacon) == "burger 1200 brioche+bacon"
+    expect totals("diner", "burger", with_bacon)
+      == "brioche=1200 wrap=budget roll=budget bacon=1200 egg=1100"
+    expect choose("diner", "burger", `{"extras":["bacon","egg"]}`) == "ERR budget"
   })
 }
 

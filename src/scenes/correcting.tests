@@ -7,7 +7,7 @@ import ../state
 import ./client {
   choose, first_page, log_in, next_page, publish_edit, put_dish, restart, send, start_search,
 }
-import ./setups { publish_burger, publish_grill, seeded_bun, with_bacon }
+import ./setups { publish_burger, publish_grill, publish_kiosk, seeded_bun, with_bacon }
 
 with scenarios
 
@@ -114,6 +114,19 @@ test "CORRECT describes the menu and not the draft, and restarts just the search
     expect next_page("bo", 1) == "18: burger 1350 wrap+plain…"
     expect send("luigi", `CORRECT beef {"recipe":["soy"]}`).starts_with("OK ")
     expect next_page("bo") == restart
+  })
+}
+
+test "only a dish's last CHOOSE is watched, so an earlier one has to be sent again" {
+  wrap = `{"bread":["wrap"]}`
+  with_server(() => {
+    publish_kiosk()
+    expect start_search("diner", ["sesame"], budget: 5000) == "OK 10"
+    expect choose("diner", "burger", wrap) == "burger 1010 wrap"
+    expect choose("diner", "burger", `{"bread":["roll"]}`) == "burger 1020 roll"
+    expect send("luigi", `CORRECT wrap {"recipe":["sesame"]}`) == `OK {"revision":11,"unknown":[]}`
+    expect next_page("diner") == "11: burger 1000 brioche"
+    expect choose("diner", "burger", wrap) == "ERR unsuitable"
   })
 }
 

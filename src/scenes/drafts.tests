@@ -3,7 +3,7 @@ import tasks
 import server/scenarios { power_loss, start }
 import ../main { with_server }
 import ./client { first_page, log_in, publish_edit, send }
-import ./setups { plain_bun, publish_burger, seeded_bun }
+import ./setups { plain_bun, publish_burger, publish_kiosk, seeded_bun }
 
 with scenarios
 
@@ -45,6 +45,33 @@ test "each edit of an ingredient, a group or a dish makes a new revision" {
     expect send("mei", "GET dish rice") == "OK {dish}"
     expect send("mei", "DRAFT")
       == `OK {"revision":5,"ingredients":["egg"],"groups":["egg"],"dishes":["rice"]}`
+  })
+}
+
+test "GET adds the defaults" {
+  with_server(() => {
+    publish_kiosk()
+    expect send(
+      "luigi",
+      `PUT group salt {"min":0,"max":1,"options":[{"name":"none","contains":[]}]}`,
+    ) == "OK 11"
+    expect send("luigi", "GET group salt")
+      == `OK {"min":0,"max":1,"options":[{"name":"none","contains":[],"price":0,"swap":false}]}`
+    expect send("luigi", `PUT dish toast {"price":1,"mealtimes":[],"contains":["roll"]}`) == "OK 12"
+    expect send("luigi", "GET dish toast")
+      == `OK {"price":1,"mealtimes":[],"contains":["roll"],"groups":[],"max_swaps":16}`
+  })
+}
+
+test "a title's limit is in bytes, and a name that's a number isn't taken for a revision" {
+  request = `PUT dish toast {"price":1,"mealtimes":[],"contains":[],"title":"` + "é".repeat(100)
+  with_server(() => {
+    publish_kiosk()
+    expect send("luigi", request + `"}`) == "OK 11"
+    expect send("luigi", request + `a"}`).starts_with("ERR bad ")
+    expect send("luigi", `PUT ingredient 11 "basic"`) == "OK 12"
+    expect send("luigi", "DELETE 11 ingredient 11") == `ERR conflict "the draft is at revision 12"`
+    expect send("luigi", "DELETE ingredient 11") == "OK 13"
   })
 }
 

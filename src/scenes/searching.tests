@@ -1,10 +1,12 @@
 // SEARCH and NEXT.
 import server/scenarios { power_loss, start, wait }
 import ../main { with_server }
+import ../names { Name }
 import ./client {
-  allow_unlisted, next_page, prefer_usual, publish_edit, restart, send, start_search,
+  allow_unlisted, next_page, prefer_usual, publish, publish_edit, put_dish, restart, send,
+  start_search,
 }
-import ./setups { publish_bistro, publish_fries, publish_grill }
+import ./setups { publish_bistro, publish_fries, publish_grill, publish_kiosk }
 
 with scenarios
 
@@ -21,6 +23,34 @@ test "a page shows each order's choices and prices, even after a power failure" 
         + `{"group":"sauce","picks":[{"option":"salsa","price":50,"swap":true}]}]}],"more":true}`
     expect next_page("diner", 100) == "19: fries 450 salsa"
     expect send("diner", "NEXT") == `OK {"revision":19,"orders":[],"more":false}`
+  })
+}
+
+test "excluding a recipe doesn't exclude its parts, and a required group hides an empty list" {
+  with_server(() => {
+    publish_kiosk()
+    expect send("luigi", `PUT ingredient meat {"recipe":["beef","bacon"]}`) == "OK 11"
+    publish_edit("luigi", put_dish("satay", 1000, [], groups: ["bread"]), 12)
+    expect start_search("diner", ["meat"], budget: 5000) == "OK 12"
+    expect next_page("diner") == "12: burger 1000 brioche, satay 1000 brioche"
+    expect start_search("diner", ["beef"], budget: 5000) == "OK 12"
+    expect next_page("diner") == "12: satay 1000 brioche"
+  })
+}
+
+test "a page has twenty dishes unless NEXT gives a count" {
+  dishes = List<Name>.filled_by(20, number => "d{(number + 1).zero_pad(2)}")
+  with_server(() => {
+    publish_kiosk()
+    for dish in dishes {
+      expect send("luigi", put_dish(dish, 1000, ["egg"])).starts_with("OK ")
+    }
+
+    publish("luigi", 30)
+    expect start_search("diner", budget: 5000) == "OK 30"
+    expect next_page("diner")
+      == "30: burger 1000 brioche, {dishes[..19].map(dish => "{dish} 1000").join(", ")}…"
+    expect next_page("diner") == "30: d20 1000"
   })
 }
 

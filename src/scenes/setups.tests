@@ -51,6 +51,11 @@ pub fn publish_revised_grill() {
 
 // ## Menus of one dish
 
+pub fn publish_kiosk() {
+  draft_sample(samples.kiosk())
+  publish("luigi", 10)
+}
+
 // Publishes fries, of potato and oil, as revision 3.
 pub fn publish_fries(restaurant: Str = "luigi", price: Price = 500) {
   log_in(restaurant, restaurant)
