@@ -2,6 +2,7 @@
 
 A script runs in an empty folder, with the program's path in PROGRAM and a free port in PORT.
 """
+import concurrent.futures
 import contextlib
 import json
 import os
@@ -14,6 +15,9 @@ PORT = int(os.environ["PORT"])
 COMMAND = [os.environ["PROGRAM"], "--listen", f"127.0.0.1:{PORT}"]
 CHAIN = [f"branch-{n}" for n in range(24)]
 TOKENS = {restaurant: os.urandom(16).hex() for restaurant in ["luigi", "mei", *CHAIN]}
+
+# An entry to put when any change will do.
+SALT = ("ingredient", "salt", "basic")
 
 
 @contextlib.contextmanager
@@ -48,6 +52,12 @@ class Client:
         self.replies.close()
         self.socket.close()
 
+    def __enter__(self):
+        return self
+
+    def __exit__(self, *_):
+        self.close()
+
     def write(self, request):
         self.socket.sendall(f"{request}\n".encode())
 
@@ -72,11 +82,16 @@ class Client:
         return self.read()
 
     def ask(self, request):
-        self.write(request)
-        return json.loads(self.read_last(1))
+        """Returns the value of the reply, which has to be OK."""
+        reply = self.send(request)
+        assert reply.startswith("OK "), f"{request[:100]} got {reply or 'no reply'}"
+        return json.loads(reply.removeprefix("OK "))
 
     def put(self, kind, name, entry):
         return self.ask(f"PUT {kind} {name} {json.dumps(entry)}")
+
+    def put_and_publish(self, kind, name, entry):
+        return self.ask(f"PUBLISH {self.put(kind, name, entry)}")
 
     def correct(self, name, ingredient):
         return self.ask(f"CORRECT {name} {json.dumps(ingredient)}")
@@ -108,7 +123,21 @@ def searcher(restaurant="luigi"):
     return client
 
 
-def put_all(entries, restaurant="luigi"):
-    client = owner(restaurant)
-    for entry in entries:
-        client.put(*entry)
+def fill_draft(entries, restaurant="luigi", connections=16):
+    """Puts the entries over several connections at once, and returns the draft's revision."""
+
+    def put_all(share):
+        with owner(restaurant) as chef:
+            return [chef.put(*entry) for entry in share]
+
+    entries = list(entries)
+    with concurrent.futures.ThreadPoolExecutor(connections) as pool:
+        shares = pool.map(put_all, [entries[n::connections] for n in range(connections)])
+        return max(revision for share in shares for revision in share)
+
+
+def fill_and_publish(entries, restaurant="luigi"):
+    """Returns the menu's revision."""
+    revision = fill_draft(entries, restaurant)
+    with owner(restaurant) as chef:
+        return chef.ask(f"PUBLISH {revision}")["revision"]

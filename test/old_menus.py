@@ -1,12 +1,11 @@
 #!/usr/bin/env python3
 """Tries the built server with little memory, and with idle diners who keep old menus in it."""
 import concurrent.futures
-import contextlib
 import json
 import random
 import shutil
 
-from harness import CHAIN, Client, owner, put_all, search_request, server
+from harness import CHAIN, SALT, Client, fill_and_publish, owner, search_request, server
 
 BURGER = [
     ("ingredient", "bun", "basic"),
@@ -31,28 +30,6 @@ def full_groups(count):
     return [("group", f"g{n}", {"min": 0, "max": 1, "options": options}) for n in range(count)]
 
 
-def publish(restaurant, entries):
-    """Publishes these entries and the burger, and returns the revision."""
-    entries = BURGER + entries
-    with concurrent.futures.ThreadPoolExecutor(16) as pool:
-        list(pool.map(put_all, [entries[n::16] for n in range(16)], [restaurant] * 16))
-    return ask_as_owner(restaurant, f"PUBLISH {len(entries)}")["revision"]
-
-
-def ask_as_owner(restaurant, request):
-    with contextlib.closing(owner(restaurant)) as chef:
-        try:
-            reply = chef.send(request)
-        except ConnectionResetError:
-            reply = ""
-    assert reply.startswith("OK "), f"{restaurant}'s {request} got {reply or 'no reply'}"
-    return json.loads(reply.removeprefix("OK "))
-
-
-def correct(restaurant, name="salt", ingredient="basic"):
-    return ask_as_owner(restaurant, f"CORRECT {name} {json.dumps(ingredient)}")["revision"]
-
-
 def new_diner(restaurant, *exclude):
     """Returns a diner who has had their first page, and its dishes."""
     diner = Client()
@@ -73,17 +50,17 @@ def goes_on(diner, revision):
 def check_many_restaurants():
     """The 24 menus fit in the memory, but not with four old ones each."""
     with server("many-restaurants", STET_MEMORY="256M"):
-        revisions = {restaurant: publish(restaurant, many_recipes(5_000)) for restaurant in CHAIN}
-        assert publish("luigi", []) == publish("mei", []) == 3
+        revisions = {name: fill_and_publish(BURGER + many_recipes(5_000), name) for name in CHAIN}
+        assert fill_and_publish(BURGER, "luigi") == fill_and_publish(BURGER, "mei") == 3
         on_current, on_small, idle = new_diner("luigi")[0], new_diner("mei")[0], []
-        correct("mei")
+        owner("mei").correct("salt", "basic")
         for name in BASICS[:4]:
             for restaurant in CHAIN:
                 idle.append((restaurant, new_diner(restaurant)[0]))
-                revisions[restaurant] = correct(restaurant, name)
+                revisions[restaurant] = owner(restaurant).correct(name, "basic")["revision"]
 
         first = CHAIN[0]
-        revisions[first] = correct(first, "bun", {"recipe": ["sesame"]})
+        revisions[first] = owner(first).correct("bun", {"recipe": ["sesame"]})["revision"]
         assert new_diner(first, "sesame")[1] == []
         carried_on = sum(goes_on(diner, revisions[restaurant]) for restaurant, diner in idle)
         assert 10 <= carried_on <= 20, f"{carried_on} old menus of over 2 MB were kept in 32 MB"
@@ -93,10 +70,10 @@ def check_many_restaurants():
 
 
 def change_menu(restaurant, verb):
-    if verb == "CORRECT":
-        return correct(restaurant)
-    revision = ask_as_owner(restaurant, 'PUT ingredient salt "basic"')
-    return ask_as_owner(restaurant, f"{verb} {revision}")
+    with owner(restaurant) as chef:
+        if verb == "CORRECT":
+            return chef.correct("salt", "basic")
+        return chef.ask(f"{verb} {chef.put(*SALT)}")
 
 
 def play(data, memory, rounds, with_diners):
@@ -116,7 +93,7 @@ def check_diners_make_no_difference(seed, memory, menus):
     rng, restaurants = random.Random(seed), CHAIN[: len(menus)]
     with server(f"alone-{seed}"):
         for restaurant, entries in zip(restaurants, menus):
-            publish(restaurant, entries)
+            fill_and_publish(BURGER + entries, restaurant)
     shutil.copytree(f"alone-{seed}", f"watched-{seed}")
 
     verbs = ["CORRECT", "CORRECT", "PUBLISH", "PUBLISH", "DISCARD"]

@@ -9,7 +9,8 @@ import subprocess
 import time
 import zipfile
 
-from harness import COMMAND, TOKENS, Client, owner, put_all, search_request, searcher, server, timed
+from harness import COMMAND, SALT, TOKENS, Client, fill_and_publish, fill_draft, owner
+from harness import search_request, searcher, server, timed
 
 
 def check_bad_setting():
@@ -67,9 +68,8 @@ def check_largest_menu():
     with server(), concurrent.futures.ThreadPoolExecutor(50) as pool:
         chef = owner()
         chef.ask("DISCARD 1")
-        entries = list(largest_draft())
         with timed("12,000 edits by 50 connections"):
-            list(pool.map(put_all, [entries[n::50] for n in range(50)]))
+            fill_draft(largest_draft(), connections=50)
         assert chef.send('PUT ingredient extra "basic"').startswith("ERR quota ")
         assert chef.ask("DRAFT")["revision"] == 12_002
         with timed("PUBLISH"):
@@ -93,16 +93,11 @@ def check_largest_menu():
             assert order["price"] == order["base_price"] + sum(pick["price"] for pick in picks)
             assert sum(pick["swap"] for pick in picks) == 16
 
-        chef.ask(f"PUBLISH {chef.put('ingredient', 'spare', 'unknown')}")
+        chef.put_and_publish("ingredient", "spare", "unknown")
         with timed("NEXT after a correction that changes nothing"):
             assert diner.all_orders() == []
-        chef.ask(f"PUBLISH {chef.put('ingredient', 'i0', {'recipe': ['spare']})}")
+        chef.put_and_publish("ingredient", "i0", {"recipe": ["spare"]})
         assert diner.send("NEXT").startswith("ERR restart ")
-
-
-def correct(chef):
-    """Edits an ingredient, and publishes the draft."""
-    return chef.ask(f"PUBLISH {chef.put('ingredient', 'salt', 'basic')}")["revision"]
 
 
 def check_overtaking(crowd, request, overtake):
@@ -137,7 +132,7 @@ def check_new_crowd(size, *lines, newcomer="NEXT"):
 def publish_small_menu():
     mei = owner("mei")
     mei.put("dish", "rice", {"price": 1, "mealtimes": ["lunch"], "contains": ["salt"]})
-    correct(mei)
+    mei.put_and_publish(*SALT)
 
 
 def check_newcomers():
@@ -157,14 +152,13 @@ def check_newcomers():
         assert all(json.loads(page)["orders"] for page in pages)
         check_new_crowd(300, login, publish)
 
-    with server("long-names"), concurrent.futures.ThreadPoolExecutor(50) as pool:
+    with server("long-names"):
         publish_small_menu()
 
         # A menu keeps each recipe after its parts, so this chain leaves the names far from sorted.
         names = [f"{n * 7_919 % 10_001:064}" for n in range(10_001)]
         entries = [("ingredient", name, {"recipe": [part]}) for name, part in zip(names, names[1:])]
-        list(pool.map(put_all, [entries[n::50] for n in range(50)]))
-        owner().ask("PUBLISH 10000")
+        assert fill_and_publish(entries) == 10_000
         check_new_crowd(300, "INGREDIENTS luigi")
         check_new_crowd(300, login, "DRAFT")
 
@@ -203,11 +197,10 @@ def check_correcting():
         replies = check_new_crowd(20, f"LOGIN {TOKENS['luigi']}", 'CORRECT i0 "basic"')
         assert len({json.loads(reply)["revision"] for reply in replies}) == 20
 
-    with server("corrections", killed=True), concurrent.futures.ThreadPoolExecutor(50) as pool:
+    with server("corrections", killed=True):
         entries = [("ingredient", f"i{n}", "basic") for n in range(10_000)]
-        list(pool.map(put_all, [entries[n::50] for n in range(50)], ["mei"] * 50))
+        assert fill_and_publish(entries, "mei") == 10_000
         mei = owner("mei")
-        mei.ask("PUBLISH 10000")
         start = time.monotonic()
         reply = mei.correct("i0", "unknown")
         assert reply == {"revision": 10_001, "unknown": ["i0"], "unused": True}
@@ -227,7 +220,7 @@ def check_crowds():
     """Goes on with the largest menu, whose pages and publications are slow."""
     with server():
         chef, mei = owner(), owner("mei")
-        correct(mei)
+        mei.put_and_publish(*SALT)
         diner = searcher("mei")
         pages = check_overtaking([searcher() for _ in range(200)], "NEXT 1", diner.all_orders)
         assert all(page.startswith("OK ") for page in pages)
@@ -235,7 +228,7 @@ def check_crowds():
         # A draft that's refused is checked again at each PUBLISH.
         dish = {"price": 1, "mealtimes": [], "contains": [], "groups": ["missing"]}
         request = f"PUBLISH {chef.put('dish', 'd999', dish)}"
-        refusals = check_overtaking([owner() for _ in range(30)], request, lambda: correct(mei))
+        refusals = check_overtaking([owner() for _ in range(30)], request, lambda: mei.put_and_publish(*SALT))
         assert all(refusal.startswith("ERR invalid ") for refusal in refusals)
 
 
@@ -245,16 +238,16 @@ def check_slow_readers():
     groups = [f"{n:064}" for n in range(16)]
     dish = {"price": 1, "mealtimes": ["lunch"], "contains": ["salt"], "groups": groups}
     with server("slow-readers", STET_MEMORY="256M"):
-        put_all(("group", name, {"min": 32, "max": 32, "options": options}) for name in groups)
-        put_all(("dish", f"d{n}", dish) for n in range(100))
+        fill_draft(("group", name, {"min": 32, "max": 32, "options": options}) for name in groups)
+        fill_draft(("dish", f"d{n}", dish) for n in range(100))
         chef = owner()
-        correct(chef)
+        chef.put_and_publish(*SALT)
         crowd = [searcher() for _ in range(100)]
         for diner in crowd:
             diner.socket.setsockopt(socket.SOL_SOCKET, socket.SO_RCVBUF, 1 << 16)
             diner.write("NEXT 100")
         assert len(searcher().all_orders()) == 100
-        correct(chef)
+        chef.put_and_publish(*SALT)
         assert all(json.loads(diner.read().removeprefix("OK "))["orders"] for diner in crowd)
 
         # Each diner then has their search remember as much as it can.
@@ -264,7 +257,7 @@ def check_slow_readers():
                 diner.write(f"CHOOSE d{n} {choices}")
             for diner in crowd:
                 assert len(priced_options(json.loads(diner.read_last(1)))) == 512
-        correct(chef)
+        chef.put_and_publish(*SALT)
         assert all(diner.ask("NEXT 100")["orders"] for diner in crowd)
 
 
@@ -274,30 +267,30 @@ def check_old_menus():
     stages = [[], ["INGREDIENTS luigi"], ["NEXT 1"], ["NEXT 1", "NEXT 1"]]
     dish = {"price": 1, "mealtimes": ["lunch"], "contains": ["i0"]}
     with server("old-menus", STET_MEMORY="256M"):
-        put_all(("ingredient", f"i{n}", {"recipe": ["salt"] * 8_000}) for n in range(24))
-        put_all(("dish", name, dish) for name in ["one", "two"])
+        fill_draft(("ingredient", f"i{n}", {"recipe": ["salt"] * 8_000}) for n in range(24))
+        fill_draft(("dish", name, dish) for name in ["one", "two"])
         clients = []
         for _ in range(24):
             clients.append(owner())
-            correct(clients[-1])
+            clients[-1].put_and_publish(*SALT)
             for requests in stages:
                 clients.append(searcher())
                 for request in requests:
                     clients[-1].ask(request)
-        correct(owner("mei"))
+        owner("mei").put_and_publish(*SALT)
 
 
 def check_idle_crowd():
     """Diners take every connection that fits, and then walk away."""
     with server("idle-crowd", STET_MEMORY="128M"):
-        correct(owner())
+        owner().put_and_publish(*SALT)
         crowd = [Client()]
         while (reply := crowd[-1].send("INGREDIENTS luigi")).startswith("OK "):
             assert len(crowd) <= 128
             crowd.append(Client())
         assert reply == 'ERR try_later "the server is full"'
         time.sleep(6)
-        correct(owner())
+        owner().put_and_publish(*SALT)
         assert searcher().all_orders() == []
 
 
