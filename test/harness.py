@@ -9,6 +9,7 @@ import os
 import select
 import socket
 import subprocess
+import tempfile
 import time
 
 PORT = int(os.environ["PORT"])
@@ -20,14 +21,20 @@ TOKENS = {restaurant: os.urandom(16).hex() for restaurant in ["luigi", "mei", *C
 SALT = ("ingredient", "salt", "basic")
 
 
+def new_folder():
+    return tempfile.mkdtemp(dir=".")
+
+
 @contextlib.contextmanager
-def server(data="data", killed=False, **settings):
+def server(data=None, killed=False, **settings):
+    """Runs the server on this data folder, or else on an empty one, and yields the folder."""
+    data = data or new_folder()
     tokens = ",".join(f"{restaurant}:{token}" for restaurant, token in TOKENS.items())
     env = {**os.environ, "OWNER_TOKENS": tokens, **settings}
     process = subprocess.Popen(COMMAND + ["--data", data], env=env, stdout=subprocess.PIPE)
     try:
         assert process.stdout.readline().startswith(b"listening on")
-        yield process
+        yield data
         if killed:
             process.kill()
             process.wait(10)

@@ -5,7 +5,7 @@ import json
 import random
 import shutil
 
-from harness import CHAIN, SALT, Client, fill_and_publish, owner, search_request, server
+from harness import CHAIN, SALT, Client, fill_and_publish, new_folder, owner, search_request, server
 
 BURGER = [
     ("ingredient", "bun", "basic"),
@@ -49,7 +49,7 @@ def goes_on(diner, revision):
 
 def check_many_restaurants():
     """The 24 menus fit in the memory, but not with four old ones each."""
-    with server("many-restaurants", STET_MEMORY="256M"):
+    with server(STET_MEMORY="256M"):
         revisions = {name: fill_and_publish(BURGER + many_recipes(5_000), name) for name in CHAIN}
         assert fill_and_publish(BURGER, "luigi") == fill_and_publish(BURGER, "mei") == 3
         on_current, on_small, idle = new_diner("luigi")[0], new_diner("mei")[0], []
@@ -91,18 +91,18 @@ def check_diners_make_no_difference(seed, memory, menus):
     """These menus leave less than an eighth of the memory to spare when the largest is changed.
     Drawn changes have to get the same replies, whether or not a diner waits on each old menu."""
     rng, restaurants = random.Random(seed), CHAIN[: len(menus)]
-    with server(f"alone-{seed}"):
+    with server() as data:
         for restaurant, entries in zip(restaurants, menus):
             fill_and_publish(BURGER + entries, restaurant)
-    shutil.copytree(f"alone-{seed}", f"watched-{seed}")
+    twin = shutil.copytree(data, new_folder(), dirs_exist_ok=True)
 
     verbs = ["CORRECT", "CORRECT", "PUBLISH", "PUBLISH", "DISCARD"]
     rounds = [
         {name: rng.choice(verbs) for name in rng.sample(restaurants, rng.choice([1, 4]))}
         for _ in range(20)
     ]
-    alone = play(f"alone-{seed}", memory, rounds, with_diners=False)
-    assert play(f"watched-{seed}", memory, rounds, with_diners=True) == alone
+    alone = play(data, memory, rounds, with_diners=False)
+    assert play(twin, memory, rounds, with_diners=True) == alone
 
 
 check_many_restaurants()

@@ -9,8 +9,10 @@ import subprocess
 import time
 import zipfile
 
-from harness import COMMAND, SALT, TOKENS, Client, fill_and_publish, fill_draft, owner
-from harness import search_request, searcher, server, timed
+from harness import COMMAND, SALT, TOKENS, Client, fill_and_publish, fill_draft
+from harness import new_folder, owner, search_request, searcher, server, timed
+
+LOGIN = f"LOGIN {TOKENS['luigi']}"
 
 
 def check_bad_setting():
@@ -19,17 +21,18 @@ def check_bad_setting():
 
 
 def check_restart():
-    with server():
+    with server() as data:
         assert owner().send('PUT ingredient basil "basic"') == "OK 1"
-    with server():
+    with server(data):
         assert owner().send("GET ingredient basil") == 'OK "basic"'
 
 
 def check_older_data():
     """Opens data saved by commit b70764a, which offered its blank dishes, tart and sundae."""
     fixture = os.path.join(os.path.dirname(__file__), "fixtures", "blank-dishes.zip")
-    zipfile.ZipFile(fixture).extractall("older-data")
-    with server("older-data"):
+    data = new_folder()
+    zipfile.ZipFile(fixture).extractall(data)
+    with server(data):
         diner = Client()
         assert diner.ask('SEARCH luigi {"exclude":[],"budget":1000,"mealtime":"dinner"}') == 12
         assert [order["dish"] for order in diner.all_orders()] == ["fries", "plate"]
@@ -65,21 +68,20 @@ def first_dish(_):
 
 
 def check_largest_menu():
-    with server(), concurrent.futures.ThreadPoolExecutor(50) as pool:
+    with server() as data, concurrent.futures.ThreadPoolExecutor(50) as pool:
         chef = owner()
-        chef.ask("DISCARD 1")
         with timed("12,000 edits by 50 connections"):
             fill_draft(largest_draft(), connections=50)
         assert chef.send('PUT ingredient extra "basic"').startswith("ERR quota ")
-        assert chef.ask("DRAFT")["revision"] == 12_002
+        assert chef.ask("DRAFT")["revision"] == 12_000
         with timed("PUBLISH"):
-            assert chef.ask("PUBLISH 12002")["unknown"] == []
+            assert chef.ask("PUBLISH 12000")["unknown"] == []
         with timed("DISCARD"):
-            chef.ask("DISCARD 12002")
+            chef.ask("DISCARD 12000")
         with timed("50 diners at once"):
             assert list(pool.map(first_dish, range(50))) == ["d0"] * 50
 
-    with server():
+    with server(data):
         chef, diner, allergic = owner(), Client(), Client()
         assert len(diner.ask("INGREDIENTS luigi")["ingredients"]) == 10_000
         allergic.search("i0")
@@ -100,7 +102,7 @@ def check_largest_menu():
         assert diner.send("NEXT").startswith("ERR restart ")
 
 
-def check_overtaking(crowd, request, overtake):
+def overtake_crowd(crowd, request, overtake):
     """The whole crowd sends a slow request. `overtake` comes later, but beats most of them."""
     for client in crowd:
         client.write(request)
@@ -111,7 +113,7 @@ def check_overtaking(crowd, request, overtake):
     return [client.read() for client in crowd]
 
 
-def check_new_crowd(size, *lines, newcomer="NEXT"):
+def overtake_new_crowd(size, *lines, newcomer="NEXT"):
     """A crowd connects and sends these lines. A new diner and a new owner at mei's come just after,
     but beat most of them. Returns the crowd's last replies."""
     crowd = [Client() for _ in range(size)]
@@ -135,69 +137,75 @@ def publish_small_menu():
     mei.put_and_publish(*SALT)
 
 
-def check_newcomers():
-    """Tries each request whose work grows with the menu. It begins with the largest menu, and then
-    has one with the longest lists of names."""
-    login = f"LOGIN {TOKENS['luigi']}"
+def check_crowds_on_largest_menu():
+    """Tries each request whose work grows with the menu."""
     with server():
         publish_small_menu()
 
-        # This makes every dish fit again. A listener is slowest to admit newcomers once a
-        # connection that did much work has closed.
-        chef = owner()
-        publish = f"PUBLISH {chef.put('ingredient', 'i0', 'basic')}"
-        chef.ask(publish)
-        chef.close()
-        pages = check_new_crowd(200, search_request(), "NEXT")
+        # A listener is slowest to admit newcomers once a connection that did much work has closed,
+        # as the one that publishes here does.
+        revision = fill_and_publish(largest_draft())
+        pages = overtake_new_crowd(200, search_request(), "NEXT")
         assert all(json.loads(page)["orders"] for page in pages)
-        check_new_crowd(300, login, publish)
+        overtake_new_crowd(300, LOGIN, f"PUBLISH {revision}")
 
-    with server("long-names"):
+        for prefer in ["cheapest", "usual"]:
+            lines = [search_request(prefer=prefer), 'CHOOSE d1 {"g1":[]}']
+            with Client() as diner:
+                alone = [diner.ask(line) for line in lines][-1]
+            with timed("200 CHOOSE"):
+                quotes = overtake_new_crowd(200, *lines, newcomer="CHOOSE rice {}")
+            assert all(json.loads(quote) == alone for quote in quotes)
+
+        replies = overtake_new_crowd(20, LOGIN, 'CORRECT i0 "basic"')
+        assert len({json.loads(reply)["revision"] for reply in replies}) == 20
+
+
+def check_crowds_on_long_names():
+    """Tries each request whose reply lists every name."""
+    with server():
         publish_small_menu()
 
         # A menu keeps each recipe after its parts, so this chain leaves the names far from sorted.
         names = [f"{n * 7_919 % 10_001:064}" for n in range(10_001)]
         entries = [("ingredient", name, {"recipe": [part]}) for name, part in zip(names, names[1:])]
         assert fill_and_publish(entries) == 10_000
-        check_new_crowd(300, "INGREDIENTS luigi")
-        check_new_crowd(300, login, "DRAFT")
+        overtake_new_crowd(300, "INGREDIENTS luigi")
+        overtake_new_crowd(300, LOGIN, "DRAFT")
 
 
 def priced_options(quote):
     return [option for group in quote["groups"] for option in group["options"]]
 
 
-def check_choosing():
-    """Goes on with the largest menu, whose dishes have 512 options each."""
-    request = 'CHOOSE d1 {"g1":[]}'
+def check_largest_choice():
+    """Each of the largest menu's dishes has 512 options."""
     with server():
+        fill_and_publish(largest_draft())
         for prefer in ["cheapest", "usual"]:
             diner = Client()
             diner.ask(search_request(prefer=prefer))
             start = time.monotonic()
             with timed(f"CHOOSE, preferring the {prefer}"):
-                quote = diner.ask(request)
+                quote = diner.ask('CHOOSE d1 {"g1":[]}')
             assert time.monotonic() - start < 1
             assert sum("total" in option for option in priced_options(quote)) == 512
 
-            lines = [search_request(prefer=prefer), request]
-            with timed("200 CHOOSE"):
-                quotes = check_new_crowd(200, *lines, newcomer="CHOOSE rice {}")
-            assert all(json.loads(other) == quote for other in quotes)
 
-
-def check_correcting():
-    """Goes on with the largest menu, and then has one with just its quota of ingredients."""
+def check_largest_correction():
     with server():
+        fill_and_publish(largest_draft())
         chef, diner = owner(), searcher()
+        assert chef.correct("spare", "unknown")["unknown"] == ["spare"]
         with timed("CORRECT"):
             assert chef.correct("i0", "unknown")["unknown"] == ["i0", "spare"]
         assert diner.send("NEXT").startswith("ERR restart ")
         assert chef.send('CORRECT i0 {"recipe":["i9998"]}').startswith("ERR invalid ")
-        replies = check_new_crowd(20, f"LOGIN {TOKENS['luigi']}", 'CORRECT i0 "basic"')
-        assert len({json.loads(reply)["revision"] for reply in replies}) == 20
 
-    with server("corrections", killed=True):
+
+def check_correcting_at_quota():
+    """The menu has just its quota of ingredients. The server is killed after the first CORRECT."""
+    with server(killed=True) as data:
         entries = [("ingredient", f"i{n}", "basic") for n in range(10_000)]
         assert fill_and_publish(entries, "mei") == 10_000
         mei = owner("mei")
@@ -206,7 +214,7 @@ def check_correcting():
         assert reply == {"revision": 10_001, "unknown": ["i0"], "unused": True}
         assert time.monotonic() - start < 1
 
-    with server("corrections"):
+    with server(data):
         mei = owner("mei")
         assert mei.search(restaurant="mei") == 10_001
         assert mei.ask("GET ingredient i0") == "unknown"
@@ -216,19 +224,21 @@ def check_correcting():
         assert mei.correct("i1", "basic") == {"revision": 10_002, "unknown": ["i0"], "unused": True}
 
 
-def check_crowds():
-    """Goes on with the largest menu, whose pages and publications are slow."""
+def check_connected_crowds():
+    """The largest menu's pages and publications are slow."""
     with server():
+        fill_and_publish(largest_draft())
+        publish_small_menu()
         chef, mei = owner(), owner("mei")
-        mei.put_and_publish(*SALT)
         diner = searcher("mei")
-        pages = check_overtaking([searcher() for _ in range(200)], "NEXT 1", diner.all_orders)
+        pages = overtake_crowd([searcher() for _ in range(200)], "NEXT 1", diner.all_orders)
         assert all(page.startswith("OK ") for page in pages)
 
         # A draft that's refused is checked again at each PUBLISH.
         dish = {"price": 1, "mealtimes": [], "contains": [], "groups": ["missing"]}
         request = f"PUBLISH {chef.put('dish', 'd999', dish)}"
-        refusals = check_overtaking([owner() for _ in range(30)], request, lambda: mei.put_and_publish(*SALT))
+        editors = [owner() for _ in range(30)]
+        refusals = overtake_crowd(editors, request, lambda: mei.put_and_publish(*SALT))
         assert all(refusal.startswith("ERR invalid ") for refusal in refusals)
 
 
@@ -237,7 +247,7 @@ def check_slow_readers():
     options = [{"name": f"{k:064}", "contains": []} for k in range(32)]
     groups = [f"{n:064}" for n in range(16)]
     dish = {"price": 1, "mealtimes": ["lunch"], "contains": ["salt"], "groups": groups}
-    with server("slow-readers", STET_MEMORY="256M"):
+    with server(STET_MEMORY="256M"):
         fill_draft(("group", name, {"min": 32, "max": 32, "options": options}) for name in groups)
         fill_draft(("dish", f"d{n}", dish) for n in range(100))
         chef = owner()
@@ -266,7 +276,7 @@ def check_old_menus():
     every stage of using it. All those menus together wouldn't fit."""
     stages = [[], ["INGREDIENTS luigi"], ["NEXT 1"], ["NEXT 1", "NEXT 1"]]
     dish = {"price": 1, "mealtimes": ["lunch"], "contains": ["i0"]}
-    with server("old-menus", STET_MEMORY="256M"):
+    with server(STET_MEMORY="256M"):
         fill_draft(("ingredient", f"i{n}", {"recipe": ["salt"] * 8_000}) for n in range(24))
         fill_draft(("dish", name, dish) for name in ["one", "two"])
         clients = []
@@ -282,7 +292,7 @@ def check_old_menus():
 
 def check_idle_crowd():
     """Diners take every connection that fits, and then walk away."""
-    with server("idle-crowd", STET_MEMORY="128M"):
+    with server(STET_MEMORY="128M"):
         owner().put_and_publish(*SALT)
         crowd = [Client()]
         while (reply := crowd[-1].send("INGREDIENTS luigi")).startswith("OK "):
@@ -298,10 +308,12 @@ check_bad_setting()
 check_restart()
 check_older_data()
 check_largest_menu()
-check_newcomers()
-check_choosing()
-check_correcting()
-check_crowds()
+check_largest_choice()
+check_largest_correction()
+check_correcting_at_quota()
+check_crowds_on_largest_menu()
+check_crowds_on_long_names()
+check_connected_crowds()
 check_slow_readers()
 check_old_menus()
 check_idle_crowd()
