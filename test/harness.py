@@ -1,6 +1,8 @@
 """Starts the built server for a script, and talks to it.
 
-A script runs in an empty folder, with the program's path in PROGRAM and a free port in PORT.
+The scripts try what a simulation can't show: real sockets, files, speed and memory. Each runs in an
+empty folder, with the program's path in PROGRAM and a free port in PORT. Each check starts its own
+server, so it can run alone.
 """
 import concurrent.futures
 import contextlib
@@ -109,6 +111,10 @@ class Client:
     def all_orders(self):
         page = self.ask("NEXT 100")
         return page["orders"] + (self.all_orders() if page["more"] else [])
+
+
+def priced_options(quote):
+    return [option for group in quote["groups"] for option in group["options"]]
 
 
 @contextlib.contextmanager

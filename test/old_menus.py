@@ -5,7 +5,8 @@ import json
 import random
 import shutil
 
-from harness import CHAIN, SALT, Client, fill_and_publish, new_folder, owner, search_request, server
+from harness import CHAIN, SALT, Client, fill_and_publish, fill_draft, new_folder, owner
+from harness import search_request, searcher, server
 
 BURGER = [
     ("ingredient", "bun", "basic"),
@@ -45,6 +46,25 @@ def goes_on(diner, revision):
     page = json.loads(reply.removeprefix("OK "))
     assert page == {"revision": revision, "orders": [], "more": False}
     return True
+
+
+def check_idle_connections():
+    """After each publication of a menu that takes about 8 MB of memory, connections are left at
+    every stage of using it. All those menus together wouldn't fit."""
+    stages = [[], ["INGREDIENTS luigi"], ["NEXT 1"], ["NEXT 1", "NEXT 1"]]
+    dish = {"price": 1, "mealtimes": ["lunch"], "contains": ["i0"]}
+    with server(STET_MEMORY="256M"):
+        fill_draft(("ingredient", f"i{n}", {"recipe": ["salt"] * 8_000}) for n in range(24))
+        fill_draft(("dish", name, dish) for name in ["one", "two"])
+        clients = []
+        for _ in range(24):
+            clients.append(owner())
+            clients[-1].put_and_publish(*SALT)
+            for requests in stages:
+                clients.append(searcher())
+                for request in requests:
+                    clients[-1].ask(request)
+        owner("mei").put_and_publish(*SALT)
 
 
 def check_many_restaurants():
@@ -105,6 +125,9 @@ def check_diners_make_no_difference(seed, memory, menus):
     assert play(twin, memory, rounds, with_diners=True) == alone
 
 
+check_idle_connections()
 check_many_restaurants()
 check_diners_make_no_difference(1, "208M", [long_recipes(40)] + [long_recipes(5)] * 5)
-check_diners_make_no_difference(2, "160M", [full_groups(400), many_recipes(4_000), long_recipes(8)] * 3)
+check_diners_make_no_difference(
+    2, "160M", [full_groups(400), many_recipes(4_000), long_recipes(8)] * 3
+)
