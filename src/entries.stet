@@ -5,7 +5,7 @@ import ./names { Name }
 import ./options { Group }
 import ./pantry { Ingredient }
 
-// `quota` is how many of them one draft may have.
+// `quota` is how many of them one draft or menu may have.
 pub table Kind | quota: Int {
   ingredient   | 10_000
   group        | 1_000

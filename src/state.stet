@@ -1,5 +1,5 @@
 // The stored data, which is each restaurant's private draft and its published menu.
-part proofs/state
+part state/quotas, proofs/state
 
 import bytes
 import json { Json }
@@ -11,9 +11,6 @@ import ./menu { Menu }
 import ./names { Name }
 import ./pantry { Ingredient }
 import ./rejection { Rejection }
-
-// This bounds the work of a search, and the memory that a draft or a menu can take.
-const max_draft_bytes = 4 << 20
 
 // Each edit makes a new revision. `bytes` is the size of all the entries' JSON.
 data Draft { revision: Size = 0, bytes: Size = 0 }
@@ -149,25 +146,9 @@ pub fn State.put(edit self, owner: Owner, name: Name, entry: Entry, revision: In
 
   if revision is some(named) { @check_revision(owner, named) }
   sized = SizedEntry(entry)
-  bytes = @check_room(owner, name, sized)
+  bytes = @check_draft_quotas(owner, name, sized)
   @entries.put((owner.restaurant, entry.kind().name, name), sized)
   @revise(owner, bytes)
-}
-
-// Fails unless the draft has room for this entry. Returns the bytes that it would have then.
-fn State.check_room(self, owner: Owner, name: Name, sized: SizedEntry) -> Size {
-  kind = sized.entry.kind()
-  key: EntryKey = (owner.restaurant, kind.name, name)
-  if not @entries.has(key) and @entries.count_under((owner.restaurant, kind.name)) >= kind.quota {
-    fail Rejection(:quota, "a draft may have {kind.quota} of the kind {kind.name}")
-  }
-
-  bytes = @draft(owner).bytes - (@entries.get(key)?.bytes else 0) + sized.bytes
-  if bytes > max_draft_bytes {
-    fail Rejection(:quota, "a draft may have {max_draft_bytes} bytes")
-  }
-
-  bytes
 }
 
 pub fn State.delete(
@@ -309,8 +290,8 @@ pub fn State.correct(edit self, owner: Owner, name: Name, ingredient: Ingredient
 
   earlier = @menus.get(owner.restaurant) else fail no_menu(owner.restaurant)
   sized = SizedEntry(:ingredient(ingredient))
-  check_room_on_menu(earlier.menu, name, sized)
-  bytes = @check_room(owner, name, sized)
+  check_menu_quotas(earlier.menu, name, sized)
+  bytes = @check_draft_quotas(owner, name, sized)
   menu = Frozen.of(earlier.menu.with_ingredient(name, ingredient))
 
   // Both revisions go up by one, so they're only equal if the menu and the draft were the same.
@@ -319,20 +300,6 @@ pub fn State.correct(edit self, owner: Owner, name: Name, ingredient: Ingredient
   @entries.put((owner.restaurant, Kind.ingredient.name, name), sized)
   _ = @revise(owner, bytes)
   published
-}
-
-// DISCARD makes the menu the draft, so a menu has the same limits, whatever room the draft has.
-fn check_room_on_menu(menu: Menu, name: Name, ingredient: SizedEntry) {
-  quota = Kind.ingredient.quota
-  if not menu.lists(name) and menu.pantry.ingredients.size >= quota {
-    fail Rejection(:quota, "a menu may have {quota} of the kind ingredient")
-  }
-
-  replaced = menu.pantry.ingredients.get(name).map(it => json_size(:ingredient(it))) else 0
-  bytes = entries.of_menu(menu).sum(item => json_size(item.1)) - replaced + ingredient.bytes
-  if bytes > max_draft_bytes {
-    fail Rejection(:quota, "a menu may have {max_draft_bytes} bytes")
-  }
 }
 
 // The revision of the owner's menu, or 0 if there's none.

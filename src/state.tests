@@ -11,7 +11,11 @@ test "a draft that has its quota of dishes can still change them" {
   var state = State {}
   luigi = owner_of("luigi")
   for number in 0..1_000 { _ = state.put(luigi, "d{number}", :dish(toast)) }
-  expect state.put(luigi, "extra", :dish(toast)) fails Rejection { reason: :quota, .. }
+  expect state.put(luigi, "extra", :dish(toast)) fails Rejection {
+    reason: :quota,
+    message: "a draft may have 1000 of the kind dish",
+  }
+
   expect state.put(luigi, "extra", :dish(toast), 1_000) fails Rejection { reason: :quota, .. }
   expect state.put(luigi, "extra", :dish(toast), 999) fails Rejection { reason: :conflict, .. }
   expect state.put(luigi, "d0", :dish(toast)) == 1_001
@@ -110,14 +114,18 @@ test "a correction may fill the menu's bytes or the draft's, and no more" {
   var state = with_bistro(luigi)
   large = recipe_of_size((4 << 20) - state.draft(luigi).bytes - 100)
   revision = state.put(luigi, "large", :ingredient(large))
-  if each("draft", "menu") == "menu" {
+  full = each("draft", "menu")
+  if full == "menu" {
     _ = state.publish(luigi, revision)
     _ = state.delete(luigi, :ingredient, "large")
   }
 
   // There's room for 100 bytes, and oil gives back the 7 of "basic".
   (name, room) = each(("lupin", 100), ("oil", 107))
-  expect state.correct(luigi, name, recipe_of_size(room + 1)) fails Rejection { reason: :quota, .. }
+  expect state.correct(luigi, name, recipe_of_size(room + 1)) fails Rejection(
+    :quota,
+    "a {full} may have 4194304 bytes",
+  )
   _ = state.correct(luigi, name, recipe_of_size(room))
   expect state.correct(luigi, "egg", :recipe(["egg"])) fails Rejection { reason: :quota, .. }
 }
