@@ -78,12 +78,12 @@ fn correct(edit state: State, owner: Owner, name: Name, ingredient: Ingredient) 
     result.replaced.map(it => Entry.ingredient(it)) == if is_lost { drafted } else { none }
   }
 
-  unpublished = state.unpublished(owner, name)
+  replaced = state.work_replaced_by(owner, name, ingredient)
   published = state.correct(owner, name, ingredient)
   MenuReply {
     ..describe(published),
     unused: if published.menu.uses(name) { none } else { true },
-    replaced: if unpublished == ingredient { none } else { unpublished },
+    replaced,
   }
 }
 

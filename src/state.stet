@@ -75,18 +75,6 @@ fn State.sized_entry(self, owner: Owner, kind: Kind, name: Name) -> SizedEntry {
     else fail Rejection(:missing, "the draft has no {kind.name} {name}")
 }
 
-// The draft's ingredient of this name, unless the menu has the same.
-pub fn State.unpublished(self, owner: Owner, name: Name) -> Ingredient? {
-  row = try @entries.get((owner.restaurant, Kind.ingredient.name, name))
-  :ingredient(drafted) = row.entry else panic("an entry is saved under its own kind")
-  if @menus.get(owner.restaurant) is some(published)
-      and published.menu.pantry.ingredients.get(name) == drafted {
-    return none
-  }
-
-  drafted
-}
-
 pub data Outline { revision: Size, ingredients: List<Name>, groups: List<Name>, dishes: List<Name> }
 
 pub Outline is Json
@@ -300,6 +288,21 @@ pub fn State.correct(edit self, owner: Owner, name: Name, ingredient: Ingredient
   @entries.put((owner.restaurant, Kind.ingredient.name, name), sized)
   _ = @revise(owner, bytes)
   published
+}
+
+// The unpublished work that this correction would overwrite: the draft's ingredient of that name,
+// unless it's the same as the correction or the menu's.
+pub fn State.work_replaced_by(
+  self,
+  owner: Owner,
+  name: Name,
+  correction: Ingredient,
+) -> Ingredient? {
+  row = try @entries.get((owner.restaurant, Kind.ingredient.name, name))
+  :ingredient(drafted) = row.entry else panic("an entry is saved under its own kind")
+  is_published = @menus.get(owner.restaurant) is some(published)
+    and published.menu.pantry.ingredients.get(name) == drafted
+  if is_published or drafted == correction { none } else { drafted }
 }
 
 // The revision of the owner's menu, or 0 if there's none.
