@@ -11,18 +11,9 @@ import ./state { Published }
 // For each restaurant. One more pushes out the oldest, even though it's held.
 const max_menus = 4
 
-pub shared port HeldMenus = Shelf {
-  add,
-  find,
-  release,
-  begin_change,
-  end_change,
-  most_needed,
-  note_revision,
-  drop_old,
-}
+pub shared port HeldMenus = Shelf { add, find, release, note_revision, drop_old }
 
-// Keeps a menu on the shelf until it's dropped, if there's room.
+// Keeps a menu on the shelf until the hold is dropped, unless the menu has to give way first.
 pub unique type Hold { pub readonly restaurant: Name, id: u64 }
   cleanup HeldMenus.release(restaurant, id)
 
@@ -38,29 +29,46 @@ pub fn Hold.move_to(edit self, published: Published) {
   self = Hold(@restaurant, published)
 }
 
+// ## Giving way to owners' changes
+
+pub shared port ReservedMemory = Reservations { reserve, release, largest }
+
+// The bytes that each restaurant's change needs, while it's under way.
+pub type Reservations { bytes: Map<Name, Int> }
+
+pub fn Reservations.new() -> Reservations { Reservations { bytes: Map() } }
+
+fn Reservations.reserve(edit self, restaurant: Name, bytes: Int) { @bytes[restaurant] = bytes }
+
+fn Reservations.release(edit self, restaurant: Name) { @bytes.swap_remove(restaurant) }
+
+fn Reservations.largest(self) -> Int { @bytes.values().max() else 0 }
+
 // Keeps old menus out of the memory that a restaurant's change needs, until it's dropped. A
 // restaurant may have one at a time.
-pub unique type Room { restaurant: Name } cleanup HeldMenus.end_change(restaurant)
+pub unique type Reservation { restaurant: Name } cleanup ReservedMemory.release(restaurant)
 
-pub fn Room.new(restaurant: Name, needed: Int) -> Room {
-  HeldMenus.begin_change(restaurant, needed)
-  room = Room { restaurant }
+pub fn Reservation.new(restaurant: Name, bytes: Int) -> Reservation {
+  ReservedMemory.reserve(restaurant, bytes)
+  reservation = Reservation { restaurant }
   give_way()
-  room
+  reservation
 }
 
 // Ends the change, which has left the restaurant's menu at this revision.
-pub fn Room.finish(take self, revision: Size) {
+pub fn Reservation.finish(take self, revision: Size) {
   HeldMenus.note_revision(@restaurant, revision)
   _ = take self
   give_way()
 }
 
 // Drops every old menu if memory is short. The store makes one change at a time, so there only has
-// to be room for the largest that's under way.
+// to be enough for the largest that's under way.
 pub fn give_way() {
-  if not config.has_memory_for_growth(HeldMenus.most_needed()) { HeldMenus.drop_old() }
+  if not config.has_memory_for_growth(ReservedMemory.largest()) { HeldMenus.drop_old() }
 }
+
+// ## The shelf
 
 // What the old menus of all restaurants may take together.
 pub fn max_old_bytes() -> Size {
@@ -74,7 +82,6 @@ pub type Shelf {
   max_old_bytes: Size,
   menus: Map<Name, List<HeldMenu>> = Map(),  // the oldest first
   revisions: Map<Name, Size> = Map(),        // of each restaurant's current menu
-  needed: Map<Name, Int> = Map(),            // by each change that's under way
   last_id: u64 = 0,
 }
   claim every _, menus in @menus { menus.size <= max_menus }
@@ -144,12 +151,6 @@ fn Shelf.release(edit self, restaurant: Name, id: u64) {
 }
 
 // ## Old menus
-
-fn Shelf.begin_change(edit self, restaurant: Name, needed: Int) { @needed[restaurant] = needed }
-
-fn Shelf.end_change(edit self, restaurant: Name) { @needed.swap_remove(restaurant) }
-
-fn Shelf.most_needed(self) -> Int { @needed.values().max() else 0 }
 
 // The restaurant's menus from before this revision are old from now on.
 fn Shelf.note_revision(edit self, restaurant: Name, revision: Size) {

@@ -1,7 +1,7 @@
 import ./entries
 import ./samples
 
-with HeldMenus = Shelf(max_old_bytes())
+with HeldMenus = Shelf(max_old_bytes()), ReservedMemory = Reservations()
 
 fn small(revision: Size) -> Published {
   Published { revision, menu: Frozen.of(entries.to_menu([])) }
@@ -62,7 +62,7 @@ test "over the limit, the restaurant whose old menus take the most loses its old
     var holds: List<Hold> = [hold("mei", 1), hold("mei", 2)]
     for revision in 1..=3 { holds.push(Hold("luigi", large(revision))) }
     expect (kept("mei"), kept("luigi")) == ([1, 2], [1, 2, 3])
-    Room("luigi", 0).finish(4)
+    Reservation("luigi", 0).finish(4)
     expect (kept("mei"), kept("luigi")) == ([1, 2], [2, 3])
     _ = take holds
   }
@@ -71,9 +71,9 @@ test "over the limit, the restaurant whose old menus take the most loses its old
 test "a menu only counts toward the limit once it's replaced, even if it's held later" {
   with HeldMenus = Shelf(0) {
     first = hold("luigi", 1)
-    Room("luigi", 0).finish(1)
+    Reservation("luigi", 0).finish(1)
     expect kept("luigi") == [1]
-    Room("luigi", 0).finish(2)
+    Reservation("luigi", 0).finish(2)
     expect kept("luigi") == []
     holds = [first, hold("luigi", 1), hold("luigi", 2)]
     expect kept("luigi") == [2]
@@ -91,11 +91,11 @@ test "when memory is short, every old menu is dropped and every current one is k
   _ = take holds
 }
 
-test "room is kept for the largest change that's under way" {
-  (first, second) = (Room("luigi", 500), Room("mei", 300))
-  expect HeldMenus.most_needed() == 500
+test "memory is reserved for the largest change that's under way" {
+  (first, second) = (Reservation("luigi", 500), Reservation("mei", 300))
+  expect ReservedMemory.largest() == 500
   _ = take first
-  expect HeldMenus.most_needed() == 300
+  expect ReservedMemory.largest() == 300
   second.finish(1)
-  expect HeldMenus.most_needed() == 0
+  expect ReservedMemory.largest() == 0
 }

@@ -8,7 +8,7 @@ import tasks
 import server/config
 import server/listener
 import server/saved_state
-import ./held { HeldMenus }
+import ./held { HeldMenus, ReservedMemory }
 import ./login
 import ./privacy
 import ./search
@@ -48,7 +48,9 @@ fn main() {
   options = cli.read<Options>("menus")
   tokens = login.read_tokens()
   data: Path = options.data?.path() else "data"
-  with saved_state.Store = database.open_in(data), HeldMenus = held.Shelf(held.max_old_bytes()) {
+  with saved_state.Store = database.open_in(data),
+      HeldMenus = held.Shelf(held.max_old_bytes()),
+      ReservedMemory = held.Reservations() {
     database.upkeep().run(() => serve(options.listen, tokens))
   }
 }

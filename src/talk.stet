@@ -9,7 +9,7 @@ import server/rules
 import server/saved_state
 import ./choosing { Choices }
 import ./cursor { Cursor, Page, PageSize, Quote }
-import ./held { HeldMenus, Hold, Room }
+import ./held { HeldMenus, Hold, Reservation }
 import ./login { Owner }
 import ./names { Name }
 import ./protocol { Change, Query }
@@ -300,9 +300,9 @@ fn change_entry(owner: Owner, change: Change) -> Text {
 }
 
 fn change_menu(owner: Owner, change: Change) -> Text {
-  room = Room(owner.restaurant, database.state().memory_to_change_menu(owner))
+  reservation = Reservation(owner.restaurant, database.state().memory_to_change_menu(owner))
   reply = save_change(owner, change)
-  room.finish(database.state().menu_revision(owner))
+  reservation.finish(database.state().menu_revision(owner))
   reply
 }
 
