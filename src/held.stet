@@ -72,11 +72,15 @@ pub fn give_way() {
 
 // What the old menus of all restaurants may take together.
 pub fn max_old_bytes() -> Size {
-  Size.of((runtime.read(:memory_limit) else (1 << 56)) / 8) else panic("a limit is a size")
+  // Where memory has no limit, as in a simulation, old menus have none either.
+  limit = runtime.read(:memory_limit) else return Size.largest()
+  Size.of(limit / 8) else panic("a limit is a size")
 }
 
-// `old_bytes` is the menu's size once it's old.
-type HeldMenu { published: Published, holds: Set<u64>, old_bytes: Size? = none }
+// A menu is measured when it's replaced, since its memory is the store's until then.
+type Standing = current | replaced(bytes: Size)
+
+type HeldMenu { published: Published, holds: Set<u64>, standing: Standing = :current }
 
 pub type Shelf {
   max_old_bytes: Size,
@@ -85,10 +89,10 @@ pub type Shelf {
   last_id: u64 = 0,
 }
   claim every _, menus in @menus { menus.size <= max_menus }
-  claim @menus.values().sum(menus => menus.sum(held => held.old_bytes else 0)) <= @max_old_bytes
+  claim @menus.values().sum(menus => old_bytes_in(menus)) <= @max_old_bytes
   claim every name, menus in @menus {
     every held in menus {
-      held.old_bytes is none or held.published.revision < (@revisions.get(name) else 0)
+      held.standing is :current or held.published.revision < (@revisions.get(name) else 0)
     }
   }
 
@@ -122,8 +126,7 @@ fn Shelf.add(edit self, restaurant: Name, published: Published) -> u64 {
 
 // Adds a menu in its place among a restaurant's, and keeps the latest four.
 fn shelve(edit menus: List<HeldMenu>, take added: HeldMenu) {
-  claim menus.sum(held => held.old_bytes else 0)
-    <= (old menus).sum(held => held.old_bytes else 0) + (old added.old_bytes else 0)
+  claim old_bytes_in(menus) <= old_bytes_in(old menus) + old_bytes_of(old added)
 
   // A search moves its hold after its work, by when later menus may be here.
   at = menus.count(held => held.published.revision < added.published.revision)
@@ -160,8 +163,8 @@ fn Shelf.note_revision(edit self, restaurant: Name, revision: Size) {
   @revisions[restaurant] = current
   edit menus = @menus.get(restaurant) else return
   for edit held in menus {
-    if held.published.revision < current and held.old_bytes is none {
-      held.old_bytes = held.published.memory_size()
+    if held.published.revision < current and held.standing is :current {
+      held.standing = :replaced(held.published.memory_size())
     }
   }
 
@@ -172,31 +175,40 @@ fn Shelf.note_revision(edit self, restaurant: Name, revision: Size) {
 // ones, so the restaurant whose old menus take the most loses its oldest.
 fn trim(edit shelved: Map<Name, List<HeldMenu>>, limit: Size) {
   claim is_trimmed(shelved, old shelved)
-  claim shelved.values().sum(menus => menus.sum(held => held.old_bytes else 0)) <= limit
+  claim shelved.values().sum(menus => old_bytes_in(menus)) <= limit
 
   loop {
     invariant is_trimmed(shelved, old shelved)
 
-    sizes = shelved.map((_, menus) => old_bytes(menus))
+    sizes = shelved.map((_, menus) => total_old_bytes(menus))
     if sizes.sum(size => i128(size)) <= limit { return }
     edit largest = shelved.value_at(sizes.find_max_by(size => size) else panic("one has old menus"))
-    largest.remove(largest.find_where(held => held.old_bytes is not none) else panic("it has one"))
+    largest.remove(
+      largest.find_where(held => held.standing is :replaced(_)) else panic("it has one")
+    )
   }
 }
 
-fn old_bytes(menus: [HeldMenu]) -> Size {
-  claim result == menus.sum(held => held.old_bytes else 0)
+fn total_old_bytes(menus: [HeldMenu]) -> Size {
+  claim result == old_bytes_in(menus)
 
-  Size.of(menus.sum(held => i128(held.old_bytes else 0))) else panic("they're all in memory")
+  total = menus.sum(held => if held.standing is :replaced(bytes) { i128(bytes) } else { 0 })
+  Size.of(total) else panic("they're all in memory")
 }
 
 fn Shelf.drop_old(edit self) {
   claim @has_only_menus_of(old self) and @has_current_menus_of(old self)
 
-  for _, edit menus in @menus { menus.retain(held => held.old_bytes is none) }
+  for _, edit menus in @menus { menus.retain(held => held.standing is :current) }
 }
 
 // ## Terms for claims
+
+spec fn old_bytes_of(held: HeldMenu) -> Int {
+  if held.standing is :replaced(bytes) { bytes } else { 0 }
+}
+
+spec fn old_bytes_in(menus: [HeldMenu]) -> Int { menus.sum(held => old_bytes_of(held)) }
 
 spec fn Shelf.has_only_menus_of(self, before: Shelf) -> Bool {
   every name: Name {
@@ -216,7 +228,7 @@ spec fn is_trimmed(after: Map<Name, List<HeldMenu>>, before: Map<Name, List<Held
             any other in menus { identical(held, other) }
           })
           and every held in menus {
-            held.old_bytes is not none or any other in kept { identical(held, other) }
+            held.standing is :replaced(_) or any other in kept { identical(held, other) }
           }
       }
   }
