@@ -1,12 +1,19 @@
-// The menus that open searches last saw, which tell whether a publication has changed an answer.
+// The menus that open searches last saw, which tell whether a later menu has changed an answer.
 // A menu is *old* once it has been replaced. Until then it shares the store's memory, and
-// afterwards it only spares a diner a restart, so it's dropped when its memory is wanted.
+// afterwards it only spares a diner a restart. These are all the times that one is dropped:
+// - No search holds it any more (`Shelf.release`).
+// - Searches hold four later menus of its restaurant (`shelve`).
+// - It's old, and all the old menus take more than an eighth of the memory limit (`trim`).
+// - It's old, and memory is short for an owner's change (`make_way_for`).
 must only panic explicitly
 
 import runtime
 import server/config
+import ./login { Owner }
 import ./names { Name }
-import ./state { Published }
+import ./protocol { Change }
+import ./rejection { Rejection }
+import ./state { database, Published, State }
 
 // For each restaurant. One more pushes out the oldest, even though it's held.
 const max_menus = 4
@@ -31,6 +38,54 @@ pub fn Hold.move_to(edit self, published: Published) {
 
 // ## Giving way to owners' changes
 
+// Saves a change by calling `save`, with old menus out of its way. An edit needs little memory, and
+// replaces no menu, so nothing is reserved for it.
+pub fn make_way_for(owner: Owner, change: Change, save: fn() -> Text fails Rejection) -> Text {
+  if change.is_edit() {
+    give_way()
+    return save()
+  }
+
+  reservation = Reservation(owner.restaurant, memory_to_change_menu(database.state(), owner))
+  reply = save()
+  reservation.finish(database.state().own_menu(owner)?.revision else 0)
+  reply
+}
+
+// A generous estimate of the memory that PUBLISH, DISCARD or CORRECT takes while it works. They
+// were measured to take under five times the size of a menu. A draft's menu takes up to ten times
+// the size of its JSON, and 200 bytes more for each entry.
+fn memory_to_change_menu(stored: State, owner: Owner) -> Int {
+  draft = stored.draft_size(owner)
+  drafted = 10 * i128(draft.json_bytes) + 200 * i128(draft.entry_count)
+  published = i128(stored.own_menu(owner)?.memory_size() else 0)
+  Int.of(6 * max(drafted, published)) else panic("drafts and menus have quotas")
+}
+
+// Keeps old menus out of the memory that a restaurant's change needs, until it's dropped. A
+// restaurant may have one at a time.
+unique type Reservation { restaurant: Name } cleanup ReservedMemory.release(restaurant)
+
+fn Reservation.new(restaurant: Name, bytes: Int) -> Reservation {
+  ReservedMemory.reserve(restaurant, bytes)
+  reservation = Reservation { restaurant }
+  give_way()
+  reservation
+}
+
+// Ends the change, which has left the restaurant's menu at this revision.
+fn Reservation.finish(take self, revision: Size) {
+  HeldMenus.note_revision(@restaurant, revision)
+  _ = take self
+  give_way()
+}
+
+// Drops every old menu if a change might take the server past 70% of its memory limit. The store
+// makes one change at a time, so there only has to be enough for the largest that's under way.
+fn give_way() {
+  if not config.has_memory_for_growth(ReservedMemory.largest()) { HeldMenus.drop_old() }
+}
+
 pub shared port ReservedMemory = Reservations { reserve, release, largest }
 
 // The bytes that each restaurant's change needs, while it's under way.
@@ -43,30 +98,6 @@ fn Reservations.reserve(edit self, restaurant: Name, bytes: Int) { @bytes[restau
 fn Reservations.release(edit self, restaurant: Name) { @bytes.swap_remove(restaurant) }
 
 fn Reservations.largest(self) -> Int { @bytes.values().max() else 0 }
-
-// Keeps old menus out of the memory that a restaurant's change needs, until it's dropped. A
-// restaurant may have one at a time.
-pub unique type Reservation { restaurant: Name } cleanup ReservedMemory.release(restaurant)
-
-pub fn Reservation.new(restaurant: Name, bytes: Int) -> Reservation {
-  ReservedMemory.reserve(restaurant, bytes)
-  reservation = Reservation { restaurant }
-  give_way()
-  reservation
-}
-
-// Ends the change, which has left the restaurant's menu at this revision.
-pub fn Reservation.finish(take self, revision: Size) {
-  HeldMenus.note_revision(@restaurant, revision)
-  _ = take self
-  give_way()
-}
-
-// Drops every old menu if memory is short. The store makes one change at a time, so there only has
-// to be enough for the largest that's under way.
-pub fn give_way() {
-  if not config.has_memory_for_growth(ReservedMemory.largest()) { HeldMenus.drop_old() }
-}
 
 // ## The shelf
 
@@ -152,8 +183,6 @@ fn Shelf.release(edit self, restaurant: Name, id: u64) {
   for edit held in menus { held.holds.swap_remove(id) }
   menus.retain(held => not held.holds.is_empty())
 }
-
-// ## Old menus
 
 // The restaurant's menus from before this revision are old from now on.
 fn Shelf.note_revision(edit self, restaurant: Name, revision: Size) {

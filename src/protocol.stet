@@ -29,6 +29,15 @@ pub type Change =
   | discard(revision: Int)
   | correct(name: Name, ingredient: Ingredient)
 
+// Whether the change is to one entry of the draft. The others work on a whole menu, which takes far
+// more time and memory.
+pub fn Change.is_edit(self) -> Bool {
+  match self {
+    :put(_, _, _) | :delete(_, _, _) => true
+    :publish(_) | :discard(_) | :correct(_, _) => false
+  }
+}
+
 pub fn parse(line: [u8]) -> Request {
   text = line.utf8() else fail Rejection(:command, "that isn't UTF-8")
   (verb, arguments) = next_word(text)

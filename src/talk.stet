@@ -9,7 +9,7 @@ import server/rules
 import server/saved_state
 import ./choosing { Choices }
 import ./cursor { Cursor, Page, PageSize, Quote }
-import ./held { HeldMenus, Hold, Reservation }
+import ./held { HeldMenus, Hold }
 import ./login { Owner }
 import ./names { Name }
 import ./protocol { Change, Query }
@@ -286,24 +286,9 @@ fn run_query(owner: Owner, query: Query) -> Text {
 }
 
 fn run_change(owner: Owner, change: Change) -> Text {
-  match change {
-    :put(_, _, _) | :delete(_, _, _) =>
-      turns.in_turn(owner.restaurant, :entry, () => change_entry(owner, change))
-    :publish(_) | :discard(_) | :correct(_, _) =>
-      turns.in_turn(owner.restaurant, :whole_menu, () => change_menu(owner, change))
-  }
-}
-
-fn change_entry(owner: Owner, change: Change) -> Text {
-  held.give_way()
-  save_change(owner, change)
-}
-
-fn change_menu(owner: Owner, change: Change) -> Text {
-  reservation = Reservation(owner.restaurant, database.state().memory_to_change_menu(owner))
-  reply = save_change(owner, change)
-  reservation.finish(database.state().menu_revision(owner))
-  reply
+  turns.in_turn(owner.restaurant, if change.is_edit() { :entry } else { :whole_menu }, () => {
+    held.make_way_for(owner, change, () => save_change(owner, change))
+  })
 }
 
 type Outcome = saved(reply: Text) | rejected(Rejection)

@@ -14,6 +14,12 @@ fn State.sized_entry(self, owner: Owner, kind: Kind, name: Name) -> SizedEntry {
     else fail Rejection(:missing, "the draft has no {kind.name} {name}")
 }
 
+pub data DraftSize { entry_count: Size, json_bytes: Size }
+
+pub fn State.draft_size(self, owner: Owner) -> DraftSize {
+  DraftSize { entry_count: @entries.count_under(owner.restaurant), json_bytes: @draft(owner).bytes }
+}
+
 pub data Outline { revision: Size, ingredients: List<Name>, groups: List<Name>, dishes: List<Name> }
 
 pub Outline is Json

@@ -66,15 +66,4 @@ pub fn State.work_replaced_by(
   if is_published or drafted == correction { none } else { drafted }
 }
 
-// The revision of the owner's menu, or 0 if there's none.
-pub fn State.menu_revision(self, owner: Owner) -> Size {
-  @menus.get(owner.restaurant)?.revision else 0
-}
-
-// A generous estimate of the memory that PUBLISH, DISCARD or CORRECT takes while it works. They
-// were measured to take under five times the size of a menu. A draft's menu takes up to ten times
-// the size of its JSON, and 200 bytes more for each entry.
-pub fn State.memory_to_change_menu(self, owner: Owner) -> Int {
-  drafted = 10 * @draft(owner).bytes + 200 * @entries.count_under(owner.restaurant)
-  6 * max(drafted, @menus.get(owner.restaurant)?.memory_size() else 0)
-}
+pub fn State.own_menu(self, owner: Owner) -> Published? { @menus.get(owner.restaurant) }
