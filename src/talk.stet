@@ -1,22 +1,19 @@
-// Handles one connection. A write gets its reply only once it's on disk.
-import cores
+// Handles one connection, and remembers who has logged in on it and what it's searching for.
 import json { Json }
 import net
 import tasks
 import server/config
 import server/listener
-import server/rules
 import server/saved_state
-import ./choosing { Choices }
-import ./cursor { Cursor, Page, PageSize, Quote }
-import ./held { HeldMenus, Hold }
+import ./held { HeldMenus }
 import ./login { Owner }
 import ./names { Name }
-import ./protocol { Change, Query }
+import ./open_search { OpenSearch }
+import ./protocol
 import ./rejection { Rejection }
 import ./replies
-import ./search { Wishes }
-import ./state { database, Published }
+import ./state
+import ./storage { latest_menu, run_change, run_query }
 import ./turns
 
 const max_line_size = 64 << 10
@@ -37,9 +34,6 @@ data IngredientsReply is Json { revision: Size, ingredients: List<Name> }
 
 // What the server remembers about a connection.
 type Session { owner: Owner? = none, search: OpenSearch? = none }
-
-type OpenSearch { restaurant: Name, cursor: Cursor, hold: Hold, used_at: MonotonicTime }
-  claim @hold.restaurant == @restaurant
 
 pub fn handle_connection(edit connection: listener.Connection, tokens: config.Tokens) {
   var session = Session {}
@@ -154,160 +148,4 @@ fn list_ingredients(restaurant: Name, tokens: config.Tokens) -> Text {
   published = latest_menu(restaurant, tokens)
   ingredients = published.menu.pantry.ingredients.keys().sorted()
   "OK {json.encode(IngredientsReply { revision: published.revision, ingredients })}"
-}
-
-fn OpenSearch.new(restaurant: Name, wishes: Wishes, tokens: config.Tokens) -> OpenSearch {
-  claim if succeeds {
-    any latest_menu(name, _) returned found {
-      name == result.restaurant and found.revision == result.cursor.revision
-    }
-  }
-
-  published = latest_menu(restaurant, tokens)
-  OpenSearch {
-    restaurant,
-    cursor: Cursor(published, wishes),
-    hold: Hold(restaurant, published),
-    used_at: Clock.monotonic(),
-  }
-}
-
-fn OpenSearch.next_page(edit self, size: PageSize, tokens: config.Tokens) -> Page {
-  // Each page is made from a menu that was read after it was asked for.
-  claim before Cursor.next_page(_, _, given, _) {
-    any latest_menu(restaurant, _) returned found {
-      restaurant == old @restaurant and identical(found, given)
-    }
-  }
-
-  // It's compared with the menu that's kept for this restaurant, at the revision that it last saw.
-  claim before Cursor.next_page(_, given, _, _) {
-    any HeldMenus.find(restaurant, revision) returned found {
-      restaurant == old @restaurant
-        and revision == old @cursor.revision
-        and identical(found, some(given))
-    }
-  }
-
-  claim before Cursor.next_page(from, _, _, count) {
-    identical(from, old @cursor) and count == size
-  }
-
-  claim @restaurant == old @restaurant and @cursor.wishes == old @cursor.wishes
-
-  claim if fails {
-    identical(@cursor, old @cursor) and HeldMenus.add never called
-  }
-
-  claim if succeeds {
-    any Cursor.next_page(_, _, _, _) returned turned {
-      result == turned.0 and identical(@cursor, turned.1)
-    }
-  }
-
-  seen = @seen_menu()
-  latest = latest_menu(@restaurant, tokens)
-
-  // A large menu takes a while, and other connections shouldn't wait for it.
-  (page, next) = cores.compute(() => @cursor.next_page(seen, latest, size))
-    else fail Rejection(:try_later, "the server is busy")
-  @cursor = next
-  @hold.move_to(latest)
-  @used_at = Clock.monotonic()
-  page
-}
-
-fn OpenSearch.choose(edit self, dish: Name, choices: Choices, tokens: config.Tokens) -> Quote {
-  // It's answered from the same menus as a page would be.
-  claim before Cursor.choose(_, _, given, _, _) {
-    any latest_menu(restaurant, _) returned found {
-      restaurant == old @restaurant and identical(found, given)
-    }
-  }
-
-  claim before Cursor.choose(_, given, _, _, _) {
-    any HeldMenus.find(restaurant, revision) returned found {
-      restaurant == old @restaurant
-        and revision == old @cursor.revision
-        and identical(found, some(given))
-    }
-  }
-
-  claim before Cursor.choose(from, _, _, name, wanted) {
-    identical(from, old @cursor) and name == dish and identical(wanted, choices)
-  }
-
-  claim @restaurant == old @restaurant and @cursor.wishes == old @cursor.wishes
-  claim if succeeds {
-    any Cursor.choose(_, _, _, _, _) returned answered {
-      result == answered.0 and identical(@cursor, answered.1)
-    }
-  }
-
-  // A refusal leaves the search as it was.
-  claim if fails {
-    identical(@cursor, old @cursor) and @used_at == old @used_at and HeldMenus.add never called
-  }
-
-  seen = @seen_menu()
-  latest = latest_menu(@restaurant, tokens)
-  (quote, next) = cores.compute(() => @cursor.choose(seen, latest, dish, choices))
-    else fail Rejection(:try_later, "the server is busy")
-
-  // A hold can push `seen` off the shelf, so a refused CHOOSE mustn't take one.
-  @hold.move_to(latest)
-  @cursor = next
-  @used_at = Clock.monotonic()
-  quote
-}
-
-fn OpenSearch.seen_menu(self) -> Published {
-  HeldMenus.find(@restaurant, @cursor.revision)
-    else fail Rejection(:restart, "these results are from a menu that's too old, so search again")
-}
-
-// ## The only ways to the stored data
-
-fn latest_menu(restaurant: Name, tokens: config.Tokens) -> Published {
-  claim if succeeds {
-    any state.State.published(_, name) returned found {
-      name == restaurant and identical(found, result)
-    }
-  }
-
-  if not tokens.has(restaurant) { fail state.no_menu(restaurant) }
-  database.state().published(restaurant)
-}
-
-fn run_query(owner: Owner, query: Query) -> Text {
-  turns.in_turn(owner.restaurant, :draft_lookup, () => {
-    replies.to_query(database.state(), owner, query)
-  })
-}
-
-fn run_change(owner: Owner, change: Change) -> Text {
-  turns.in_turn(owner.restaurant, if change.is_edit() { :entry } else { :whole_menu }, () => {
-    held.make_way_for(owner, change, () => save_change(owner, change))
-  })
-}
-
-type Outcome = saved(reply: Text) | rejected(Rejection)
-
-// Makes the change in one transaction, and returns its reply once its edits are on disk.
-fn save_change(owner: Owner, change: Change) -> Text {
-  outcome = database.change(rules.no_caller(), (state, tx) => {
-    Outcome.saved(replies.to_change(edit state, owner, change) catch rejection {
-      tx.rollback()
-      return Outcome.rejected(rejection)
-    })
-  }) catch e {
-    Log.line("can't save a change: {e}")
-    if e.had_no_effect() { fail Rejection(:try_later, "the change wasn't saved") }
-    fail Rejection(:unsure, "the change may or may not have been saved")
-  }
-
-  match outcome {
-    :saved(reply) => reply
-    :rejected(rejection) => fail rejection
-  }
 }
