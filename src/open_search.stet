@@ -58,7 +58,7 @@ pub fn OpenSearch.next_page(edit self, size: PageSize, tokens: config.Tokens) ->
   claim @restaurant == old @restaurant and @cursor.wishes == old @cursor.wishes
 
   claim if fails {
-    identical(@cursor, old @cursor) and HeldMenus.add never called
+    identical(@cursor, old @cursor) and @used_at == old @used_at and HeldMenus.add never called
   }
 
   claim if succeeds {
@@ -67,16 +67,7 @@ pub fn OpenSearch.next_page(edit self, size: PageSize, tokens: config.Tokens) ->
     }
   }
 
-  seen = @seen_menu()
-  latest = latest_menu(@restaurant, tokens)
-
-  // A large menu takes a while, and other connections shouldn't wait for it.
-  (page, next) = cores.compute(() => @cursor.next_page(seen, latest, size))
-    else fail Rejection(:try_later, "the server is busy")
-  @cursor = next
-  @hold.move_to(latest)
-  @used_at = Clock.monotonic()
-  page
+  @advance(tokens, (from, seen, latest) => from.next_page(seen, latest, size))
 }
 
 pub fn OpenSearch.choose(edit self, dish: Name, choices: Choices, tokens: config.Tokens) -> Quote {
@@ -111,19 +102,27 @@ pub fn OpenSearch.choose(edit self, dish: Name, choices: Choices, tokens: config
     identical(@cursor, old @cursor) and @used_at == old @used_at and HeldMenus.add never called
   }
 
-  seen = @seen_menu()
+  @advance(tokens, (from, seen, latest) => from.choose(seen, latest, dish, choices))
+}
+
+// Works out a reply and the next cursor with `answer`, and then moves on to the latest menu.
+inline fn OpenSearch.advance<R: Copy + Owned>(
+  edit self,
+  tokens: config.Tokens,
+  answer: pure fn(Cursor, Published, Published) -> (R, Cursor) fails Rejection,
+) -> R {
+  seen = HeldMenus.find(@restaurant, @cursor.revision)
+    else fail Rejection(:restart, "these results are from a menu that's too old, so search again")
   latest = latest_menu(@restaurant, tokens)
-  (quote, next) = cores.compute(() => @cursor.choose(seen, latest, dish, choices))
+
+  // A large menu takes a while, and other connections shouldn't wait for it.
+  (reply, next) = cores.compute(() => answer(@cursor, seen, latest))
     else fail Rejection(:try_later, "the server is busy")
 
-  // A hold can push `seen` off the shelf, so a refused CHOOSE mustn't take one.
+  // A new hold can push this search's menu or another's off the shelf, so it's only taken once the
+  // request can't be refused.
   @hold.move_to(latest)
   @cursor = next
   @used_at = Clock.monotonic()
-  quote
-}
-
-fn OpenSearch.seen_menu(self) -> Published {
-  HeldMenus.find(@restaurant, @cursor.revision)
-    else fail Rejection(:restart, "these results are from a menu that's too old, so search again")
+  reply
 }
