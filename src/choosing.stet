@@ -34,7 +34,7 @@ pub data PricedGroup {
 
 pub PricedGroup is Json
 
-type Outcome = works(Order) | blocked(Obstacle)
+type Attempt = works(Order) | blocked(Obstacle)
 
 // The cheapest ways to meet a demand on one group: from all its options, and from the suitable
 // ones.
@@ -82,7 +82,7 @@ pub fn best_order(current: Search, name: Name, choices: Choices) -> Order {
   kept = shortlists_for(choices, dish, current)
   shortlists = List<read Shortlist>.filled_by(kept.size, at => kept[at])
   prove demands_in(shortlists) == demands_of(choices, dish)
-  match take outcome(current, name, shortlists) {
+  match take attempt_order(current, name, shortlists) {
     :works(order) => order
     :blocked(obstacle) => fail Rejection(obstacle.reason, obstacle.message)
   }
@@ -133,13 +133,13 @@ fn priced_group(current: Search, name: Name, kept: [read Shortlist], at: Size) -
     })
 
     prove demands_in(shortlists) == trying(option.name, at, demands_in(kept))
-    PricedOption(option, outcome(current, name, shortlists))
+    PricedOption(option, attempt_order(current, name, shortlists))
   })
 
   PricedGroup { group: group_name, min: group.min, max: group.max, options: priced }
 }
 
-fn PricedOption.new(option: options.Option, found: Outcome) -> PricedOption {
+fn PricedOption.new(option: options.Option, found: Attempt) -> PricedOption {
   PricedOption {
     option: option.name,
     price: option.price,
@@ -164,7 +164,7 @@ fn shortlists_for(choices: Choices, dish: Dish, current: Search) -> List<Shortli
 }
 
 // Takes one choice from the shortlist of each of the dish's groups.
-fn outcome(current: Search, name: Name, shortlists: [read Shortlist]) -> Outcome {
+fn attempt_order(current: Search, name: Name, shortlists: [read Shortlist]) -> Attempt {
   require current.menu.dishes.has(name)
   proved require current.can_offer(current.menu.dishes[name])
   proved require are_for(shortlists, current.menu.dishes[name], current)

@@ -206,7 +206,7 @@ fn Cursor.resume(self, seen: Published, latest: Published) -> Search {
   current = Search(latest.menu, @wishes)
   if latest.revision == seen.revision { return current }
   earlier = Search(seen.menu, @wishes)
-  if not (have_same_answer(earlier, current) and @has_same_orders(earlier, current)) {
+  if not (have_same_pages(earlier, current) and @remembered_orders_stand(earlier, current)) {
     fail Rejection(:restart, "the menu has changed, so drop these results and search again")
   }
 
@@ -266,7 +266,8 @@ fn unlisted_exclusions(menu: Menu, wishes: Wishes) -> List<Name>? {
   Set.of(wishes.exclude).keys().filter(name => not menu.lists(name)).sorted()
 }
 
-fn have_same_answer(earlier: Search, later: Search) -> Bool {
+// Whether both offer the same dishes, each with the same best order.
+fn have_same_pages(earlier: Search, later: Search) -> Bool {
   claim result == every name: Name { earlier.best_order(name) == later.best_order(name) }
 
   earlier.menu.dishes.all((name, _) => earlier.best_order(name) == later.best_order(name))
@@ -275,7 +276,8 @@ fn have_same_answer(earlier: Search, later: Search) -> Bool {
     )
 }
 
-fn Cursor.has_same_orders(self, earlier: Search, later: Search) -> Bool {
+// Whether each CHOOSE that the cursor remembers still gets the same order.
+fn Cursor.remembered_orders_stand(self, earlier: Search, later: Search) -> Bool {
   claim result == @keeps_orders(earlier, later)
 
   @remembered.all(

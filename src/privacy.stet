@@ -13,13 +13,13 @@ import ./replies
 import ./state { State }
 
 // A refusal could give a draft away too, so those are compared as well.
-type Outcome<T> = replied(T) | refused(Rejection)
+type Observation<T> = replied(T) | refused(Rejection)
 
-fn outcome<T>(reply: fn() -> T fails Rejection) -> Outcome<T> {
+fn observe<T>(reply: fn() -> T fails Rejection) -> Observation<T> {
   :replied(reply() catch rejection { return :refused(rejection) })
 }
 
-fn outcome_of_change(edit state: State, owner: Owner, change: Change) -> Outcome<Text> {
+fn observe_change(edit state: State, owner: Owner, change: Change) -> Observation<Text> {
   :replied(replies.to_change(edit state, owner, change) catch rejection {
     return :refused(rejection)
   })
@@ -36,7 +36,7 @@ pub fn change_stays_private(
   claim result
 
   spec before = state
-  reply = outcome_of_change(edit state, owner, change)
+  reply = observe_change(edit state, owner, change)
   proof_only(
     if restaurant != owner.restaurant {
       state.has_same_draft(before, restaurant) and state.has_same_menu(before, restaurant)
@@ -60,8 +60,8 @@ inline fn has_same_effect(
   // A proof only learns how many entries a draft has, for the quotas, from a call that lists them.
   _ = (one.outline(owner), other.outline(owner))
   proof state.same_draft_same_lists(one, other, owner)
-  first = outcome_of_change(edit one, owner, change)
-  second = outcome_of_change(edit other, owner, change)
+  first = observe_change(edit one, owner, change)
+  second = observe_change(edit other, owner, change)
   proof_only(if were_alike { identical(first, second) and look_alike(one, other, owner) })
 }
 
@@ -134,8 +134,8 @@ pub fn query_ignores_other_drafts(
   claim result
 
   proof state.same_draft_same_lists(one, other, owner)
-  first = outcome(() => replies.to_query(one, owner, query))
-  second = outcome(() => replies.to_query(other, owner, query))
+  first = observe(() => replies.to_query(one, owner, query))
+  second = observe(() => replies.to_query(other, owner, query))
   proof_only(if look_alike(one, other, owner) { identical(first, second) })
 }
 
@@ -151,8 +151,8 @@ pub fn correction_shows_no_draft(
   claim result
 
   spec were_alike = one.has_same_menu(other, owner.restaurant)
-  first = outcome_of_change(edit one, owner, :correct(name, ingredient))
-  second = outcome_of_change(edit other, owner, :correct(name, ingredient))
+  first = observe_change(edit one, owner, :correct(name, ingredient))
+  second = observe_change(edit other, owner, :correct(name, ingredient))
   proof_only(
     if were_alike and first is :replied(_) and second is :replied(_) {
       one.has_same_menu(other, owner.restaurant)
@@ -165,8 +165,8 @@ pub fn diner_sees_no_draft(one: State, other: State, restaurant: Name) -> ProofO
     fails nothing {
   claim result
 
-  first = outcome(() => one.published(restaurant))
-  second = outcome(() => other.published(restaurant))
+  first = observe(() => one.published(restaurant))
+  second = observe(() => other.published(restaurant))
   proof_only(if one.has_same_menu(other, restaurant) { identical(first, second) })
 }
 

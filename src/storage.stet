@@ -33,14 +33,14 @@ pub fn run_change(owner: Owner, change: Change) -> Text {
   })
 }
 
-type Outcome = saved(reply: Text) | rejected(Rejection)
+type SaveResult = saved(reply: Text) | rejected(Rejection)
 
 // Makes the change in one transaction, and returns its reply once its edits are on disk.
 fn save_change(owner: Owner, change: Change) -> Text {
-  outcome = database.change(rules.no_caller(), (state, tx) => {
-    Outcome.saved(replies.to_change(edit state, owner, change) catch rejection {
+  save_result = database.change(rules.no_caller(), (state, tx) => {
+    SaveResult.saved(replies.to_change(edit state, owner, change) catch rejection {
       tx.rollback()
-      return Outcome.rejected(rejection)
+      return SaveResult.rejected(rejection)
     })
   }) catch e {
     Log.line("can't save a change: {e}")
@@ -48,7 +48,7 @@ fn save_change(owner: Owner, change: Change) -> Text {
     fail Rejection(:unsure, "the change may or may not have been saved")
   }
 
-  match outcome {
+  match save_result {
     :saved(reply) => reply
     :rejected(rejection) => fail rejection
   }
