@@ -56,7 +56,8 @@ pub fn Cursor.new(published: Published, take wishes: Wishes) -> Cursor {
 
 // Returns the next page, and the cursor for the one after it. Fails with :restart if the latest
 // menu gives this diner a different answer, whether in the pages so far or in those to come, or for
-// choices that it remembers. `seen` is the menu that this cursor was made from.
+// choices that it remembers, or if it no longer lists an exclusion. `seen` is the menu that this
+// cursor was made from.
 pub fn Cursor.next_page(
   self,
   seen: Published,

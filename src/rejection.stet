@@ -1,9 +1,13 @@
 // Why a request was rejected. The client gets "ERR", the reason's name and the quoted message.
+// README.md tells users what each reason means, so keep its table in step.
 import json
 
+// `restart` follows a PUBLISH or a CORRECT that changes a page or a remembered choice, or leaves an
+// exclusion no longer listed (`Cursor.resume`). It's also given if the menu that the search last
+// saw has been dropped (held.stet).
 pub type Reason =
-  | command      // There's no such command.
-  | bad          // An argument is missing, malformed or out of range.
+  | command      // There's no such command, or the line isn't UTF-8.
+  | bad          // An argument is missing, malformed or out of range, or the line is too long.
   | token        // The token is wrong.
   | login        // The command is for an owner who has logged in.
   | missing      // There's no such thing.
@@ -12,7 +16,7 @@ pub type Reason =
   | invalid      // The draft can't be published as it is, or the correction doesn't fit the menu.
   | unlisted     // The menu doesn't list an exclusion, and the search doesn't allow that.
   | no_search    // The connection has no search to go on with.
-  | restart      // A publication has changed the search's answer, and so has ended the search.
+  | restart      // The search has ended, because its results may not hold on the latest menu.
   | unavailable  // The dish is blank, or isn't served at the search's mealtime.
   | limits       // No order with the diner's choices obeys the limits on options and swaps.
   | unsuitable   // Every one that does has something that's excluded or unknown.
