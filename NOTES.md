@@ -43,8 +43,7 @@ Drafts and corrections:
 
 - A restaurant has one draft, which all who log in to it share. So an urgent change to a group or a
   dish goes out with whatever else is in the draft, unless that's discarded first.
-- PUBLISH refuses a recipe that contains itself, and a dish that names a missing group, needs more
-  swaps than it allows, or has discounts that could take its price below zero. Repeating it is safe.
+- Repeating a PUBLISH is safe.
 - CORRECT adds one to the menu's revision and one to the draft's, even if it's a repeat. So diners
   learn nothing of the draft's edits, and a change that names an earlier revision gets `conflict`.
 - If a CORRECT makes a recipe contain itself in the draft alone, it's accepted, and PUBLISH refuses
@@ -52,8 +51,7 @@ Drafts and corrections:
 - A name isn't `unused` if any recipe or option of the menu has it, even one that no dish has.
 - For `replaced`, two recipes differ even if only in the order of their parts.
 - A CORRECT brings back an ingredient that was deleted from the draft, and doesn't say so.
-- A draft or a menu may have 10,000 ingredients, 1,000 groups, 1,000 dishes and 4 MiB of JSON. A
-  group may have 32 options, a dish 16 groups, a title 200 bytes, and a price 1,000,000,000 cents.
+- A group may have 32 options, a dish 16 groups, a title 200 bytes, and a price 1,000,000,000 cents.
 
 Orders:
 
@@ -63,25 +61,19 @@ Orders:
   lists them, however a CHOOSE ordered them.
 - The names of published ingredients are public. Their recipes aren't sent to diners.
 
-Searches, in which an accepted CHOOSE counts as a page:
+Searches:
 
-- A change of menu restarts the searches whose answer it changes, in any page, whether or not that
-  was sent yet. That includes a new price or dish, so that nobody is quoted an old price. A diner
-  isn't told without asking.
+- A diner learns of a change of menu at their next NEXT or CHOOSE, and isn't told without asking.
 - Nothing is restarted just because the totals or reasons in a CHOOSE's `groups` have changed, or
   because an exclusion has become listed.
-- A search restarts if, since its last page, searches have been open on four later menus of that
-  restaurant at once.
-- A rejected SEARCH ends the previous one. So do ten minutes without a page, and closing the
-  connection.
+- The menu that a search last saw is that of its SEARCH, or of its latest page or accepted CHOOSE. A
+  refused CHOOSE changes nothing, unless it gets `restart`.
 
 Connections:
 
 - Each restaurant's lookups, pages, edits and publications wait in lines of their own. CHOOSE waits
   with the pages, and CORRECT with the publications. A request that has waited for 30 seconds gets
   `try_later`.
-- JSON with a field that's unknown or repeated is rejected.
-- The server closes a connection after a wrong token, a line that isn't a command, a line over
-  64 KiB, or ten idle minutes. When it's full, a newcomer may take the place of any connection that
-  has been idle for five seconds.
+- A connection is closed after ten idle minutes, and its search ends with it. When the server is
+  full, a newcomer may take the place of any connection that has been idle for five seconds.
 - A change of OWNER_TOKENS takes a restart.
