@@ -56,7 +56,7 @@ test "a search is compared with its own restaurant's old menu, though another's 
   })
 }
 
-test "diners who turn a page during a publication get the old answer or a restart, and then restart" {
+test "diners who turn a page during a publication get the old answer or a restart, then restart" {
   with_server(() => {
     publish_bistro()
     diners = ["ann", "bo", "cy"]
